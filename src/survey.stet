@@ -1,0 +1,125 @@
+// Walks a folder tree, and lists what's in it and what couldn't be seen. It opens no file and
+// follows no link.
+import file_details
+import file_trees { WalkAction, WalkEntry }
+import io
+import system { FsError }
+import unix { Metadata }
+import ./plans { ByteCount }
+
+const block_bytes = 512
+
+pub data FileId { device: Int, inode: Int }
+
+// A `linked` file has more than one name.
+pub type Kind = folder | file | linked(FileId)
+
+// A folder whose contents are missing from the survey, wholly or in part.
+pub data Gap { path: Text, cause: Cause }
+pub type Cause = unreadable(FsError) | other_file_system
+
+// A survey is a list of these. It starts with the top folder, at depth 0, and each folder is
+// followed by all that's below it. `bytes` is the space allocated to the entry itself.
+pub data Entry { name: Text, depth: Int, kind: Kind, bytes: ByteCount, gap: Box<Gap>? = none }
+
+// `left_out` is a file to pass over.
+pub data Scope { crosses_mounts: Bool = false, left_out: FileId? = none }
+
+pub fn file_id(metadata: Metadata) -> FileId {
+  FileId { device: metadata.device, inode: metadata.inode }
+}
+
+// Names in a folder come in byte order. The sum of all the entries' bytes fits in an Int.
+pub fn walk(path: Path, scope: Scope) -> List<Entry> {
+  top = io.Folder.open_to_read(path)
+  metadata = file_details.metadata_of(top)
+  var walker = Walker { scope, device: metadata.device }
+  _ = walker.add_folder("", 0, "", metadata) catch reason { fail io.error(path, reason) }
+
+  file_trees.walk_in(top, found => {
+    if found.event is :leaving(_) { return :enter }
+    if found.event is :failed(reason) { return walker.note_failure(found, reason) }
+
+    details = file_trees.metadata_of(found) catch e { return walker.note_failure(found, e.reason) }
+    walker.add_found(found, details else return :skip)  // It was removed after it was listed.
+  })
+
+  take walker.entries
+}
+
+type Walker {
+  scope: Scope,
+  device: Int,
+  entries: List<Entry> = [],
+  total_bytes: ByteCount = 0,
+  latest_folders: List<Size> = [],  // the position in `entries` of the last folder at each depth
+  seen_folders: Set<FileId> = Set(),
+}
+
+fn Walker.add_found(edit self, found: WalkEntry, metadata: Metadata) -> WalkAction {
+  if metadata.kind is :folder {
+    return @add_folder(found.name, found.depth, found.relative_path, metadata)
+  }
+
+  id = file_id(metadata)
+  if id != @scope.left_out {
+    @add(found.name, found.depth, if metadata.links > 1 { :linked(id) } else { :file }, metadata)
+  }
+
+  :skip
+}
+
+fn Walker.add_folder(
+  edit self,
+  name: [u8],
+  depth: Int,
+  path: [u8],
+  metadata: Metadata,
+) -> WalkAction {
+  // A bind mount can show one folder in two places.
+  id = file_id(metadata)
+  if @seen_folders.has(id) { return :skip }
+
+  @latest_folders.truncate(depth)
+  @latest_folders.push(@entries.size)
+  if metadata.device != @device and not @scope.crosses_mounts {
+    gap = Gap { path: system.decode_file_name(path), cause: :other_file_system }
+    @entries.push(Entry {
+      name: system.decode_file_name(name),
+      depth,
+      kind: :folder,
+      bytes: 0,
+      gap: Box.of(gap),
+    })
+
+    return :skip
+  }
+
+  @seen_folders.add(id)
+  @add(name, depth, :folder, metadata)
+  :enter
+}
+
+// A damaged or a virtual file system can report any number of blocks.
+fn Walker.add(edit self, name: [u8], depth: Int, kind: Kind, metadata: Metadata) {
+  product = metadata.blocks.checked_mul(block_bytes) else fail FsError.too_large
+  bytes = ByteCount.of(product) else fail FsError.too_large
+  @total_bytes = @total_bytes.checked_add(bytes) else fail FsError.too_large
+  @entries.push(Entry { name: system.decode_file_name(name), depth, kind, bytes })
+}
+
+// Marks the folder that couldn't be listed, or else the one that holds what couldn't be examined.
+fn Walker.note_failure(edit self, found: WalkEntry, reason: FsError) -> WalkAction {
+  var folder = @latest_folders[0], names = List<Text>()
+  for part in found.relative_path.split('/') {
+    name = system.decode_file_name(part)
+    inner = @latest_folders.get(names.size + 1) else break
+    if @entries[inner].name != name { break }
+
+    folder = inner
+    names.push(name)
+  }
+
+  @entries[folder].gap = Box.of(Gap { path: names.join("/"), cause: :unreadable(reason) })
+  :skip
+}

@@ -1,0 +1,56 @@
+import system { FakeDisk }
+
+fn sample_disk() -> FakeDisk {
+  var disk = FakeDisk.new()
+  for path in ["top/z", "top/a/one", "top/a/inner/two", "top/b/three"] {
+    disk.files[path] = List.filled(8192, u8(1))
+  }
+
+  disk
+}
+
+with Fs, Disk, FileInfo, FileControl = sample_disk()
+
+fn outline(entries: [Entry]) -> Text { entries.map(entry => "{entry.depth}{entry.name}").join(" ") }
+fn gaps(entries: [Entry]) -> List<Gap> { entries.filter_map(entry => entry.gap?.value) }
+
+test "a survey lists each folder before its contents, in order of name" {
+  entries = walk("top", Scope {})
+  expect outline(entries) == "0 1a 2inner 3two 2one 1b 2three 1z"
+  expect entries.last() == Entry { name: "z", depth: 1, kind: :file, bytes: 8192 }
+  expect gaps(entries).is_empty()
+}
+
+test "a folder that can't be listed or searched is a gap, and the walk goes on" {
+  file_details.chmod("top/a", each(0, 0o111, 0o444))
+  entries = walk("top", Scope {})
+  expect outline(entries) == "0 1a 1b 2three 1z"
+  expect entries[1].gap is not none
+  expect gaps(entries) == [Gap { path: "a", cause: :unreadable(:denied) }]
+}
+
+test "whichever call fails, the survey fails, is whole or has a gap" {
+  whole = walk("top", Scope {})
+  Fs.failing_calls = [each(0..40)]
+  entries = walk("top", Scope {}) catch _ { return }
+  expect entries == whole or not gaps(entries).is_empty()
+}
+
+test "a symbolic link isn't followed" {
+  file_details.make_symlink("/here/top/a", "top/b/link")
+  expect outline(walk("top/b", Scope {})) == "0 1link 1three"
+}
+
+test "another file system is only entered on request" {
+  Fs.mount("top/a/inner")
+  entries = walk("top/a", Scope {})
+  expect outline(entries) == "0 1inner 1one" and entries[1].bytes == 0
+  expect gaps(entries) == [Gap { path: "inner", cause: :other_file_system }]
+  expect outline(walk("top/a", Scope { crosses_mounts: true })) == "0 1inner 2two 1one"
+}
+
+test "a size that can't be counted is refused" {
+  metadata = file_details.metadata("top", true) else panic("top exists")
+  FileInfo.stat.answer_next(:ok(Metadata { ..metadata, kind: :file, blocks: each(-1, 1 << 60) }))
+  expect walk("top/b", Scope {}) fails io.Error { reason: :too_large, .. }
+}
