@@ -1,0 +1,117 @@
+// Turns a survey into the tree of things that get a rectangle, by merging what's too small to see.
+import ./plans { ByteCount, Key }
+import ./survey { Entry, Gap }
+
+// A folder this far down is drawn whole. That bounds every recursion over the map, however deep the
+// tree is.
+const deepest_level = 64
+
+// What a rectangle stands for.
+pub data Facts {
+  key: Key,
+  path: Text,  // relative to the top. Merged items have their folder's
+  is_folder: Bool,
+  own: ByteCount,  // the bytes that no inner rectangle shows
+  total: ByteCount,
+  entry_count: Size,    // the files and folders that it covers, at any depth
+  gaps: List<Gap>,      // those that no inner rectangle has
+  is_incomplete: Bool,  // something in it couldn't be read, so `total` is only what was seen
+}
+
+pub type Item { pub readonly facts: Facts, pub readonly children: List<Item> }
+  claim @facts.total == @facts.own + @children.sum(child => child.facts.total)
+  claim every i, a in @children {
+    every j, b in @children { i == j or a.facts.key != b.facts.key }
+  }
+
+// `entries` is the file or folder at `path`, and all that's below it. `is_tiny` is asked about each
+// item, with its path and its total.
+pub fn gather(entries: [Entry], path: Str, is_tiny: fn(Str, ByteCount) -> Bool) -> Item {
+  require not entries.is_empty()
+
+  // Merging loses no byte, and invents none.
+  claim result.facts.total == entries.sum(entry => entry.bytes)
+  claim result.facts.key == :named(entries[0].name)
+
+  top = entries[0]
+  var children = List<Item>(), merged = no_small_items(path), start = 1
+  while start < entries.size {
+    invariant 1 <= start <= entries.size
+    invariant merged.key is :small_items and merged.own == merged.total
+    invariant merged.entry_count > 0 or merged.total == 0
+    invariant every child in children { child.facts.key is :named(_) }
+    invariant every i, a in children {
+      every j, b in children { i == j or a.facts.key != b.facts.key }
+    }
+
+    invariant top.bytes + children.sum(child => child.facts.total) + merged.total
+      == entries[..start].sum(entry => entry.bytes)
+
+    end = end_of_subtree(entries, start)
+    subtree = entries[start..end]
+    name = entries[start].name
+    inner_path = if path.is_empty() { copy name } else { "{path}/{name}" }
+
+    // A damaged or changing folder can list a name twice, but a plan has one slot for each name.
+    if top.depth >= deepest_level
+        or is_tiny(inner_path, subtree.sum(entry => entry.bytes))
+        or children.any(child => child.facts.key == :named(name)) {
+      merged.absorb(subtree)
+    } else {
+      children.push(gather(subtree, inner_path, is_tiny))
+    }
+
+    start = end
+  }
+
+  if merged.entry_count > 0 { children.push(Item { facts: merged, children: [] }) }
+
+  facts = Facts {
+    key: :named(top.name),
+    path,
+    is_folder: top.kind is :folder,
+    own: top.bytes,
+    total: entries.sum(entry => entry.bytes),
+    entry_count: entries.size,
+    gaps: gaps_in(entries[..1]),
+    is_incomplete: has_unreadable(entries),
+  }
+
+  Item { facts, children }
+}
+
+fn end_of_subtree(entries: [Entry], start: Size) -> Size {
+  require start < entries.size
+  claim start < result <= entries.size
+
+  var end = start + 1
+  while end < entries.size and entries[end].depth > entries[start].depth { end += 1 }
+  end
+}
+
+fn no_small_items(path: Str) -> Facts {
+  Facts {
+    key: :small_items,
+    path,
+    is_folder: false,
+    own: 0,
+    total: 0,
+    entry_count: 0,
+    gaps: [],
+    is_incomplete: false,
+  }
+}
+
+fn Facts.absorb(edit self, entries: [Entry]) {
+  @total += entries.sum(entry => entry.bytes)
+  @own = @total
+  @entry_count += entries.size
+  @gaps.append(gaps_in(entries))
+  if has_unreadable(entries) { @is_incomplete = true }
+}
+
+fn gaps_in(entries: [Entry]) -> List<Gap> { entries.filter_map(entry => entry.gap?.value) }
+
+fn has_unreadable(entries: [Entry]) -> Bool {
+  entries.any(entry => entry.gap is some(gap) and gap.value.cause is :unreadable(_))
+}

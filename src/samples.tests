@@ -1,0 +1,67 @@
+// Surveys for tests to share.
+import ./survey { Entry, Gap }
+
+// The survey of a tree that has these files, with their sizes, and the folders on their paths. A
+// path that ends in `?` is a folder that can't be read.
+pub fn survey_of(files: [(Text, Int)]) -> List<Entry> {
+  var entries: List<Entry> = [Entry { name: "", depth: 0, kind: :folder, bytes: 0 }]
+  var listed = Set<Text>()
+  for (path, bytes) in files.sorted_by(((path, _)) => path.replace("/", "\u{1}")) {
+    names = path.split('/').list()
+    for at, name in names {
+      so_far = names[..at + 1].join("/")
+      if listed.has(so_far) { continue }
+
+      var entry = Entry { name, depth: at + 1, kind: :folder, bytes: 0 }
+      if so_far == path {
+        entry.bytes = bytes
+        if name.ends_with("?") {
+          entry.gap = Box.of(Gap { path, cause: :unreadable(:denied) })
+        } else {
+          entry.kind = :file
+        }
+      }
+
+      listed.add(so_far)
+      entries.push(entry)
+    }
+  }
+
+  entries
+}
+
+// A file for a generated tree. There are few names, so two trees have many in common, and sizes
+// range from nothing to terabytes.
+pub data SampleFile {
+  folders: Folders,
+  number: FileNumber,
+  is_unreadable: Bool,
+  size: u8,
+  scale: Scale,
+}
+
+pub type FolderName = a | b | c
+pub type Folders = List<FolderName> where it.size <= 3
+pub type FileNumber = Int where 0 <= it < 12
+
+pub table Scale | bytes: Int {
+  block         | 512
+  small         | 1 << 26
+  medium        | 1 << 28
+  large         | 1 << 30
+  huge          | 1 << 35
+}
+
+pub fn generated(files: [SampleFile]) -> List<Entry> {
+  var entries = survey_of(files.map(file => {
+    folders = file.folders.map(folder => "{folder.name}/").join("")
+    ending = if file.is_unreadable { "?" } else { "" }
+    ("{folders}{file.number}{ending}", file.scale.bytes * file.size)
+  }))
+
+  for edit entry in entries {
+    if entry.kind is :folder { entry.bytes += 4096 }
+  }
+
+  entries
+}
