@@ -57,12 +57,10 @@ pub fn Rect.split(self, axis: Axis, share: Int, whole: Int) -> (Rect, Rect) {
   claim @contains(result.0) and @contains(result.1) and result.0.is_apart_from(result.1)
   claim result.0.area() + result.1.area() == @area()
 
-  // The cut is less than one unit from its exact place.
-  claim if whole > 0 {
-    0 <= @length(axis) * share - result.0.length(axis) * whole < whole
-  }
+  // The cut is within half a unit of its exact place.
+  claim 2 * (@length(axis) * share - result.0.length(axis) * whole).abs() <= whole
 
-  length = if whole == 0 { 0 } else { @length(axis).mul_div(share, whole, :floor) else never }
+  length = if whole == 0 { 0 } else { @length(axis).mul_div(share, whole, :half_up) else never }
   match axis {
     :side_by_side => (Rect { ..self, right: @left + length }, Rect { ..self, left: @left + length })
     :stacked => (Rect { ..self, bottom: @top + length }, Rect { ..self, top: @top + length })
