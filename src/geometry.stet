@@ -20,6 +20,7 @@ pub fn Rect.of_pixels(width: Int, height: Int) -> Rect {
 pub fn Rect.width(self) -> Coordinate { @right - @left }
 pub fn Rect.height(self) -> Coordinate { @bottom - @top }
 pub fn Rect.area(self) -> Int { @width() * @height() }
+pub fn Rect.center(self) -> (Int, Int) { ((@left + @right) / 2, (@top + @bottom) / 2) }
 
 pub fn Rect.contains(self, inner: Rect) -> Bool {
   @left <= inner.left and inner.right <= @right and @top <= inner.top and inner.bottom <= @bottom

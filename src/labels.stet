@@ -7,7 +7,8 @@ import ./survey { Gap }
 
 pub const font_size = 11 * px
 pub const line_height = 14 * px
-pub const padding = 2 * px
+pub const to_baseline = 4 * px  // from the middle of a line
+const padding = 2 * px
 const column_width = 67  // a little over 0.6 of the font's size
 
 // Fewer columns than this say nothing.
@@ -15,7 +16,7 @@ const least_columns = 3
 
 pub fn name_of(facts: Facts) -> Text {
   :named(name) = facts.key else return facts.entry_count.with_noun("small item", "small items")
-  printf.replace_control_chars(name)
+  printf.replace_control_chars(name) + if facts.is_folder { "/" } else { "" }
 }
 
 // What couldn't be read is a question mark, and never a number.
@@ -24,8 +25,12 @@ pub fn size_of(facts: Facts) -> Text {
   if facts.is_incomplete { "{size} + ?" } else { size }
 }
 
+pub fn show_path(path: Str) -> Text {
+  if path.is_empty() { "." } else { printf.replace_control_chars(path) }
+}
+
 pub fn describe_gap(gap: Gap) -> Text {
-  path = if gap.path.is_empty() { "." } else { printf.replace_control_chars(gap.path) }
+  path = show_path(gap.path)
   match gap.cause {
     :unreadable(reason) => "{path}: size unknown, couldn't be read ({reason})"
     :other_file_system => "{path}: another file system, not entered"
