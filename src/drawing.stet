@@ -7,6 +7,7 @@ import xxh
 import ./geometry { Rect, px }
 import ./items { Facts }
 import ./labels { Label, Tab, font_size, line_height, to_baseline }
+import ./markers
 import ./tiles { Tile }
 
 const margin = 12 * px
@@ -17,8 +18,10 @@ const heading_columns = 120
 pub fn draw(top: Tile, title: Str) -> Text {
   name = printf.replace_control_chars(title)
   heading = "{unicode.truncate_start(name, heading_columns)} · {labels.size_of(top.facts)}"
+  pins = markers.place(top)
+  key = markers.key(pins, top.rect.width())
   width = top.rect.width() + 2 * margin
-  height = heading_height + top.rect.height() + margin
+  height = heading_height + top.rect.height() + key.size * markers.row_height + margin
   picture: Html = """
     <svg xmlns="http://www.w3.org/2000/svg" width="{width / px}" height="{height / px}"
       viewBox="0 0 {width} {height}" font-size="{font_size}" fill="#1d2430"
@@ -30,6 +33,8 @@ pub fn draw(top: Tile, title: Str) -> Text {
     <g id="tiles" stroke="#fff" stroke-width="{px}">{shapes(top)}</g>
     <g pointer-events="none" fill="none" stroke="#1d2430">{outlines(top)}</g>
     <g pointer-events="none" text-anchor="middle">{top.children.map(tile => words(tile, []))}</g>
+    <g id="markers">{pins.map(marker => marker.draw())}</g>
+    <g transform="translate(0 {top.rect.bottom})">{key}</g>
     </g>
     </svg>
 

@@ -2,6 +2,7 @@
 import cli
 import io
 import ./drawing
+import ./labels
 import ./survey { Scope }
 import ./tiles
 
@@ -16,6 +17,11 @@ Options is cli.Cli { folder as "FOLDER", map as "MAP" }
 
 fn run(options: Options) {
   entries = survey.walk(options.folder.path(), Scope { crosses_mounts: options.cross_mounts })
+  for entry in entries {
+    gap = entry.gap else continue
+    io.print_error("diskmap: {labels.describe_gap(gap.value)}")
+  }
+
   title = io.real_path(options.folder.path())
   io.save(options.map.path(), drawing.draw(tiles.lay_out(entries), title))
 }

@@ -1,4 +1,5 @@
 // These tests run the real main on a simulated machine.
+import file_details
 import server/scenarios { CommandResult, read_file, run_command, write_file }
 
 fn write_kib(path: Str, kib: Int) { write_file(path, List.filled(kib * 1024, u8(1))) }
@@ -44,5 +45,19 @@ test "each kind of failure has its exit code" with scenarios {
     expect run_command("home nowhere/map.svg").exit_code == 1
     expect run_command("home").exit_code == 2
     expect read_file("map.svg") is none
+  })
+}
+
+test "an unreadable folder is marked and reported, and its contents aren't counted" with scenarios {
+  with_tree(() => {
+    file_details.chmod("home/photos", 0)
+    outcome = run_command("home map.svg")
+    expect outcome == CommandResult {
+      stderr: "diskmap: photos: size unknown, couldn't be read (access is denied)\n",
+    }
+
+    map = read_file("map.svg") else panic("no map was written")
+    expect map.contains("<title>photos: size unknown") and map.contains("<circle")
+    expect map.contains("/here/home · 472.0 KiB + ?")  // Each of three folders takes 4 KiB.
   })
 }

@@ -4,9 +4,10 @@ set -eu
 
 die() { echo "$1"; exit 1; }
 fill() { head -c "$2" /dev/urandom > "$1"; }
+total_of() { grep -o -m 1 'data-total="[0-9]*"' "$1" | tr -dc 0-9; }
 
 expect_same_total_as_du() {
-  total=$(grep -o -m 1 'data-total="[0-9]*"' "$2" | tr -dc 0-9)
+  total=$(total_of "$2")
   expected=$(du -sxB1 "$1" | cut -f 1)
   [ "$total" = "$expected" ] || die "$2 has $total bytes, but du says $expected"
 }
@@ -22,3 +23,26 @@ mkfifo tree/pipe
 sync tree/music/song tree/photos/2026/cat tree/odd*
 "$PROGRAM" tree map.svg
 expect_same_total_as_du tree map.svg
+
+# Root may read anything, so it runs the program without that right.
+bound_by_modes() {
+  if [ "$(id -u)" = 0 ]; then
+    setpriv --bounding-set=-dac_override,-dac_read_search "$@"
+  else
+    "$@"
+  fi
+}
+
+mkdir -p shared/locked shared/names-only
+fill shared/locked/secret 900K
+fill shared/names-only/secret 900K
+chmod 0 shared/locked
+chmod 444 shared/names-only
+trap 'chmod 755 shared/locked shared/names-only' EXIT
+bound_by_modes "$PROGRAM" shared shared.svg 2> warnings
+for name in locked names-only; do
+  grep -q "$name: size unknown" shared.svg || die "$name has no marker"
+  grep -q "$name: size unknown" warnings || die "$name wasn't reported"
+done
+seen=$(bound_by_modes du -sB1 shared 2> /dev/null | cut -f 1)
+[ "$(total_of shared.svg)" = "$seen" ] || die "the total isn't the $seen bytes that can be seen"

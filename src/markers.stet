@@ -1,0 +1,91 @@
+// Marks the gaps in a survey. A marker is a numbered pin of a fixed size that lies over the map, so
+// it takes no area from anything and suggests no amount. A key below the map names the folders.
+import markup
+import unicode
+import ./geometry { Rect, px }
+import ./labels { to_baseline }
+import ./survey { Gap }
+import ./tiles { Tile }
+
+const diameter = 18 * px
+pub const row_height = 20 * px
+
+// A marker's tooltip has all of its folders.
+const most_rows_per_marker = 8
+
+// All the gaps of one tile.
+pub data Marker { number: Int, rect: Rect, gaps: List<Gap> }
+
+pub fn place(top: Tile) -> List<Marker> {
+  var markers = List<Marker>()
+  add_markers(edit markers, top, top.rect)
+  markers
+}
+
+// `outer` is the nearest folder that has room for a marker, since the tile may have no area at all.
+fn add_markers(edit markers: List<Marker>, tile: Tile, outer: Rect) {
+  room = if min(tile.rect.width(), tile.rect.height()) >= diameter { tile.rect } else { outer }
+  if not tile.facts.gaps.is_empty() {
+    gaps = tile.facts.gaps.sorted_by(gap => gap.cause is :other_file_system)
+    markers.push(Marker {
+      number: markers.size + 1,
+      rect: free_spot(tile.rect, room, markers),
+      gaps,
+    })
+  }
+
+  for child in tile.children { add_markers(edit markers, child, room) }
+}
+
+// Returns a spot in `room` that's near the tile's bottom right corner. It only covers another
+// marker if the room is full.
+fn free_spot(tile: Rect, room: Rect, taken: [Marker]) -> Rect {
+  var spots = List<Rect>()
+  for up in 0..=room.height() - diameter by diameter / 2 {
+    for back in 0..=room.width() - diameter by diameter / 2 {
+      (right, bottom) = (room.right - back, room.bottom - up)
+      spots.push(Rect { left: right - diameter, top: bottom - diameter, right, bottom })
+    }
+  }
+
+  spots.sort_by_int(spot => (spot.right - tile.right).abs() + (spot.bottom - tile.bottom).abs())
+  spots.first_where(spot => taken.all(marker => marker.rect.is_apart_from(spot))) else spots[0]
+}
+
+pub fn Marker.draw(self) -> Html {
+  (x, y) = @rect.center()
+  tooltip = @gaps.map(labels.describe_gap).join("\n")
+  "\n<g transform='translate({x} {y})'><title>{tooltip}</title>{@pin()}</g>"
+}
+
+fn Marker.pin(self) -> Html {
+  fill: Literal = if @gaps.any(gap => gap.cause is :unreadable(_)) { "#c8102e" } else { "#667085" }
+  """
+    <circle r="{diameter / 2}" fill="{fill}" stroke="#fff" stroke-width="{px}"/><text
+      y="{to_baseline}" text-anchor="middle" font-weight="bold" fill="#fff">{@number}</text>
+    """
+}
+
+// The rows of the key, each `row_height` below the one before.
+pub fn key(markers: [Marker], width: Int) -> List<Html> {
+  indent = diameter + 6 * px
+  columns = labels.columns_in(width - indent)
+  var rows = List<Html>()
+  for marker in markers {
+    var lines = marker.gaps.first_items(most_rows_per_marker).map(labels.describe_gap)
+    if lines.size < marker.gaps.size {
+      lines.push("and {(marker.gaps.size - lines.size).with_commas()} more")
+    }
+
+    for at, line in lines {
+      pin: Html = if at == 0 { marker.pin() } else { "" }
+      rows.push("""
+
+        <g transform="translate({diameter / 2} {(rows.size + 1) * row_height})">{pin}<text
+          x="{indent - diameter / 2}" y="{to_baseline}">{unicode.truncate_start(line, columns)}</text></g>
+        """)
+    }
+  }
+
+  rows
+}

@@ -1,0 +1,23 @@
+import ./samples { SampleFile, survey_of }
+
+test "every unreadable folder has one marker, on the page" (files: List<SampleFile>) {
+  entries = samples.generated(files)
+  markers = place(tiles.lay_out(entries))
+  expect markers.all(marker => tiles.page.contains(marker.rect))
+  expect markers.flat_map(marker => marker.gaps.map(gap => gap.path)).sorted()
+    == entries.filter_map(entry => entry.gap?.value.path).sorted()
+}
+
+test "markers that would meet in a corner stand apart, inside their folder" {
+  top = tiles.lay_out(survey_of([("a/b/big", 900), ("a/b/x?", 0), ("a/y?", 0), ("c", 800)]))
+  [first, second] = place(top) else panic("there are two markers")
+  expect first.rect.is_apart_from(second.rect)
+  expect top.children[0].rect.contains(first.rect) and top.children[0].rect.contains(second.rect)
+}
+
+test "the key sums up a long list, and the tooltip has all of it" {
+  markers = place(tiles.lay_out(survey_of(List.filled_by(30, at => ("{10 + at}?", 0)))))
+  rows = key(markers, tiles.page.width())
+  expect rows.size == 9 and rows[8].text().contains("and 22 more")
+  expect markers[0].draw().text().contains("39?: size unknown")
+}
