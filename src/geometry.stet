@@ -40,6 +40,13 @@ pub fn Rect.shared_area(self, other: Rect) -> Int {
   if width > 0 and height > 0 { width * height } else { 0 }
 }
 
+// The distance across plus the distance down, which is 0 for rectangles that touch.
+pub fn Rect.gap_to(self, other: Rect) -> Int {
+  across = max(@left, other.left) - min(@right, other.right)
+  down = max(@top, other.top) - min(@bottom, other.bottom)
+  max(across, 0) + max(down, 0)
+}
+
 pub fn Rect.length(self, axis: Axis) -> Coordinate {
   match axis {
     :side_by_side => @width()

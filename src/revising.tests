@@ -1,0 +1,72 @@
+const page = Rect.of_pixels(1440, 810)
+
+// Slots named a, b, c and so on. A size of 0 leaves its letter out.
+fn lettered(sizes: [Int]) -> List<Slot> {
+  List
+    .filled_by(sizes.size, at => Slot { key: :named("{Char(u8(97 + at))}"), bytes: sizes[at] })
+    .filter(slot => slot.bytes > 0)
+}
+
+// Writes `|` for side by side, and `/` for stacked.
+fn shape(plan: Plan) -> Text {
+  match plan {
+    :slot(slot) => if slot.key is :named(name) { name } else { "*" }
+    :cut(cut) => {
+      sign = if cut.axis is :stacked { "/" } else { "|" }
+      "({shape(cut.first.value)}{sign}{shape(cut.second.value)})"
+    }
+  }
+}
+
+// The plan's shape among just these slots.
+fn shape_among(plan: Plan, slots: [Slot]) -> Text? {
+  shape(try resize(plan, Map.of(slots, slot => (slot.key, slot.bytes))))
+}
+
+fn shape_after(sizes: [Int]) -> Text {
+  first = revise(none, lettered([30, 26, 24, 20]), page)
+  expect shape(first) == "((a/b)|(c/d))"
+  shape(revise(first, lettered(sizes), page))
+}
+
+test "slots keep their places when their order of size changes" {
+  expect shape_after([10, 20, 30, 200]) == "((a/b)|(c/d))"
+}
+
+test "a removed slot leaves its place to its neighbor" {
+  expect shape_after([30, 0, 24, 20]) == "(a|(c/d))"
+}
+
+test "a renamed slot stays where it was" {
+  expect shape_after([30, 0, 24, 20, 26]) == "((a/e)|(c/d))"
+}
+
+test "a large download squeezes the rest without rearranging it" {
+  expect shape_after([30, 26, 24, 20, 300]) == "(((a/b)|(c/d))|e)"
+}
+
+// One survey of a folder. Sizes are cubed, so that they differ widely.
+type Sizes = List<u8> where it.size <= 20
+
+fn slots_for(sizes: Sizes) -> List<Slot> {
+  lettered(sizes.map(size => Int(size).pow(3))) + [Slot { key: :own_bytes, bytes: 1 }]
+}
+
+test "a revised plan has just the new slots, and revising it again changes nothing" (
+  surveys: List<Sizes>,
+) {
+  var previous: Plan? = none
+  for sizes in surveys {
+    slots = slots_for(sizes)
+    plan = revise(previous, slots, page)
+    expect plan.slots().size == slots.size and slots.all(slot => plan.slots().has(slot))
+    expect revise(plan, slots, page) == plan
+    previous = plan
+  }
+}
+
+test "slots that stay are on the same sides of each other" (earlier: Sizes, later: Sizes) {
+  before = revise(none, slots_for(earlier), page)
+  after = revise(before, slots_for(later), page)
+  expect shape_among(after, slots_for(earlier)) == shape_among(before, slots_for(later))
+}
