@@ -1,20 +1,87 @@
 // Carries one folder's plan over to a new survey, moving as little as it can.
-import ./geometry { Axis, Rect }
+import ./geometry { Axis, Rect, px }
+import ./labels { line_height }
 import ./plans { ByteCount, Key, Placed, Plan, Slot, join }
+
+// A slot with less area than this needs no label, whatever its shape.
+const least_labeled_area = 1000 * px * px
+
+// The most `cost` that's worth paying to make room for one label.
+const label_worth = 60_000 * px * px
 
 // Returns a plan for exactly these slots, whose keys all differ.
 pub fn revise(previous: Plan?, slots: [Slot], rect: Rect) -> Plan {
-  before = previous else return plans.by_size(slots, rect)
-  sizes = Map.of(slots, slot => (slot.key, slot.bytes))
-  kept = resize(before, sizes) else return plans.by_size(slots, rect)
+  // Nothing is left over for the next survey to redraw.
+  claim redraw_thin(result, rect) is none
 
-  known = Set.of(before.slots().map(slot => slot.key))
+  var plan = if previous is some(before) {
+    carry_over(before, slots, rect)
+  } else {
+    plans.by_size(slots, rect)
+  }
+
+  loop {
+    decreases thin_count(plan, rect)
+
+    plan = redraw_thin(plan, rect) else return plan
+  }
+}
+
+fn carry_over(before: Plan, slots: [Slot], rect: Rect) -> Plan {
+  kept = resize(before, sizes_of(slots)) else return plans.by_size(slots, rect)
+  known = sizes_of(kept.slots())
   newcomers = slots.filter(slot => not known.has(slot.key))
   if newcomers.is_empty() { return kept }
 
   cheapest(insertions(kept, newcomers, rect), rect, before.place(rect))
     else panic("there is always a place")
 }
+
+fn is_too_thin(placed: Placed) -> Bool {
+  rect = placed.rect
+  placed.key is not :own_bytes
+    and rect.area() >= least_labeled_area
+    and min(rect.width(), rect.height()) < line_height
+}
+
+fn thin_count(plan: Plan, rect: Rect) -> Int { plan.place(rect).count(is_too_thin) }
+
+// Redraws the smallest regions in which that helps, or returns none if it helps nowhere.
+fn redraw_thin(plan: Plan, rect: Rect) -> Plan? {
+  // This holds of every region, since the function calls itself on each.
+  claim if not plan.place(rect).any(is_too_thin) { result is none }
+  claim if result is some(redrawn) { thin_count(redrawn, rect) < thin_count(plan, rect) }
+
+  :cut(cut) = plan else return none
+  thin = thin_count(plan, rect)
+  if thin == 0 { return none }
+
+  (first_rect, second_rect) = cut.split(rect)
+  first = redraw_thin(cut.first.value, first_rect) else cut.first.value
+  second = redraw_thin(cut.second.value, second_rect) else cut.second.value
+  in_parts = join(cut.axis, first, second)
+  if thin_count(in_parts, rect) < thin { return in_parts }
+
+  places = plan.place(rect)
+  helpful = redrawings(plan, rect).filter(other => thin_count(other, rect) < thin)
+  best = try cheapest(helpful, rect, places)
+  if cost(best.place(rect), places) < cost(places, places) { best } else { none }
+}
+
+// The region with new cuts, and with just its thin slots moved to each other place in it.
+fn redrawings(plan: Plan, rect: Rect) -> List<Plan> {
+  slots = plan.slots()
+  var found: List<Plan> = [plans.in_order(slots, rect), plans.by_size(slots, rect)]
+
+  thin = Set.of(plan.place(rect).filter(is_too_thin).map(placed => placed.key))
+  if resize(plan, sizes_of(slots.filter(slot => not thin.has(slot.key)))) is some(others) {
+    found.append(insertions(others, slots.filter(slot => thin.has(slot.key)), rect))
+  }
+
+  found
+}
+
+fn sizes_of(slots: [Slot]) -> Map<Key, ByteCount> { Map.of(slots, slot => (slot.key, slot.bytes)) }
 
 // Gives each slot its new size. One that has none is dropped, and its neighbor takes its place.
 fn resize(plan: Plan, sizes: Map<Key, ByteCount>) -> Plan? {
@@ -57,10 +124,10 @@ fn cheapest(choices: [Plan], rect: Rect, earlier: [Placed]) -> read Plan? {
 
 // How much these places would bother a reader who knew the `earlier` ones, as an area. It counts
 // the ground that each slot didn't cover before, the gaps that open between slots that were next to
-// each other, and a little for shapes that are long and narrow.
+// each other, the labels that are lost, and a little for shapes that are long and narrow.
 fn cost(places: [Placed], earlier: [Placed]) -> Int {
   rects = Map.of(places, placed => (placed.key, placed.rect))
-  var total = places.sum(placed => stretch(placed.rect))
+  var total = places.count(is_too_thin) * label_worth + places.sum(placed => stretch(placed.rect))
   var neighbor: (Rect, Rect)? = none
   for Placed { key, rect: before } in earlier {
     after = rects.get(key) else continue

@@ -19,9 +19,7 @@ fn shape(plan: Plan) -> Text {
 }
 
 // The plan's shape among just these slots.
-fn shape_among(plan: Plan, slots: [Slot]) -> Text? {
-  shape(try resize(plan, Map.of(slots, slot => (slot.key, slot.bytes))))
-}
+fn shape_among(plan: Plan, slots: [Slot]) -> Text? { shape(try resize(plan, sizes_of(slots))) }
 
 fn shape_after(sizes: [Int]) -> Text {
   first = revise(none, lettered([30, 26, 24, 20]), page)
@@ -65,8 +63,29 @@ test "a revised plan has just the new slots, and revising it again changes nothi
   }
 }
 
-test "slots that stay are on the same sides of each other" (earlier: Sizes, later: Sizes) {
+test "slots that stay are on the same sides of each other, unless one would be too thin" (
+  earlier: Sizes,
+  later: Sizes,
+) {
   before = revise(none, slots_for(earlier), page)
-  after = revise(before, slots_for(later), page)
-  expect shape_among(after, slots_for(earlier)) == shape_among(before, slots_for(later))
+  carried = carry_over(before, slots_for(later), page)
+  expect shape_among(carried, slots_for(earlier)) == shape_among(before, slots_for(later))
+  if thin_count(carried, page) == 0 { expect revise(before, slots_for(later), page) == carried }
+}
+
+test "a region is redrawn just when it's under 14 pixels, and the rest is left alone" {
+  expect shape_after([7960, 140, 4000, 4100]) == "((a/b)|(c/d))"
+  expect shape_after([100, 100, 10_000, 10_000]) == "((a/b)|(c/d))"
+  expect shape_after([7961, 139, 100, 100]) == "((a|b)|(c/d))"
+  expect shape_after([7960, 140, 100, 100]) == "((a/b)|(c/d))"
+}
+
+test "a sliver beside a giant moves in with slots of its own size" {
+  first = revise(none, lettered([30, 26, 24, 20]), page)
+  slots = lettered([9000, 30, 300, 300])
+  expect thin_count(carry_over(first, slots, page), page) == 1
+
+  plan = revise(first, slots, page)
+  expect thin_count(plan, page) == 0
+  expect shape_among(plan, lettered([1, 0, 1, 1])) == "(a|(c/d))"
 }
