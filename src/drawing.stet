@@ -42,13 +42,10 @@ pub fn draw(top: Tile, title: Str) -> Text {
   picture.xml()
 }
 
-// A folder that has nothing but small items is drawn as one piece, under its own name.
-fn is_open(tile: Tile) -> Bool { tile.children.any(child => child.facts.key is :named(_)) }
-
 // Groups nest as the folders do, and carry exact byte counts for other programs to read.
 fn shapes(tile: Tile) -> Html {
   facts = tile.facts
-  shows_children = is_open(tile) or facts.path.is_empty()
+  shows_children = tile.is_open() or facts.path.is_empty()
   inner: List<Html> = if shows_children { tile.children.map(shapes) } else { [] }
   own = if shows_children { facts.own } else { facts.total }
   """
@@ -75,7 +72,7 @@ fn tooltip(facts: Facts) -> Text {
 // Outer folders get heavier lines.
 fn outlines(top: Tile) -> List<Html> {
   var lines = List<Html>()
-  top.visit_all((tile, level) => if level == 0 or is_open(tile) {
+  top.visit_all((tile, level) => if level == 0 or tile.is_open() {
     Rect { left, top: upper, right, bottom } = tile.rect
     weight = max(2 * px / max(level, 1), px / 2)
     lines.push("\n<path d='M{left} {upper}H{right}V{bottom}H{left}Z' stroke-width='{weight}'/>")
@@ -86,7 +83,7 @@ fn outlines(top: Tile) -> List<Html> {
 
 // `tabs` are those of the folders around the tile.
 fn words(tile: Tile, tabs: [Rect]) -> Html {
-  if not is_open(tile) {
+  if not tile.is_open() {
     return label_text(labels.label_for(tile.facts, tile.rect, tabs) else return "")
   }
 

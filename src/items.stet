@@ -50,7 +50,7 @@ pub fn gather(entries: [Entry], path: Str, is_tiny: fn(Str, ByteCount) -> Bool) 
     end = end_of_subtree(entries, start)
     subtree = entries[start..end]
     name = entries[start].name
-    inner_path = if path.is_empty() { copy name } else { "{path}/{name}" }
+    inner_path = survey.path_in(path, name)
 
     // A damaged or changing folder can list a name twice, but a plan has one slot for each name.
     if top.depth >= deepest_level

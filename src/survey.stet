@@ -25,6 +25,11 @@ pub data Entry { name: Text, depth: Int, kind: Kind, bytes: ByteCount, gap: Box<
 // `left_out` is a file to pass over.
 pub data Scope { crosses_mounts: Bool = false, left_out: FileId? = none }
 
+// Paths are relative to the top folder, whose own is empty.
+pub fn path_in(folder: Str, name: Str) -> Text {
+  if folder.is_empty() { name } else { "{folder}/{name}" }
+}
+
 pub fn file_id(metadata: Metadata) -> FileId {
   FileId { device: metadata.device, inode: metadata.inode }
 }

@@ -1,12 +1,15 @@
 // Gives each item its rectangle. Folders have no margins, so the whole map has one scale.
 import ./geometry { Rect, px }
 import ./items { Facts, Item }
+import ./layouts { Layout }
 import ./plans { Plan, Slot }
+import ./revising
 import ./survey { Entry }
 
 pub const page = Rect.of_pixels(1440, 810)
 
-// An item that would cover less than this is merged.
+// An item that would cover less than this is merged. One that already has a rectangle keeps it
+// down to half as much, so that items near the limit don't come and go.
 const least_area = 2400 * px * px
 
 pub type Tile {
@@ -21,25 +24,30 @@ pub type Tile {
   }
   claim @facts.total == @facts.own + @children.sum(child => child.facts.total)
 
-pub fn lay_out(entries: [Entry]) -> Tile {
+pub fn lay_out(entries: [Entry], previous: Layout = Layout {}) -> Tile {
   claim result.rect == page and result.facts.total == entries.sum(entry => entry.bytes)
 
   total = entries.sum(entry => entry.bytes)
   least_bytes =
     total.mul_div(least_area, page.area(), :ceiling) else panic("a share of an Int fits")
-  top = items.gather(entries, "", (_, bytes) => bytes == 0 or bytes < least_bytes)
-  place(top, page)
+  drawn = previous.drawn_paths()
+  top = items.gather(entries, "", (path, bytes) => is_tiny(bytes, least_bytes, drawn.has(path)))
+  place(top, page, previous)
 }
 
-fn place(item: Item, rect: Rect) -> Tile {
+fn is_tiny(bytes: Int, least_bytes: Int, was_drawn: Bool) -> Bool {
+  bytes == 0 or bytes < if was_drawn { least_bytes.ceil_div(2) } else { least_bytes }
+}
+
+fn place(item: Item, rect: Rect, previous: Layout) -> Tile {
   claim result.rect == rect and result.facts.total == item.facts.total
 
-  plan = plans.by_size(slots_of(item), rect)
+  plan = revising.revise(previous.plans.get(item.facts.path), slots_of(item), rect)
   placed = plan.place(rect)
   var children = List<Tile>()
   for child in item.children {
     spot = placed.first_where(one => one.key == child.facts.key) else panic("each child has a slot")
-    children.push(place(child, spot.rect))
+    children.push(place(child, spot.rect, previous))
   }
 
   Tile { facts: item.facts, rect, plan, children }
@@ -55,4 +63,16 @@ fn slots_of(item: Item) -> List<Slot> {
 pub fn Tile.visit_all(self, level: Int = 0, visit: fn(Tile, Int)) {
   visit(self, level)
   for child in @children { child.visit_all(level + 1, visit) }
+}
+
+// A folder that has nothing but small items is drawn as one piece, under its own name.
+pub fn Tile.is_open(self) -> Bool { @children.any(child => child.facts.key is :named(_)) }
+
+pub fn Tile.layout(self) -> Layout {
+  var layout = Layout {}
+  @visit_all((tile, _) => if not tile.children.is_empty() {
+    layout.plans[tile.facts.path] = tile.plan
+  })
+
+  layout
 }

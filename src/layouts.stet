@@ -1,0 +1,71 @@
+// What one survey leaves for the next, and how that's saved.
+import bytes { Bytes }
+import codec
+import ./geometry { Axis }
+import ./plans { Plan, Slot }
+import ./survey
+
+// More than fit on a page. It keeps a forged map from making the program recurse without end.
+const most_slots = 1000
+
+// The plan of each folder that was drawn, by its path.
+pub data Layout { plans: Map<Text, Plan> = Map() }
+
+// A plan is saved in postfix order, since it can nest deeper than the format allows.
+type Step = slot(Slot) | join(Axis)
+data SavedLayout { plans: Map<Text, List<Step>> }
+
+SavedLayout is Bytes { is_saved = true }
+
+// The files and folders that had rectangles of their own.
+pub fn Layout.drawn_paths(self) -> Set<Text> {
+  var paths = Set<Text>()
+  for folder, plan in @plans {
+    for slot in plan.slots() {
+      if slot.key is :named(name) { paths.add(survey.path_in(folder, name)) }
+    }
+  }
+
+  paths
+}
+
+pub fn Layout.encode(self) -> Text {
+  saved = SavedLayout { plans: Map.of_pairs(@plans.map((path, plan) => (path, steps_of(plan)))) }
+  codec.base64(bytes.encode(saved))
+}
+
+pub fn decode(text: Str) -> Layout? {
+  saved = try bytes.try_decode<SavedLayout>(try codec.from_base64(text))
+  var layout = Layout {}
+  for path, steps in saved.plans { layout.plans[path] = try plan_of(steps) }
+  layout
+}
+
+fn steps_of(plan: Plan) -> List<Step> {
+  match plan {
+    :slot(slot) => [:slot(slot)]
+    :cut(cut) => steps_of(cut.first.value) + steps_of(cut.second.value) + [Step.join(cut.axis)]
+  }
+}
+
+fn plan_of(steps: [Step]) -> Plan? {
+  var stack = List<Plan>(), keys = Set<plans.Key>(), total = 0
+  for step in steps {
+    match step {
+      :slot(slot) => {
+        if keys.has(slot.key) or keys.size == most_slots { return none }
+
+        keys.add(slot.key)
+        total = try total.checked_add(slot.bytes)
+        stack.push(:slot(slot))
+      }
+      :join(axis) => {
+        second = try stack.pop()
+        first = try stack.pop()
+        stack.push(plans.join(axis, first, second))
+      }
+    }
+  }
+
+  if stack.size == 1 { stack.pop() } else { none }
+}

@@ -1,0 +1,20 @@
+fn slot(name: Str, size: Int = 1) -> Step { :slot(Slot { key: :named(name), bytes: size }) }
+
+test "steps that aren't a plan are refused" {
+  join = Step.join(:stacked)
+  expect plan_of([slot("a"), slot("b"), join]) is not none
+  expect plan_of([]) is none
+  expect plan_of([slot("a"), join]) is none
+  expect plan_of([slot("a"), slot("b")]) is none
+  expect plan_of([slot("a"), slot("a"), join]) is none
+  expect plan_of([slot("a", Int.max_value()), slot("b"), join]) is none
+}
+
+test "the deepest possible plan reads back, and a larger one is refused" {
+  var steps: List<Step> = [slot("0")]
+  for at in 1..most_slots { steps.append([slot("{at}"), :join(:stacked)]) }
+
+  layout = Layout { plans: Map.of_pairs([("a", plan_of(steps) else panic("it's a plan"))]) }
+  expect decode(layout.encode()) == layout
+  expect plan_of(steps + [slot("more"), :join(:stacked)]) is none
+}
