@@ -23,9 +23,9 @@ pub fn draw(top: Tile, title: Str) -> Text {
   width = top.rect.width() + 2 * margin
   height = heading_height + top.rect.height() + key.size * markers.row_height + margin
   picture: Html = """
-    <svg xmlns="http://www.w3.org/2000/svg" width="{width / px}" height="{height / px}"
-      viewBox="0 0 {width} {height}" font-size="{font_size}" fill="#1d2430"
-      font-family="DejaVu Sans Mono, Liberation Mono, monospace">
+    <svg class="diskmap" xmlns="http://www.w3.org/2000/svg"
+      width="{width / px}" height="{height / px}" viewBox="0 0 {width} {height}" fill="#1d2430"
+      font-size="{font_size}" font-family="DejaVu Sans Mono, Liberation Mono, monospace">
     <title>Disk map of {name}</title>
     <rect width="{width}" height="{height}" fill="#fff"/>
     <text x="{margin}" y="{27 * px}" font-size="{16 * px}" font-weight="bold">{heading}</text>
@@ -36,6 +36,7 @@ pub fn draw(top: Tile, title: Str) -> Text {
     <g id="markers">{pins.map(marker => marker.draw())}</g>
     <g transform="translate(0 {top.rect.bottom})">{key}</g>
     </g>
+    <defs><desc id="layout">{top.layout().encode()}</desc></defs>
     </svg>
 
     """

@@ -1,33 +1,61 @@
 // diskmap FOLDER MAP.svg
 import cli
+import file_details
 import io
 import ./drawing
 import ./labels
+import ./layouts { Layout }
+import ./map_files
 import ./survey { Scope }
 import ./tiles
 
-// Draws the space that FOLDER uses as nested rectangles, in the SVG file MAP.
+// The one write is the map's, and it only happens once what's there has been accepted.
+claim never uses files except [files.read, io.save]
+
+// Draws the space that FOLDER uses as nested rectangles, in the SVG file MAP. If MAP is there from
+// an earlier survey, things stay where they were in it.
 data Options {
   folder: cli.File,
   map: cli.File,
-  cross_mounts: Bool,  // also enter other file systems
-}
+  previous: cli.File?,  // keep to the layout of this map, and not MAP's
+  fresh: Bool,          // forget the earlier layout
+  cross_mounts: Bool,   // also enter other file systems
+} where not fresh or previous is none, "--fresh can't be used with --previous"
 
 Options is cli.Cli { folder as "FOLDER", map as "MAP" }
 
-fn run(options: Options) {
-  entries = survey.walk(options.folder.path(), Scope { crosses_mounts: options.cross_mounts })
+fn update_map(folder: Path, map: Path, options: Options) {
+  claim before io.save(path, _, _) {
+    identical(path, map) and map_files.holds_map(path) returned _
+  }
+
+  has_map = map_files.holds_map(map)
+  previous = if options.previous is some(other) {
+    map_files.read_layout(other.path())
+  } else if has_map and not options.fresh {
+    map_files.read_layout(map)
+  } else {
+    Layout {}
+  }
+
+  // If the map counted itself, writing it would change the next picture.
+  left_out = file_details.metadata(map, follow: true).map(survey.file_id)
+  entries = survey.walk(folder, Scope { crosses_mounts: options.cross_mounts, left_out })
   for entry in entries {
     gap = entry.gap else continue
     io.print_error("diskmap: {labels.describe_gap(gap.value)}")
   }
 
-  title = io.real_path(options.folder.path())
-  io.save(options.map.path(), drawing.draw(tiles.lay_out(entries), title))
+  picture = drawing.draw(tiles.lay_out(entries, previous), io.real_path(folder))
+  _ = map_files.holds_map(map)  // Another file may have taken the name during a long walk.
+  io.save(map, picture)
 }
 
 fn main() -> u8 {
   options = cli.read<Options>("diskmap") catch e { return cli.report(e) }
-  run(options) catch e { return io.report(1, "diskmap: {e}") }
+  update_map(options.folder.path(), options.map.path(), options) catch e {
+    return io.report(1, "diskmap: {e}")
+  }
+
   0
 }

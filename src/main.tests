@@ -1,6 +1,9 @@
 // These tests run the real main on a simulated machine.
 import file_details
-import server/scenarios { CommandResult, read_file, run_command, write_file }
+import server/scenarios {
+  CommandResult, check_all_or_nothing, check_concurrent, main_host, read_file, run_command,
+  write_file,
+}
 
 fn write_kib(path: Str, kib: Int) { write_file(path, List.filled(kib * 1024, u8(1))) }
 
@@ -59,5 +62,95 @@ test "an unreadable folder is marked and reported, and its contents aren't count
     map = read_file("map.svg") else panic("no map was written")
     expect map.contains("<title>photos: size unknown") and map.contains("<circle")
     expect map.contains("/here/home · 472.0 KiB + ?")  // Each of three folders takes 4 KiB.
+  })
+}
+
+test "an unchanged tree gives the same picture, even with the map inside it" with scenarios {
+  with_tree(() => {
+    first = drawn(". map.svg")
+    expect drawn(". map.svg") == first and drawn("/here/ map.svg") == first
+  })
+}
+
+test "a map keeps to its own layout, or another's, unless it's told to start over" with scenarios {
+  with_tree(() => {
+    write_file("monday.svg", drawn())
+    write_kib("home/photos/dog.jpg", 900)
+    steady = drawn()
+    expect drawn("home map.svg --fresh") != steady
+    expect drawn("home map.svg --previous monday.svg") == steady
+    expect run_command("home map.svg --previous sunday.svg").exit_code == 1
+    expect run_command("home map.svg --previous monday.svg --fresh").exit_code == 2
+  })
+}
+
+test "a file that isn't a map is never replaced" with scenarios {
+  with_tree(() => {
+    _ = drawn()
+    write_file("logo.svg", "<svg>precious</svg>")
+    for option in ["", " --fresh", " --previous map.svg"] {
+      expect run_command("home logo.svg{option}") == CommandResult {
+        exit_code: 1,
+        stderr: "diskmap: \"logo.svg\" isn't a disk map, so it was left alone\n",
+      }
+    }
+
+    expect read_file("logo.svg") == "<svg>precious</svg>"
+  })
+}
+
+test "a damaged map is only replaced on request, and an empty file always" with scenarios {
+  with_tree(() => {
+    whole = drawn()
+    write_file("map.svg", whole.first_bytes(500))
+    expect run_command("home map.svg").stderr.contains("Use --fresh")
+    expect drawn("home map.svg --fresh") == whole
+
+    write_file("map.svg", "")
+    expect drawn() == whole
+  })
+}
+
+test "whatever interrupts a survey, the map is the old one or the new one" with scenarios {
+  with_tree(() => {
+    _ = drawn()
+    write_kib("home/download", 300)
+
+    // A failed read rightly gives a third map, with a marker, so errors have the next test.
+    check_all_or_nothing("home map.svg", except: [:error])
+  })
+}
+
+test "whichever call fails, the map is whole, and says so if it missed anything" with scenarios {
+  with_tree(() => {
+    earlier = drawn()
+    write_kib("home/download", 300)
+    later = drawn()
+    for passing_calls in 0..120 {
+      write_file("map.svg", earlier)
+      main_host().edit_disk(disk => disk.failing_calls = [passing_calls])
+      outcome = run_command("home map.svg")
+      has_failed = main_host().edit_disk(disk => disk.failing_calls.pop() is none)
+      if not has_failed { return }
+
+      map = read_file("map.svg") else panic("the map is gone")
+      if outcome.exit_code != 0 {
+        expect outcome.exit_code == 1 and (map == earlier or map == later)
+      } else if outcome.stderr.contains("size unknown") {
+        expect map.contains("size unknown") and map.ends_with("</svg>\n")
+      } else {
+        expect map == later
+      }
+    }
+
+    panic("some calls weren't tried")
+  })
+}
+
+test "two surveys at once act as if one ran after the other" with scenarios {
+  with_tree(() => {
+    _ = drawn()
+    write_kib("home/download", 300)
+    check_concurrent("home map.svg", "home map.svg")
   })
 }

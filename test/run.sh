@@ -46,3 +46,7 @@ for name in locked names-only; do
 done
 seen=$(bound_by_modes du -sB1 shared 2> /dev/null | cut -f 1)
 [ "$(total_of shared.svg)" = "$seen" ] || die "the total isn't the $seen bytes that can be seen"
+
+cp map.svg first.svg
+"$PROGRAM" tree map.svg
+cmp map.svg first.svg

@@ -1,0 +1,40 @@
+// A map is an SVG file that carries its own layout, so the two are always saved together.
+import io
+import ./layouts { Layout }
+
+// Every map begins with this, and has its layout in this element.
+const signature = `<svg class="diskmap"`
+const layout_tag = `<desc id="layout">`
+
+pub data Unusable { path: Text, problem: Problem }
+
+pub table Problem   | message: LogLine {
+  not_a_map         | "isn't a disk map, so it was left alone"
+  unreadable_layout | "has a layout that's damaged or from a newer version. Use --fresh to start over"
+}
+
+pub Unusable is Shown {
+  fn text(self) -> LogLine { "{@path} {@problem.message}" }
+}
+
+// Returns false if the file is missing or empty, and fails if it's anything else but a map.
+pub fn holds_map(path: Path) -> Bool {
+  stat = io.stat(path) else return false
+  if stat.kind is :file {
+    if stat.size == 0 { return false }
+    if io.open(path).read_exact(0, signature.size) == signature.bytes { return true }
+  }
+
+  fail Unusable { path: "{path}", problem: :not_a_map }
+}
+
+pub fn read_layout(path: Path) -> Layout {
+  _ = holds_map(path)
+  layout_in(io.read(path)) else fail Unusable { path: "{path}", problem: :unreadable_layout }
+}
+
+fn layout_in(map: [u8]) -> Layout? {
+  (_, some(rest)) = map.cut_bytes(layout_tag) else return none
+  (encoded, some(_)) = rest.cut('<') else return none
+  layouts.decode(try encoded.utf8())
+}
