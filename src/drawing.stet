@@ -14,8 +14,8 @@ const margin = 12 * px
 const heading_height = 40 * px
 const heading_columns = 120
 
-// `title` is the name of the top folder.
-pub fn draw(top: Tile, title: Str) -> Text {
+// `title` is the name of the top folder. `layout` is stored in the picture, and not shown.
+pub fn draw(top: Tile, title: Str, layout: Str) -> Text {
   name = printf.replace_control_chars(title)
   heading = "{unicode.truncate_start(name, heading_columns)} · {labels.size_of(top.facts)}"
   pins = markers.place(top)
@@ -36,7 +36,7 @@ pub fn draw(top: Tile, title: Str) -> Text {
     <g id="markers">{pins.map(marker => marker.draw())}</g>
     <g transform="translate(0 {top.rect.bottom})">{key}</g>
     </g>
-    <defs><desc id="layout">{top.layout().encode()}</desc></defs>
+    <defs><desc id="layout">{layout}</desc></defs>
     </svg>
 
     """

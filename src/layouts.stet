@@ -8,12 +8,14 @@ import ./survey
 // More than fit on a page. It keeps a forged map from making the program recurse without end.
 const most_slots = 1000
 
-// The plan of each folder that was drawn, by its path.
-pub data Layout { plans: Map<Text, Plan> = Map() }
+pub data Layout {
+  plans: Map<Text, Plan> = Map(),  // for each folder that was drawn, by its path
+  pinned_links: Set<u64> = Set(),  // hashes of paths, from `hard_links.pin_owners`
+}
 
 // A plan is saved in postfix order, since it can nest deeper than the format allows.
 type Step = slot(Slot) | join(Axis)
-data SavedLayout { plans: Map<Text, List<Step>> }
+data SavedLayout { plans: Map<Text, List<Step>>, pinned_links: Set<u64> }
 
 SavedLayout is Bytes { is_saved = true }
 
@@ -30,13 +32,17 @@ pub fn Layout.drawn_paths(self) -> Set<Text> {
 }
 
 pub fn Layout.encode(self) -> Text {
-  saved = SavedLayout { plans: Map.of_pairs(@plans.map((path, plan) => (path, steps_of(plan)))) }
+  saved = SavedLayout {
+    plans: Map.of_pairs(@plans.map((path, plan) => (path, steps_of(plan)))),
+    pinned_links: @pinned_links,
+  }
+
   codec.base64(bytes.encode(saved))
 }
 
 pub fn decode(text: Str) -> Layout? {
   saved = try bytes.try_decode<SavedLayout>(try codec.from_base64(text))
-  var layout = Layout {}
+  var layout = Layout { pinned_links: saved.pinned_links }
   for path, steps in saved.plans { layout.plans[path] = try plan_of(steps) }
   layout
 }

@@ -2,12 +2,10 @@
 import cli
 import file_details
 import io
-import ./drawing
 import ./labels
 import ./layouts { Layout }
 import ./map_files
 import ./survey { Scope }
-import ./tiles
 
 // The one write is the map's, and it only happens once what's there has been accepted.
 claim never uses files except [files.read, io.save]
@@ -46,7 +44,7 @@ fn update_map(folder: Path, map: Path, options: Options) {
     io.print_error("diskmap: {labels.describe_gap(gap.value)}")
   }
 
-  picture = drawing.draw(tiles.lay_out(entries, previous), io.real_path(folder))
+  picture = map_files.compose(entries, previous, io.real_path(folder))
   _ = map_files.holds_map(map)  // Another file may have taken the name during a long walk.
   io.save(map, picture)
 }

@@ -1,6 +1,10 @@
 // A map is an SVG file that carries its own layout, so the two are always saved together.
 import io
+import ./drawing
+import ./hard_links
 import ./layouts { Layout }
+import ./survey { Entry }
+import ./tiles
 
 // Every map begins with this, and has its layout in this element.
 const signature = `<svg class="diskmap"`
@@ -15,6 +19,15 @@ pub table Problem   | message: LogLine {
 
 pub Unusable is Shown {
   fn text(self) -> LogLine { "{@path} {@problem.message}" }
+}
+
+// Returns the contents of a survey's map.
+pub fn compose(take entries: List<Entry>, previous: Layout, title: Str) -> Text {
+  hard_links.count_once(edit entries, previous)
+  top = tiles.lay_out(entries, previous)
+  var layout = top.layout()
+  hard_links.pin_owners(entries, edit layout)
+  drawing.draw(top, title, layout.encode())
 }
 
 // Returns false if the file is missing or empty, and fails if it's anything else but a map.
@@ -33,7 +46,7 @@ pub fn read_layout(path: Path) -> Layout {
   layout_in(io.read(path)) else fail Unusable { path: "{path}", problem: :unreadable_layout }
 }
 
-fn layout_in(map: [u8]) -> Layout? {
+pub fn layout_in(map: [u8]) -> Layout? {
   (_, some(rest)) = map.cut_bytes(layout_tag) else return none
   (encoded, some(_)) = rest.cut('<') else return none
   layouts.decode(try encoded.utf8())

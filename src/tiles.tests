@@ -30,6 +30,8 @@ test "every tile's area is its share of the whole map" (files: List<SampleFile>)
   })
 }
 
+fn picture(top: Tile) -> Text { drawing.draw(top, "", top.layout().encode()) }
+
 fn saved_layout(top: Tile) -> Layout {
   layouts.decode(top.layout().encode()) else panic("the layout didn't read back")
 }
@@ -42,7 +44,7 @@ test "after any history, an unchanged tree gives the same picture" (
     entries = samples.generated(files)
     top = lay_out(entries, previous)
     previous = saved_layout(top)
-    expect drawing.draw(lay_out(entries, previous), "") == drawing.draw(top, "")
+    expect picture(lay_out(entries, previous)) == picture(top)
   }
 }
 
@@ -101,5 +103,5 @@ test "a folder that has just lost its last large item is steady too" {
   entries[0].bytes = 900  // The folder's own bytes have overtaken its small items.
 
   top = lay_out(entries, lay_out(survey_of(small + [("big", 100)])).layout())
-  expect drawing.draw(lay_out(entries, top.layout()), "") == drawing.draw(top, "")
+  expect picture(lay_out(entries, top.layout())) == picture(top)
 }

@@ -18,6 +18,7 @@ fill tree/music/song 900K
 fill tree/photos/2026/cat 500K
 fill "tree/$(printf 'odd\377\n<name>')" 300K
 truncate -s 10G tree/sparse
+ln tree/music/song tree/photos/song
 ln -s .. tree/photos/loop
 mkfifo tree/pipe
 sync tree/music/song tree/photos/2026/cat tree/odd*

@@ -1,0 +1,96 @@
+// Chooses the one name under which hard-linked data is drawn, which is called its owner.
+import xxh
+import ./layouts { Layout }
+import ./survey { Entry, FileId }
+
+// Takes the bytes away from every name but the owner.
+pub fn count_once(edit entries: List<Entry>, previous: Layout) {
+  claim entries.size == (old entries).size
+
+  // No data is counted under two names.
+  claim every i, a in entries {
+    every j, b in entries {
+      if i != j and a.kind is :linked(_) and a.kind == b.kind { a.bytes == 0 or b.bytes == 0 }
+    }
+  }
+
+  // An entry only changes by losing its bytes, and only if another name for them keeps its own.
+  claim every i, was in old entries {
+    identical(entries[i], was)
+      or (was.kind is :linked(_)
+        and identical(entries[i], Entry { ..was, bytes: 0 })
+        and any j, other in old entries { other.kind == was.kind and identical(entries[j], other) })
+  }
+
+  owners = choose_owners(entries, previous)
+  for at in 0..entries.size {
+    if entries[at].kind is :linked(file) and owners.get(file) != at { entries[at].bytes = 0 }
+  }
+}
+
+// The choice of owners depends on the layout, which depends on the owners. So this pins each owner
+// that the new layout wouldn't choose again, or an unchanged tree could be drawn differently.
+pub fn pin_owners(counted: [Entry], edit layout: Layout) {
+  owners = choose_owners(counted, layout)
+  for at, standing in standings(counted, layout) {
+    if counted[at].bytes > 0 and counted[at].kind is :linked(file) and owners.get(file) != at {
+      layout.pinned_links.add(standing.path_hash)
+    }
+  }
+}
+
+// Returns the position of each file's owner: the name that's nearest to something on the map, or
+// the first of those. So a new link doesn't draw the data away from where it was.
+fn choose_owners(entries: [Entry], layout: Layout) -> Map<FileId, Size> {
+  claim every entry in entries {
+    if entry.kind is :linked(file) { result.has(file) }
+  }
+
+  claim every file, at in result { at < entries.size and entries[at].kind == :linked(file) }
+
+  ranks = standings(entries, layout)
+    .map(standing => if layout.pinned_links.has(standing.path_hash) {
+      -1
+    } else {
+      standing.distance
+    })
+
+  var owners = Map<FileId, Size>()
+  for at, entry in entries {
+    :linked(file) = entry.kind else continue
+    if owners.get(file) is some(best) and ranks[best] <= ranks[at] { continue }
+
+    owners[file] = at
+  }
+
+  owners
+}
+
+// `distance` is how many levels an entry is below the nearest one that has a rectangle.
+data Standing { distance: Int, path_hash: u64 }
+
+fn standings(entries: [Entry], layout: Layout) -> List<Standing> {
+  drawn = layout.drawn_paths()
+  var found: List<Standing> = [Standing { distance: 0, path_hash: 0 }]
+
+  // The entry and the folders above it, and the paths of those of them that have rectangles.
+  var trail = copy found, drawn_trail: List<Text> = [""]
+  for entry in entries[1..] {
+    trail.truncate(entry.depth)
+    drawn_trail.truncate(entry.depth)
+    if drawn_trail.get(entry.depth - 1) is some(folder) {
+      path = survey.path_in(folder, entry.name)
+      if drawn.has(path) { drawn_trail.push(path) }
+    }
+
+    standing = Standing {
+      distance: entry.depth + 1 - drawn_trail.size,
+      path_hash: xxh.xxh64(entry.name, trail[entry.depth - 1].path_hash),
+    }
+
+    trail.push(standing)
+    found.push(standing)
+  }
+
+  found
+}

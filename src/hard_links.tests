@@ -1,0 +1,50 @@
+import ./map_files
+import ./samples { SampleFile, survey_of }
+import ./tiles
+
+// Makes all the files of one size names for the same data.
+fn linked_by_size(take entries: List<Entry>) -> List<Entry> {
+  for edit entry in entries {
+    if entry.kind is :file {
+      entry.kind = :linked(FileId { device: 1, inode: entry.bytes })
+    }
+  }
+
+  entries
+}
+
+fn owner_names(files: [(Text, Int)], previous: Layout) -> List<Text> {
+  var entries = linked_by_size(survey_of(files))
+  count_once(edit entries, previous)
+  entries.filter(entry => entry.bytes > 0).map(entry => entry.name)
+}
+
+test "on a first map, the owner is the first of the shallowest names" {
+  expect owner_names([("a/deep", 7), ("b", 7), ("c", 7)], Layout {}) == ["b"]
+}
+
+test "a new link doesn't move the data, until the old name goes" {
+  previous = tiles.lay_out(survey_of([("photos/cat", 7)])).layout()
+  expect owner_names([("backup", 7), ("photos/cat", 7)], previous) == ["cat"]
+  expect owner_names([("backup", 7)], previous) == ["backup"]
+}
+
+fn expect_steady(entries: [Entry], previous: Layout) -> Layout {
+  map = map_files.compose(entries, previous, "")
+  layout = map_files.layout_in(map) else panic("a map has a layout")
+  expect map_files.compose(entries, layout, "") == map
+  layout
+}
+
+test "an owner stays one when its own map puts another name nearer" {
+  entries = linked_by_size(survey_of([("a/b/big", 9000), ("a/b/link", 1), ("c/link", 1)]))
+  expect expect_steady(entries, Layout {}).pinned_links.size == 1
+}
+
+test "an unchanged tree with links gives the same map" (history: [List<SampleFile>; 2]) {
+  var layout = Layout {}
+  for files in history {
+    alike = files.map(file => SampleFile { ..file, size: file.size % 3 })
+    layout = expect_steady(linked_by_size(samples.generated(alike)), layout)
+  }
+}
