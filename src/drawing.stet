@@ -82,19 +82,15 @@ fn outlines(top: Tile) -> List<Html> {
   lines
 }
 
-// `tabs` are those of the folders around the tile.
+// `tabs` are those of the folders around the tile. A folder with no room for a tab is labeled as
+// one piece, since its own name matters more than those inside it.
 fn words(tile: Tile, tabs: [Rect]) -> Html {
-  if not tile.is_open() {
-    return label_text(labels.label_for(tile.facts, tile.rect, tabs) else return "")
+  if tile.is_open() and labels.tab_for(tile.facts, tile.rect, tabs) is some(tab) {
+    inner = tile.children.map(child => words(child, tabs + [tab.rect]))
+    return "{tab_text(tab, tint(tile.facts.path, 0.36, 0.07))}{inner}"
   }
 
-  var text: Html = "", inner_tabs = copy tabs
-  if labels.tab_for(tile.facts, tile.rect, tabs) is some(tab) {
-    text = tab_text(tab, tint(tile.facts.path, 0.36, 0.07))
-    inner_tabs.push(tab.rect)
-  }
-
-  "{text}{tile.children.map(child => words(child, inner_tabs))}"
+  label_text(labels.label_for(tile.facts, tile.rect, tabs) else return "")
 }
 
 fn tab_text(tab: Tab, fill: Color) -> Html {
@@ -119,6 +115,7 @@ fn fill_of(facts: Facts) -> Color {
   if facts.key is :small_items or facts.path.is_empty() { return tint(facts.path, 0.9, 0.015) }
   if facts.is_folder { return tint(facts.path, 0.8, 0.095) }
 
+  // A file has its folder's hue, unless it's in the top folder, which has none.
   (folder, _) = facts.path.cut_last('/')
   tint(folder, 0.89, 0.055)
 }
