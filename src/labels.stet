@@ -37,6 +37,7 @@ pub fn describe_gap(gap: Gap) -> Text {
   }
 }
 
+pub fn width_of(text: Str) -> Int { unicode.display_width(text) * column_width }
 pub fn columns_in(length: Int) -> Int { (length - 2 * padding) / column_width }
 
 // A folder's name, on a tab that lies over its contents.
@@ -56,7 +57,7 @@ pub fn tab_for(facts: Facts, rect: Rect, outer: [Rect]) -> Tab? {
     }
 
     text = one_line(facts, columns)
-    right = left + unicode.display_width(text) * column_width + 2 * padding
+    right = left + width_of(text) + 2 * padding
     return Tab { text, rect: Rect { ..row, left, right } }
   }
 

@@ -8,13 +8,14 @@ import ./survey { Gap }
 import ./tiles { Tile }
 
 const diameter = 18 * px
+const caption_columns = 14
 pub const row_height = 20 * px
 
 // A marker's tooltip has all of its folders.
 const most_rows_per_marker = 8
 
 // All the gaps of one tile.
-pub data Marker { number: Int, rect: Rect, gaps: List<Gap> }
+pub data Marker { number: Int, caption: Text, rect: Rect, gaps: List<Gap> }
 
 pub fn place(top: Tile) -> List<Marker> {
   var markers = List<Marker>()
@@ -27,24 +28,35 @@ fn add_markers(edit markers: List<Marker>, tile: Tile, outer: Rect) {
   room = if min(tile.rect.width(), tile.rect.height()) >= diameter { tile.rect } else { outer }
   if not tile.facts.gaps.is_empty() {
     gaps = tile.facts.gaps.sorted_by(gap => gap.cause is :other_file_system)
-    markers.push(Marker {
-      number: markers.size + 1,
-      rect: free_spot(tile.rect, room, markers),
-      gaps,
-    })
+    caption = caption_for(gaps, room)
+    rect = free_spot(diameter + labels.width_of(caption), tile.rect, room, markers)
+    markers.push(Marker { number: markers.size + 1, caption, rect, gaps })
   }
 
   for child in tile.children { add_markers(edit markers, child, room) }
 }
 
+// Names the first folder if there's room, since a bare pin seems to be about whatever is under it.
+// The last space leaves room for the marker's round end.
+fn caption_for(gaps: [Gap], room: Rect) -> Text {
+  name = labels.show_path(gaps[0].path).split('/').last() else panic("a split has a part")
+  others = if gaps.size > 1 { " +{gaps.size - 1}" } else { "" }
+  caption = "{unicode.truncate(name, caption_columns)}/{others} "
+  if diameter + labels.width_of(caption) <= room.width() and room.height() >= 3 * diameter {
+    caption
+  } else {
+    ""
+  }
+}
+
 // Returns a spot in `room` that's near the tile's bottom right corner. It only covers another
 // marker if the room is full.
-fn free_spot(tile: Rect, room: Rect, taken: [Marker]) -> Rect {
+fn free_spot(width: Int, tile: Rect, room: Rect, taken: [Marker]) -> Rect {
   var spots = List<Rect>()
   for up in 0..=room.height() - diameter by diameter / 2 {
-    for back in 0..=room.width() - diameter by diameter / 2 {
+    for back in 0..=room.width() - width by diameter / 2 {
       (right, bottom) = (room.right - back, room.bottom - up)
-      spots.push(Rect { left: right - diameter, top: bottom - diameter, right, bottom })
+      spots.push(Rect { left: right - width, top: bottom - diameter, right, bottom })
     }
   }
 
@@ -53,16 +65,25 @@ fn free_spot(tile: Rect, room: Rect, taken: [Marker]) -> Rect {
 }
 
 pub fn Marker.draw(self) -> Html {
-  (x, y) = @rect.center()
+  radius = diameter / 2
   tooltip = @gaps.map(labels.describe_gap).join("\n")
-  "\n<g transform='translate({x} {y})'><title>{tooltip}</title>{@pin()}</g>"
+  """
+
+    <g transform="translate({@rect.left + radius} {@rect.top + radius})"><title>{tooltip}</title>
+    <rect x="{-radius}" y="{-radius}" width="{@rect.width()}" height="{diameter}" rx="{radius}"
+      fill="#fff" stroke="{@color()}" stroke-width="{px}"/>
+    {@pin()}<text x="{radius + 3 * px}" y="{to_baseline}" fill="{@color()}">{@caption}</text></g>
+    """
+}
+
+fn Marker.color(self) -> Literal {
+  if @gaps.any(gap => gap.cause is :unreadable(_)) { "#c8102e" } else { "#667085" }
 }
 
 fn Marker.pin(self) -> Html {
-  fill: Literal = if @gaps.any(gap => gap.cause is :unreadable(_)) { "#c8102e" } else { "#667085" }
   """
-    <circle r="{diameter / 2}" fill="{fill}" stroke="#fff" stroke-width="{px}"/><text
-      y="{to_baseline}" text-anchor="middle" font-weight="bold" fill="#fff">{@number}</text>
+    <circle r="{diameter / 2}" fill="{@color()}"/>
+    <text y="{to_baseline}" text-anchor="middle" font-weight="bold" fill="#fff">{@number}</text>
     """
 }
 

@@ -19,5 +19,6 @@ test "the key sums up a long list, and the tooltip has all of it" {
   markers = place(tiles.lay_out(survey_of(List.filled_by(30, at => ("{10 + at}?", 0)))))
   rows = key(markers, tiles.page.width())
   expect rows.size == 9 and rows[8].text().contains("and 22 more")
+  expect markers[0].caption == "10?/ +29 "
   expect markers[0].draw().text().contains("39?: size unknown")
 }
