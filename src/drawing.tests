@@ -1,4 +1,4 @@
-import ./samples { survey_of }
+import ./samples { SampleFile, survey_of }
 
 test "a folder that's too narrow for a tab still shows its name" {
   top = tiles.lay_out(survey_of([("big", 1420), ("narrow/inside", 20)]))
@@ -10,4 +10,52 @@ test "a folder of small items is one rectangle" {
   picture = draw(top, "", "")
   expect picture.contains(`data-total="1000" data-own="1000"><title>mail:`)
   expect not picture.contains("small items")
+}
+
+// A rectangle as another program would read it from the picture.
+data Shape { total: Int, own: Int, x: Int, y: Int, width: Int, height: Int }
+
+fn attribute(tag: Str, name: Str) -> Int {
+  rest = tag.cut_text(" {name}=\"").1 else panic("the attribute is missing")
+  rest.cut('"').0.to_int() else panic("the attribute isn't a number")
+}
+
+// Reads the group that starts at this tag, and expects the spec's rules of all that's in it.
+fn read_group(tags: [Str], edit at: Int) -> Shape {
+  (group, rect) = (tags[at], tags[at + 3])  // A title is between them.
+  shape = Shape {
+    total: attribute(group, "data-total"),
+    own: attribute(group, "data-own"),
+    x: attribute(rect, "x"),
+    y: attribute(rect, "y"),
+    width: attribute(rect, "width"),
+    height: attribute(rect, "height"),
+  }
+
+  at += 4
+  var inner = List<Shape>()
+  while not tags[at].starts_with("/g") {
+    a = read_group(tags, edit at)
+    expect shape.x <= a.x and a.x + a.width <= shape.x + shape.width
+    expect shape.y <= a.y and a.y + a.height <= shape.y + shape.height
+    for b in inner {
+      expect min(a.x + a.width, b.x + b.width) <= max(a.x, b.x)
+        or min(a.y + a.height, b.y + b.height) <= max(a.y, b.y)
+    }
+
+    inner.push(a)
+  }
+
+  at += 1
+  expect shape.total == shape.own + inner.sum(one => one.total)
+  shape
+}
+
+test "the picture's own rectangles nest, stay apart and add up" (files: List<SampleFile>) {
+  entries = samples.generated(files)
+  picture = draw(tiles.lay_out(entries), "", "")
+  tags = picture.split('<').list()
+  var at: Int =
+    tags.find_where(tag => tag.starts_with("g data-total")) else panic("it has no tiles")
+  expect read_group(tags, edit at).total == entries.sum(entry => entry.bytes)
 }
