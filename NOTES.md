@@ -12,3 +12,18 @@
 5. Things keep their neighbors, unless a shape there has become too thin to label.
 6. A folder that couldn't be read is marked, and no size is made up for it.
 7. The program changes no file but the map, and never replaces a file that isn't a map.
+
+## Other rules
+- Space used means allocated blocks, as for `du`, so a sparse file is small. Blocks shared by reflinks or snapshots count for each file.
+- Symbolic links in the tree count as themselves and aren't followed. FOLDER and MAP may be links.
+- A folder that's bind-mounted in two places is drawn at the first.
+- Hard-linked data goes to the name that's nearest to something on the previous map, so a new link doesn't usually move it. On a first map that's the shallowest name. Ties go by the order of names.
+- The map is 1440 by 810 pixels. An item under 2,400 square pixels is merged, but one that has a rectangle keeps it down to 1,200. "N small items" counts files and folders at every depth.
+- A folder of nothing but small items is one rectangle, and so is a folder 64 levels down.
+- A shape is too thin to label when it's under 14 pixels across. Labels may be turned.
+- An item that loses its rectangle, by being merged, removed or unreadable, is placed as new if it comes back.
+- An unreadable folder's own blocks count, since they can be seen from outside it. A folder with an entry that can't be examined is marked too.
+- Unreadable folders that merge into one tile share a pin. The key names eight for each pin, and the pin's tooltip names all.
+- If FOLDER itself can't be opened, the run fails and the old map stays.
+- MAP isn't counted, even if it's inside FOLDER. It has to be a map, an empty file or missing.
+- A map with a damaged layout is refused, unless `--fresh` or `--previous` is given. A map of another folder is followed as far as the names match.
