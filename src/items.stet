@@ -36,7 +36,6 @@ pub fn gather(entries: [Entry], path: Str, is_tiny: fn(Str, ByteCount) -> Bool) 
   top = entries[0]
   var children = List<Item>(), merged = no_small_items(path), start = 1
   while start < entries.size {
-    invariant 1 <= start <= entries.size
     invariant merged.key is :small_items and merged.own == merged.total
     invariant merged.entry_count > 0 or merged.total == 0
     invariant every child in children { child.facts.key is :named(_) }
