@@ -24,8 +24,8 @@ For every tree and every earlier layout:
 - In the layout, no rectangle overlaps a sibling or leaves its folder.
 - There too, a folder's total is its own bytes plus those of the rectangles in it, and merging loses no byte.
 - Of the names that the walk found for the same hard-linked data, one keeps its bytes and the others get none.
-- The step that redraws leaves a region alone unless a shape in it is too thin to label, and every redraw leaves fewer such shapes.
-- Saving the map is the program's only change to any file.
+- The step that redraws leaves a region alone unless a shape in it is too thin to label, and every redraw leaves fewer such shapes. What counts as too thin is only tested.
+- Saving the map is the program's only change to any file. That it goes to the MAP you named is enforced at run time.
 
 ## What's only tested
 - An unchanged tree gives the same file, byte for byte.

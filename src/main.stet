@@ -9,6 +9,7 @@ import ./survey { Scope }
 
 // The one write is the map's, and it only happens once what's there has been accepted.
 claim never uses files except [files.read, io.save]
+claim never uses io.save except [update_map]
 
 // Draws the space that FOLDER uses as nested rectangles, in the SVG file MAP. If MAP is there from
 // an earlier survey, things stay where they were in it.
