@@ -54,3 +54,69 @@ test "a size that can't be counted is refused" {
   FileInfo.stat.answer_next(:ok(Metadata { ..metadata, kind: :file, blocks: each(-1, 1 << 60) }))
   expect walk("top/b", Scope {}) fails io.Error { reason: :too_large, .. }
 }
+
+// Shows the folder with the inode `source` in place of the one with the inode `target`. That's all
+// that a walk can see of a bind mount, since the device stays the same.
+type BindMount { source: Int, target: Int }
+
+fn BindMount.apply(self, metadata: Metadata) -> Metadata {
+  if metadata.inode == @target { Metadata { ..metadata, inode: @source } } else { metadata }
+}
+
+BindMount is FileInfo {
+  forward id_of,
+    open_parent,
+    read_folder,
+    read_names,
+    read_link_in,
+    disk_space,
+    get_attribute,
+    read_attributes,
+    check_access,
+    has_writer_in,
+    real_path_of,
+    take_cause,
+    forget_causes,
+    are_new_files_private
+
+  fn stat(self, at: system.At, follow: Bool) -> FileInfo.stat {
+    answer = FileInfo.stat(at, follow)
+    if answer is :ok(metadata) { :ok(@apply(metadata)) } else { answer }
+  }
+
+  fn stat_of(self, file: system.OpenFile) -> FileInfo.stat_of {
+    answer = FileInfo.stat_of(file)
+    if answer is :ok(metadata) { :ok(@apply(metadata)) } else { answer }
+  }
+}
+
+fn inode_of(path: Path) -> Int {
+  file_details.metadata(path, true)?.inode else panic("the path exists")
+}
+
+fn walk_with_bind_mount(source: Path, target: Path) -> List<Entry> {
+  with FileInfo = BindMount { source: inode_of(source), target: inode_of(target) } {
+    walk("top", Scope { crosses_mounts: each(false, true) })
+  }
+}
+
+test "a folder that's met twice is listed once, at the first place" {
+  Fs.files["top/c/three"] = List.filled(8192, u8(1))
+  entries = walk_with_bind_mount(source: "top/c", target: "top/b")
+  expect outline(entries) == "0 1a 2inner 3two 2one 1b 2three 1z"
+  expect gaps(entries).is_empty()
+}
+
+test "a folder that's mounted inside itself isn't entered again" {
+  entries = walk_with_bind_mount(source: "top", target: "top/a/inner")
+  expect outline(entries) == "0 1a 2one 1b 2three 1z"
+  expect gaps(entries).is_empty()
+}
+
+test "folders on two file systems may have the same inode" {
+  Fs.mount("top/b")
+  with FileInfo = BindMount { source: inode_of("top/a"), target: inode_of("top/b") } {
+    expect outline(walk("top", Scope { crosses_mounts: true }))
+      == "0 1a 2inner 3two 2one 1b 2three 1z"
+  }
+}
