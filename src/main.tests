@@ -65,6 +65,30 @@ test "an unreadable folder is marked and reported, and its contents aren't count
   })
 }
 
+test "another file system gets a gray marker, unless it's entered" with scenarios {
+  with_tree(() => {
+    main_host().edit_disk(disk => disk.mount("home/photos"))
+    expect run_command("home map.svg")
+      == CommandResult { stderr: "diskmap: photos: another file system, not entered\n" }
+
+    map = read_file("map.svg") else panic("no map was written")
+    expect map.contains("<title>photos: another file system") and map.contains(`fill="#667085"`)
+    expect map.contains("/here/home · 468.0 KiB<") and not map.contains("+ ?")
+    expect drawn("home map.svg --cross-mounts").contains("/here/home · 772.0 KiB<")
+  })
+}
+
+test "a new hard link changes neither the total nor the place of its data" with scenarios {
+  with_tree(() => {
+    _ = drawn()
+    file_details.make_hard_link("home/music/song.ogg", "home/a-copy.ogg")
+    map = drawn()
+    expect map.contains("/here/home · 772.0 KiB<")
+    expect map.contains("<title>music/song.ogg: 400.0 KiB") and not map.contains("a-copy.ogg")
+    expect drawn() == map
+  })
+}
+
 test "an unchanged tree gives the same picture, even with the map inside it" with scenarios {
   with_tree(() => {
     first = drawn(". map.svg")

@@ -120,3 +120,93 @@ test "folders on two file systems may have the same inode" {
       == "0 1a 2inner 3two 2one 1b 2three 1z"
   }
 }
+
+// A name in a generated tree. Names are few, so that a folder often shares one with a file, a
+// cousin or a folder above it.
+type Name = a | b | c
+type Names = List<Name> where 1 <= it.size <= 4
+type Node = file | link | folder | unlistable_folder | unsearchable_folder
+
+// Makes the nodes whose places are free, under `tree`, and returns them all by their paths.
+fn make_tree(wanted: [(Names, Node)]) -> Map<List<Text>, Node> {
+  io.make_folders("tree")
+  io.save("data", "l".repeat(4096))
+  var nodes = Map<List<Text>, Node>()
+  for (names, last) in wanted {
+    for at in 0..names.size {
+      path = names[..=at].map(name => "{name.name}")
+      node = if at == names.size - 1 { last } else { Node.folder }
+      if not nodes.has(path) {
+        nodes[path] = node
+        match node {
+          :file => io.save(place_of(path), "f".repeat(4096))
+          :link => file_details.make_hard_link("data", place_of(path))
+          else => io.make_folders(place_of(path))
+        }
+      }
+
+      if nodes[path] is :file | :link { break }
+    }
+  }
+
+  for path in reverse nodes.keys().sorted() {
+    if nodes[path] is :unlistable_folder { file_details.chmod(place_of(path), 0o111) }
+    if nodes[path] is :unsearchable_folder { file_details.chmod(place_of(path), 0o444) }
+  }
+
+  nodes
+}
+
+fn place_of(path: [Text]) -> Path {
+  top: Path = "tree"
+  top.inside(path.join("/")) else panic("the names are plain")
+}
+
+test "a survey has all that can be seen, and a gap on just the folders that hide something" (
+  wanted: List<(Names, Node)>,
+) {
+  nodes = make_tree(wanted)
+  paths = nodes.keys().sorted()
+  hiding = paths.filter(path => match nodes[path] {
+    :unlistable_folder => true
+    :unsearchable_folder => paths.any(other => is_below(other, path))
+    else => false
+  })
+
+  seen = paths.filter(path => not hiding.any(folder => is_below(path, folder)))
+  entries = walk("tree", Scope {})
+  expect entries.size == seen.size + 1 and entries[0].gap is none
+  for at, path in seen {
+    entry = entries[at + 1]
+    expect entry.depth == path.size and entry.name == path.last()
+    expect entry.kind == match nodes[path] {
+      :file => Kind.file
+      :link => :linked(file_id(file_details.metadata("data", true) else panic("it was saved")))
+      else => :folder
+    }
+
+    gap = Gap { path: path.join("/"), cause: :unreadable(:denied) }
+    expect gaps([entry]) == [gap].filter(_ => hiding.has(path))
+    expect entry.bytes == 4096  // A locked folder takes as much as any other.
+  }
+}
+
+fn is_below(path: [Text], folder: [Text]) -> Bool {
+  path.size > folder.size and path[..folder.size] == folder
+}
+
+test "a file that's removed during the walk leaves no gap" {
+  FileInfo.stat.answer_next(:failed(:missing))
+  entries = walk("top/b", Scope {})
+  expect outline(entries) == "0" and gaps(entries).is_empty()
+}
+
+test "sizes whose total can't be counted are refused" {
+  Fs.files["top/b/four"] = []
+  metadata = file_details.metadata("top/z", true) else panic("it exists")
+  for _ in 0..2 {
+    FileInfo.stat.answer_next(:ok(Metadata { ..metadata, blocks: 1 << 53 }))
+  }
+
+  expect walk("top/b", Scope {}) fails io.Error { reason: :too_large, .. }
+}
