@@ -23,6 +23,7 @@ pub type Item { pub readonly facts: Facts, pub readonly children: List<Item> }
   claim every i, a in @children {
     every j, b in @children { i == j or a.facts.key != b.facts.key }
   }
+  claim @facts.key is not :own_bytes
 
 // `entries` is the file or folder at `path`, and all that's below it. `is_tiny` is asked about each
 // item, with its path and its total.

@@ -57,6 +57,14 @@ fn steps_of(plan: Plan) -> List<Step> {
 fn plan_of(steps: [Step]) -> Plan? {
   var stack = List<Plan>(), keys = Set<plans.Key>(), total = 0
   for step in steps {
+    invariant every plan in stack {
+      every key: plans.Key { not plan.has(key) or keys.has(key) }
+    }
+
+    invariant every i, a in stack {
+      every j, b in stack { i == j or a.shares_no_key_with(b) }
+    }
+
     match step {
       :slot(slot) => {
         if keys.has(slot.key) or keys.size == most_slots { return none }

@@ -21,6 +21,7 @@ pub type Cut {
   pub readonly bytes: ByteCount,
 }
   claim @bytes == @first.bytes() + @second.bytes()
+  claim @first.shares_no_key_with(@second.value)
 
 pub fn Plan.bytes(self) -> ByteCount {
   match self {
@@ -29,7 +30,36 @@ pub fn Plan.bytes(self) -> ByteCount {
   }
 }
 
+// The bytes of this key's slot, or none if it has no slot.
+pub spec fn Plan.size_of(self, key: Key) -> Int? {
+  match self {
+    :slot(slot) => if slot.key == key { slot.bytes } else { none }
+    :cut(cut) => cut.first.size_of(key) else cut.second.size_of(key)
+  }
+}
+
+pub spec fn Plan.has(self, key: Key) -> Bool { @size_of(key) is not none }
+
+pub spec fn Plan.shares_no_key_with(self, other: Plan) -> Bool {
+  every key: Key { not (@has(key) and other.has(key)) }
+}
+
+pub spec fn Plan.has_slots_of(self, other: Plan) -> Bool {
+  every key: Key { @size_of(key) == other.size_of(key) }
+}
+
+pub spec fn have_distinct_keys(slots: [Slot]) -> Bool { slots.all_distinct(slot => slot.key) }
+
+// The plan has each of these slots, at its size, and no others.
+pub spec fn Plan.is_for(self, slots: [Slot]) -> Bool {
+  (every slot in slots { @size_of(slot.key) == slot.bytes }) and every key: Key {
+    not @has(key) or any slot in slots { slot.key == key }
+  }
+}
+
 pub fn join(axis: Axis, take first: Plan, take second: Plan) -> Plan {
+  proved require first.shares_no_key_with(second)
+
   bytes = first.bytes() + second.bytes()
   :cut(Cut { axis, first: Frozen.of(first), second: Frozen.of(second), bytes })
 }
@@ -37,6 +67,9 @@ pub fn join(axis: Axis, take first: Plan, take second: Plan) -> Plan {
 pub fn Cut.split(self, rect: Rect) -> (Rect, Rect) { rect.split(@axis, @first.bytes(), @bytes) }
 
 pub fn Plan.slots(self) -> List<Slot> {
+  claim @is_for(result) and have_distinct_keys(result)
+  claim result.sum(slot => slot.bytes) == @bytes()
+
   match self {
     :slot(slot) => [slot]
     :cut(cut) => cut.first.slots() + cut.second.slots()
@@ -62,6 +95,8 @@ pub fn Plan.place(self, rect: Rect) -> List<Placed> {
 // Makes a plan that keeps the slots in order, by halving their bytes across the longer side.
 pub fn in_order(slots: [Slot], rect: Rect) -> Plan {
   require not slots.is_empty()
+  proved require have_distinct_keys(slots)
+  claim result.is_for(slots)
 
   if slots is [only] { return :slot(only) }
 
@@ -81,5 +116,8 @@ pub fn in_order(slots: [Slot], rect: Rect) -> Plan {
 
 // Makes a plan from scratch. Slots of like size end up together, which keeps them nearly square.
 pub fn by_size(slots: [Slot], rect: Rect) -> Plan {
+  proved require have_distinct_keys(slots)
+  claim result.is_for(slots)
+
   in_order(slots.sorted_by(slot => -slot.bytes), rect)
 }

@@ -1,7 +1,7 @@
 // Carries one folder's plan over to a new survey, moving as little as it can.
 import ./geometry { Axis, Rect, px }
 import ./labels { line_height }
-import ./plans { ByteCount, Key, Placed, Plan, Slot, join }
+import ./plans { ByteCount, Key, Placed, Plan, Slot, have_distinct_keys, join }
 
 // A slot with less area than this needs no label, whatever its shape.
 const least_labeled_area = 1000 * px * px
@@ -9,8 +9,10 @@ const least_labeled_area = 1000 * px * px
 // The most `cost` that's worth paying to make room for one label.
 const label_worth = 60_000 * px * px
 
-// Returns a plan for exactly these slots, whose keys all differ.
 pub fn revise(previous: Plan?, slots: [Slot], rect: Rect) -> Plan {
+  proved require have_distinct_keys(slots)
+  claim result.is_for(slots)
+
   // Nothing is left over for the next survey to redraw.
   claim redraw_thin(result, rect) is none
 
@@ -21,6 +23,7 @@ pub fn revise(previous: Plan?, slots: [Slot], rect: Rect) -> Plan {
   }
 
   loop {
+    invariant plan.is_for(slots)
     decreases thin_count(plan, rect)
 
     plan = redraw_thin(plan, rect) else return plan
@@ -28,6 +31,9 @@ pub fn revise(previous: Plan?, slots: [Slot], rect: Rect) -> Plan {
 }
 
 fn carry_over(before: Plan, slots: [Slot], rect: Rect) -> Plan {
+  proved require have_distinct_keys(slots)
+  claim result.is_for(slots)
+
   kept = resize(before, sizes_of(slots)) else return plans.by_size(slots, rect)
   known = sizes_of(kept.slots())
   newcomers = slots.filter(slot => not known.has(slot.key))
@@ -51,6 +57,7 @@ fn redraw_thin(plan: Plan, rect: Rect) -> Plan? {
   // This holds of every region, since the function calls itself on each.
   claim if not plan.place(rect).any(is_too_thin) { result is none }
   claim if result is some(redrawn) { thin_count(redrawn, rect) < thin_count(plan, rect) }
+  claim if result is some(redrawn) { redrawn.has_slots_of(plan) }
 
   :cut(cut) = plan else return none
   thin = thin_count(plan, rect)
@@ -70,6 +77,8 @@ fn redraw_thin(plan: Plan, rect: Rect) -> Plan? {
 
 // The region with new cuts, and with just its thin slots moved to each other place in it.
 fn redrawings(plan: Plan, rect: Rect) -> List<Plan> {
+  claim every other in result { other.has_slots_of(plan) }
+
   slots = plan.slots()
   var found: List<Plan> = [plans.in_order(slots, rect), plans.by_size(slots, rect)]
 
@@ -85,6 +94,10 @@ fn sizes_of(slots: [Slot]) -> Map<Key, ByteCount> { Map.of(slots, slot => (slot.
 
 // Gives each slot its new size. One that has none is dropped, and its neighbor takes its place.
 fn resize(plan: Plan, sizes: Map<Key, ByteCount>) -> Plan? {
+  claim every key: Key {
+    result?.size_of(key) == if plan.has(key) { sizes.get(key) } else { none }
+  }
+
   match plan {
     :slot(slot) => :slot(Slot { key: slot.key, bytes: try sizes.get(slot.key) })
     :cut(cut) => {
@@ -97,6 +110,10 @@ fn resize(plan: Plan, sizes: Map<Key, ByteCount>) -> Plan? {
 // Every way to put the newcomers, as one block, beside a region of the plan. None of them changes a
 // cut that's already there.
 fn insertions(plan: Plan, newcomers: [Slot], rect: Rect) -> List<Plan> {
+  proved require have_distinct_keys(newcomers)
+  proved require every slot in newcomers { not plan.has(slot.key) }
+  claim every grown in result { extends(grown, plan, newcomers) }
+
   added = newcomers.sum(slot => slot.bytes)
   total = plan.bytes() + added
   var found = List<Plan>()
@@ -116,6 +133,13 @@ fn insertions(plan: Plan, newcomers: [Slot], rect: Rect) -> List<Plan> {
   }
 
   found
+}
+
+// `grown` has the slots of `plan` and the newcomers, and no others.
+spec fn extends(grown: Plan, plan: Plan, newcomers: [Slot]) -> Bool {
+  (every slot in newcomers { grown.size_of(slot.key) == slot.bytes }) and every key: Key {
+    grown.size_of(key) == plan.size_of(key) or any slot in newcomers { slot.key == key }
+  }
 }
 
 fn cheapest(choices: [Plan], rect: Rect, earlier: [Placed]) -> read Plan? {

@@ -2,7 +2,7 @@
 import ./geometry { Rect, px }
 import ./items { Facts, Item }
 import ./layouts { Layout }
-import ./plans { Plan, Slot }
+import ./plans { Key, Plan, Slot }
 import ./revising
 import ./survey { Entry }
 
@@ -24,6 +24,13 @@ pub type Tile {
   }
   claim @facts.total == @facts.own + @children.sum(child => child.facts.total)
 
+  // The plan divides the rectangle among the children and the folder's own bytes, and nothing else.
+  claim every child in @children { @plan.size_of(child.facts.key) == child.facts.total }
+  claim @plan.size_of(:own_bytes) == @facts.own
+  claim every key: Key {
+    not @plan.has(key) or key is :own_bytes or any child in @children { child.facts.key == key }
+  }
+
 pub fn lay_out(entries: [Entry], previous: Layout = Layout {}) -> Tile {
   claim result.rect == page and result.facts.total == entries.sum(entry => entry.bytes)
 
@@ -40,7 +47,7 @@ fn is_tiny(bytes: Int, least_bytes: Int, was_drawn: Bool) -> Bool {
 }
 
 fn place(item: Item, rect: Rect, previous: Layout) -> Tile {
-  claim result.rect == rect and result.facts.total == item.facts.total
+  claim result.rect == rect and result.facts == item.facts
 
   plan = revising.revise(previous.plans.get(item.facts.path), slots_of(item), rect)
   placed = plan.place(rect)
