@@ -3,6 +3,8 @@
 // on the same side of each of them.
 import ./geometry { Axis, Rect }
 
+part proofs/plans
+
 pub type ByteCount = Int where it >= 0
 
 // What a slot is for: a file or a folder, the merged small items, or the folder's own bytes.
@@ -76,8 +78,36 @@ pub fn Plan.slots(self) -> List<Slot> {
   }
 }
 
+// The part of `rect` that this key's slot gets.
+pub spec fn Plan.rect_of(self, key: Key, rect: Rect) -> Rect {
+  claim rect.contains(result)
+
+  :cut(cut) = self else return rect
+  (first, second) = cut.split(rect)
+  if cut.first.has(key) { cut.first.rect_of(key, first) } else { cut.second.rect_of(key, second) }
+}
+
+// The number of cuts that it takes to get from the whole rectangle to this key's slot.
+pub spec fn Plan.cuts_to(self, key: Key) -> Int {
+  claim result >= 0
+
+  :cut(cut) = self else return 0
+  1 + if cut.first.has(key) { cut.first.cuts_to(key) } else { cut.second.cuts_to(key) }
+}
+
+// The area of `part` is `bytes / total` of the area of `whole`, give or take a strip for each cut,
+// which is half a unit wide and as long as `whole`.
+pub spec fn is_share(part: Rect, whole: Rect, bytes: Int, total: Int, cuts: Int) -> Bool {
+  2 * (part.area() * total - whole.area() * bytes).abs()
+    <= cuts * max(whole.width(), whole.height()) * total
+}
+
 // Gives each slot its part of `rect`.
 pub fn Plan.place(self, rect: Rect) -> List<Placed> {
+  claim every placed in result {
+    @has(placed.key) and placed.rect == @rect_of(placed.key, rect)
+  }
+
   claim every placed in result { rect.contains(placed.rect) }
   claim every i, a in result {
     every j, b in result { i == j or a.rect.is_apart_from(b.rect) }

@@ -31,6 +31,17 @@ pub type Tile {
     not @plan.has(key) or key is :own_bytes or any child in @children { child.facts.key == key }
   }
 
+  claim every child in @children { child.rect == @plan.rect_of(child.facts.key, @rect) }
+  claim every child in @children {
+    plans.is_share(
+      child.rect,
+      @rect,
+      child.facts.total,
+      @facts.total,
+      @plan.cuts_to(child.facts.key),
+    )
+  }
+
 pub fn lay_out(entries: [Entry], previous: Layout = Layout {}) -> Tile {
   claim result.rect == page and result.facts.total == entries.sum(entry => entry.bytes)
 
@@ -50,10 +61,12 @@ fn place(item: Item, rect: Rect, previous: Layout) -> Tile {
   claim result.rect == rect and result.facts == item.facts
 
   plan = revising.revise(previous.plans.get(item.facts.path), slots_of(item), rect)
+  proof plans.bytes_add_up(plan, slots_of(item))
   placed = plan.place(rect)
   var children = List<Tile>()
   for child in item.children {
     spot = placed.first_where(one => one.key == child.facts.key) else panic("each child has a slot")
+    proof plans.area_is_share(plan, child.facts.key, child.facts.total, rect)
     children.push(place(child, spot.rect, previous))
   }
 
