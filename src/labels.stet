@@ -69,6 +69,9 @@ pub data Label { lines: List<Text>, rect: Rect, is_turned: Bool }
 
 // Labels the part of `rect` that's below the tabs that lie over it.
 pub fn label_for(facts: Facts, rect: Rect, tabs: [Rect]) -> Label? {
+  // This is what it means for a shape to be too thin to label.
+  claim if min(rect.width(), rect.height()) < 14 * px { result is none }
+
   top = tabs.filter(tab => not tab.is_apart_from(rect)).map(tab => tab.bottom).max() else rect.top
   if rect.bottom - top < line_height or rect.width() < line_height { return none }
 

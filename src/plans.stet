@@ -87,6 +87,27 @@ pub spec fn Plan.rect_of(self, key: Key, rect: Rect) -> Rect {
   if cut.first.has(key) { cut.first.rect_of(key, first) } else { cut.second.rect_of(key, second) }
 }
 
+// A cut along this axis has `a` in its first part and `b` in its second.
+pub spec fn Plan.puts_before(self, a: Key, b: Key, axis: Axis) -> Bool {
+  claim if result { @has(a) and @has(b) }
+
+  :cut(cut) = self else return false
+  (cut.axis == axis and cut.first.has(a) and cut.second.has(b))
+    or cut.first.puts_before(a, b, axis)
+    or cut.second.puts_before(a, b, axis)
+}
+
+// Any two slots that are in both plans are on the same sides of each other as they were.
+pub spec fn Plan.keeps_cuts_of(self, earlier: Plan) -> Bool {
+  every a: Key {
+    every b: Key {
+      every axis: Axis {
+        if earlier.puts_before(a, b, axis) and @has(a) and @has(b) { @puts_before(a, b, axis) }
+      }
+    }
+  }
+}
+
 // The number of cuts that it takes to get from the whole rectangle to this key's slot.
 pub spec fn Plan.cuts_to(self, key: Key) -> Int {
   claim result >= 0

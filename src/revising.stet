@@ -9,9 +9,27 @@ const least_labeled_area = 1000 * px * px
 // The most `cost` that's worth paying to make room for one label.
 const label_worth = 60_000 * px * px
 
+// Some file or folder is under 14 pixels across.
+pub spec fn has_sliver(plan: Plan, rect: Rect) -> Bool {
+  any key: Key {
+    plan.has(key)
+      and key is not :own_bytes
+      and min(plan.rect_of(key, rect).width(), plan.rect_of(key, rect).height()) < 14 * px
+  }
+}
+
+// The plan keeps every earlier cut, unless carrying those over leaves a sliver.
+pub spec fn follows(plan: Plan, before: Plan, slots: [Slot], rect: Rect) -> Bool {
+  plan.keeps_cuts_of(before)
+    or (slots.size <= Size.max_items()
+      and have_distinct_keys(slots)
+      and has_sliver(carry_over(before, slots, rect), rect))
+}
+
 pub fn revise(previous: Plan?, slots: [Slot], rect: Rect) -> Plan {
   proved require have_distinct_keys(slots)
   claim result.is_for(slots)
+  claim if previous is some(before) { follows(result, before, slots, rect) }
 
   // Nothing is left over for the next survey to redraw.
   claim redraw_thin(result, rect) is none
@@ -22,8 +40,9 @@ pub fn revise(previous: Plan?, slots: [Slot], rect: Rect) -> Plan {
     plans.by_size(slots, rect)
   }
 
+  spec first = plan
   loop {
-    invariant plan.is_for(slots)
+    invariant plan.is_for(slots) and (plan == first or has_sliver(first, rect))
     decreases thin_count(plan, rect)
 
     plan = redraw_thin(plan, rect) else return plan
@@ -32,7 +51,7 @@ pub fn revise(previous: Plan?, slots: [Slot], rect: Rect) -> Plan {
 
 fn carry_over(before: Plan, slots: [Slot], rect: Rect) -> Plan {
   proved require have_distinct_keys(slots)
-  claim result.is_for(slots)
+  claim result.is_for(slots) and result.keeps_cuts_of(before)
 
   kept = resize(before, sizes_of(slots)) else return plans.by_size(slots, rect)
   known = sizes_of(kept.slots())
@@ -56,6 +75,7 @@ fn thin_count(plan: Plan, rect: Rect) -> Int { plan.place(rect).count(is_too_thi
 fn redraw_thin(plan: Plan, rect: Rect) -> Plan? {
   // This holds of every region, since the function calls itself on each.
   claim if not plan.place(rect).any(is_too_thin) { result is none }
+  claim if not has_sliver(plan, rect) { result is none }
   claim if result is some(redrawn) { thin_count(redrawn, rect) < thin_count(plan, rect) }
   claim if result is some(redrawn) { redrawn.has_slots_of(plan) }
 
@@ -98,6 +118,8 @@ fn resize(plan: Plan, sizes: Map<Key, ByteCount>) -> Plan? {
     result?.size_of(key) == if plan.has(key) { sizes.get(key) } else { none }
   }
 
+  claim if result is some(resized) { resized.keeps_cuts_of(plan) }
+
   match plan {
     :slot(slot) => :slot(Slot { key: slot.key, bytes: try sizes.get(slot.key) })
     :cut(cut) => {
@@ -112,7 +134,9 @@ fn resize(plan: Plan, sizes: Map<Key, ByteCount>) -> Plan? {
 fn insertions(plan: Plan, newcomers: [Slot], rect: Rect) -> List<Plan> {
   proved require have_distinct_keys(newcomers)
   proved require every slot in newcomers { not plan.has(slot.key) }
-  claim every grown in result { extends(grown, plan, newcomers) }
+  claim every grown in result {
+    extends(grown, plan, newcomers) and grown.keeps_cuts_of(plan)
+  }
 
   added = newcomers.sum(slot => slot.bytes)
   total = plan.bytes() + added

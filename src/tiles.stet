@@ -42,8 +42,23 @@ pub type Tile {
     )
   }
 
+spec fn Tile.slots(self) -> [Slot] {
+  @children.map(child => Slot { key: child.facts.key, bytes: child.facts.total })
+    + [Slot { key: :own_bytes, bytes: @facts.own }]
+}
+
+// This tile, and each one in it, follows the plan that its path had in the previous layout.
+pub spec fn Tile.follows(self, previous: Layout) -> Bool {
+  (if previous.plans.get(@facts.path) is some(before) {
+    revising.follows(@plan, before, @slots(), @rect)
+  } else {
+    true
+  }) and every child in @children { child.follows(previous) }
+}
+
 pub fn lay_out(entries: [Entry], previous: Layout = Layout {}) -> Tile {
   claim result.rect == page and result.facts.total == entries.sum(entry => entry.bytes)
+  claim result.follows(previous)
 
   total = entries.sum(entry => entry.bytes)
   least_bytes =
@@ -59,6 +74,7 @@ fn is_tiny(bytes: Int, least_bytes: Int, was_drawn: Bool) -> Bool {
 
 fn place(item: Item, rect: Rect, previous: Layout) -> Tile {
   claim result.rect == rect and result.facts == item.facts
+  claim result.follows(previous)
 
   plan = revising.revise(previous.plans.get(item.facts.path), slots_of(item), rect)
   proof plans.bytes_add_up(plan, slots_of(item))

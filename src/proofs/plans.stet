@@ -12,6 +12,56 @@ pub proof fn bytes_add_up(plan: Plan, slots: [Slot]) {
   }
 }
 
+// What `keeps_cuts_of` means on the page: of any two slots, one was left of the other or above it,
+// and it still is, whatever their sizes and their folder's rectangle have become.
+pub proof fn kept_cuts_keep_bearings(
+  before: Plan,
+  was: Rect,
+  after: Plan,
+  now: Rect,
+  a: Key,
+  b: Key,
+) {
+  require after.keeps_cuts_of(before), a != b
+  require before.has(a), before.has(b), after.has(a), after.has(b)
+
+  spec (old_a, old_b) = (before.rect_of(a, was), before.rect_of(b, was))
+  spec (new_a, new_b) = (after.rect_of(a, now), after.rect_of(b, now))
+  claim (old_a.right <= old_b.left and new_a.right <= new_b.left)
+    or (old_b.right <= old_a.left and new_b.right <= new_a.left)
+    or (old_a.bottom <= old_b.top and new_a.bottom <= new_b.top)
+    or (old_b.bottom <= old_a.top and new_b.bottom <= new_a.top)
+
+  some_cut_parts(before, a, b)
+  cuts_show(before, was, a, b)
+  cuts_show(before, was, b, a)
+  cuts_show(after, now, a, b)
+  cuts_show(after, now, b, a)
+}
+
+proof fn some_cut_parts(plan: Plan, a: Key, b: Key) {
+  require plan.has(a), plan.has(b), a != b
+  claim plan.puts_before(a, b, :side_by_side)
+    or plan.puts_before(b, a, :side_by_side)
+    or plan.puts_before(a, b, :stacked)
+    or plan.puts_before(b, a, :stacked)
+}
+
+proof fn cuts_show(plan: Plan, rect: Rect, a: Key, b: Key) {
+  claim if plan.puts_before(a, b, :side_by_side) {
+    plan.rect_of(a, rect).right <= plan.rect_of(b, rect).left
+  }
+
+  claim if plan.puts_before(a, b, :stacked) {
+    plan.rect_of(a, rect).bottom <= plan.rect_of(b, rect).top
+  }
+
+  if plan is :cut(cut) {
+    cuts_show(cut.first.value, cut.split(rect).0, a, b)
+    cuts_show(cut.second.value, cut.split(rect).1, a, b)
+  }
+}
+
 pub proof fn area_is_share(plan: Plan, key: Key, bytes: Int, rect: Rect) {
   require plan.size_of(key) == bytes
   claim 0 <= bytes <= plan.bytes()
