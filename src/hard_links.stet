@@ -3,9 +3,33 @@ import xxh
 import ./layouts { Layout }
 import ./survey { Entry, FileId }
 
+part proofs/hard_links
+
+// All the bytes in a survey, apart from those of a file that was met before under another name.
+pub spec fn space_used(entries: [Entry]) -> Int {
+  range_list(0, entries.size).sum(at => if is_repeat(entries, at) { 0 } else { entries[at].bytes })
+}
+
+spec fn is_repeat(entries: [Entry], at: Int) -> Bool {
+  0 <= at < entries.size
+    and entries[at].kind is :linked(_)
+    and any earlier in 0..at { entries[earlier].kind == entries[at].kind }
+}
+
+// This is only false if a file's size changed while the walk went from one of its names to another.
+pub spec fn links_agree(entries: [Entry]) -> Bool {
+  every a in entries {
+    every b in entries {
+      if a.kind is :linked(_) and a.kind == b.kind { a.bytes == b.bytes }
+    }
+  }
+}
+
 // Takes the bytes away from every name but the owner.
 pub fn count_once(edit entries: List<Entry>, previous: Layout) {
   claim entries.size == (old entries).size
+
+  claim if links_agree(old entries) { entries.sum(entry => entry.bytes) == space_used(old entries) }
 
   // No data is counted under two names.
   claim every i, a in entries {
@@ -26,6 +50,8 @@ pub fn count_once(edit entries: List<Entry>, previous: Layout) {
   for at in 0..entries.size {
     if entries[at].kind is :linked(file) and owners.get(file) != at { entries[at].bytes = 0 }
   }
+
+  proof if links_agree(old entries) { any_owners_will_do(old entries, entries, owners) }
 }
 
 // The choice of owners depends on the layout, which depends on the owners. So this pins each owner

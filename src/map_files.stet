@@ -23,6 +23,11 @@ pub Unusable is Shown {
 
 // Returns the contents of a survey's map.
 pub fn compose(take entries: List<Entry>, previous: Layout, title: Str) -> Text {
+  claim drawing.draw returned result
+  claim before drawing.draw(top, _, _) {
+    if hard_links.links_agree(entries) { top.facts.total == hard_links.space_used(entries) }
+  }
+
   hard_links.count_once(edit entries, previous)
   top = tiles.lay_out(entries, previous)
   var layout = top.layout()
