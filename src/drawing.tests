@@ -59,3 +59,37 @@ test "the picture's own rectangles nest, stay apart and add up" (files: List<Sam
     tags.find_where(tag => tag.starts_with("g data-total")) else panic("it has no tiles")
   expect read_group(tags, edit at).total == entries.sum(entry => entry.bytes)
 }
+
+// The path of each rectangle that has one of its own, and whether its total says "+ ?".
+fn doubts_in(picture: Str) -> Map<Text, Bool> {
+  var doubts = Map<Text, Bool>()
+  for group in picture.split_text("<g data-total").list()[1..] {
+    title = group.cut_text("<title>").1 else panic("a rectangle has a title")
+    (subject, some(size)) = title.cut('<').0.cut(':') else panic("a title has a size")
+    if not subject.contains("small item") { doubts[subject] = size.contains(" + ? (") }
+  }
+
+  doubts
+}
+
+test "the picture marks each unreadable folder, and doubts just the totals above one" (
+  files: List<SampleFile>,
+) {
+  entries = samples.generated(files)
+  unreadable = entries.filter_map(entry => entry.gap?.value.path)
+  picture = draw(tiles.lay_out(entries), "top", "")
+
+  (_, some(rest)) = picture.cut_text(`<g id="markers">`) else panic("it has a group for markers")
+  tooltips = rest.split_text("<title>").list()[1..].map(text => text.cut('<').0)
+  expect tooltips.flat_map(tooltip => tooltip.lines().map(line => "{line}")).sorted()
+    == unreadable
+      .map(path => "{path}: size unknown, couldn&#39;t be read (access is denied)")
+      .sorted()
+
+  for path, is_doubted in doubts_in(picture) {
+    expect is_doubted == unreadable.any(gap => path == "." or "{gap}/".starts_with("{path}/"))
+  }
+
+  (_, some(heading)) = picture.cut_text(">top · ") else panic("it has a heading")
+  expect heading.cut('<').0.ends_with(" + ?") == not unreadable.is_empty()
+}

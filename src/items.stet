@@ -24,6 +24,17 @@ pub type Item { pub readonly facts: Facts, pub readonly children: List<Item> }
     every j, b in @children { i == j or a.facts.key != b.facts.key }
   }
   claim @facts.key is not :own_bytes
+  claim @facts.is_incomplete
+    == (@facts.has_unreadable_gap() or any child in @children { child.facts.is_incomplete })
+
+pub spec fn Facts.has_unreadable_gap(self) -> Bool {
+  any gap in @gaps { gap.cause is :unreadable(_) }
+}
+
+// How often this gap is on the item, or on one inside it.
+pub spec fn Item.gap_count(self, gap: Gap) -> Int {
+  @facts.gaps.count_of(gap) + @children.sum(child => child.gap_count(gap))
+}
 
 // `entries` is the file or folder at `path`, and all that's below it. `is_tiny` is asked about each
 // item, with its path and its total.
@@ -33,6 +44,10 @@ pub fn gather(entries: [Entry], path: Str, is_tiny: fn(Str, ByteCount) -> Bool) 
   // Merging loses no byte, and invents none.
   claim result.facts.total == entries.sum(entry => entry.bytes)
   claim result.facts.key == :named(entries[0].name)
+
+  // Nor does it lose or invent a gap.
+  claim every gap: Gap { result.gap_count(gap) == survey.gap_count(entries, gap) }
+  claim result.facts.is_incomplete == any entry in entries { entry.is_unreadable() }
 
   top = entries[0]
   var children = List<Item>(), merged = no_small_items(path), start = 1
@@ -46,6 +61,16 @@ pub fn gather(entries: [Entry], path: Str, is_tiny: fn(Str, ByteCount) -> Bool) 
 
     invariant top.bytes + children.sum(child => child.facts.total) + merged.total
       == entries[..start].sum(entry => entry.bytes)
+
+    invariant merged.entry_count > 0 or merged.gaps.is_empty()
+    invariant merged.is_incomplete == merged.has_unreadable_gap()
+    invariant every gap: Gap {
+      merged.gaps.count_of(gap) + children.sum(child => child.gap_count(gap))
+        == survey.gap_count(entries[1..start], gap)
+    }
+
+    invariant (merged.is_incomplete or any child in children { child.facts.is_incomplete })
+      == any at in 1..start { entries[at].is_unreadable() }
 
     end = end_of_subtree(entries, start)
     subtree = entries[start..end]
@@ -110,7 +135,13 @@ fn Facts.absorb(edit self, entries: [Entry]) {
   if has_unreadable(entries) { @is_incomplete = true }
 }
 
-fn gaps_in(entries: [Entry]) -> List<Gap> { entries.filter_map(entry => entry.gap?.value) }
+fn gaps_in(entries: [Entry]) -> List<Gap> {
+  claim every gap: Gap { result.count_of(gap) == survey.gap_count(entries, gap) }
+  claim (any gap in result { gap.cause is :unreadable(_) })
+    == any entry in entries { entry.is_unreadable() }
+
+  entries.filter_map(entry => entry.gap?.value)
+}
 
 fn has_unreadable(entries: [Entry]) -> Bool {
   entries.any(entry => entry.gap is some(gap) and gap.value.cause is :unreadable(_))

@@ -21,6 +21,8 @@ pub fn name_of(facts: Facts) -> Text {
 
 // What couldn't be read is a question mark, and never a number.
 pub fn size_of(facts: Facts) -> Text {
+  claim if facts.is_incomplete { result.ends_with(" + ?") }
+
   size = printf.format_size(facts.total, :binary)
   if facts.is_incomplete { "{size} + ?" } else { size }
 }

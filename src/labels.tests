@@ -43,3 +43,14 @@ test "tabs stay in their folder, and clear of each other and of the label" (
   label = label_for(named("file"), rect, tabs) else return
   expect rect.contains(label.rect) and tabs.all(tab => tab.is_apart_from(label.rect))
 }
+
+test "a label or a tab never shows an incomplete total without its question mark" (
+  width: u8,
+  height: u8,
+) {
+  facts = Facts { ..named("a"), is_incomplete: true }
+  rect = Rect.of_pixels(width, height)
+  label = label_for(facts, rect, [])?.lines.join(" ") else ""
+  tab = tab_for(facts, rect, [])?.text else ""
+  for text in [label, tab] { expect text is "" | "a" | "a 2.0 KiB + ?" }
+}

@@ -28,6 +28,12 @@ fn update_map(folder: Path, map: Path, options: Options) {
     identical(path, map) and map_files.holds_map(path) returned _
   }
 
+  // What's saved is the map of just what the walk found.
+  claim before map_files.compose(entries, _, _) { survey.walk returned entries }
+  claim before io.save(_, picture, _) {
+    any map_files.compose(_, _, _) returned composed { picture == composed }
+  }
+
   has_map = map_files.holds_map(map)
   previous = if options.previous is some(other) {
     map_files.read_layout(other.path())

@@ -3,7 +3,8 @@ import io
 import ./drawing
 import ./hard_links
 import ./layouts { Layout }
-import ./survey { Entry }
+import ./markers
+import ./survey { Entry, Gap }
 import ./tiles
 
 // Every map begins with this, and has its layout in this element.
@@ -26,6 +27,19 @@ pub fn compose(take entries: List<Entry>, previous: Layout, title: Str) -> Text 
   claim drawing.draw returned result
   claim before drawing.draw(top, _, _) {
     if hard_links.links_agree(entries) { top.facts.total == hard_links.space_used(entries) }
+  }
+
+  // Each gap in the survey is on a marker, and an unreadable one makes the total incomplete.
+  claim before drawing.draw(top, _, _) {
+    if markers.place(top) returns pins {
+      every gap: Gap {
+        markers.gap_count(pins, gap) == survey.gap_count(entries, gap)
+      }
+    }
+  }
+
+  claim before drawing.draw(top, _, _) {
+    top.facts.is_incomplete == any entry in entries { entry.is_unreadable() }
   }
 
   hard_links.count_once(edit entries, previous)

@@ -17,7 +17,15 @@ const most_rows_per_marker = 8
 // All the gaps of one tile.
 pub data Marker { number: Int, caption: Text, rect: Rect, gaps: List<Gap> }
 
+// How often the markers name this gap.
+pub spec fn gap_count(markers: [Marker], gap: Gap) -> Int {
+  markers.sum(marker => marker.gaps.count_of(gap))
+}
+
 pub fn place(top: Tile) -> List<Marker> {
+  claim every gap: Gap { gap_count(result, gap) == top.gap_count(gap) }
+  claim every marker in result { top.rect.contains(marker.rect) }
+
   var markers = List<Marker>()
   add_markers(edit markers, top, top.rect)
   markers
@@ -25,6 +33,16 @@ pub fn place(top: Tile) -> List<Marker> {
 
 // `outer` is the nearest folder that has room for a marker, since the tile may have no area at all.
 fn add_markers(edit markers: List<Marker>, tile: Tile, outer: Rect) {
+  proved require outer.contains(tile.rect)
+  claim every gap: Gap {
+    gap_count(markers, gap) == gap_count(old markers, gap) + tile.gap_count(gap)
+  }
+
+  claim markers.size >= (old markers).size
+  claim every at, marker in markers {
+    if at < (old markers).size { marker == (old markers)[at] } else { outer.contains(marker.rect) }
+  }
+
   room = if min(tile.rect.width(), tile.rect.height()) >= diameter { tile.rect } else { outer }
   if not tile.facts.gaps.is_empty() {
     gaps = tile.facts.gaps.sorted_by(gap => gap.cause is :other_file_system)
@@ -52,6 +70,8 @@ fn caption_for(gaps: [Gap], room: Rect) -> Text {
 // Returns a spot in `room` that's near the tile's bottom right corner. It only covers another
 // marker if the room is full.
 fn free_spot(width: Int, tile: Rect, room: Rect, taken: [Marker]) -> Rect {
+  claim room.contains(result) and result.width() == width and result.height() == diameter
+
   var spots = List<Rect>()
   for up in 0..=room.height() - diameter by diameter / 2 {
     for back in 0..=room.width() - width by diameter / 2 {

@@ -22,3 +22,20 @@ test "the key sums up a long list, and the tooltip has all of it" {
   expect markers[0].caption == "10?/ +29 "
   expect markers[0].draw().text().contains("39?: size unknown")
 }
+
+test "a marker is inside each folder around its gaps that has room for it" (
+  files: List<SampleFile>,
+) {
+  top = tiles.lay_out(samples.generated(files))
+  markers = place(top)
+  top.visit_all((tile, _) => {
+    has_room = min(tile.rect.width(), tile.rect.height()) >= diameter
+    if tile.facts.key is :small_items or not has_room { return }
+
+    for marker in markers {
+      if marker.gaps.any(gap => "{gap.path}/".starts_with("{tile.facts.path}/")) {
+        expect tile.rect.contains(marker.rect)
+      }
+    }
+  })
+}

@@ -22,6 +22,15 @@ pub type Cause = unreadable(FsError) | other_file_system
 // followed by all that's below it. `bytes` is the space allocated to the entry itself.
 pub data Entry { name: Text, depth: Int, kind: Kind, bytes: ByteCount, gap: Box<Gap>? = none }
 
+// The number of entries that have this gap.
+pub spec fn gap_count(entries: [Entry], gap: Gap) -> Int {
+  entries.count(entry => entry.gap is some(own) and own.value == gap)
+}
+
+pub spec fn Entry.is_unreadable(self) -> Bool {
+  @gap is some(gap) and gap.value.cause is :unreadable(_)
+}
+
 // `left_out` is a file to pass over.
 pub data Scope { crosses_mounts: Bool = false, left_out: FileId? = none }
 

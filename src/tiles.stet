@@ -4,7 +4,9 @@ import ./items { Facts, Item }
 import ./layouts { Layout }
 import ./plans { Key, Plan, Slot }
 import ./revising
-import ./survey { Entry }
+import ./survey { Entry, Gap }
+
+part proofs/tiles
 
 pub const page = Rect.of_pixels(1440, 810)
 
@@ -42,6 +44,15 @@ pub type Tile {
     )
   }
 
+  // A total is incomplete just when an unreadable folder is on this tile or on one inside it.
+  claim @facts.is_incomplete
+    == (@facts.has_unreadable_gap() or any child in @children { child.facts.is_incomplete })
+
+// How often this gap is on the tile, or on one inside it.
+pub spec fn Tile.gap_count(self, gap: Gap) -> Int {
+  @facts.gaps.count_of(gap) + @children.sum(child => child.gap_count(gap))
+}
+
 spec fn Tile.slots(self) -> [Slot] {
   @children.map(child => Slot { key: child.facts.key, bytes: child.facts.total })
     + [Slot { key: :own_bytes, bytes: @facts.own }]
@@ -59,6 +70,8 @@ pub spec fn Tile.follows(self, previous: Layout) -> Bool {
 pub fn lay_out(entries: [Entry], previous: Layout = Layout {}) -> Tile {
   claim result.rect == page and result.facts.total == entries.sum(entry => entry.bytes)
   claim result.follows(previous)
+  claim every gap: Gap { result.gap_count(gap) == survey.gap_count(entries, gap) }
+  claim result.facts.is_incomplete == any entry in entries { entry.is_unreadable() }
 
   total = entries.sum(entry => entry.bytes)
   least_bytes =
@@ -75,17 +88,43 @@ fn is_tiny(bytes: Int, least_bytes: Int, was_drawn: Bool) -> Bool {
 fn place(item: Item, rect: Rect, previous: Layout) -> Tile {
   claim result.rect == rect and result.facts == item.facts
   claim result.follows(previous)
+  claim every gap: Gap { result.gap_count(gap) == item.gap_count(gap) }
 
   plan = revising.revise(previous.plans.get(item.facts.path), slots_of(item), rect)
   proof plans.bytes_add_up(plan, slots_of(item))
   placed = plan.place(rect)
   var children = List<Tile>()
-  for child in item.children {
+  for at, child in item.children {
+    invariant children.size == at
+    invariant every i, tile in children {
+      tile.facts == item.children[i].facts
+        and tile.rect == plan.rect_of(tile.facts.key, rect)
+        and tile.follows(previous)
+    }
+
+    invariant every tile in children {
+      plans.is_share(
+        tile.rect,
+        rect,
+        tile.facts.total,
+        item.facts.total,
+        plan.cuts_to(tile.facts.key),
+      )
+    }
+
+    invariant every gap: Gap {
+      children.sum(tile => tile.gap_count(gap))
+        == item.children[..at].sum(one => one.gap_count(gap))
+    }
+
     spot = placed.first_where(one => one.key == child.facts.key) else panic("each child has a slot")
     proof plans.area_is_share(plan, child.facts.key, child.facts.total, rect)
     children.push(place(child, spot.rect, previous))
   }
 
+  proof children_are_apart(children, item, plan, rect)
+  prove children.map(child => Slot { key: child.facts.key, bytes: child.facts.total })
+    == item.children.map(child => Slot { key: child.facts.key, bytes: child.facts.total })
   Tile { facts: item.facts, rect, plan, children }
 }
 

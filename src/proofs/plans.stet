@@ -39,6 +39,21 @@ pub proof fn kept_cuts_keep_bearings(
   cuts_show(after, now, b, a)
 }
 
+pub proof fn slots_are_apart(plan: Plan, rect: Rect) {
+  claim every a: Key {
+    every b: Key {
+      if a != b and plan.has(a) and plan.has(b) {
+        plan.rect_of(a, rect).is_apart_from(plan.rect_of(b, rect))
+      }
+    }
+  }
+
+  if plan is :cut(cut) {
+    slots_are_apart(cut.first.value, cut.split(rect).0)
+    slots_are_apart(cut.second.value, cut.split(rect).1)
+  }
+}
+
 proof fn some_cut_parts(plan: Plan, a: Key, b: Key) {
   require plan.has(a), plan.has(b), a != b
   claim plan.puts_before(a, b, :side_by_side)
