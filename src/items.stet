@@ -23,7 +23,7 @@ pub type Item { pub readonly facts: Facts, pub readonly children: List<Item> }
   claim every i, a in @children {
     every j, b in @children { i == j or a.facts.key != b.facts.key }
   }
-  claim @facts.key is not :own_bytes
+  claim @facts.key is :named(_) or (@facts.key is :small_items and @children.is_empty())
   claim @facts.is_incomplete
     == (@facts.has_unreadable_gap() or any child in @children { child.facts.is_incomplete })
 

@@ -26,13 +26,19 @@ pub spec fn follows(plan: Plan, before: Plan, slots: [Slot], rect: Rect) -> Bool
       and has_sliver(carry_over(before, slots, rect), rect))
 }
 
+// Nothing is left over for the next survey to redraw.
+pub spec fn is_settled(plan: Plan, rect: Rect) -> Bool { redraw_thin(plan, rect) is none }
+
 pub fn revise(previous: Plan?, slots: [Slot], rect: Rect) -> Plan {
   proved require have_distinct_keys(slots)
   claim result.is_for(slots)
   claim if previous is some(before) { follows(result, before, slots, rect) }
+  claim is_settled(result, rect)
 
-  // Nothing is left over for the next survey to redraw.
-  claim redraw_thin(result, rect) is none
+  // So revising the result for the same slots changes nothing.
+  claim if previous is some(before) and before.is_for(slots) and is_settled(before, rect) {
+    result == before
+  }
 
   var plan = if previous is some(before) {
     carry_over(before, slots, rect)
@@ -43,6 +49,7 @@ pub fn revise(previous: Plan?, slots: [Slot], rect: Rect) -> Plan {
   spec first = plan
   loop {
     invariant plan.is_for(slots) and (plan == first or has_sliver(first, rect))
+    invariant plan == first or not is_settled(first, rect)
     decreases thin_count(plan, rect)
 
     plan = redraw_thin(plan, rect) else return plan
@@ -52,6 +59,7 @@ pub fn revise(previous: Plan?, slots: [Slot], rect: Rect) -> Plan {
 fn carry_over(before: Plan, slots: [Slot], rect: Rect) -> Plan {
   proved require have_distinct_keys(slots)
   claim result.is_for(slots) and result.keeps_cuts_of(before)
+  claim if before.is_for(slots) { result == before }
 
   kept = resize(before, sizes_of(slots)) else return plans.by_size(slots, rect)
   known = sizes_of(kept.slots())
@@ -119,6 +127,9 @@ fn resize(plan: Plan, sizes: Map<Key, ByteCount>) -> Plan? {
   }
 
   claim if result is some(resized) { resized.keeps_cuts_of(plan) }
+  claim if every key: Key { not plan.has(key) or sizes.get(key) == plan.size_of(key) } {
+    result == plan
+  }
 
   match plan {
     :slot(slot) => :slot(Slot { key: slot.key, bytes: try sizes.get(slot.key) })

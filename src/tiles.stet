@@ -89,6 +89,7 @@ fn place(item: Item, rect: Rect, previous: Layout) -> Tile {
   claim result.rect == rect and result.facts == item.facts
   claim result.follows(previous)
   claim every gap: Gap { result.gap_count(gap) == item.gap_count(gap) }
+  claim result.shows(item) and result.is_placed_from(previous)
 
   plan = revising.revise(previous.plans.get(item.facts.path), slots_of(item), rect)
   proof plans.bytes_add_up(plan, slots_of(item))
@@ -96,6 +97,10 @@ fn place(item: Item, rect: Rect, previous: Layout) -> Tile {
   var children = List<Tile>()
   for at, child in item.children {
     invariant children.size == at
+    invariant every i, tile in children {
+      tile.shows(item.children[i]) and tile.is_placed_from(previous)
+    }
+
     invariant every i, tile in children {
       tile.facts == item.children[i].facts
         and tile.rect == plan.rect_of(tile.facts.key, rect)

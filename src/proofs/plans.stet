@@ -1,5 +1,24 @@
 part of plans
 
+pub proof fn lone_slot(plan: Plan, key: Key, bytes: ByteCount) {
+  require plan.size_of(key) == bytes, every other: Key { other == key or not plan.has(other) }
+  claim plan == :slot(Slot { key, bytes })
+
+  if plan is :cut(cut) {
+    prove cut.first.has(first_key(cut.first.value)) and cut.second.has(first_key(cut.second.value))
+    prove plan.has(first_key(cut.first.value)) and plan.has(first_key(cut.second.value))
+  }
+}
+
+spec fn first_key(plan: Plan) -> Key {
+  claim plan.has(result)
+
+  match plan {
+    :slot(slot) => slot.key
+    :cut(cut) => first_key(cut.first.value)
+  }
+}
+
 pub proof fn bytes_add_up(plan: Plan, slots: [Slot]) {
   require plan.is_for(slots), have_distinct_keys(slots)
   claim plan.bytes() == slots.sum(slot => slot.bytes)
