@@ -1,6 +1,8 @@
 // Turns a survey into the tree of things that get a rectangle, by merging what's too small to see.
 import ./plans { ByteCount, Key }
-import ./survey { Entry, Gap }
+import ./survey { Entry, Gap, is_among, is_child, joined, subtree_at }
+
+part proofs/items
 
 // A folder this far down is drawn whole. That bounds every recursion over the map, however deep the
 // tree is.
@@ -24,6 +26,10 @@ pub type Item { pub readonly facts: Facts, pub readonly children: List<Item> }
     every j, b in @children { i == j or a.facts.key != b.facts.key }
   }
   claim @facts.key is :named(_) or (@facts.key is :small_items and @children.is_empty())
+  claim every child in @children {
+    child.facts.path
+      == if child.facts.key is :named(name) { joined(@facts.path, name) } else { @facts.path }
+  }
   claim @facts.is_incomplete
     == (@facts.has_unreadable_gap() or any child in @children { child.facts.is_incomplete })
 
@@ -36,9 +42,16 @@ pub spec fn Item.gap_count(self, gap: Gap) -> Int {
   @facts.gaps.count_of(gap) + @children.sum(child => child.gap_count(gap))
 }
 
-// `entries` is the file or folder at `path`, and all that's below it. `is_tiny` is asked about each
-// item, with its path and its total.
-pub fn gather(entries: [Entry], path: Str, is_tiny: fn(Str, ByteCount) -> Bool) -> Item {
+// An item with fewer than `least_bytes` is merged. One whose path is among those that were `drawn`
+// keeps its rectangle down to half as much, so that items near the limit don't come and go.
+pub data Threshold { least_bytes: ByteCount, drawn: Set<Text> = Set() }
+
+fn Threshold.is_tiny(self, path: Str, bytes: ByteCount) -> Bool {
+  bytes == 0 or bytes < if @drawn.has(path) { @least_bytes.ceil_div(2) } else { @least_bytes }
+}
+
+// `entries` is the file or folder at `path`, and all that's below it.
+pub fn gather(entries: [Entry], path: Str, threshold: Threshold) -> Item {
   require not entries.is_empty()
 
   // Merging loses no byte, and invents none.
@@ -48,6 +61,9 @@ pub fn gather(entries: [Entry], path: Str, is_tiny: fn(Str, ByteCount) -> Bool) 
   // Nor does it lose or invent a gap.
   claim every gap: Gap { result.gap_count(gap) == survey.gap_count(entries, gap) }
   claim result.facts.is_incomplete == any entry in entries { entry.is_unreadable() }
+
+  claim result.facts.path == path
+  claim if survey.has_sound_names(entries) { result.is_gathered(entries, threshold) }
 
   top = entries[0]
   var children = List<Item>(), merged = no_small_items(path), start = 1
@@ -72,18 +88,39 @@ pub fn gather(entries: [Entry], path: Str, is_tiny: fn(Str, ByteCount) -> Bool) 
     invariant (merged.is_incomplete or any child in children { child.facts.is_incomplete })
       == any at in 1..start { entries[at].is_unreadable() }
 
+    invariant 1 <= start <= entries.size and (start == entries.size or is_child(entries, start))
+    invariant every child in children {
+      child.facts.key is :named(name) and child.facts.path == joined(path, name)
+    }
+
+    invariant merged.path == path
+    invariant if survey.has_sound_names(entries) {
+      is_gathered_to(children, merged, entries, threshold, start)
+    }
+
+    spec (was_children, was_merged) = (children, merged)
     end = end_of_subtree(entries, start)
     subtree = entries[start..end]
     name = entries[start].name
     inner_path = survey.path_in(path, name)
 
+    prove subtree == subtree_at(entries, start)
+    prove threshold.drawn.has(inner_path) == is_among(joined(path, name), threshold.drawn)
+    proof if survey.has_sound_names(entries) {
+      name_is_new(children, merged, entries, threshold, start)
+    }
+
     // A damaged or changing folder can list a name twice, but a plan has one slot for each name.
     if top.depth >= deepest_level
-        or is_tiny(inner_path, subtree.sum(entry => entry.bytes))
+        or threshold.is_tiny(inner_path, subtree.sum(entry => entry.bytes))
         or children.any(child => child.facts.key == :named(name)) {
       merged.absorb(subtree)
     } else {
-      children.push(gather(subtree, inner_path, is_tiny))
+      children.push(gather(subtree, inner_path, threshold))
+    }
+
+    proof if survey.has_sound_names(entries) {
+      gathers_one_more(was_children, was_merged, children, merged, entries, threshold, start)
     }
 
     start = end
@@ -107,7 +144,7 @@ pub fn gather(entries: [Entry], path: Str, is_tiny: fn(Str, ByteCount) -> Bool) 
 
 fn end_of_subtree(entries: [Entry], start: Size) -> Size {
   require start < entries.size
-  claim start < result <= entries.size
+  claim result == survey.subtree_end(entries, start, start + 1)
 
   var end = start + 1
   while end < entries.size and entries[end].depth > entries[start].depth { end += 1 }
@@ -136,6 +173,7 @@ fn Facts.absorb(edit self, entries: [Entry]) {
 }
 
 fn gaps_in(entries: [Entry]) -> List<Gap> {
+  claim result == gaps_of(entries)
   claim every gap: Gap { result.count_of(gap) == survey.gap_count(entries, gap) }
   claim (any gap in result { gap.cause is :unreadable(_) })
     == any entry in entries { entry.is_unreadable() }

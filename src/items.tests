@@ -10,16 +10,15 @@ fn all_gaps(item: Item) -> List<Gap> { item.facts.gaps + item.children.flat_map(
 
 test "the tiny items of each folder merge into one" {
   entries = survey_of([("a/big", 50), ("a/x", 1), ("a/y", 2), ("b/x", 3), ("c", 4), ("d", 10)])
-  expect outline(gather(entries, "", (_, bytes) => bytes < 10))
+  expect outline(gather(entries, "", Threshold { least_bytes: 10 }))
     == "=70(a=53(big=50, 2 small=3), d=10, 3 small=7)"
 }
 
 test "an unreadable folder adds no size, and makes the totals above it incomplete" {
-  top = gather(
-    survey_of([("a/big", 50), ("a/locked?", 0), ("b", 20)]),
-    "",
-    (_, bytes) => bytes < 10,
-  )
+  top = gather(survey_of([("a/big", 50), ("a/locked?", 0), ("b", 20)]), "", Threshold {
+    least_bytes: 10,
+  })
+
   expect outline(top) == "=70(a=50(big=50, 1 small=0), b=20)"
   expect top.facts.is_incomplete
     and top.children.map(child => child.facts.is_incomplete) == [true, false]
@@ -29,16 +28,19 @@ test "an unreadable folder adds no size, and makes the totals above it incomplet
 test "each gap ends up on exactly one item" (files: List<SampleFile>, least: u32) {
   entries = samples.generated(files)
   expected = entries.filter_map(entry => entry.gap?.value.path).sorted()
-  expect all_gaps(gather(entries, "", (_, bytes) => bytes < least)).map(gap => gap.path).sorted()
+  expect all_gaps(gather(entries, "", Threshold { least_bytes: least }))
+      .map(gap => gap.path)
+      .sorted()
     == expected
 }
 
 test "a name that's listed twice has one slot" {
   entries = survey_of([("a", 50)])
-  expect outline(gather(entries + [entries[1]], "", (_, _) => false)) == "=100(a=50, 1 small=50)"
+  expect outline(gather(entries + [entries[1]], "", Threshold { least_bytes: 0 }))
+    == "=100(a=50, 1 small=50)"
 }
 
 test "a very deep tree is counted to its bottom" {
   entries = List.filled_by(50_000, depth => Entry { name: "d", depth, kind: :folder, bytes: 2 })
-  expect gather(entries, "", (_, _) => false).facts.total == 100_000
+  expect gather(entries, "", Threshold { least_bytes: 0 }).facts.total == 100_000
 }

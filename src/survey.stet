@@ -36,7 +36,59 @@ pub data Scope { crosses_mounts: Bool = false, left_out: FileId? = none }
 
 // Paths are relative to the top folder, whose own is empty.
 pub fn path_in(folder: Str, name: Str) -> Text {
+  claim result == joined(folder, name)
+
   if folder.is_empty() { name } else { "{folder}/{name}" }
+}
+
+pub spec fn joined(folder: [u8], name: [u8]) -> [u8] {
+  if folder.is_empty() { name } else { folder + ['/'] + name }
+}
+
+pub spec fn is_among(path: [u8], paths: Set<Text>) -> Bool {
+  any known in paths { known == path }
+}
+
+pub spec fn is_name(name: [u8]) -> Bool { not name.is_empty() and not name.has('/') }
+
+// The entry at this position is directly in the first one.
+pub spec fn is_child(entries: [Entry], at: Int) -> Bool {
+  1 <= at < entries.size and every earlier in 1..at { entries[earlier].depth >= entries[at].depth }
+}
+
+// The entry at this position, and all that's below it.
+pub spec fn subtree_at(entries: [Entry], at: Int) -> [Entry] {
+  if 0 <= at < entries.size { entries[at..subtree_end(entries, at, at + 1)] } else { [] }
+}
+
+pub spec fn subtree_end(entries: [Entry], at: Int, from: Int) -> Int {
+  require 0 <= at < from <= entries.size
+  decreases entries.size - from
+  claim from <= result <= entries.size
+  claim every inner in from..result { entries[inner].depth > entries[at].depth }
+  claim result == entries.size or entries[result].depth <= entries[at].depth
+
+  if from < entries.size and entries[from].depth > entries[at].depth {
+    subtree_end(entries, at, from + 1)
+  } else {
+    from
+  }
+}
+
+// No name is empty or has a slash, and no folder lists one twice. Only a damaged file system, or a
+// folder that changes as it's read, gives any other survey.
+pub spec fn has_sound_names(entries: [Entry]) -> Bool {
+  decreases entries.size
+
+  every at in 1..entries.size {
+    if is_child(entries, at) {
+      is_name(entries[at].name)
+        and (every earlier in 1..at {
+          not is_child(entries, earlier) or entries[earlier].name != entries[at].name
+        })
+        and has_sound_names(subtree_at(entries, at))
+    }
+  }
 }
 
 pub fn file_id(metadata: Metadata) -> FileId {

@@ -175,6 +175,7 @@ test "a survey has all that can be seen, and a gap on just the folders that hide
 
   seen = paths.filter(path => not hiding.any(folder => is_below(path, folder)))
   entries = walk("tree", Scope {})
+  expect_sound(entries)
   expect entries.size == seen.size + 1 and entries[0].gap is none
   for at, path in seen {
     entry = entries[at + 1]
@@ -189,6 +190,11 @@ test "a survey has all that can be seen, and a gap on just the folders that hide
     expect gaps([entry]) == [gap].filter(_ => hiding.has(path))
     expect entry.bytes == 4096  // A locked folder takes as much as any other.
   }
+}
+
+// The proof that an unchanged tree gives the same picture assumes this of a survey.
+fn expect_sound(entries: [Entry]) {
+  tested claim has_sound_names(entries)
 }
 
 fn is_below(path: [Text], folder: [Text]) -> Bool {

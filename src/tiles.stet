@@ -1,6 +1,6 @@
 // Gives each item its rectangle. Folders have no margins, so the whole map has one scale.
 import ./geometry { Rect, px }
-import ./items { Facts, Item }
+import ./items { Facts, Item, Threshold }
 import ./layouts { Layout }
 import ./plans { Key, Plan, Slot }
 import ./revising
@@ -10,8 +10,7 @@ part proofs/tiles
 
 pub const page = Rect.of_pixels(1440, 810)
 
-// An item that would cover less than this is merged. One that already has a rectangle keeps it
-// down to half as much, so that items near the limit don't come and go.
+// An item that would cover less than this is merged, unless it already has a rectangle.
 const least_area = 2400 * px * px
 
 pub type Tile {
@@ -76,13 +75,8 @@ pub fn lay_out(entries: [Entry], previous: Layout = Layout {}) -> Tile {
   total = entries.sum(entry => entry.bytes)
   least_bytes =
     total.mul_div(least_area, page.area(), :ceiling) else panic("a share of an Int fits")
-  drawn = previous.drawn_paths()
-  top = items.gather(entries, "", (path, bytes) => is_tiny(bytes, least_bytes, drawn.has(path)))
+  top = items.gather(entries, "", Threshold { least_bytes, drawn: previous.drawn_paths() })
   place(top, page, previous)
-}
-
-fn is_tiny(bytes: Int, least_bytes: Int, was_drawn: Bool) -> Bool {
-  bytes == 0 or bytes < if was_drawn { least_bytes.ceil_div(2) } else { least_bytes }
 }
 
 fn place(item: Item, rect: Rect, previous: Layout) -> Tile {
