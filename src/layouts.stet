@@ -19,16 +19,50 @@ data SavedLayout { plans: Map<Text, List<Step>>, pinned_links: Set<u64> }
 
 SavedLayout is Bytes { is_saved = true }
 
+pub spec fn has_slot_for(saved: Map<Text, Plan>, path: [u8]) -> Bool {
+  any folder, plan in saved { is_slot_of(plan, folder, path) }
+}
+
+spec fn is_slot_of(plan: Plan, folder: [u8], path: [u8]) -> Bool {
+  any name: Text {
+    plan.has(:named(name)) and path == survey.joined(folder, name)
+  }
+}
+
 // The files and folders that had rectangles of their own.
 pub fn Layout.drawn_paths(self) -> Set<Text> {
+  claim every path: Text { result.has(path) == has_slot_for(@plans, path) }
+
   var paths = Set<Text>()
   for folder, plan in @plans {
-    for slot in plan.slots() {
-      if slot.key is :named(name) { paths.add(survey.path_in(folder, name)) }
+    invariant every path: Text {
+      paths.has(path) == any other, its_plan in @plans {
+        not _rest.has(other) and is_slot_of(its_plan, other, path)
+      }
     }
+
+    add_paths(edit paths, folder, plan)
   }
 
   paths
+}
+
+fn add_paths(edit paths: Set<Text>, folder: Str, plan: Plan) {
+  claim every path: Text {
+    paths.has(path) == ((old paths).has(path) or is_slot_of(plan, folder, path))
+  }
+
+  slots = plan.slots()
+  for at, slot in slots {
+    invariant every path: Text {
+      paths.has(path)
+        == ((old paths).has(path) or any i in 0..at {
+          slots[i].key is :named(name) and path == survey.joined(folder, name)
+        })
+    }
+
+    if slot.key is :named(name) { paths.add(survey.path_in(folder, name)) }
+  }
 }
 
 pub fn Layout.encode(self) -> Text {

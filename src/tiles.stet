@@ -4,7 +4,7 @@ import ./items { Facts, Item, Threshold }
 import ./layouts { Layout }
 import ./plans { Key, Plan, Slot }
 import ./revising
-import ./survey { Entry, Gap }
+import ./survey { Entry, Gap, is_name, joined }
 
 part proofs/tiles
 
@@ -24,6 +24,7 @@ pub type Tile {
     every j, b in @children { i == j or a.rect.is_apart_from(b.rect) }
   }
   claim @facts.total == @facts.own + @children.sum(child => child.facts.total)
+  claim @children.all_distinct(child => child.facts.key)
 
   // The plan divides the rectangle among the children and the folder's own bytes, and nothing else.
   claim every child in @children { @plan.size_of(child.facts.key) == child.facts.total }
@@ -32,6 +33,13 @@ pub type Tile {
     not @plan.has(key) or key is :own_bytes or any child in @children { child.facts.key == key }
   }
 
+  claim every child in @children {
+    if child.facts.key is :named(name) {
+      child.facts.path == joined(@facts.path, name)
+    } else {
+      child.facts.key is :small_items and child.children.is_empty()
+    }
+  }
   claim every child in @children { child.rect == @plan.rect_of(child.facts.key, @rect) }
   claim every child in @children {
     plans.is_share(
@@ -71,12 +79,16 @@ pub fn lay_out(entries: [Entry], previous: Layout = Layout {}) -> Tile {
   claim result.follows(previous)
   claim every gap: Gap { result.gap_count(gap) == survey.gap_count(entries, gap) }
   claim result.facts.is_incomplete == any entry in entries { entry.is_unreadable() }
+  claim if survey.has_sound_names(entries) { result.is_laid_out(entries, previous) }
 
   total = entries.sum(entry => entry.bytes)
   least_bytes =
     total.mul_div(least_area, page.area(), :ceiling) else panic("a share of an Int fits")
-  top = items.gather(entries, "", Threshold { least_bytes, drawn: previous.drawn_paths() })
-  place(top, page, previous)
+  threshold = Threshold { least_bytes, drawn: previous.drawn_paths() }
+  item = items.gather(entries, "", threshold)
+  top = place(item, page, previous)
+  prove if survey.has_sound_names(entries) { is_made_from(top, item, threshold, entries, previous) }
+  top
 }
 
 fn place(item: Item, rect: Rect, previous: Layout) -> Tile {
@@ -143,10 +155,27 @@ pub fn Tile.visit_all(self, level: Int = 0, visit: fn(Tile, Int)) {
 pub fn Tile.is_open(self) -> Bool { @children.any(child => child.facts.key is :named(_)) }
 
 pub fn Tile.layout(self) -> Layout {
-  var layout = Layout {}
-  @visit_all((tile, _) => if not tile.children.is_empty() {
-    layout.plans[tile.facts.path] = tile.plan
-  })
+  claim result.pinned_links.is_empty()
+  claim @is_recorded_in(result.plans)
 
+  var layout = Layout {}
+  @save_plans(edit layout.plans)
   layout
+}
+
+fn Tile.save_plans(self, edit saved: Map<Text, Plan>) {
+  claim if @has_sound_names() { is_saving(old saved, saved, self) }
+
+  proof paths_nest(@facts.path, "a")
+  if @children.is_empty() { return }
+
+  saved[@facts.path] = @plan
+  proof if @has_sound_names() { saves_own_plan(old saved, saved, self) }
+  for at, child in @children {
+    invariant if @has_sound_names() { is_saving_to(old saved, saved, self, at) }
+
+    spec before = saved
+    child.save_plans(edit saved)
+    proof if @has_sound_names() { saves_one_more(old saved, before, saved, self, at) }
+  }
 }

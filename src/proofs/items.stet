@@ -157,6 +157,27 @@ proof fn skips_inner_entries(
   }
 }
 
+pub spec fn Item.has_sound_names(self) -> Bool {
+  every child in @children {
+    (if child.facts.key is :named(name) { survey.is_name(name) } else { true })
+      and child.has_sound_names()
+  }
+}
+
+pub proof fn names_stay_sound(item: Item, entries: [Entry], threshold: Threshold) {
+  require survey.has_sound_names(entries), item.is_gathered(entries, threshold)
+  decreases entries.size
+  claim item.has_sound_names()
+
+  starts = kept(entries, item.facts.path, threshold, entries.size)
+  prove every i, at in starts {
+    item.children[i].facts.key == :named(entries[at].name) and item.children[i].has_sound_names()
+  } by {
+    prove item.children[i].is_gathered(subtree_at(entries, at), threshold)
+    names_stay_sound(item.children[i], subtree_at(entries, at), threshold)
+  }
+}
+
 // The paths in `drawn` are those of the items with rectangles, in each folder that has one.
 pub spec fn Item.is_drawn_as(self, drawn: Set<Text>) -> Bool {
   @facts.key is :small_items
