@@ -1,6 +1,7 @@
 // Chooses the one name under which hard-linked data is drawn, which is called its owner.
 import xxh
 import ./layouts { Layout }
+import ./plans { Plan }
 import ./survey { Entry, FileId }
 
 part proofs/hard_links
@@ -25,11 +26,24 @@ pub spec fn links_agree(entries: [Entry]) -> Bool {
   }
 }
 
+// Pins are saved as 64-bit hashes, so two paths can share one, though only by design.
+pub spec fn link_hashes_differ(entries: [Entry]) -> Bool {
+  every i, a in entries {
+    every j, b in entries {
+      if i != j and a.kind is :linked(_) and b.kind is :linked(_) {
+        path_hash(entries, i) != path_hash(entries, j)
+      }
+    }
+  }
+}
+
 // Takes the bytes away from every name but the owner.
 pub fn count_once(edit entries: List<Entry>, previous: Layout) {
   claim entries.size == (old entries).size
 
   claim if links_agree(old entries) { entries.sum(entry => entry.bytes) == space_used(old entries) }
+
+  claim is_counted(entries, old entries, previous)
 
   // No data is counted under two names.
   claim every i, a in entries {
@@ -51,14 +65,21 @@ pub fn count_once(edit entries: List<Entry>, previous: Layout) {
     if entries[at].kind is :linked(file) and owners.get(file) != at { entries[at].bytes = 0 }
   }
 
+  proof owners_keep_the_bytes(old entries, entries, owners, previous)
   proof if links_agree(old entries) { any_owners_will_do(old entries, entries, owners) }
 }
 
 // The choice of owners depends on the layout, which depends on the owners. So this pins each owner
 // that the new layout wouldn't choose again, or an unchanged tree could be drawn differently.
 pub fn pin_owners(counted: [Entry], edit layout: Layout) {
+  claim identical(layout.plans, (old layout).plans)
+  claim are_pinned(counted, old layout, layout, counted.size)
+
   owners = choose_owners(counted, layout)
   for at, standing in standings(counted, layout) {
+    invariant identical(layout.plans, (old layout).plans)
+      and are_pinned(counted, old layout, layout, at)
+
     if counted[at].bytes > 0 and counted[at].kind is :linked(file) and owners.get(file) != at {
       layout.pinned_links.add(standing.path_hash)
     }
@@ -73,6 +94,9 @@ fn choose_owners(entries: [Entry], layout: Layout) -> Map<FileId, Size> {
   }
 
   claim every file, at in result { at < entries.size and entries[at].kind == :linked(file) }
+  claim every at, entry in entries {
+    if entry.kind is :linked(file) { (result.get(file) == at) == is_owner(entries, layout, at) }
+  }
 
   ranks = standings(entries, layout)
     .map(standing => if layout.pinned_links.has(standing.path_hash) {
@@ -81,8 +105,19 @@ fn choose_owners(entries: [Entry], layout: Layout) -> Map<FileId, Size> {
       standing.distance
     })
 
+  prove ranks.size == entries.size
+    and every at in 0..entries.size { ranks[at] == rank(entries, layout, at) }
+
   var owners = Map<FileId, Size>()
   for at, entry in entries {
+    invariant every file, best in owners { best < at and entries[best].kind == :linked(file) }
+    invariant every other in 0..at {
+      if entries[other].kind is :linked(file) {
+        owners.get(file) is some(best)
+          and (ranks[best] < ranks[other] or (ranks[best] == ranks[other] and best <= other))
+      }
+    }
+
     :linked(file) = entry.kind else continue
     if owners.get(file) is some(best) and ranks[best] <= ranks[at] { continue }
 
@@ -96,12 +131,26 @@ fn choose_owners(entries: [Entry], layout: Layout) -> Map<FileId, Size> {
 data Standing { distance: Int, path_hash: u64 }
 
 fn standings(entries: [Entry], layout: Layout) -> List<Standing> {
+  claim result.size == entries.size
+  claim every at, standing in result {
+    standing.path_hash == path_hash(entries, at)
+      and standing.distance == distance(entries, layout.plans, at)
+  }
+
   drawn = layout.drawn_paths()
   var found: List<Standing> = [Standing { distance: 0, path_hash: 0 }]
 
   // The entry and the folders above it, and the paths of those of them that have rectangles.
   var trail = copy found, drawn_trail: List<Text> = [""]
-  for entry in entries[1..] {
+  for done, entry in entries[1..] {
+    invariant found.size == done + 1
+    invariant trail.map(standing => standing.path_hash) == hashes_down_to(entries, done)
+    invariant drawn_trail == drawn_down_to(entries, layout.plans, done)
+    invariant every at, standing in found {
+      standing.path_hash == path_hash(entries, at)
+        and standing.distance == distance(entries, layout.plans, at)
+    }
+
     trail.truncate(entry.depth)
     drawn_trail.truncate(entry.depth)
     if drawn_trail.get(entry.depth - 1) is some(folder) {

@@ -81,3 +81,179 @@ proof fn counted_so_far(entries: [Entry], counted: [Entry], owners: Map<FileId, 
     at => settled(entries, owners, last, at),
   )
 }
+
+// The hashes of the paths from the top down to the entry at this position.
+spec fn hashes_down_to(entries: [Entry], at: Int) -> [u64] {
+  decreases max(at, 0)
+  claim result.size > 0
+
+  if at <= 0 or at >= entries.size { return [0] }
+
+  before = hashes_down_to(entries, at - 1)
+  above = before[..entries[at].depth.clamp(0, before.size)]
+  above + [xxh.xxh64(entries[at].name, above.last() else 0)]
+}
+
+spec fn path_hash(entries: [Entry], at: Int) -> u64 { hashes_down_to(entries, at).last() else 0 }
+
+// Those of the same paths that have rectangles.
+spec fn drawn_down_to(entries: [Entry], saved: Map<Text, Plan>, at: Int) -> [[u8]] {
+  decreases max(at, 0)
+
+  if at <= 0 or at >= entries.size { return [""] }
+
+  before = drawn_down_to(entries, saved, at - 1)
+  above = before[..entries[at].depth.clamp(0, before.size)]
+  folder = above.get(entries[at].depth - 1) else return above
+  path = survey.joined(folder, entries[at].name)
+  if layouts.has_slot_for(saved, path) { above + [path] } else { above }
+}
+
+spec fn distance(entries: [Entry], saved: Map<Text, Plan>, at: Int) -> Int {
+  claim result >= 0
+
+  if at <= 0 or at >= entries.size or entries[at].depth < 0 { return 0 }
+
+  entries[at].depth + 1 - drawn_down_to(entries, saved, at).size
+}
+
+spec fn rank(entries: [Entry], layout: Layout, at: Int) -> Int {
+  if layout.pinned_links.has(path_hash(entries, at)) {
+    -1
+  } else {
+    distance(entries, layout.plans, at)
+  }
+}
+
+// No other name for the entry's data has a lower rank, or the same rank and an earlier position.
+spec fn is_owner(entries: [Entry], layout: Layout, at: Int) -> Bool {
+  entry = entries.get(at) else return false
+  entry.kind is not :linked(_) or every other in 0..entries.size {
+    entries[other].kind != entry.kind
+      or rank(entries, layout, at) < rank(entries, layout, other)
+      or (rank(entries, layout, at) == rank(entries, layout, other) and at <= other)
+  }
+}
+
+pub spec fn is_counted(counted: [Entry], entries: [Entry], layout: Layout) -> Bool {
+  counted.size == entries.size
+    and (every at, entry in entries {
+      counted[at] == if is_owner(entries, layout, at) { entry } else { Entry { ..entry, bytes: 0 } }
+    })
+    and (every at in 0..entries.size {
+      any owner in 0..entries.size {
+        entries[owner].kind == entries[at].kind and is_owner(entries, layout, owner)
+      }
+    })
+}
+
+proof fn owners_keep_the_bytes(
+  entries: [Entry],
+  counted: [Entry],
+  owners: Map<FileId, Size>,
+  layout: Layout,
+) {
+  require are_owners(owners, entries), counted.size == entries.size
+  require every at, entry in entries {
+    if entry.kind is :linked(file) { (owners.get(file) == at) == is_owner(entries, layout, at) }
+  }
+
+  require every at, entry in entries {
+    counted[at]
+      == if keeper(entries, owners, at) == at { entry } else { Entry { ..entry, bytes: 0 } }
+  }
+
+  claim is_counted(counted, entries, layout)
+
+  prove every at, entry in entries {
+    0 <= keeper(entries, owners, at) < entries.size
+      and entries[keeper(entries, owners, at)].kind == entry.kind
+      and is_owner(entries, layout, keeper(entries, owners, at))
+  }
+}
+
+// Among the first `done` entries, the owners that `before` wouldn't choose have been pinned.
+pub spec fn are_pinned(counted: [Entry], before: Layout, after: Layout, done: Int) -> Bool {
+  every hash: u64 {
+    after.pinned_links.has(hash)
+      == (before.pinned_links.has(hash) or any at, entry in counted {
+        at < done
+          and entry.bytes > 0
+          and not is_owner(counted, before, at)
+          and path_hash(counted, at) == hash
+      })
+  }
+}
+
+// The same survey has the same owners, when it follows the layout and the pins that it led to.
+pub proof fn counted_again(
+  first: [Entry],
+  second: [Entry],
+  entries: [Entry],
+  previous: Layout,
+  unpinned: Layout,
+  own: Layout,
+) {
+  require links_agree(entries), link_hashes_differ(entries)
+  require is_counted(first, entries, previous), is_counted(second, entries, own)
+  require unpinned.pinned_links.is_empty(),
+    identical(own.plans, unpinned.plans),
+    are_pinned(first, unpinned, own, first.size)
+  claim first == second
+
+  prove every at in 0..entries.size {
+    path_hash(first, at) == path_hash(entries, at)
+      and distance(first, own.plans, at) == distance(entries, own.plans, at)
+  } by {
+    bytes_are_ignored(first, entries, own.plans, at)
+  }
+
+  prove every at, entry in entries {
+    if entry.bytes > 0 and is_owner(entries, previous, at) { is_owner(entries, own, at) }
+  } by {
+    owner_stays(first, entries, previous, unpinned, own, at)
+  }
+
+  prove every at in 0..entries.size { first[at] == second[at] }
+}
+
+proof fn owner_stays(
+  counted: [Entry],
+  entries: [Entry],
+  previous: Layout,
+  unpinned: Layout,
+  own: Layout,
+  at: Int,
+) {
+  require link_hashes_differ(entries), is_counted(counted, entries, previous)
+  require unpinned.pinned_links.is_empty(),
+    identical(own.plans, unpinned.plans),
+    are_pinned(counted, unpinned, own, counted.size)
+  require every i in 0..entries.size {
+    path_hash(counted, i) == path_hash(entries, i)
+      and distance(counted, own.plans, i) == distance(entries, own.plans, i)
+  }
+
+  require is_owner(entries, previous, at), entries[at].bytes > 0
+  claim is_owner(entries, own, at)
+
+  if entries[at].kind is not :linked(_) { return }
+
+  prove every other in 0..entries.size {
+    if other != at and entries[other].kind == entries[at].kind {
+      counted[other].bytes == 0 and not own.pinned_links.has(path_hash(entries, other))
+    }
+  }
+
+  prove is_owner(counted, unpinned, at) or own.pinned_links.has(path_hash(entries, at))
+}
+
+proof fn bytes_are_ignored(a: [Entry], b: [Entry], saved: Map<Text, Plan>, at: Int) {
+  require a.size == b.size,
+    every i in 0..a.size { a[i].name == b[i].name and a[i].depth == b[i].depth }
+  decreases max(at, 0)
+  claim hashes_down_to(a, at) == hashes_down_to(b, at)
+  claim drawn_down_to(a, saved, at) == drawn_down_to(b, saved, at)
+
+  if at > 0 { bytes_are_ignored(a, b, saved, at - 1) }
+}
