@@ -5,7 +5,9 @@ import ./hard_links
 import ./layouts { Layout }
 import ./markers
 import ./survey { Entry, Gap }
-import ./tiles
+import ./tiles { Tile }
+
+part proofs/map_files
 
 // Every map begins with this, and has its layout in this element.
 const signature = `<svg class="diskmap"`
@@ -42,11 +44,47 @@ pub fn compose(take entries: List<Entry>, previous: Layout, title: Str) -> Text 
     top.facts.is_incomplete == any entry in entries { entry.is_unreadable() }
   }
 
+  chart = chart_of(entries, previous)
+  drawing.draw(chart.top, title, chart.layout.encode())
+}
+
+// If a survey follows the layout of its own map, it gives that map again, byte for byte.
+// - That the layout reads back from the map's text is only tested.
+pub proof fn unchanged_tree_gives_same_map(entries: [Entry], previous: Layout, title: Str) {
+  require survey.has_sound_names(entries),
+    hard_links.links_agree(entries),
+    hard_links.link_hashes_differ(entries)
+  claim if chart_of(entries, previous) returns chart
+      and compose(entries, previous, title) returns first
+      and compose(entries, chart.layout, title) returns second {
+    first == second
+  }
+
+  chart = chart_of(entries, previous)
+  charted_again(chart, chart_of(entries, chart.layout), entries, previous)
+}
+
+// What a map shows, and what it leaves for the next survey.
+data Chart { top: Tile, layout: Layout }
+
+fn chart_of(take entries: List<Entry>, previous: Layout) -> Chart {
+  claim result.is_of(entries, previous)
+
+  spec surveyed = entries
   hard_links.count_once(edit entries, previous)
   top = tiles.lay_out(entries, previous)
+  chart = Chart { layout: layout_of(top, entries), top }
+  prove chart.is_made_from(entries, surveyed, previous)
+  chart
+}
+
+fn layout_of(top: Tile, counted: [Entry]) -> Layout {
+  claim top.is_recorded_in(result.plans)
+  claim hard_links.are_pinned(counted, Layout { plans: result.plans }, result, counted.size)
+
   var layout = top.layout()
-  hard_links.pin_owners(entries, edit layout)
-  drawing.draw(top, title, layout.encode())
+  hard_links.pin_owners(counted, edit layout)
+  layout
 }
 
 // Returns false if the file is missing or empty, and fails if it's anything else but a map.

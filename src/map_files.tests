@@ -1,4 +1,4 @@
-import ./samples { survey_of }
+import ./samples { SampleFile, survey_of }
 
 fn sample() -> List<Entry> { survey_of([("a/b", 500), ("a/c", 300), ("d", 200)]) }
 
@@ -14,4 +14,14 @@ test "a damaged layout is refused, or else can be drawn from" (position: u8, new
 
   layout = layout_in(map) else return
   expect tiles.lay_out(survey_of([("a/b", 500), ("e", 200)]), layout).children.size == 2
+}
+
+test "a map's layout and pins read back exactly" (
+  files: List<SampleFile>,
+  pins: List<u64>,
+  title: Text,
+) {
+  top = tiles.lay_out(samples.generated(files))
+  layout = Layout { ..top.layout(), pinned_links: Set.of(pins) }
+  expect layout_in(drawing.draw(top, title, layout.encode())) == layout
 }

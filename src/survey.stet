@@ -7,6 +7,8 @@ import system { FsError }
 import unix { Metadata }
 import ./plans { ByteCount }
 
+part proofs/survey
+
 const block_bytes = 512
 
 pub data FileId { device: Int, inode: Int }

@@ -1,4 +1,5 @@
 import system { FakeDisk }
+import ./hard_links
 
 fn sample_disk() -> FakeDisk {
   var disk = FakeDisk.new()
@@ -195,6 +196,7 @@ test "a survey has all that can be seen, and a gap on just the folders that hide
 // The proof that an unchanged tree gives the same picture assumes this of a survey.
 fn expect_sound(entries: [Entry]) {
   tested claim has_sound_names(entries)
+  tested claim hard_links.links_agree(entries) and hard_links.link_hashes_differ(entries)
 }
 
 fn is_below(path: [Text], folder: [Text]) -> Bool {

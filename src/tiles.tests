@@ -105,3 +105,14 @@ test "a folder that has just lost its last large item is steady too" {
   top = lay_out(entries, lay_out(survey_of(small + [("big", 100)])).layout())
   expect picture(lay_out(entries, top.layout())) == picture(top)
 }
+
+test "the most crowded folder that there can be reads back, and is steady" {
+  count = page.area() / (least_area / 2)
+  slots = List.filled_by(count, at => Slot { key: :named("{at}"), bytes: 1000 })
+  crowded = Layout { plans: Map.of_pairs([("", plans.by_size(slots, page))]) }
+  entries = survey_of(List.filled_by(count, at => ("{at}", 1000)) + [("empty", 0)])
+
+  top = lay_out(entries, crowded)
+  expect top.children.size == count + 1
+  expect lay_out(entries, saved_layout(top)) == top
+}
