@@ -20,8 +20,13 @@ fn attribute(tag: Str, name: Str) -> Int {
   rest.cut('"').0.to_int() else panic("the attribute isn't a number")
 }
 
-// Reads the group that starts at this tag, and expects the spec's rules of all that's in it.
-fn read_group(tags: [Str], edit at: Int) -> Shape {
+fn Shape.rect(self) -> Rect {
+  Rect { left: @x, top: @y, right: @x + @width, bottom: @y + @height }
+}
+
+// Reads the group that starts at this tag, and expects the spec's rules of all that's in it. It
+// also has to show the tile, since that's what the claims are about.
+fn read_group(tags: [Str], edit at: Int, tile: Tile) -> Shape {
   (group, rect) = (tags[at], tags[at + 3])  // A title is between them.
   shape = Shape {
     total: attribute(group, "data-total"),
@@ -32,10 +37,12 @@ fn read_group(tags: [Str], edit at: Int) -> Shape {
     height: attribute(rect, "height"),
   }
 
+  expect shape.rect() == tile.rect and shape.total == tile.facts.total
+
   at += 4
   var inner = List<Shape>()
   while not tags[at].starts_with("/g") {
-    a = read_group(tags, edit at)
+    a = read_group(tags, edit at, tile.children[inner.size])
     expect shape.x <= a.x and a.x + a.width <= shape.x + shape.width
     expect shape.y <= a.y and a.y + a.height <= shape.y + shape.height
     for b in inner {
@@ -47,17 +54,22 @@ fn read_group(tags: [Str], edit at: Int) -> Shape {
   }
 
   at += 1
+  expect inner.size == tile.children.size
+    or tile.children.all(child => child.facts.key is :small_items)
   expect shape.total == shape.own + inner.sum(one => one.total)
   shape
 }
 
-test "the picture's own rectangles nest, stay apart and add up" (files: List<SampleFile>) {
+test "the picture's own rectangles are the tiles', and nest, stay apart and add up" (
+  files: List<SampleFile>,
+) {
   entries = samples.generated(files)
-  picture = draw(tiles.lay_out(entries), "", "")
+  top = tiles.lay_out(entries)
+  picture = draw(top, "", "")
   tags = picture.split('<').list()
   var at: Int =
     tags.find_where(tag => tag.starts_with("g data-total")) else panic("it has no tiles")
-  expect read_group(tags, edit at).total == entries.sum(entry => entry.bytes)
+  expect read_group(tags, edit at, top).total == entries.sum(entry => entry.bytes)
 }
 
 // The path of each rectangle that has one of its own, and whether its total says "+ ?".
