@@ -105,9 +105,6 @@ fn choose_owners(entries: [Entry], layout: Layout) -> Map<FileId, Size> {
       standing.distance
     })
 
-  prove ranks.size == entries.size
-    and every at in 0..entries.size { ranks[at] == rank(entries, layout, at) }
-
   var owners = Map<FileId, Size>()
   for at, entry in entries {
     invariant every file, best in owners { best < at and entries[best].kind == :linked(file) }

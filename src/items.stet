@@ -78,6 +78,7 @@ pub fn gather(entries: [Entry], path: Str, threshold: Threshold) -> Item {
     invariant top.bytes + children.sum(child => child.facts.total) + merged.total
       == entries[..start].sum(entry => entry.bytes)
 
+    // No gap is lost or invented.
     invariant merged.entry_count > 0 or merged.gaps.is_empty()
     invariant merged.is_incomplete == merged.has_unreadable_gap()
     invariant every gap: Gap {
@@ -88,6 +89,7 @@ pub fn gather(entries: [Entry], path: Str, threshold: Threshold) -> Item {
     invariant (merged.is_incomplete or any child in children { child.facts.is_incomplete })
       == any at in 1..start { entries[at].is_unreadable() }
 
+    // The children so far are just those that `is_gathered` describes.
     invariant 1 <= start <= entries.size and (start == entries.size or is_child(entries, start))
     invariant every child in children {
       child.facts.key is :named(name) and child.facts.path == joined(path, name)

@@ -34,16 +34,7 @@ pub fn Layout.drawn_paths(self) -> Set<Text> {
   claim every path: Text { result.has(path) == has_slot_for(@plans, path) }
 
   var paths = Set<Text>()
-  for folder, plan in @plans {
-    invariant every path: Text {
-      paths.has(path) == any other, its_plan in @plans {
-        not _rest.has(other) and is_slot_of(its_plan, other, path)
-      }
-    }
-
-    add_paths(edit paths, folder, plan)
-  }
-
+  for folder, plan in @plans { add_paths(edit paths, folder, plan) }
   paths
 }
 

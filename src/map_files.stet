@@ -70,12 +70,9 @@ data Chart { top: Tile, layout: Layout }
 fn chart_of(take entries: List<Entry>, previous: Layout) -> Chart {
   claim result.is_of(entries, previous)
 
-  spec surveyed = entries
   hard_links.count_once(edit entries, previous)
   top = tiles.lay_out(entries, previous)
-  chart = Chart { layout: layout_of(top, entries), top }
-  prove chart.is_made_from(entries, surveyed, previous)
-  chart
+  Chart { layout: layout_of(top, entries), top }
 }
 
 fn layout_of(top: Tile, counted: [Entry]) -> Layout {

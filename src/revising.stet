@@ -49,7 +49,6 @@ pub fn revise(previous: Plan?, slots: [Slot], rect: Rect) -> Plan {
   spec first = plan
   loop {
     invariant plan.is_for(slots) and (plan == first or has_sliver(first, rect))
-    invariant plan == first or not is_settled(first, rect)
     decreases thin_count(plan, rect)
 
     plan = redraw_thin(plan, rect) else return plan

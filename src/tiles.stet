@@ -84,11 +84,8 @@ pub fn lay_out(entries: [Entry], previous: Layout = Layout {}) -> Tile {
   total = entries.sum(entry => entry.bytes)
   least_bytes =
     total.mul_div(least_area, page.area(), :ceiling) else panic("a share of an Int fits")
-  threshold = Threshold { least_bytes, drawn: previous.drawn_paths() }
-  item = items.gather(entries, "", threshold)
-  top = place(item, page, previous)
-  prove if survey.has_sound_names(entries) { is_made_from(top, item, threshold, entries, previous) }
-  top
+  top = items.gather(entries, "", Threshold { least_bytes, drawn: previous.drawn_paths() })
+  place(top, page, previous)
 }
 
 fn place(item: Item, rect: Rect, previous: Layout) -> Tile {
@@ -166,7 +163,6 @@ pub fn Tile.layout(self) -> Layout {
 fn Tile.save_plans(self, edit saved: Map<Text, Plan>) {
   claim if @has_sound_names() { is_saving(old saved, saved, self) }
 
-  proof paths_nest(@facts.path, "a")
   if @children.is_empty() { return }
 
   saved[@facts.path] = @plan

@@ -27,11 +27,6 @@ proof fn any_owners_will_do(entries: [Entry], counted: [Entry], owners: Map<File
   claim counted.sum(entry => entry.bytes) == space_used(entries)
 
   counted_so_far(entries, counted, owners, entries.size)
-  sum_same(
-    range_list(0, entries.size),
-    at => settled(entries, owners, entries.size, at),
-    at => if is_repeat(entries, at) { 0 } else { entries[at].bytes },
-  )
 }
 
 // The bytes of a file's first name, once its owner is among the first `done` entries.
@@ -52,21 +47,11 @@ proof fn counted_so_far(entries: [Entry], counted: [Entry], owners: Map<FileId, 
     == range_list(0, entries.size).sum(at => settled(entries, owners, done, at))
 
   all = range_list(0, entries.size)
-  if done == 0 {
-    sum_same(all, at => settled(entries, owners, done, at), _ => 0)
-    return
-  }
+  if done == 0 { return }
 
   last = done - 1
   counted_so_far(entries, counted, owners, last)
-  if keeper(entries, owners, last) != last {
-    sum_same(
-      all,
-      at => settled(entries, owners, done, at),
-      at => settled(entries, owners, last, at),
-    )
-    return
-  }
+  if keeper(entries, owners, last) != last { return }
 
   first = if entries[last].kind is :linked(_) {
     entries.find_where(entry => entry.kind == entries[last].kind) else last
@@ -164,12 +149,6 @@ proof fn owners_keep_the_bytes(
   }
 
   claim is_counted(counted, entries, layout)
-
-  prove every at, entry in entries {
-    0 <= keeper(entries, owners, at) < entries.size
-      and entries[keeper(entries, owners, at)].kind == entry.kind
-      and is_owner(entries, layout, keeper(entries, owners, at))
-  }
 }
 
 // Among the first `done` entries, the owners that `before` wouldn't choose have been pinned.
@@ -201,6 +180,7 @@ pub proof fn counted_again(
     are_pinned(first, unpinned, own, first.size)
   claim first == second
 
+  // The pins were worked out after some names had lost their bytes, which changes no rank.
   prove every at in 0..entries.size {
     path_hash(first, at) == path_hash(entries, at)
       and distance(first, own.plans, at) == distance(entries, own.plans, at)

@@ -89,12 +89,6 @@ proof fn name_is_new(
   require survey.has_sound_names(entries), is_child(entries, start)
   require is_gathered_to(children, merged, entries, threshold, start)
   claim every child in children { child.facts.key != :named(entries[start].name) }
-
-  prove every i, at in kept(entries, merged.path, threshold, start) {
-    children[i].facts.key == :named(entries[at].name)
-  } by {
-    prove children[i].is_gathered(subtree_at(entries, at), threshold)
-  }
 }
 
 // One pass of the loop in `gather`.
@@ -173,7 +167,6 @@ pub proof fn names_stay_sound(item: Item, entries: [Entry], threshold: Threshold
   prove every i, at in starts {
     item.children[i].facts.key == :named(entries[at].name) and item.children[i].has_sound_names()
   } by {
-    prove item.children[i].is_gathered(subtree_at(entries, at), threshold)
     names_stay_sound(item.children[i], subtree_at(entries, at), threshold)
   }
 }

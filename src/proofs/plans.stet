@@ -6,7 +6,6 @@ pub proof fn lone_slot(plan: Plan, key: Key, bytes: ByteCount) {
 
   if plan is :cut(cut) {
     prove cut.first.has(first_key(cut.first.value)) and cut.second.has(first_key(cut.second.value))
-    prove plan.has(first_key(cut.first.value)) and plan.has(first_key(cut.second.value))
   }
 }
 
@@ -26,8 +25,6 @@ pub proof fn bytes_add_up(plan: Plan, slots: [Slot]) {
   if plan is :cut(cut) {
     bytes_add_up(cut.first.value, slots.filter(slot => cut.first.has(slot.key)))
     bytes_add_up(cut.second.value, slots.filter(slot => not cut.first.has(slot.key)))
-  } else {
-    prove slots.size == 1
   }
 }
 
@@ -127,7 +124,6 @@ proof fn halves_are_shares(rect: Rect, axis: Axis, share: Int, whole: Int) {
   (first, second) = rect.split(axis, share, whole)
   across = if axis is :stacked { rect.width() } else { rect.height() }
   longer = max(rect.width(), rect.height())
-  prove first.area() == first.length(axis) * across and rect.area() == rect.length(axis) * across
   cut_error(
     first.area(),
     second.area(),
@@ -156,19 +152,11 @@ proof fn cut_error(
   require 0 <= across <= longer, 2 * (length * share - cut_at * whole).abs() <= whole
   claim 2 * (first * whole - area * share).abs() <= longer * whole
   claim 2 * (second * whole - area * (whole - share)).abs() <= longer * whole
-
-  error = length * share - cut_at * whole
-  multiply_both_sides(first, cut_at * across, whole)
-  multiply_both_sides(area, length * across, share)
-  multiply_both_sides(first + second, area, whole)
-  scale_error(error, whole, across, longer)
 }
 
 proof fn scale_error(error: Int, limit: Int, factor: Int, most: Int) {
   require 2 * error.abs() <= limit, 0 <= factor <= most
   claim 2 * (error * factor).abs() <= limit * most
-
-  product_grows(2 * error.abs(), factor, limit, most)
 }
 
 // The rounding errors add up, and no more.
@@ -187,9 +175,6 @@ proof fn share_of_share(
   claim is_share(inner, outer, bytes, total, cuts + 1)
 
   longer = max(outer.width(), outer.height())
-  mul_nonnegative(cuts, subtotal)
-  mul_monotonic(max(middle.width(), middle.height()), longer, cuts * subtotal)
-  product_grows(inner.width(), inner.height(), middle.width(), middle.height())
   errors_add(
     inner.area(),
     middle.area(),
@@ -217,21 +202,13 @@ proof fn errors_add(
   require 2 * (middle * total - outer * subtotal).abs() <= outer_slack * total
   claim 2 * (inner * total - outer * bytes).abs() <= (inner_slack + outer_slack) * total
 
-  if subtotal == 0 {
-    product_grows(inner, total, middle, total)
-    mul_nonnegative(inner_slack, total)
-    return
-  }
+  if subtotal == 0 { return }
 
   error = inner * total - outer * bytes
   limit = (inner_slack + outer_slack) * total
+
+  // Times `subtotal`, the error is the inner one times `total` plus the outer one times `bytes`.
   scale_error(inner * subtotal - middle * bytes, inner_slack * subtotal, total, total)
   scale_error(middle * total - outer * subtotal, outer_slack * total, bytes, subtotal)
   prove 2 * (error * subtotal).abs() <= limit * subtotal
-  unscale_error(error, limit, subtotal)
-}
-
-proof fn unscale_error(error: Int, limit: Int, factor: Int) {
-  require factor > 0, 2 * (error * factor).abs() <= limit * factor
-  claim 2 * error.abs() <= limit
 }

@@ -10,7 +10,6 @@ pub proof fn soundness_ignores_bytes(a: [Entry], b: [Entry]) {
   prove every at in 1..a.size {
     if is_child(b, at) { has_sound_names(subtree_at(b, at)) }
   } by {
-    prove subtree_end(a, at, at + 1) == subtree_end(b, at, at + 1)
     soundness_ignores_bytes(subtree_at(a, at), subtree_at(b, at))
   }
 }

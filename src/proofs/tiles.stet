@@ -56,7 +56,6 @@ proof fn placed_again(first: Tile, second: Tile, item: Item, previous: Layout, o
   }
 
   prove first.plan.has_slots_of(second.plan)
-  prove first.plan == second.plan
   prove every i in 0..item.children.size { first.children[i] == second.children[i] } by {
     placed_again(first.children[i], second.children[i], item.children[i], previous, own)
   }
@@ -101,6 +100,7 @@ proof fn paths_nest(folder: [u8], name: [u8]) {
   }
 }
 
+// Nothing is within two siblings.
 proof fn paths_part(path: [u8], folder: [u8], a: [u8], b: [u8]) {
   require is_name(a),
     is_name(b),
@@ -114,6 +114,7 @@ proof fn paths_part(path: [u8], folder: [u8], a: [u8], b: [u8]) {
   prove if b.size < a.size { a[b.size] == '/' }
 }
 
+// A path splits into a folder and a name in just one way.
 proof fn path_has_one_reading(folder: [u8], name: [u8], other_folder: [u8], other_name: [u8]) {
   require is_name(name),
     is_name(other_name),
@@ -170,15 +171,6 @@ proof fn saves_own_plan(before: Map<Text, Plan>, after: Map<Text, Plan>, tile: T
   }
 
   claim is_saving_to(before, after, tile, 0)
-
-  paths_nest(tile.facts.path, "a")
-  prove every child in tile.children {
-    if is_free(before, tile.facts.path) and child.facts.key is :named(_) {
-      is_free(after, child.facts.path)
-    }
-  } by {
-    if child.facts.key is :named(name) { paths_nest(tile.facts.path, name) }
-  }
 }
 
 proof fn saves_one_more(
@@ -221,6 +213,7 @@ proof fn sibling_is_untouched(
     differ_only_within(before, after, joined(folder, name))
   claim agree_within(before, after, joined(folder, sibling))
 
+  // This is where sound names matter: with a slash in one, two folders could share a path.
   prove every path: Text {
     if is_within(path, joined(folder, sibling)) { not is_within(path, joined(folder, name)) }
   } by {
@@ -236,7 +229,6 @@ proof fn stays_saved(tile: Tile, before: Map<Text, Plan>, after: Map<Text, Plan>
   require tile.has_sound_names(), agree_within(before, after, tile.facts.path)
   claim tile.is_saved_in(before) == tile.is_saved_in(after)
 
-  paths_nest(tile.facts.path, "a")
   prove every child in tile.children { child.is_saved_in(before) == child.is_saved_in(after) } by {
     if child.facts.key is :named(name) {
       paths_nest(tile.facts.path, name)
@@ -275,6 +267,7 @@ proof fn child_is_drawn(tile: Tile, name: Text, saved: Map<Text, Plan>, drawn: S
   require every path: Text { drawn.has(path) == layouts.has_slot_for(saved, path) }
   claim survey.is_among(joined(tile.facts.path, name), drawn) == tile.plan.has(:named(name))
 
+  // No other folder's plan can put this path among those that are drawn.
   prove every folder: Text {
     every other: Text {
       if is_name(other) and joined(folder, other) == joined(tile.facts.path, name) {
@@ -287,7 +280,6 @@ proof fn child_is_drawn(tile: Tile, name: Text, saved: Map<Text, Plan>, drawn: S
 
   if tile.children.first_where(child => child.facts.key == :named(name)) is some(child) {
     prove layouts.has_slot_for(saved, child.facts.path)
-    prove drawn.has(child.facts.path)
   }
 }
 
