@@ -27,6 +27,16 @@ pub Unusable is Shown {
 // Returns the contents of a survey's map.
 pub fn compose(take entries: List<Entry>, previous: Layout, title: Str) -> Text {
   claim drawing.draw returned result
+
+  // The map follows the previous layout, and carries its own.
+  claim before drawing.draw(top, _, _) { top.follows(previous) }
+  claim before drawing.draw(_, _, saved) {
+    if chart_of(entries, previous) returns chart and chart.layout.encode() returns text {
+      saved == text
+    }
+  }
+
+  // Its total counts each file's data once.
   claim before drawing.draw(top, _, _) {
     if hard_links.links_agree(entries) { top.facts.total == hard_links.space_used(entries) }
   }
