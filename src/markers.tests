@@ -39,3 +39,14 @@ test "a marker is inside each folder around its gaps that has room for it" (
     }
   })
 }
+
+test "a marker is drawn at its place, and is red if any of its folders is unreadable" {
+  mount = Gap { path: "proc", cause: :other_file_system }
+  rect = Rect { left: 1000, top: 3000, right: 1180, bottom: 3180 }
+  gray = Marker { number: 1, caption: "", rect, gaps: [mount] }
+  expect gray.draw().text().contains(`transform="translate(1090 3090)"`)
+  expect gray.draw().text().contains(`<circle r="90" fill="#667085"`)
+
+  red = Marker { ..gray, gaps: [mount, Gap { path: "root", cause: :unreadable(:denied) }] }
+  expect red.draw().text().contains(`<circle r="90" fill="#c8102e"`)
+}

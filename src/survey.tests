@@ -30,6 +30,15 @@ test "a folder that can't be listed or searched is a gap, and the walk goes on" 
   expect gaps(entries) == [Gap { path: "a", cause: :unreadable(:denied) }]
 }
 
+test "a file that can't be examined marks its own folder, and not the one listed before it" {
+  (file, folder) = each(("top/z", ""), ("top/a/one", "a"))
+  Fs.denied = [file]
+  entries = walk("top", Scope {})
+  expect gaps(entries) == [Gap { path: folder, cause: :unreadable(:denied) }]
+  expect entries.filter(entry => entry.gap is not none).map(entry => entry.name) == [folder]
+  expect entries.size == 7
+}
+
 test "whichever call fails, the survey fails, is whole or has a gap" {
   whole = walk("top", Scope {})
   Fs.failing_calls = [each(0..40)]
