@@ -28,6 +28,11 @@ fn update_map(folder: Path, map: Path, options: Options) {
     identical(path, map) and map_files.holds_map(path) returned _
   }
 
+  // It's checked again once the picture is ready, since a walk can take a long time.
+  claim before io.save(path, _, _) {
+    after map_files.compose(_, _, _) returned _ { map_files.holds_map(path) returned _ }
+  }
+
   // What's saved is the map of just what the walk found.
   claim before map_files.compose(entries, _, _) { survey.walk returned entries }
   claim before io.save(_, picture, _) {
