@@ -21,6 +21,7 @@
 - The map is 1440 by 810 pixels. An item under 2,400 square pixels is merged, but one that has a rectangle keeps it down to 1,200. "N small items" counts files and folders at every depth.
 - A folder of nothing but small items is one rectangle, and so is a folder 64 levels down.
 - A shape is too thin to label when it's under 14 pixels across. Labels may be turned.
+- A redraw may rearrange any part of the folder that has the thin shape, and not only that shape's neighbors.
 - An item that loses its rectangle, by being merged, removed or unreadable, is placed as new if it comes back.
 - An unreadable folder's own blocks count, since they can be seen from outside it. A folder with an entry that can't be examined is marked too.
 - Unreadable folders that merge into one tile share a pin. The key names eight for each pin, and the pin's tooltip names all.

@@ -19,18 +19,23 @@ Open it in a browser, and point at a rectangle for its path and exact size.
 - `12.0 GiB + ?` means that 12 GiB was seen, and something more couldn't be.
 
 ## What's proved
-For every tree and every earlier layout:
+The proofs start at the survey, which is the list of what the walk found. They stop at the rectangles, markers and sizes that go into the SVG. They hold for every survey and every earlier layout, in runs that finish.
 
-- In the layout, no rectangle overlaps a sibling or leaves its folder.
-- There too, a folder's total is its own bytes plus those of the rectangles in it, and merging loses no byte.
-- Of the names that the walk found for the same hard-linked data, one keeps its bytes and the others get none.
-- The step that redraws leaves a region alone unless a shape in it is too thin to label, and every redraw leaves fewer such shapes. What counts as too thin is only tested.
-- Saving the map is the program's only change to any file. That it goes to the MAP you named is enforced at run time.
+- No rectangle overlaps a sibling or leaves its folder.
+- A folder's total is its own bytes plus those of the rectangles in it, and merging loses no byte.
+- A rectangle's area is its share of its folder's bytes. Each cut that leads to it may be off by a twentieth of a pixel.
+- Of the names for the same hard-linked data, one keeps its bytes and the others get none. So the map's total counts each file once, provided that its size didn't change as the walk went from one name to another.
+- A survey that follows the layout of its own map gives that map again, byte for byte. That assumes the same of hard links, that no two of their paths have the same 64-bit hash, and that no folder lists a name twice, an empty one or one with a slash. Reading the layout back from the file is only tested.
+- Any two things that keep their rectangles in a folder stay on the same sides of each other, unless carrying the old cuts over leaves a shape in that folder under 14 pixels across, where no label fits. Every redraw leaves fewer thin shapes. Where new things go, and how much of the folder a redraw moves, are only tested.
+- Each folder that the survey couldn't read or didn't enter is on exactly one marker, and every marker is on the page. A total counts as incomplete just when an unreadable folder is in it, and its size then ends in `+ ?`.
+- Saving the map is the program's only change to any file. What's saved is the map of what the walk found, and MAP is checked just before it's replaced. That the path is the MAP you named is enforced at run time.
+
+The claims are at the top of each function and below each type. Start at `compose` and `unchanged_tree_gives_same_map` in src/map_files.stet, and at `Tile` in src/tiles.stet. The lemmas behind them are in src/proofs/.
 
 ## What's only tested
-- An unchanged tree gives the same file, byte for byte.
-- Growing, adding and removing items keeps the others on the same sides of each other.
-- Each area is its share of the bytes, apart from rounding.
-- The walk: its totals match `du`'s, it finds hard links, and each unreadable folder gets a marker and no size for its contents.
-- The SVG's rectangles and byte counts keep the layout's rules, and its labels fit.
-- A file that isn't a map is never replaced, and a crash or a failing disk leaves a whole map.
+- The walk: its totals match `du`'s, it finds hard links, and it notes each unreadable folder with no size for its contents. A folder that it meets twice is listed once, which is tested on a simulated bind mount and not a real one.
+- The SVG's text: it has the layout's rectangles and byte counts, every marker, and `+ ?` on the right totals. Its labels fit, and its layout reads back.
+- A marker lies inside the folders around it, where they have room.
+- Areas have one scale across the whole map, apart from rounding.
+- The right earlier map is followed, and a map inside its own folder isn't counted.
+- The check on MAP refuses a file that isn't a map, and a crash or a failing disk leaves a whole map.
