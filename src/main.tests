@@ -96,6 +96,24 @@ test "an unchanged tree gives the same picture, even with the map inside it" wit
   })
 }
 
+test "an unchanged tree gives the same picture, even if a backup has a link to the map"
+    with scenarios {
+  with_tree(() => {
+    _ = drawn(". map.svg")
+    file_details.make_hard_link("map.svg", "home/map.svg")
+    first = drawn(". map.svg")
+    expect drawn(". map.svg") == first
+  })
+}
+
+test "what a killed survey left of its map isn't drawn" with scenarios {
+  with_tree(() => {
+    first = drawn(". map.svg")
+    write_file(".map.svg.230521a48333dff8.saving~", first)
+    expect drawn(". map.svg") == first
+  })
+}
+
 test "a map keeps to its own layout, or another's, unless it's told to start over" with scenarios {
   with_tree(() => {
     write_file("monday.svg", drawn())
@@ -176,5 +194,12 @@ test "two surveys at once act as if one ran after the other" with scenarios {
     _ = drawn()
     write_kib("home/download", 300)
     check_concurrent("home map.svg", "home map.svg")
+  })
+}
+
+test "two surveys at once don't draw each other's maps" with scenarios {
+  with_tree(() => {
+    _ = drawn(". map.svg")
+    check_concurrent(". map.svg", ". map.svg")
   })
 }
