@@ -1,5 +1,6 @@
 // These tests run the real main on a simulated machine.
 import file_details
+import io
 import server/scenarios {
   CommandResult, check_all_or_nothing, check_concurrent, main_host, read_file, run_command,
   write_file,
@@ -111,6 +112,68 @@ test "what a killed survey left of its map isn't drawn" with scenarios {
     first = drawn(". map.svg")
     write_file(".map.svg.230521a48333dff8.saving~", first)
     expect drawn(". map.svg") == first
+  })
+}
+
+// A name that could be taken for the map's, in its folder or in another.
+data Lookalike { folder: Place, name: LookalikeName, is_link: Bool }
+
+type Place = top | inner | outside
+
+fn Place.path_of(self, name: Literal) -> Path {
+  match self {
+    :top => "home/{name}"
+    :inner => "home/music/{name}"
+    :outside => "{name}"
+  }
+}
+
+table LookalikeName | file_name: Literal {
+  same              | "map.svg"
+  longer            | "map.svg.bak"
+  unfinished        | ".map.svg.230521a48333dff8.saving~"
+  other_unfinished  | ".notes.txt.230521a48333dff8.saving~"
+}
+
+// What `du` would say of home, if the file at `map` were removed.
+fn space_apart_from(map: Path) -> Int {
+  map_inode = file_details.metadata(map, true)?.inode
+  var sizes = Map<Int, Int>()
+  for entry in io.walk("home", _ => true) {
+    metadata = file_details.metadata(entry.path, false) else panic("it was just listed")
+    if metadata.inode != map_inode { sizes[metadata.inode] = metadata.blocks * 512 }
+  }
+
+  4096 + sizes.values().sum()
+}
+
+test "a map counts all that's left in its folder but itself, wherever it is" (
+  place: Place,
+  is_named_by_link: Bool,
+  has_earlier_map: Bool,
+  lookalikes: List<Lookalike>,
+) with scenarios {
+  with_tree(() => {
+    map = place.path_of("map.svg")
+    file_details.make_symlink(map, "link.svg")
+    command = if is_named_by_link { "home link.svg" } else { "home {map}" }
+    if has_earlier_map { expect run_command(command) == CommandResult {} }
+
+    for Lookalike { folder, name, is_link } in lookalikes {
+      path = folder.path_of(name.file_name)
+      if io.exists(path) or (folder == place and name is :same) { continue }
+
+      if is_link and has_earlier_map {
+        file_details.make_hard_link(map, path)
+      } else {
+        write_kib("{path}", 8)
+      }
+    }
+
+    expect run_command(command) == CommandResult {}
+    picture = io.read_text(map)
+    expect picture.contains("<g data-total=\"{space_apart_from(map)}\" data-own=\"4096\"><title>.:")
+    expect run_command(command) == CommandResult {} and io.read_text(map) == picture
   })
 }
 
