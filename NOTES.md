@@ -26,5 +26,6 @@
 - An unreadable folder's own blocks count, since they can be seen from outside it. A folder with an entry that can't be examined is marked too.
 - Unreadable folders that merge into one tile share a pin. The key names eight for each pin, and the pin's tooltip names all.
 - If FOLDER itself can't be opened, the run fails and the old map stays.
-- MAP isn't counted, even if it's inside FOLDER. It has to be a map, an empty file or missing.
+- MAP and unfinished saves of it aren't counted, even if they're inside FOLDER. Other maps are, and so are other hard links to MAP, which keep the old picture.
+- MAP has to be a map, an empty file or missing.
 - A map with a damaged layout is refused, unless `--fresh` or `--previous` is given. A map of another folder is followed as far as the names match.

@@ -1,6 +1,5 @@
 // diskmap FOLDER MAP.svg
 import cli
-import file_details
 import io
 import ./labels
 import ./layouts { Layout }
@@ -49,8 +48,8 @@ fn update_map(folder: Path, map: Path, options: Options) {
   }
 
   // If the map counted itself, writing it would change the next picture.
-  left_out = file_details.metadata(map, follow: true).map(survey.file_id)
-  entries = survey.walk(folder, Scope { crosses_mounts: options.cross_mounts, left_out })
+  output = survey.output_at(map)
+  entries = survey.walk(folder, Scope { crosses_mounts: options.cross_mounts, output })
   for entry in entries {
     gap = entry.gap else continue
     io.print_error("diskmap: {labels.describe_gap(gap.value)}")

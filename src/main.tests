@@ -115,6 +115,14 @@ test "what a killed survey left of its map isn't drawn" with scenarios {
   })
 }
 
+test "a map isn't counted under another spelling, on a disk that ignores case" with scenarios {
+  with_tree(() => {
+    main_host().edit_disk(disk => disk.ignores_case = true)
+    first = drawn(". map.svg")
+    expect run_command(". MAP.svg") == CommandResult {} and io.read_text("map.svg") == first
+  })
+}
+
 // A name that could be taken for the map's, in its folder or in another.
 data Lookalike { folder: Place, name: LookalikeName, is_link: Bool }
 
@@ -135,19 +143,18 @@ table LookalikeName | file_name: Literal {
   other_unfinished  | ".notes.txt.230521a48333dff8.saving~"
 }
 
-// What `du` would say of home, if the file at `map` were removed.
-fn space_apart_from(map: Path) -> Int {
-  map_inode = file_details.metadata(map, true)?.inode
+// What `du` would say of home, if these names were removed.
+fn space_apart_from(paths: [Text]) -> Int {
   var sizes = Map<Int, Int>()
   for entry in io.walk("home", _ => true) {
     metadata = file_details.metadata(entry.path, false) else panic("it was just listed")
-    if metadata.inode != map_inode { sizes[metadata.inode] = metadata.blocks * 512 }
+    if not paths.has("home/{entry.name}") { sizes[metadata.inode] = metadata.blocks * 512 }
   }
 
   4096 + sizes.values().sum()
 }
 
-test "a map counts all that's left in its folder but itself, wherever it is" (
+test "a map counts all but itself and its unfinished saves, wherever it is" (
   place: Place,
   is_named_by_link: Bool,
   has_earlier_map: Bool,
@@ -172,7 +179,8 @@ test "a map counts all that's left in its folder but itself, wherever it is" (
 
     expect run_command(command) == CommandResult {}
     picture = io.read_text(map)
-    expect picture.contains("<g data-total=\"{space_apart_from(map)}\" data-own=\"4096\"><title>.:")
+    space = space_apart_from(["{map}", "{place.path_of(LookalikeName.unfinished.file_name)}"])
+    expect picture.contains("<g data-total=\"{space}\" data-own=\"4096\"><title>.:")
     expect run_command(command) == CommandResult {} and io.read_text(map) == picture
   })
 }

@@ -33,8 +33,39 @@ pub spec fn Entry.is_unreadable(self) -> Bool {
   @gap is some(gap) and gap.value.cause is :unreadable(_)
 }
 
-// `left_out` is a file to pass over.
-pub data Scope { crosses_mounts: Bool = false, left_out: FileId? = none }
+pub data Scope { crosses_mounts: Bool = false, output: Output? = none }
+
+// Where the map will be saved. `file` is the one that's there now.
+pub data Output { folder: FileId, name: Text, file: FileId? }
+
+// An unfinished save's name has at least this much of the file's own.
+const unfinished_name_bytes = 200
+
+// The file needn't exist yet, but its folder has to.
+pub fn output_at(path: Path) -> Output {
+  target = file_details.resolve_link(path)
+  folder = match FileInfo.open_parent(target, :read) {
+    :ok(opened) => file_details.metadata_of(opened)
+    :failed(reason) => fail io.error(path, reason)
+  }
+
+  (before, after) = "{target}".cut_last('/')
+  Output {
+    folder: file_id(folder),
+    name: after else before,
+    file: file_details.metadata(path, follow: true).map(file_id),
+  }
+}
+
+// Whether this file in the map's folder is the map, or an unfinished save of it. That goes by name,
+// since a save leaves the map's other hard links behind, and another run may replace it meanwhile.
+fn Output.includes(self, name: [u8], metadata: Metadata) -> Bool {
+  own_name = system.raw_name_bytes(@name)
+  name == own_name
+    or (metadata.links == 1 and file_id(metadata) == @file)  // The disk may ignore case.
+    or (file_trees.is_unfinished(name)
+      and name[1..].starts_with(own_name.first_items(unfinished_name_bytes)))
+}
 
 // Paths are relative to the top folder, whose own is empty.
 pub fn path_in(folder: Str, name: Str) -> Text {
@@ -122,6 +153,7 @@ type Walker {
   total_bytes: ByteCount = 0,
   latest_folders: List<Size> = [],  // the position in `entries` of the last folder at each depth
   seen_folders: Set<FileId> = Set(),
+  output_folder: Size? = none,  // its position in `entries`
 }
 
 fn Walker.add_found(edit self, found: WalkEntry, metadata: Metadata) -> WalkAction {
@@ -129,11 +161,13 @@ fn Walker.add_found(edit self, found: WalkEntry, metadata: Metadata) -> WalkActi
     return @add_folder(found.name, found.depth, found.relative_path, metadata)
   }
 
-  id = file_id(metadata)
-  if id != @scope.left_out {
-    @add(found.name, found.depth, if metadata.links > 1 { :linked(id) } else { :file }, metadata)
+  is_beside_output = @latest_folders[found.depth - 1] == @output_folder
+  if is_beside_output and @scope.output is some(output) and output.includes(found.name, metadata) {
+    return :skip
   }
 
+  kind: Kind = if metadata.links > 1 { :linked(file_id(metadata)) } else { :file }
+  @add(found.name, found.depth, kind, metadata)
   :skip
 }
 
@@ -163,6 +197,7 @@ fn Walker.add_folder(
     return :skip
   }
 
+  if id == @scope.output?.folder { @output_folder = @entries.size }
   @seen_folders.add(id)
   @add(name, depth, :folder, metadata)
   :enter
