@@ -15,6 +15,25 @@ test "markers that would meet in a corner stand apart, inside their folder" {
   expect top.children[0].rect.contains(first.rect) and top.children[0].rect.contains(second.rect)
 }
 
+test "no marker hides another in a folder that's full of them" {
+  top = tiles.lay_out(survey_of([
+    ("big", 1200),
+    ("mid", 500),
+    ("small", 30),
+    ("srv/logs?", 0),
+    ("srv/app/cert?", 0),
+    ("srv/app/data/mail?", 0),
+    ("srv/app/data/store/keys?", 0),
+    ("srv/app/data/store/db", 6),
+  ]))
+
+  markers = place(top)
+  expect markers.sum(marker => marker.gaps.size) == 4
+  for at, marker in markers {
+    expect markers[..at].all(other => other.rect.is_apart_from(marker.rect))
+  }
+}
+
 test "the key sums up a long list, and the tooltip has all of it" {
   markers = place(tiles.lay_out(survey_of(List.filled_by(30, at => ("{10 + at}?", 0)))))
   rows = key(markers, tiles.page.width())
