@@ -22,9 +22,17 @@ pub spec fn gap_count(markers: [Marker], gap: Gap) -> Int {
   markers.sum(marker => marker.gaps.count_of(gap))
 }
 
+// No marker hides any part of another.
+spec fn are_apart(markers: [Marker]) -> Bool {
+  every i, a in markers {
+    every j, b in markers { i == j or a.rect.is_apart_from(b.rect) }
+  }
+}
+
 pub fn place(top: Tile) -> List<Marker> {
   claim every gap: Gap { gap_count(result, gap) == top.gap_count(gap) }
   claim every marker in result { top.rect.contains(marker.rect) }
+  claim are_apart(result)
 
   var markers = List<Marker>()
   add_markers(edit markers, top, top.rect)
@@ -38,6 +46,7 @@ fn add_markers(edit markers: List<Marker>, tile: Tile, outer: Rect) {
     gap_count(markers, gap) == gap_count(old markers, gap) + tile.gap_count(gap)
   }
 
+  claim if are_apart(old markers) { are_apart(markers) }
   claim markers.size >= (old markers).size
   claim every at, marker in markers {
     if at < (old markers).size { marker == (old markers)[at] } else { outer.contains(marker.rect) }
