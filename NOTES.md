@@ -24,7 +24,7 @@
 - A redraw may rearrange any part of the folder that has the thin shape, and not only that shape's neighbors.
 - An item that loses its rectangle, by being merged, removed or unreadable, is placed as new if it comes back.
 - An unreadable folder's own blocks count, since they can be seen from outside it. A folder with an entry that can't be examined is marked too.
-- Unreadable folders that merge into one tile share a pin. The key names eight for each pin, and the pin's tooltip names all.
+- Unreadable folders that merge into one tile share a pin, and so do those in a folder that has no room for another. The key names eight for each pin, and the pin's tooltip names all.
 - If FOLDER itself can't be opened, the run fails and the old map stays.
 - MAP and unfinished saves of it aren't counted, even if they're inside FOLDER. Other maps are, and so are other hard links to MAP, which keep the old picture.
 - MAP has to be a map, an empty file or missing.

@@ -14,8 +14,9 @@ pub const row_height = 20 * px
 // A marker's tooltip has all of its folders.
 const most_rows_per_marker = 8
 
-// All the gaps of one tile.
+// All the gaps of one tile, and of any tiles near it that found no room for a marker.
 pub data Marker { number: Int, caption: Text, rect: Rect, gaps: List<Gap> }
+  where rect.width() >= diameter
 
 // How often the markers name this gap.
 pub spec fn gap_count(markers: [Marker], gap: Gap) -> Int {
@@ -47,20 +48,70 @@ fn add_markers(edit markers: List<Marker>, tile: Tile, outer: Rect) {
   }
 
   claim if are_apart(old markers) { are_apart(markers) }
-  claim markers.size >= (old markers).size
-  claim every at, marker in markers {
-    if at < (old markers).size { marker == (old markers)[at] } else { outer.contains(marker.rect) }
+  claim stay_within(markers, old markers, outer)
+
+  // Inner rooms are filled first, so any marker that's in the way in this one is wholly inside it.
+  room = if has_room(tile.rect) { tile.rect } else { outer }
+  children = tile.children.sorted_by(child => not has_room(child.rect))
+  for at, child in children {
+    invariant every gap: Gap {
+      gap_count(markers, gap)
+        == gap_count(old markers, gap) + children[..at].sum(one => one.gap_count(gap))
+    }
+
+    add_markers(edit markers, child, room)
   }
 
-  room = if min(tile.rect.width(), tile.rect.height()) >= diameter { tile.rect } else { outer }
-  if not tile.facts.gaps.is_empty() {
-    gaps = tile.facts.gaps.sorted_by(gap => gap.cause is :other_file_system)
-    caption = caption_for(gaps, room)
-    rect = free_spot(diameter + labels.width_of(caption), tile.rect, room, markers)
-    markers.push(Marker { number: markers.size + 1, caption, rect, gaps })
+  if not tile.facts.gaps.is_empty() { mark(edit markers, tile.facts.gaps, tile.rect, room) }
+}
+
+fn has_room(rect: Rect) -> Bool { min(rect.width(), rect.height()) >= diameter }
+
+// The earlier markers haven't moved or grown, and the new ones are in `room`.
+spec fn stay_within(markers: [Marker], earlier: [Marker], room: Rect) -> Bool {
+  markers.size >= earlier.size and every at, marker in markers {
+    if at < earlier.size {
+      earlier[at].rect.contains(marker.rect)
+    } else {
+      room.contains(marker.rect)
+    }
+  }
+}
+
+// Gives a tile's gaps a marker with a caption, or else a bare pin, or else a share of another pin.
+fn mark(edit markers: List<Marker>, gaps: [Gap], tile: Rect, room: Rect) {
+  claim every gap: Gap {
+    gap_count(markers, gap) == gap_count(old markers, gap) + gaps.count_of(gap)
   }
 
-  for child in tile.children { add_markers(edit markers, child, room) }
+  claim if are_apart(old markers) { are_apart(markers) }
+  claim stay_within(markers, old markers, room)
+
+  sorted = unreadable_first(gaps)
+  for caption in [caption_for(sorted, room), ""] {
+    invariant identical(markers, old markers)
+
+    spots = spots_near(tile, room, diameter + labels.width_of(caption))
+    rect = spots.first_where(spot => markers.all(marker => marker.rect.is_apart_from(spot)))
+      else continue
+    markers.push(Marker { number: markers.size + 1, caption, rect, gaps: sorted })
+    return
+  }
+
+  nearest = spots_near(tile, room, diameter)[0]
+  at = markers.find_where(marker => not marker.rect.is_apart_from(nearest))
+    else panic("no spot was free")
+  markers[at] = markers[at].shared_with(gaps)
+}
+
+// It loses its caption, which no longer counts its folders and has no room to grow.
+fn Marker.shared_with(self, gaps: [Gap]) -> Marker {
+  rect = Rect { ..@rect, right: @rect.left + diameter }
+  Marker { number: @number, caption: "", rect, gaps: unreadable_first(@gaps + gaps) }
+}
+
+fn unreadable_first(gaps: [Gap]) -> List<Gap> {
+  gaps.sorted_by(gap => gap.cause is :other_file_system)
 }
 
 // Names the first folder if there's room, since a bare pin seems to be about whatever is under it.
@@ -76,10 +127,11 @@ fn caption_for(gaps: [Gap], room: Rect) -> Text {
   }
 }
 
-// Returns a spot in `room` that's near the tile's bottom right corner. It only covers another
-// marker if the room is full.
-fn free_spot(width: Int, tile: Rect, room: Rect, taken: [Marker]) -> Rect {
-  claim room.contains(result) and result.width() == width and result.height() == diameter
+// The spots in `room` for a marker of this width, starting nearest the tile's bottom right corner.
+fn spots_near(tile: Rect, room: Rect, width: Int) -> List<Rect> {
+  claim every spot in result {
+    room.contains(spot) and spot.width() == width and spot.height() == diameter
+  }
 
   var spots = List<Rect>()
   for up in 0..=room.height() - diameter by diameter / 2 {
@@ -90,7 +142,7 @@ fn free_spot(width: Int, tile: Rect, room: Rect, taken: [Marker]) -> Rect {
   }
 
   spots.sort_by_int(spot => (spot.right - tile.right).abs() + (spot.bottom - tile.bottom).abs())
-  spots.first_where(spot => taken.all(marker => marker.rect.is_apart_from(spot))) else spots[0]
+  spots
 }
 
 pub fn Marker.draw(self) -> Html {

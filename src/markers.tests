@@ -45,11 +45,37 @@ test "the key sums up a long list, and the tooltip has all of it" {
 test "a marker is inside each folder around its gaps that has room for it" (
   files: List<SampleFile>,
 ) {
-  top = tiles.lay_out(samples.generated(files))
+  expect_inside_folders(tiles.lay_out(samples.generated(files)))
+}
+
+// Each level is a folder in the one before. It has an unreadable folder, and maybe a file.
+test "markers stay inside their folders, however crowded those are" (levels: List<Bool>, rest: u8) {
+  var files: List<(Text, Int)> = [("big", 1200), ("mid", 500), ("small", Int(rest))], folder = "z"
+  for has_file in levels.first_items(20) {
+    files.push(("{folder}/locked?", 0))
+    if has_file { files.push(("{folder}/file", 4)) }
+    folder += "/z"
+  }
+
+  expect_inside_folders(tiles.lay_out(survey_of(files + [("{folder}/file", 5)])))
+}
+
+test "a pin is shared once a folder has no room for another" {
+  locked = List.filled_by(30, at => ("{"z/".repeat(at + 1)}locked?", 0))
+  markers = place(
+    tiles.lay_out(
+      survey_of(locked + [("big", 1200), ("mid", 500), ("small", 30), ("{"z/".repeat(31)}file", 6)])
+    )
+  )
+  expect markers.size < 30 and markers.sum(marker => marker.gaps.size) == 30
+  expect markers.map(marker => marker.number) == List.filled_by(markers.size, at => at + 1)
+}
+
+fn expect_inside_folders(top: Tile) {
   markers = place(top)
   top.visit_all((tile, _) => {
-    has_room = min(tile.rect.width(), tile.rect.height()) >= diameter
-    if tile.facts.key is :small_items or not has_room { return }
+    is_wide_enough = min(tile.rect.width(), tile.rect.height()) >= diameter
+    if tile.facts.key is :small_items or not is_wide_enough { return }
 
     for marker in markers {
       if marker.gaps.any(gap => "{gap.path}/".starts_with("{tile.facts.path}/")) {
