@@ -41,6 +41,16 @@ test "an owner stays one when its own map puts another name nearer" {
   expect expect_steady(entries, Layout {}).pinned_links.size == 1
 }
 
+// These two paths were made to have the same hash.
+const twins: List<Text> = ["a/b/linklinklinklink", "c/IDky76OrQNj7aRSU"]
+
+test "an owner stays one when another name's path has the same hash" {
+  entries = linked_by_size(survey_of([("a/b/big", 9000), (twins[0], 1), (twins[1], 1)]))
+  found = standings(entries, Layout {})
+  expect found[4].path_hash == found[6].path_hash
+  _ = expect_steady(entries, Layout {})
+}
+
 test "an unchanged tree with links gives the same map" (history: [List<SampleFile>; 2]) {
   var layout = Layout {}
   for files in history {
