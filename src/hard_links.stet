@@ -26,17 +26,6 @@ pub spec fn links_agree(entries: [Entry]) -> Bool {
   }
 }
 
-// Pins are saved as 64-bit hashes, so two paths can share one, though only by design.
-pub spec fn link_hashes_differ(entries: [Entry]) -> Bool {
-  every i, a in entries {
-    every j, b in entries {
-      if i != j and a.kind is :linked(_) and b.kind is :linked(_) {
-        path_hash(entries, i) != path_hash(entries, j)
-      }
-    }
-  }
-}
-
 // Takes the bytes away from every name but the owner.
 pub fn count_once(edit entries: List<Entry>, previous: Layout) {
   claim entries.size == (old entries).size

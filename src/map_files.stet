@@ -61,9 +61,7 @@ pub fn compose(take entries: List<Entry>, previous: Layout, title: Str) -> Text 
 // If a survey follows the layout of its own map, it gives that map again, byte for byte.
 // - That the layout reads back from the map's text is only tested.
 pub proof fn unchanged_tree_gives_same_map(entries: [Entry], previous: Layout, title: Str) {
-  require survey.has_sound_names(entries),
-    hard_links.links_agree(entries),
-    hard_links.link_hashes_differ(entries)
+  require survey.has_sound_names(entries), hard_links.links_agree(entries)
   claim if chart_of(entries, previous) returns chart
       and compose(entries, previous, title) returns first
       and compose(entries, chart.layout, title) returns second {

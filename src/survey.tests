@@ -205,7 +205,7 @@ test "a survey has all that can be seen, and a gap on just the folders that hide
 // The proof that an unchanged tree gives the same picture assumes this of a survey.
 fn expect_sound(entries: [Entry]) {
   tested claim has_sound_names(entries)
-  tested claim hard_links.links_agree(entries) and hard_links.link_hashes_differ(entries)
+  tested claim hard_links.links_agree(entries)
 }
 
 fn is_below(path: [Text], folder: [Text]) -> Bool {

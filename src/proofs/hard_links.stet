@@ -173,7 +173,7 @@ pub proof fn counted_again(
   unpinned: Layout,
   own: Layout,
 ) {
-  require links_agree(entries), link_hashes_differ(entries)
+  require links_agree(entries)
   require is_counted(first, entries, previous), is_counted(second, entries, own)
   require unpinned.pinned_links.is_empty(),
     identical(own.plans, unpinned.plans),
@@ -205,7 +205,7 @@ proof fn owner_stays(
   own: Layout,
   at: Int,
 ) {
-  require link_hashes_differ(entries), is_counted(counted, entries, previous)
+  require is_counted(counted, entries, previous)
   require unpinned.pinned_links.is_empty(),
     identical(own.plans, unpinned.plans),
     are_pinned(counted, unpinned, own, counted.size)

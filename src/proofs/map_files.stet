@@ -14,9 +14,7 @@ spec fn Chart.is_of(self, entries: [Entry], previous: Layout) -> Bool {
 }
 
 proof fn charted_again(first: Chart, second: Chart, entries: [Entry], previous: Layout) {
-  require survey.has_sound_names(entries),
-    hard_links.links_agree(entries),
-    hard_links.link_hashes_differ(entries)
+  require survey.has_sound_names(entries), hard_links.links_agree(entries)
   require first.is_of(entries, previous), second.is_of(entries, first.layout)
   claim identical(first, second)
 
