@@ -1,6 +1,6 @@
 // Chooses the one name under which hard-linked data is drawn, which is called its owner.
 import xxh
-import ./layouts { Layout }
+import ./layouts { Layout, LinkId }
 import ./plans { Plan }
 import ./survey { Entry, FileId }
 
@@ -70,7 +70,7 @@ pub fn pin_owners(counted: [Entry], edit layout: Layout) {
       and are_pinned(counted, old layout, layout, at)
 
     if counted[at].bytes > 0 and counted[at].kind is :linked(file) and owners.get(file) != at {
-      layout.pinned_links.add(standing.path_hash)
+      layout.pinned_links.add(standing.id)
     }
   }
 }
@@ -88,11 +88,7 @@ fn choose_owners(entries: [Entry], layout: Layout) -> Map<FileId, Size> {
   }
 
   ranks = standings(entries, layout)
-    .map(standing => if layout.pinned_links.has(standing.path_hash) {
-      -1
-    } else {
-      standing.distance
-    })
+    .map(standing => if layout.pinned_links.has(standing.id) { -1 } else { standing.distance })
 
   var owners = Map<FileId, Size>()
   for at, entry in entries {
@@ -114,27 +110,30 @@ fn choose_owners(entries: [Entry], layout: Layout) -> Map<FileId, Size> {
 }
 
 // `distance` is how many levels an entry is below the nearest one that has a rectangle.
-data Standing { distance: Int, path_hash: u64 }
+data Standing { distance: Int, id: LinkId }
 
 fn standings(entries: [Entry], layout: Layout) -> List<Standing> {
   claim result.size == entries.size
   claim every at, standing in result {
-    standing.path_hash == path_hash(entries, at)
-      and standing.distance == distance(entries, layout.plans, at)
+    standing.id == id_of(entries, at) and standing.distance == distance(entries, layout.plans, at)
   }
 
   drawn = layout.drawn_paths()
-  var found: List<Standing> = [Standing { distance: 0, path_hash: 0 }]
+  var found: List<Standing> = [Standing { distance: 0, id: LinkId { path_hash: 0, number: 0 } }]
+  var link_counts = Map<u64, Int>()  // how many links so far have each hash
 
   // The entry and the folders above it, and the paths of those of them that have rectangles.
   var trail = copy found, drawn_trail: List<Text> = [""]
   for done, entry in entries[1..] {
     invariant found.size == done + 1
-    invariant trail.map(standing => standing.path_hash) == hashes_down_to(entries, done)
+    invariant trail.map(standing => standing.id.path_hash) == hashes_down_to(entries, done)
     invariant drawn_trail == drawn_down_to(entries, layout.plans, done)
+    invariant every hash: u64 {
+      (link_counts.get(hash) else 0) == links_with(hash, entries, done)
+    }
+
     invariant every at, standing in found {
-      standing.path_hash == path_hash(entries, at)
-        and standing.distance == distance(entries, layout.plans, at)
+      standing.id == id_of(entries, at) and standing.distance == distance(entries, layout.plans, at)
     }
 
     trail.truncate(entry.depth)
@@ -144,9 +143,12 @@ fn standings(entries: [Entry], layout: Layout) -> List<Standing> {
       if drawn.has(path) { drawn_trail.push(path) }
     }
 
+    hash = xxh.xxh64(entry.name, trail[entry.depth - 1].id.path_hash)
+    if entry.kind is :linked(_) { link_counts.increment(hash) }
+
     standing = Standing {
       distance: entry.depth + 1 - drawn_trail.size,
-      path_hash: xxh.xxh64(entry.name, trail[entry.depth - 1].path_hash),
+      id: LinkId { path_hash: hash, number: link_counts.get(hash) else 0 },
     }
 
     trail.push(standing)

@@ -47,7 +47,7 @@ const twins: List<Text> = ["a/b/linklinklinklink", "c/IDky76OrQNj7aRSU"]
 test "an owner stays one when another name's path has the same hash" {
   entries = linked_by_size(survey_of([("a/b/big", 9000), (twins[0], 1), (twins[1], 1)]))
   found = standings(entries, Layout {})
-  expect found[4].path_hash == found[6].path_hash
+  expect found[4].id.path_hash == found[6].id.path_hash
   _ = expect_steady(entries, Layout {})
 }
 

@@ -9,13 +9,22 @@ import ./survey
 const most_slots = 1000
 
 pub data Layout {
-  plans: Map<Text, Plan> = Map(),  // for each folder that was drawn, by its path
-  pinned_links: Set<u64> = Set(),  // hashes of paths, from `hard_links.pin_owners`
+  plans: Map<Text, Plan> = Map(),     // for each folder that was drawn, by its path
+  pinned_links: Set<LinkId> = Set(),  // from `hard_links.pin_owners`
 }
+
+// One name of a hard-linked file. Paths can be made to share a hash, so `number` says which it is
+// of the survey's links that have this one, counting from 1.
+pub data LinkId { path_hash: u64, number: Int }
 
 // A plan is saved in postfix order, since it can nest deeper than the format allows.
 type Step = slot(Slot) | join(Axis)
-data SavedLayout { plans: Map<Text, List<Step>>, pinned_links: Set<u64> }
+
+data SavedLayout {
+  plans: Map<Text, List<Step>>,
+  pinned_links: Set<u64>,  // the hashes of those whose number is 1, as nearly all are
+  other_pinned_links: Set<LinkId> = Set(),
+}
 
 SavedLayout is Bytes { is_saved = true }
 
@@ -59,7 +68,10 @@ fn add_paths(edit paths: Set<Text>, folder: Str, plan: Plan) {
 pub fn Layout.encode(self) -> Text {
   saved = SavedLayout {
     plans: Map.of_pairs(@plans.map((path, plan) => (path, steps_of(plan)))),
-    pinned_links: @pinned_links,
+    pinned_links: Set.of(
+      @pinned_links.filter(link => link.number == 1).map(link => link.path_hash)
+    ),
+    other_pinned_links: @pinned_links.filter(link => link.number != 1),
   }
 
   codec.base64(bytes.encode(saved))
@@ -67,7 +79,8 @@ pub fn Layout.encode(self) -> Text {
 
 pub fn decode(text: Str) -> Layout? {
   saved = try bytes.try_decode<SavedLayout>(try codec.from_base64(text))
-  var layout = Layout { pinned_links: saved.pinned_links }
+  var layout = Layout { pinned_links: saved.other_pinned_links }
+  for path_hash in saved.pinned_links { layout.pinned_links.add(LinkId { path_hash, number: 1 }) }
   for path, steps in saved.plans { layout.plans[path] = try plan_of(steps) }
   layout
 }

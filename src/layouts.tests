@@ -18,3 +18,11 @@ test "the deepest possible plan reads back, and a larger one is refused" {
   expect decode(layout.encode()) == layout
   expect plan_of(steps + [slot("more"), :join(:stacked)]) is none
 }
+
+test "a layout from before links were numbered keeps its plans and its pin" {
+  layout = decode(
+    "gnlrfptmQGXB5DeCeaC1tcFDgEFhGwAgoAXB5DeCeaC1tcDGHBoAoAHB5DeCeaC1tcDAIhkAEMFbdcCy/MFbdcAEikFhY8HkN4J5oLW1wUOAQWIbABCgBcHkN4J5oLW1wMAiGQAQwVt1wASKQ2EvYmXB5DeCeaC1tcFDgENiaWcbAACgBcHkN4J5oLW1wMAiGQAQweQ3gnmgtbXAxhwAwVt1wLL8wVt1wASKYR8QaBlG9DIRww=="
+  ) else panic("it didn't read")
+  expect layout.plans.keys() == ["", "a", "a/b"]
+  expect layout.pinned_links.map(link => link.number) == [1]
+}

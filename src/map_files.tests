@@ -18,10 +18,17 @@ test "a damaged layout is refused, or else can be drawn from" (position: u8, new
 
 test "a map's layout and pins read back exactly" (
   files: List<SampleFile>,
-  pins: List<u64>,
+  pins: List<(u64, u8)>,
   title: Text,
 ) {
   top = tiles.lay_out(samples.generated(files))
-  layout = Layout { ..top.layout(), pinned_links: Set.of(pins) }
+  layout = Layout {
+    ..top.layout(),
+    pinned_links: Set.of(pins.map(((path_hash, number)) => layouts.LinkId {
+      path_hash,
+      number: number % 3 + 1,
+    })),
+  }
+
   expect layout_in(drawing.draw(top, title, layout.encode())) == layout
 }

@@ -81,6 +81,39 @@ spec fn hashes_down_to(entries: [Entry], at: Int) -> [u64] {
 
 spec fn path_hash(entries: [Entry], at: Int) -> u64 { hashes_down_to(entries, at).last() else 0 }
 
+// How many of the links below the top, up to and including this position, have this hash.
+spec fn links_with(hash: u64, entries: [Entry], at: Int) -> Int {
+  decreases max(at, 0)
+  claim 0 <= result <= max(at, 0)
+
+  if at <= 0 or at >= entries.size { return 0 }
+
+  is_one = entries[at].kind is :linked(_) and path_hash(entries, at) == hash
+  links_with(hash, entries, at - 1) + if is_one { 1 } else { 0 }
+}
+
+// A real survey is too short to reach the limit, but a proof's lists can have any size.
+spec fn id_of(entries: [Entry], at: Int) -> LinkId {
+  hash = path_hash(entries, at)
+  LinkId { path_hash: hash, number: min(links_with(hash, entries, at), Size.max_items()) }
+}
+
+proof fn links_only_add_up(hash: u64, entries: [Entry], earlier: Int, later: Int) {
+  require 0 <= earlier <= later < entries.size
+  decreases later
+  claim links_with(hash, entries, earlier) <= links_with(hash, entries, later)
+
+  if earlier < later { links_only_add_up(hash, entries, earlier, later - 1) }
+}
+
+proof fn link_ids_differ(entries: [Entry], a: Int, b: Int) {
+  require 0 <= a < entries.size, 0 <= b < entries.size <= Size.max_items(), a != b
+  require entries[a].kind is :linked(_), entries[b].kind is :linked(_)
+  claim id_of(entries, a) != id_of(entries, b)
+
+  links_only_add_up(path_hash(entries, a), entries, min(a, b), max(a, b) - 1)
+}
+
 // Those of the same paths that have rectangles.
 spec fn drawn_down_to(entries: [Entry], saved: Map<Text, Plan>, at: Int) -> [[u8]] {
   decreases max(at, 0)
@@ -103,11 +136,7 @@ spec fn distance(entries: [Entry], saved: Map<Text, Plan>, at: Int) -> Int {
 }
 
 spec fn rank(entries: [Entry], layout: Layout, at: Int) -> Int {
-  if layout.pinned_links.has(path_hash(entries, at)) {
-    -1
-  } else {
-    distance(entries, layout.plans, at)
-  }
+  if layout.pinned_links.has(id_of(entries, at)) { -1 } else { distance(entries, layout.plans, at) }
 }
 
 // No other name for the entry's data has a lower rank, or the same rank and an earlier position.
@@ -153,13 +182,13 @@ proof fn owners_keep_the_bytes(
 
 // Among the first `done` entries, the owners that `before` wouldn't choose have been pinned.
 pub spec fn are_pinned(counted: [Entry], before: Layout, after: Layout, done: Int) -> Bool {
-  every hash: u64 {
-    after.pinned_links.has(hash)
-      == (before.pinned_links.has(hash) or any at, entry in counted {
+  every id: LinkId {
+    after.pinned_links.has(id)
+      == (before.pinned_links.has(id) or any at, entry in counted {
         at < done
           and entry.bytes > 0
           and not is_owner(counted, before, at)
-          and path_hash(counted, at) == hash
+          and id_of(counted, at) == id
       })
   }
 }
@@ -173,7 +202,7 @@ pub proof fn counted_again(
   unpinned: Layout,
   own: Layout,
 ) {
-  require links_agree(entries)
+  require links_agree(entries), entries.size <= Size.max_items()
   require is_counted(first, entries, previous), is_counted(second, entries, own)
   require unpinned.pinned_links.is_empty(),
     identical(own.plans, unpinned.plans),
@@ -182,7 +211,7 @@ pub proof fn counted_again(
 
   // The pins were worked out after some names had lost their bytes, which changes no rank.
   prove every at in 0..entries.size {
-    path_hash(first, at) == path_hash(entries, at)
+    id_of(first, at) == id_of(entries, at)
       and distance(first, own.plans, at) == distance(entries, own.plans, at)
   } by {
     bytes_are_ignored(first, entries, own.plans, at)
@@ -205,12 +234,12 @@ proof fn owner_stays(
   own: Layout,
   at: Int,
 ) {
-  require is_counted(counted, entries, previous)
+  require entries.size <= Size.max_items(), is_counted(counted, entries, previous)
   require unpinned.pinned_links.is_empty(),
     identical(own.plans, unpinned.plans),
     are_pinned(counted, unpinned, own, counted.size)
   require every i in 0..entries.size {
-    path_hash(counted, i) == path_hash(entries, i)
+    id_of(counted, i) == id_of(entries, i)
       and distance(counted, own.plans, i) == distance(entries, own.plans, i)
   }
 
@@ -219,20 +248,34 @@ proof fn owner_stays(
 
   if entries[at].kind is not :linked(_) { return }
 
+  prove every i, a in entries {
+    every j, b in entries {
+      if i != j and a.kind is :linked(_) and b.kind is :linked(_) {
+        id_of(entries, i) != id_of(entries, j)
+      }
+    }
+  } by {
+    link_ids_differ(entries, i, j)
+  }
+
   prove every other in 0..entries.size {
     if other != at and entries[other].kind == entries[at].kind {
-      counted[other].bytes == 0 and not own.pinned_links.has(path_hash(entries, other))
+      counted[other].bytes == 0 and not own.pinned_links.has(id_of(entries, other))
     }
   }
 
-  prove is_owner(counted, unpinned, at) or own.pinned_links.has(path_hash(entries, at))
+  prove is_owner(counted, unpinned, at) or own.pinned_links.has(id_of(entries, at))
 }
 
 proof fn bytes_are_ignored(a: [Entry], b: [Entry], saved: Map<Text, Plan>, at: Int) {
   require a.size == b.size,
-    every i in 0..a.size { a[i].name == b[i].name and a[i].depth == b[i].depth }
+    every i in 0..a.size {
+      a[i].name == b[i].name and a[i].depth == b[i].depth and a[i].kind == b[i].kind
+    }
+
   decreases max(at, 0)
   claim hashes_down_to(a, at) == hashes_down_to(b, at)
+  claim every hash: u64 { links_with(hash, a, at) == links_with(hash, b, at) }
   claim drawn_down_to(a, saved, at) == drawn_down_to(b, saved, at)
 
   if at > 0 { bytes_are_ignored(a, b, saved, at - 1) }
