@@ -9,7 +9,7 @@
 2. The numbers add up: a folder's total is its own bytes plus its rectangles', and a rectangle's area is its share of the bytes.
 3. Data with several hard links is drawn once.
 4. If nothing on my disk changed, I get exactly the same picture.
-5. Things keep their neighbors, unless a shape there has become too thin to label.
+5. Things in a folder stay on the same sides of each other, unless a shape there has become too thin to label. Something new may come between them.
 6. A folder that couldn't be read is marked, and no size is made up for it.
 7. The program changes no file but the map, and never replaces a file that isn't a map.
 
@@ -20,7 +20,7 @@
 - Hard-linked data goes to the name that's nearest to something on the previous map, so a new link doesn't usually move it. On a first map that's the shallowest name. Ties go by the order of names.
 - The map is 1440 by 810 pixels. An item under 2,400 square pixels is merged, but one that has a rectangle keeps it down to 1,200. "N small items" counts files and folders at every depth.
 - A folder of nothing but small items is one rectangle, and so is a folder 64 levels down.
-- A shape is too thin to label when it's under 14 pixels across. Labels may be turned.
+- A shape is too thin to label when it's under 14 pixels across. One under 1,000 square pixels needs no label, and causes no redraw. Labels may be turned.
 - A redraw may rearrange any part of the folder that has the thin shape, and not only that shape's neighbors.
 - An item that loses its rectangle, by being merged, removed or unreadable, is placed as new if it comes back.
 - An unreadable folder's own blocks count, since they can be seen from outside it. A folder with an entry that can't be examined is marked too.

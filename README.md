@@ -26,7 +26,7 @@ The proofs start at the survey, which is the list of what the walk found. They s
 - A rectangle's area is its share of its folder's bytes. Each cut that leads to it may be off by a twentieth of a pixel.
 - Of the names for the same hard-linked data, one keeps its bytes and the others get none. So the map's total counts each file once, provided that its size didn't change as the walk went from one name to another.
 - A survey that follows the layout of its own map gives that map again, byte for byte. That assumes the same of hard links, and that no folder lists a name twice, an empty one or one with a slash. Reading the layout back from the file is only tested.
-- Any two things that keep their rectangles in a folder stay on the same sides of each other, unless carrying the old cuts over leaves a shape in that folder under 14 pixels across, where no label fits. Every redraw leaves fewer shapes that the program counts as too thin. Which slivers it counts, where new things go and how much of the folder a redraw moves are only tested.
+- Any two things that keep their rectangles in a folder stay on the same sides of each other, unless carrying the old cuts over and adding what's new leaves a shape in that folder that's under 14 pixels across, where no label fits, and has at least 1,000 square pixels. Every redraw leaves fewer shapes that the program counts as too thin. Whether a sliver does get redrawn, where new things go and how much of the folder a redraw moves are only tested.
 - Each folder that the survey couldn't read or didn't enter is on exactly one marker. Every marker is on the page, and none covers another. A total counts as incomplete just when an unreadable folder is in it, and its size then ends in `+ ?`.
 - Saving the map is the program's only change to any file. What's saved is the map of what the walk found, and MAP is checked just before it's replaced. That the path is the MAP you named is enforced at run time.
 

@@ -9,11 +9,12 @@ const least_labeled_area = 1000 * px * px
 // The most `cost` that's worth paying to make room for one label.
 const label_worth = 60_000 * px * px
 
-// Some file or folder is under 14 pixels across.
+// Some tile is under 14 pixels across, though it has the 1,000 square pixels that merit a label.
 pub spec fn has_sliver(plan: Plan, rect: Rect) -> Bool {
   any key: Key {
     plan.has(key)
       and key is not :own_bytes
+      and plan.rect_of(key, rect).area() >= 1000 * px * px
       and min(plan.rect_of(key, rect).width(), plan.rect_of(key, rect).height()) < 14 * px
   }
 }
