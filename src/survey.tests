@@ -1,5 +1,6 @@
 import system { FakeDisk }
 import ./hard_links
+import ./layouts { Layout }
 
 fn sample_disk() -> FakeDisk {
   var disk = FakeDisk.new()
@@ -226,4 +227,23 @@ test "sizes whose total can't be counted are refused" {
   }
 
   expect walk("top/b", Scope {}) fails io.Error { reason: :too_large, .. }
+}
+
+// Walks a folder of names for one file. Each says that the file has this many, when it's examined.
+fn walk_with_link_counts(counts: [Int]) -> List<Entry> {
+  io.make_folders("links")
+  for at in 0..counts.size { file_details.make_hard_link("top/z", "links/{at}") }
+
+  metadata = file_details.metadata("top/z", true) else panic("it exists")
+  for links in counts {
+    FileInfo.stat.answer_next(:ok(Metadata { ..metadata, links }))
+  }
+
+  var entries = walk("links", Scope {})
+  hard_links.count_once(edit entries, Layout {})
+  entries
+}
+
+test "a file that gets a second name during the walk is counted once" {
+  expect walk_with_link_counts([1, 2]).map(entry => entry.bytes) == [4096, 8192, 0]
 }
