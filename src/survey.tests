@@ -247,3 +247,16 @@ fn walk_with_link_counts(counts: [Int]) -> List<Entry> {
 test "a file that gets a second name during the walk is counted once" {
   expect walk_with_link_counts([1, 2]).map(entry => entry.bytes) == [4096, 8192, 0]
 }
+
+test "a file is counted once, however its names come and go during the walk" (
+  before: List<Bool>,
+  after: List<Bool>,
+) {
+  // At least one name shows that it's a link.
+  counts = (before + [true] + after).map(has_others => if has_others { 2 } else { 1 })
+  expect walk_with_link_counts(counts).sum(entry => entry.bytes) == 4096 + 8192
+}
+
+test "a new file that gets a removed one's inode isn't taken for a link to it" {
+  expect walk_with_link_counts([1, 1]).map(entry => entry.bytes) == [4096, 8192, 8192]
+}
