@@ -16,6 +16,7 @@
 ## Other rules
 - Space used means allocated blocks, as for `du`, so a sparse file is small. Blocks shared by reflinks or snapshots count for each file.
 - Symbolic links in the tree count as themselves and aren't followed. FOLDER and MAP may be links.
+- A survey isn't a snapshot. A file that's moved during one may be counted twice or missed.
 - A folder that's bind-mounted in two places is drawn at the first.
 - Hard-linked data goes to the name that's nearest to something on the previous map, so a new link doesn't usually move it. On a first map that's the shallowest name. Ties go by the order of names.
 - The map is 1440 by 810 pixels. An item under 2,400 square pixels is merged, but one that has a rectangle keeps it down to 1,200. "N small items" counts files and folders at every depth.

@@ -33,7 +33,7 @@ The proofs start at the survey, which is the list of what the walk found. They s
 The claims are at the top of each function and below each type. Start at `compose` and `unchanged_tree_gives_same_map` in src/map_files.stet, and at `Tile` in src/tiles.stet. The lemmas behind them are in src/proofs/.
 
 ## What's only tested
-- The walk: its totals match `du`'s, it finds hard links, and it notes each unreadable folder with no size for its contents. A folder that it meets twice is listed once, which is tested on a simulated bind mount and not a real one.
+- The walk: its totals match `du`'s, it finds hard links, even those made or removed as it goes, and it notes each unreadable folder with no size for its contents. A folder that it meets twice is listed once, which is tested on a simulated bind mount and not a real one.
 - The SVG's text: it has the layout's rectangles and byte counts, every marker, and `+ ?` on the right totals. Its labels fit, and its layout reads back.
 - A marker lies inside the folders around it, where they have room.
 - Areas have one scale across the whole map, apart from rounding.

@@ -143,6 +143,7 @@ pub fn walk(path: Path, scope: Scope) -> List<Entry> {
     walker.add_found(found, details else return :skip)  // It was removed after it was listed.
   })
 
+  walker.mark_links()
   take walker.entries
 }
 
@@ -153,6 +154,8 @@ type Walker {
   total_bytes: ByteCount = 0,
   latest_folders: List<Size> = [],  // the position in `entries` of the last folder at each depth
   seen_folders: Set<FileId> = Set(),
+  files: List<(Size, FileId)> = [],  // each with its position in `entries`
+  linked_files: Set<FileId> = Set(),
   output_folder: Size? = none,  // its position in `entries`
 }
 
@@ -166,9 +169,19 @@ fn Walker.add_found(edit self, found: WalkEntry, metadata: Metadata) -> WalkActi
     return :skip
   }
 
-  kind: Kind = if metadata.links > 1 { :linked(file_id(metadata)) } else { :file }
-  @add(found.name, found.depth, kind, metadata)
+  id = file_id(metadata)
+  if metadata.links > 1 { @linked_files.add(id) }
+  @files.push((@entries.size, id))
+  @add(found.name, found.depth, :file, metadata)
   :skip
+}
+
+// This waits for the end of the walk, since a file can gain or lose a name on the way. An inode
+// that never shows a second name isn't a link, even if it's met twice: it may have been reused.
+fn Walker.mark_links(edit self) {
+  for (at, id) in @files {
+    if @linked_files.has(id) { @entries[at].kind = :linked(id) }
+  }
 }
 
 fn Walker.add_folder(
