@@ -105,3 +105,13 @@ test "the picture marks each unreadable folder, and doubts just the totals above
   (_, some(heading)) = picture.cut_text(">top · ") else panic("it has a heading")
   expect heading.cut('<').0.ends_with(" + ?") == not unreadable.is_empty()
 }
+
+test "the key names each marker's folder, between the map and the bottom of the picture" {
+  top = tiles.lay_out(survey_of([("a/big", 500), ("a/x?", 0), ("b/big", 500), ("b/y?", 0)]))
+  picture = draw(top, "", "")
+  (_, some(key)) = picture.cut_text(`<g transform="translate(0 8100)">`) else panic("it has a key")
+  [_, first, second] = key.split_text("<g ").list() else panic("it has two rows")
+  expect first.contains("(90 200)") and first.contains(">1<") and first.contains(">a/x?: size")
+  expect second.contains("(90 400)") and second.contains(">2<") and second.contains(">b/y?: size")
+  expect picture.contains(`viewBox="0 0 14640 9020"`)
+}

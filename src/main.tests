@@ -190,6 +190,7 @@ test "a map keeps to its own layout, or another's, unless it's told to start ove
     write_file("monday.svg", drawn())
     write_kib("home/photos/dog.jpg", 900)
     steady = drawn()
+    expect drawn("home map.svg --cross-mounts") == steady
     expect drawn("home map.svg --fresh") != steady
     expect drawn("home map.svg --previous monday.svg") == steady
     expect run_command("home map.svg --previous sunday.svg").exit_code == 1
@@ -209,6 +210,15 @@ test "a file that isn't a map is never replaced" with scenarios {
     }
 
     expect read_file("logo.svg") == "<svg>precious</svg>"
+  })
+}
+
+test "a file that isn't a map is kept, however short it is" (first: u8, rest: List<u8>)
+    with scenarios {
+  with_tree(() => {
+    contents: List<u8> = [first] + rest
+    write_file("precious", contents)
+    expect run_command("home precious --fresh").exit_code == 1 and io.read("precious") == contents
   })
 }
 

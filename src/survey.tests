@@ -57,6 +57,7 @@ test "another file system is only entered on request" {
   entries = walk("top/a", Scope {})
   expect outline(entries) == "0 1inner 1one" and entries[1].bytes == 0
   expect gaps(entries) == [Gap { path: "inner", cause: :other_file_system }]
+  expect gaps(walk("top", Scope {})) == [Gap { path: "a/inner", cause: :other_file_system }]
   expect outline(walk("top/a", Scope { crosses_mounts: true })) == "0 1inner 2two 1one"
 }
 
