@@ -3,6 +3,9 @@
 ## Open questions
 - The spec doesn't say whether a walk crosses into other mounted file systems. Here it doesn't unless asked to, since a map of `/` would otherwise take in /proc and every network share.
 - The spec says that a region is redrawn *only* when its shapes are too thin, and not that it always is. Here a sliver stays if curing it would move much more of the map than one label is worth.
+- Should a map remember the places of things that it no longer shows? Here it doesn't, so what a very large download squeezed into merged tiles may come back elsewhere once the download is removed. Remembering them would make the map's layout grow with its history.
+- Is a tree unchanged if the map was saved into it? Saving can make the map's folder take more blocks, and here the next survey shows that. Keeping MAP outside FOLDER avoids it.
+- Do maps come from people who can't be trusted? Here they're taken not to: a layout that's forged with its cuts hundreds deep keeps a survey busy for minutes. A limit on the work would leave more slivers.
 
 ## Rules that always hold
 1. No rectangle covers its sibling or sticks out of its folder.

@@ -24,7 +24,7 @@ The proofs start at the survey, which is the list of what the walk found. They s
 - No rectangle overlaps a sibling or leaves its folder.
 - A folder's total is its own bytes plus those of the rectangles in it, and merging loses no byte.
 - A rectangle's area is its share of its folder's bytes. Each cut that leads to it may be off by a twentieth of a pixel.
-- Of the names for the same hard-linked data, one keeps its bytes and the others get none. So the map's total counts each file once, provided that its size didn't change as the walk went from one name to another.
+- Of the names for the same hard-linked data, one keeps its bytes and the others get none. So the map's total counts each file once, provided that its size didn't change as the walk went from one name to another. Finding which names are for the same data is only tested.
 - A survey that follows the layout of its own map gives that map again, byte for byte. That assumes the same of hard links, and that no folder lists a name twice, an empty one or one with a slash. Reading the layout back from the file is only tested.
 - Any two things that keep their rectangles in a folder stay on the same sides of each other, unless carrying the old cuts over and adding what's new leaves a shape in that folder that's under 14 pixels across, where no label fits, and has at least 1,000 square pixels. Every redraw leaves fewer shapes that the program counts as too thin. Whether a sliver does get redrawn, where new things go and how much of the folder a redraw moves are only tested.
 - Each folder that the survey couldn't read or didn't enter is on exactly one marker. Every marker is on the page, and none covers another. A total counts as incomplete just when an unreadable folder is in it, and its size then ends in `+ ?`.
@@ -34,8 +34,8 @@ The claims are at the top of each function and below each type. Start at `compos
 
 ## What's only tested
 - The walk: its totals match `du`'s, it finds hard links, even those made or removed as it goes, and it notes each unreadable folder with no size for its contents. A folder that it meets twice is listed once, which is tested on a simulated bind mount and not a real one.
-- The SVG's text: it has the layout's rectangles and byte counts, every marker, and `+ ?` on the right totals. Its labels fit, and its layout reads back.
+- The SVG's text: it has the layout's rectangles and byte counts, every marker, the key, and `+ ?` on the right totals. Its labels fit, and its layout reads back.
 - A marker lies inside the folders around it, where they have room.
 - Areas have one scale across the whole map, apart from rounding.
-- The right earlier map is followed, and a map inside its own folder isn't counted.
+- The right earlier map is followed, and a map inside its own folder isn't counted, even when two surveys run at once.
 - The check on MAP refuses a file that isn't a map, and a crash or a failing disk leaves a whole map.
