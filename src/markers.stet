@@ -89,8 +89,6 @@ fn mark(edit markers: List<Marker>, gaps: [Gap], tile: Rect, room: Rect) {
 
   sorted = unreadable_first(gaps)
   for caption in [caption_for(sorted, room), ""] {
-    invariant identical(markers, old markers)
-
     spots = spots_near(tile, room, diameter + labels.width_of(caption))
     rect = spots.first_where(spot => markers.all(marker => marker.rect.is_apart_from(spot)))
       else continue

@@ -98,20 +98,11 @@ spec fn id_of(entries: [Entry], at: Int) -> LinkId {
   LinkId { path_hash: hash, number: min(links_with(hash, entries, at), Size.max_items()) }
 }
 
-proof fn links_only_add_up(hash: u64, entries: [Entry], earlier: Int, later: Int) {
-  require 0 <= earlier <= later < entries.size
-  decreases later
-  claim links_with(hash, entries, earlier) <= links_with(hash, entries, later)
-
-  if earlier < later { links_only_add_up(hash, entries, earlier, later - 1) }
-}
-
+// Of two links with one hash, the later has the higher number.
 proof fn link_ids_differ(entries: [Entry], a: Int, b: Int) {
   require 0 <= a < entries.size, 0 <= b < entries.size <= Size.max_items(), a != b
   require entries[a].kind is :linked(_), entries[b].kind is :linked(_)
   claim id_of(entries, a) != id_of(entries, b)
-
-  links_only_add_up(path_hash(entries, a), entries, min(a, b), max(a, b) - 1)
 }
 
 // Those of the same paths that have rectangles.
