@@ -140,7 +140,7 @@ table LookalikeName | file_name: Literal {
   same              | "map.svg"
   longer            | "map.svg.bak"
   unfinished        | ".map.svg.230521a48333dff8.saving~"
-  other_unfinished  | ".notes.txt.230521a48333dff8.saving~"
+  other_unfinished  | ".map.svgz.230521a48333dff8.saving~"
 }
 
 // What `du` would say of home, if these names were removed.

@@ -38,7 +38,7 @@ pub data Scope { crosses_mounts: Bool = false, output: Output? = none }
 // Where the map will be saved. `file` is the one that's there now.
 pub data Output { folder: FileId, name: Text, file: FileId? }
 
-// An unfinished save's name has at least this much of the file's own.
+// An unfinished save of NAME begins with `.NAME.`, or at least with this much of it.
 const unfinished_name_bytes = 200
 
 // The file needn't exist yet, but its folder has to.
@@ -64,7 +64,7 @@ fn Output.includes(self, name: [u8], metadata: Metadata) -> Bool {
   name == own_name
     or (metadata.links == 1 and file_id(metadata) == @file)  // The disk may ignore case.
     or (file_trees.is_unfinished(name)
-      and name[1..].starts_with(own_name.first_items(unfinished_name_bytes)))
+      and name.starts_with(concat([".", own_name, "."]).first_items(unfinished_name_bytes)))
 }
 
 // Paths are relative to the top folder, whose own is empty.
