@@ -25,6 +25,9 @@ pub type Cut {
   claim @bytes == @first.bytes() + @second.bytes()
   claim @first.shares_no_key_with(@second.value)
 
+// A file or a folder with no bytes never has a rectangle, so its slot only keeps its place.
+pub fn Slot.is_drawn_thing(self) -> Bool { @key is :named(_) and @bytes > 0 }
+
 pub fn Plan.bytes(self) -> ByteCount {
   match self {
     :slot(slot) => slot.bytes

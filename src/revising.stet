@@ -118,10 +118,12 @@ fn redrawings(plan: Plan, rect: Rect) -> List<Plan> {
   found
 }
 
-fn sizes_of(slots: [Slot]) -> Map<Key, ByteCount> { Map.of(slots, slot => (slot.key, slot.bytes)) }
+pub fn sizes_of(slots: [Slot]) -> Map<Key, ByteCount> {
+  Map.of(slots, slot => (slot.key, slot.bytes))
+}
 
 // Gives each slot its new size. One that has none is dropped, and its neighbor takes its place.
-fn resize(plan: Plan, sizes: Map<Key, ByteCount>) -> Plan? {
+pub fn resize(plan: Plan, sizes: Map<Key, ByteCount>) -> Plan? {
   claim every key: Key {
     result?.size_of(key) == if plan.has(key) { sizes.get(key) } else { none }
   }
