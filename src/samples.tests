@@ -52,13 +52,14 @@ pub table Scale | bytes: Int {
   huge          | 1 << 35
 }
 
-pub fn generated(files: [SampleFile]) -> List<Entry> {
-  var entries = survey_of(files.map(file => {
-    folders = file.folders.map(folder => "{folder.name}/").join("")
-    ending = if file.is_unreadable { "?" } else { "" }
-    ("{folders}{file.number}{ending}", file.scale.bytes * file.size)
-  }))
+pub fn SampleFile.path(self) -> Text {
+  folders = @folders.map(folder => "{folder.name}/").join("")
+  ending = if @is_unreadable { "?" } else { "" }
+  "{folders}{@number}{ending}"
+}
 
+pub fn generated(files: [SampleFile]) -> List<Entry> {
+  var entries = survey_of(files.map(file => (file.path(), file.scale.bytes * file.size)))
   for edit entry in entries {
     if entry.kind is :folder { entry.bytes += 4096 }
   }
