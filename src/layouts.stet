@@ -5,13 +5,26 @@ import ./geometry { Axis }
 import ./plans { Plan, Slot }
 import ./survey
 
-// More than fit on a page. It keeps a forged map from making the program recurse without end.
-const most_slots = 1000
+// The most files and folders that a map remembers without showing them.
+pub const most_hidden = 1000
 
+// More than fit on a page, and all that may be hidden. It keeps a forged map from making the
+// program recurse without end.
+const most_slots = 1000 + most_hidden
+
+// A hidden thing has a slot with no bytes in its folder's plan, so the next survey carries its
+// place over like any other.
 pub data Layout {
-  plans: Map<Text, Plan> = Map(),     // for each folder that was drawn, by its path
+  // for each folder that has something drawn or hidden, by its path
+  plans: Map<Text, Plan> = Map(),
   pinned_links: Set<LinkId> = Set(),  // from `hard_links.pin_owners`
+  hidden: List<Thing> = [],           // in the order in which they'll be forgotten
 }
+
+// A file or a folder.
+pub data Thing { folder: Text, name: Text }
+
+pub fn Thing.path(self) -> Text { survey.path_in(@folder, @name) }
 
 // One name of a hard-linked file. Paths can be made to share a hash, so `number` says which it is
 // of the survey's links that have this one, counting from 1.
@@ -24,45 +37,41 @@ data SavedLayout {
   plans: Map<Text, List<Step>>,
   pinned_links: Set<u64>,  // the hashes of those whose number is 1, as nearly all are
   other_pinned_links: Set<LinkId> = Set(),
+  hidden: List<Thing> = [],
 }
 
 SavedLayout is Bytes { is_saved = true }
 
-pub spec fn has_slot_for(saved: Map<Text, Plan>, path: [u8]) -> Bool {
-  any folder, plan in saved { is_slot_of(plan, folder, path) }
+// This file or folder had a rectangle of its own.
+pub spec fn draws(saved: Map<Text, Plan>, thing: Thing) -> Bool {
+  saved.get(thing.folder) is some(plan)
+    and plan.size_of(:named(thing.name)) is some(bytes)
+    and bytes > 0
 }
 
-spec fn is_slot_of(plan: Plan, folder: [u8], path: [u8]) -> Bool {
-  any name: Text {
-    plan.has(:named(name)) and path == survey.joined(folder, name)
+pub spec fn has_slot_for(saved: Map<Text, Plan>, path: [u8]) -> Bool {
+  any thing: Thing {
+    draws(saved, thing) and path == survey.joined(thing.folder, thing.name)
   }
 }
 
-// The files and folders that had rectangles of their own.
+pub fn Layout.drawn_things(self) -> List<Thing> {
+  claim every thing: Thing { result.has(thing) == draws(@plans, thing) }
+
+  var things = List<Thing>()
+  for folder, plan in @plans {
+    for slot in plan.slots() {
+      if slot.key is :named(name) and slot.bytes > 0 { things.push(Thing { folder, name }) }
+    }
+  }
+
+  things
+}
+
 pub fn Layout.drawn_paths(self) -> Set<Text> {
   claim every path: Text { result.has(path) == has_slot_for(@plans, path) }
 
-  var paths = Set<Text>()
-  for folder, plan in @plans { add_paths(edit paths, folder, plan) }
-  paths
-}
-
-fn add_paths(edit paths: Set<Text>, folder: Str, plan: Plan) {
-  claim every path: Text {
-    paths.has(path) == ((old paths).has(path) or is_slot_of(plan, folder, path))
-  }
-
-  slots = plan.slots()
-  for at, slot in slots {
-    invariant every path: Text {
-      paths.has(path)
-        == ((old paths).has(path) or any i in 0..at {
-          slots[i].key is :named(name) and path == survey.joined(folder, name)
-        })
-    }
-
-    if slot.key is :named(name) { paths.add(survey.path_in(folder, name)) }
-  }
+  Set.of(@drawn_things().map(thing => thing.path()))
 }
 
 pub fn Layout.encode(self) -> Text {
@@ -72,6 +81,7 @@ pub fn Layout.encode(self) -> Text {
       @pinned_links.filter(link => link.number == 1).map(link => link.path_hash)
     ),
     other_pinned_links: @pinned_links.filter(link => link.number != 1),
+    hidden: @hidden,
   }
 
   codec.base64(bytes.encode(saved))
@@ -79,7 +89,7 @@ pub fn Layout.encode(self) -> Text {
 
 pub fn decode(text: Str) -> Layout? {
   saved = try bytes.try_decode<SavedLayout>(try codec.from_base64(text))
-  var layout = Layout { pinned_links: saved.other_pinned_links }
+  var layout = Layout { pinned_links: saved.other_pinned_links, hidden: saved.hidden }
   for path_hash in saved.pinned_links { layout.pinned_links.add(LinkId { path_hash, number: 1 }) }
   for path, steps in saved.plans { layout.plans[path] = try plan_of(steps) }
   layout

@@ -198,6 +198,22 @@ test "a map keeps to its own layout, or another's, unless it's told to start ove
   })
 }
 
+test "what's hidden is taken from another map too, and forgotten on starting over" with scenarios {
+  with_tree(() => {
+    _ = drawn()
+    write_kib("home/photos/dog.jpg", 900)
+    learned = drawn()
+    expect run_command("home first.svg") == CommandResult {} and read_file("first.svg") != learned
+
+    file_details.chmod("home/photos", 0)
+    expect run_command("home map.svg").exit_code == 0
+    file_details.chmod("home/photos", 0o755)
+    expect run_command("home new.svg --previous map.svg") == CommandResult {}
+    expect read_file("new.svg") == learned
+    expect drawn("home map.svg --fresh") == read_file("first.svg")
+  })
+}
+
 test "a file that isn't a map is never replaced" with scenarios {
   with_tree(() => {
     _ = drawn()

@@ -4,6 +4,7 @@ import ./drawing
 import ./hard_links
 import ./layouts { Layout }
 import ./markers
+import ./remembering
 import ./survey { Entry, Gap }
 import ./tiles { Tile }
 
@@ -80,14 +81,14 @@ fn chart_of(take entries: List<Entry>, previous: Layout) -> Chart {
 
   hard_links.count_once(edit entries, previous)
   top = tiles.lay_out(entries, previous)
-  Chart { layout: layout_of(top, entries), top }
+  Chart { layout: layout_of(top, entries, previous), top }
 }
 
-fn layout_of(top: Tile, counted: [Entry]) -> Layout {
+fn layout_of(top: Tile, counted: [Entry], previous: Layout) -> Layout {
   claim top.is_recorded_in(result.plans)
   claim hard_links.are_pinned(counted, Layout { plans: result.plans }, result, counted.size)
 
-  var layout = top.layout()
+  var layout = remembering.remember(top.layout(), previous, counted)
   hard_links.pin_owners(counted, edit layout)
   layout
 }

@@ -6,7 +6,7 @@ spec fn Chart.is_made_from(self, counted: [Entry], entries: [Entry], previous: L
     and (not survey.has_sound_names(counted) or @top.is_laid_out(counted, previous))
     and @top.is_recorded_in(@layout.plans)
     and hard_links.are_pinned(counted, Layout { plans: @layout.plans }, @layout, counted.size)
-    and identical(@layout, layout_of(@top, counted))
+    and identical(@layout, layout_of(@top, counted, previous))
 }
 
 spec fn Chart.is_of(self, entries: [Entry], previous: Layout) -> Bool {
