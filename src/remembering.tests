@@ -171,3 +171,122 @@ test "after any history, with its redraws, an unchanged tree gives the same file
     home.survey()
   }
 }
+
+test "past the limit, what has been hidden longest is forgotten" {
+  var home = Home {}
+  for round in 0..30 {
+    for at in 0..3000 {
+      home.files["{at.zero_pad(4)}"] = if at / 100 == round { 64 * kib } else { 0 }
+    }
+
+    home.survey()
+
+    oldest = max(round * 100 - 1000, 0)
+    expected = List.filled_by(round * 100 - oldest, at => (oldest + at).zero_pad(4))
+    expect home.hidden_paths().sorted() == expected
+    expect home.layout.plans[""].slots().size == expected.size + 102  // It has two unnamed slots.
+  }
+}
+
+test "when too much is hidden at once, the deepest is forgotten" {
+  var home = Home {}
+  for at in 0..400 { home.files["top/{at}/inner/file"] = 1 << 20 }
+  home.survey()
+  home.marked["top"] = :unreadable(:denied)
+  home.survey()
+
+  depths = home.hidden_paths().map(path => path.count("/"))
+  expect [1, 2, 3].map(depth => depths.count(one => one == depth)) == [400, 400, 200]
+}
+
+test "a full page of files reads back with all that can be hidden beside it" {
+  slots = List.filled_by(1972, at => plans.Slot { key: :named("{at}"), bytes: 1 })
+  var home = Home {}
+  for at in 0..1972 {
+    home.files["{at}"] = if at < 972 { 1 << 30 } else { 0 }
+  }
+
+  home.files["0"] -= 4 * kib
+  home.layout.plans[""] = plans.by_size(slots, tiles.page)
+  home.survey()
+  expect home.rects.size > 970 and home.layout.hidden.size == 1000
+}
+
+// One of sixteen files, whose sizes are too alike for any shape to get thin.
+data SmallFile { folder: Folder, number: FileNumber }
+
+type FileNumber = Int where 0 <= it < 4
+type Units = Int where 0 <= it <= 3
+
+table Folder | path: Str {
+  top        | ""
+  left       | "a"
+  inner      | "a/x"
+  right      | "b"
+}
+
+type Change = write(SmallFile, Units) | delete(SmallFile) | toggle_lock(Folder) | toggle_download
+
+fn SmallFile.path(self) -> Text { survey.path_in(@folder.path, "{@number}") }
+
+fn Home.apply(edit self, change: Change) {
+  match change {
+    :write(file, units) => @files[file.path()] = units << 30
+    :delete(file) => @files.swap_remove(file.path())
+    :toggle_lock(:top) => {}
+    :toggle_lock(folder) => if @marked.swap_remove(folder.path) is none {
+      @marked[folder.path] = :unreadable(:denied)
+    }
+    :toggle_download => if @files.swap_remove("download") is none { @files["download"] = 1 << 50 }
+  }
+}
+
+// Whether a survey would see that nothing is at this path.
+fn Home.lacks(self, path: Str) -> Bool {
+  exists = @files.any((file, _) => file == path or file.starts_with("{path}/"))
+  is_covered = @marked.any((folder, _) => {
+    path.starts_with("{folder}/") and @files.any((file, _) => file.starts_with("{folder}/"))
+  })
+
+  not exists and not is_covered
+}
+
+// Whether `a` is left of `b`, right of it, above it and below it.
+fn sides(a: Rect, b: Rect) -> [Bool; 4] {
+  [a.right <= b.left, b.right <= a.left, a.bottom <= b.top, b.bottom <= a.top]
+}
+
+fn folder_of(path: Str) -> Str {
+  if path.has('/') { path.cut_last('/').0 } else { "" }
+}
+
+test "siblings are on the same sides as when they were last drawn together" (
+  history: List<[Change; 3]>,
+) {
+  var home = Home {}
+  for folder in Folder.all {
+    for number in 0..3 { home.apply(:write(SmallFile { folder, number }, number + 1)) }
+  }
+
+  // The sides that each pair has been on every time, since either was new.
+  var kept = Map<(Text, Text), [Bool; 4]>(), known = Set<Text>()
+  for changes in history {
+    for change in changes { home.apply(change) }
+    home.survey()
+
+    known.extend(home.rects.keys())
+    known.retain(path => path != "" and not home.lacks(path))
+    expect Set.of(home.hidden_paths()) == known.filter(path => not home.rects.has(path))
+
+    kept.retain(((a, b), _) => known.has(a) and known.has(b))
+    for a, first in home.rects {
+      for b, second in home.rects {
+        if a == "" or a >= b or folder_of(a) != folder_of(b) { continue }
+
+        edit always = kept.get_or_insert((a, b), [true; 4])
+        for side, is_there in sides(first, second) { always[side] = always[side] and is_there }
+        expect always.has(true)
+      }
+    }
+  }
+}

@@ -69,3 +69,55 @@ test "what's restored takes no area, however the two plans differ" (sizes: List<
   expect plan.place(page).filter(placed => keys_of(shown).has(placed.key)) == shown.place(page)
   expect restore(plan, shown) == plan
 }
+
+// Redraws the region that these turns lead to, and returns the new plan and the region.
+fn redrawn(plan: Plan, turns: [Bool]) -> (Plan, Plan) {
+  if plan is :cut(cut) and turns.first() is some(is_first) {
+    (part, region) = redrawn(if is_first { cut.first.value } else { cut.second.value }, turns[1..])
+    if is_first { return (join(cut.axis, part, cut.second.value), region) }
+
+    return (join(cut.axis, cut.first.value, part), region)
+  }
+
+  (plans.in_order(plan.slots().reversed(), Rect.of_pixels(100, 300)), plan)
+}
+
+// Which way the cut between two slots runs, and whether `a` is the first of them.
+fn cut_between(plan: Plan, a: Key, b: Key) -> (Axis, Bool) {
+  :cut(cut) = plan else panic("two slots have a cut between them")
+  first = keys_of(cut.first.value)
+  if first.has(a) != first.has(b) { return (cut.axis, first.has(a)) }
+
+  cut_between(if first.has(a) { cut.first.value } else { cut.second.value }, a, b)
+}
+
+test "only slots that are both in a redrawn region can change sides" (
+  sizes: [Sizes; 12],
+  turns: [Bool; 2],
+) {
+  slots = List.filled_by(12, at => Slot { key: :named("{at}"), bytes: sizes[at].earlier })
+  later = List.filled_by(12, at => Slot { ..slots[at], bytes: sizes[at].shown % 3 })
+  earlier = resize(plans.in_order(slots, Rect.of_pixels(1440, 810)), sizes_of(later))
+    else panic("it has every slot")
+  carried = resize(earlier, sizes_of(later.filter(slot => slot.bytes > 0))) else return
+
+  (shown, region) = redrawn(carried, turns)
+  inside = keys_of(smallest_around(earlier, keys_of(region)))
+  plan = restore(earlier, shown)
+  for a in keys_of(earlier) {
+    for b in keys_of(earlier) {
+      if a == b or (inside.has(a) and inside.has(b)) { continue }
+
+      expect cut_between(plan, a, b) == cut_between(earlier, a, b)
+    }
+  }
+}
+
+fn smallest_around(plan: Plan, keys: Set<Key>) -> Plan {
+  :cut(cut) = plan else return plan
+  for part in [cut.first.value, cut.second.value] {
+    if keys_of(part).has_all(keys) { return smallest_around(part, keys) }
+  }
+
+  plan
+}
