@@ -9,6 +9,9 @@ const least_labeled_area = 1000 * px * px
 // The most `cost` that's worth paying to make room for one label.
 const label_worth = 60_000 * px * px
 
+// A region with more cuts than this inside one another is a tangle.
+const deepest_tidy_region = 32
+
 // Some tile is under 14 pixels across, though it has the 1,000 square pixels that merit a label.
 pub spec fn has_sliver(plan: Plan, rect: Rect) -> Bool {
   any key: Key {
@@ -47,13 +50,21 @@ pub fn revise(previous: Plan?, slots: [Slot], rect: Rect) -> Plan {
     plans.by_size(slots, rect)
   }
 
+  has_comeback = previous is some(before) and brings_back(before, slots)
   spec first = plan
   loop {
     invariant plan.is_for(slots) and (plan == first or has_sliver(first, rect))
     decreases thin_count(plan, rect)
 
-    plan = redraw_thin(plan, rect) else return plan
+    untangled = if has_comeback { redraw_tangle(plan, rect) } else { none }
+    plan = untangled else redraw_thin(plan, rect) else return plan
   }
+}
+
+// Whether something that was hidden has a rectangle again.
+fn brings_back(before: Plan, slots: [Slot]) -> Bool {
+  sizes = sizes_of(before.slots())
+  slots.any(slot => slot.is_drawn_thing() and sizes.get(slot.key) == 0)
 }
 
 fn carry_over(before: Plan, slots: [Slot], rect: Rect) -> Plan {
@@ -95,9 +106,35 @@ fn redraw_thin(plan: Plan, rect: Rect) -> Plan? {
   first = redraw_thin(cut.first.value, first_rect) else cut.first.value
   second = redraw_thin(cut.second.value, second_rect) else cut.second.value
   in_parts = join(cut.axis, first, second)
-  if thin_count(in_parts, rect) < thin { return in_parts }
+  if thin_count(in_parts, rect) < thin { in_parts } else { redraw_whole(plan, rect) }
+}
 
+// Things that were drawn at different times can come back at once, in hundreds of nested strips.
+// Curing those from the inside out would take minutes, so this redraws the smallest region that has
+// all the thin shapes, if it's a tangle.
+fn redraw_tangle(plan: Plan, rect: Rect) -> Plan? {
+  :cut(cut) = plan else return none
+  if depth_of(plan) <= deepest_tidy_region { return none }
+
+  (first, second) = (cut.first.value, cut.second.value)
+  (first_rect, second_rect) = cut.split(rect)
+  match (thin_count(first, first_rect), thin_count(second, second_rect)) {
+    (0, 0) => none
+    (_, 0) => join(cut.axis, try redraw_tangle(first, first_rect), second)
+    (0, _) => join(cut.axis, first, try redraw_tangle(second, second_rect))
+    else => redraw_whole(plan, rect)
+  }
+}
+
+fn depth_of(plan: Plan) -> Int {
+  :cut(cut) = plan else return 0
+  1 + max(depth_of(cut.first.value), depth_of(cut.second.value))
+}
+
+// The least disturbing way to redraw the region with fewer thin shapes, if any is worth it.
+fn redraw_whole(plan: Plan, rect: Rect) -> Plan? {
   places = plan.place(rect)
+  thin = places.count(is_too_thin)
   helpful = redrawings(plan, rect).filter(other => thin_count(other, rect) < thin)
   best = try cheapest(helpful, rect, places)
   if cost(best.place(rect), places) < cost(places, places) { best } else { none }

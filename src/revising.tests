@@ -89,3 +89,32 @@ test "a sliver beside a giant moves in with slots of its own size" {
   expect thin_count(plan, page) == 0
   expect shape_among(plan, lettered([1, 0, 1, 1])) == "(a|(c/d))"
 }
+
+// Hidden slots, each of which was drawn beside all the later ones, around `core`.
+fn tangle(take core: Plan, count: Int) -> Plan {
+  var plan = core
+  for at in 0..count {
+    plan = join(:side_by_side, plan, :slot(Slot { key: :named("{at}"), bytes: 0 }))
+  }
+
+  plan
+}
+
+test "hundreds of strips that come back at once are redrawn together, and the rest is left alone" {
+  learned = revise(none, lettered([30, 26, 24, 20]), page)
+  before = join(:stacked, learned, tangle(:slot(Slot { key: :own_bytes, bytes: 1 }), 300))
+  kept = lettered([20, 24, 26, 30])
+  slots = kept + List.filled_by(300, at => Slot { key: :named("{at}"), bytes: 1 })
+  carried = carry_over(before, slots, page)
+  expect thin_count(carried, page) == 300
+
+  plan = revise(before, slots, page)
+  expect plan == redraw_tangle(carried, page) and thin_count(plan, page) == 0
+  expect plan.place(page)[..4] == carried.place(page)[..4]
+}
+
+test "a tangle with no thin shape comes back as it was" {
+  before = tangle(:slot(Slot { key: :own_bytes, bytes: 1 }), 100)
+  slots = List.filled_by(100, at => Slot { key: :named("{at}"), bytes: 1 })
+  expect revise(before, slots, page) == resize(before, sizes_of(slots))
+}
