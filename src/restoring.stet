@@ -15,29 +15,40 @@ pub fn restore(earlier: Plan?, shown: Plan) -> Plan {
   if not has_any(after, drawn) { return join(was.axis, restore(before, shown), after) }
 
   :cut(cut) = shown else panic("it has a slot from each part")
-  (first, second) = divide(was, cut)
+  as_before = divide_as_before(was, cut)
+
+  // A redraw often moves just the small items, and what's hidden beside them needn't go along.
+  things = drawn.filter(key => key is :named(_))
+  if as_before is none and not (has_any(before, things) and has_any(after, things)) {
+    staying = plan.slots().filter(slot => things.has(slot.key) or not drawn.has(slot.key))
+    return restore(resize(plan, sizes_of(staying)), shown)
+  }
+
+  (first, second) = as_before else divide_by_neighbors(plan, cut)
   join(cut.axis, restore(first, cut.first.value), restore(second, cut.second.value))
 }
 
-// What belongs on each side of a cut, out of the region that was there before.
-fn divide(was: Cut, cut: Cut) -> (Plan?, Plan?) {
+// What belongs on each side of a cut that only sets newcomers apart, or is the one that was there.
+// Returns none for any other cut, which a redraw made.
+fn divide_as_before(was: Cut, cut: Cut) -> (Plan?, Plan?)? {
   region = Plan.cut(was)
   (first, second) = (keys_of(cut.first.value), keys_of(cut.second.value))
-
-  // The cut may only set newcomers apart, or be the old one.
   if not has_any(region, first) { return (none, region) }
   if not has_any(region, second) { return (region, none) }
-  if was.axis == cut.axis
-      and not has_any(was.first.value, second)
-      and not has_any(was.second.value, first) {
-    return (was.first.value, was.second.value)
+  if was.axis != cut.axis or has_any(was.first.value, second) or has_any(was.second.value, first) {
+    return none
   }
 
-  // The region was redrawn, so each hidden slot goes where its neighbor went.
-  neighbors = Map.of_pairs(neighbors_in(region, :small_items))
+  (was.first.value, was.second.value)
+}
+
+// Each hidden slot goes to the side of the cut that its neighbor is on.
+fn divide_by_neighbors(region: Plan, cut: Cut) -> (Plan?, Plan?) {
+  (first, second) = (keys_of(cut.first.value), keys_of(cut.second.value))
+  neighbors = Map.of_pairs(neighbors_in(region))
   slots = region.slots()
   leading = Set.of(slots.map(slot => slot.key).filter(key => {
-    first.has(key) or (not second.has(key) and first.has(neighbors[key]))
+    first.has(key) or (not second.has(key) and neighbors.get(key) is some(near) and first.has(near))
   }))
 
   (
@@ -46,11 +57,11 @@ fn divide(was: Cut, cut: Cut) -> (Plan?, Plan?) {
   )
 }
 
-// Pairs each slot with a drawn file or folder across the innermost cut that has one. If there's no
-// such cut, its neighbor is `outer`.
-fn neighbors_in(plan: Plan, outer: Key) -> List<(Key, Key)> {
+// Pairs each slot with a drawn file or folder across the innermost cut that has one. `outer` is the
+// one across the cuts around the plan.
+fn neighbors_in(plan: Plan, outer: Key? = none) -> List<(Key, Key)> {
   match plan {
-    :slot(slot) => [(slot.key, outer)]
+    :slot(slot) => [(slot.key, outer else return [])]
     :cut(cut) => {
       before = cut.first.slots().last_where(slot => slot.is_drawn_thing())?.key
       after = cut.second.slots().first_where(slot => slot.is_drawn_thing())?.key

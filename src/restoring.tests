@@ -45,7 +45,11 @@ test "what's hidden in a redrawn region goes with a neighbor" {
 }
 
 test "a redraw in a folder that's drawn whole doesn't split what's hidden there" {
-  expect restored("((A|*)/(B|.))", "(*|.)") == plan_of("(((A|*)/B)|.)")
+  expect restored("((A|*)/(B|.))", "(*|.)") == plan_of("((*|.)|(A/B))")
+}
+
+test "a redraw that moves only the small items leaves what's hidden beside them" {
+  expect restored("((a/b)|(C/*))", "(a/(*|b))") == plan_of("((a/(*|b))|C)")
 }
 
 // A slot's size in the earlier plan and in the one that's shown, where 0 leaves it out.
