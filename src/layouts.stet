@@ -92,7 +92,12 @@ pub fn decode(text: Str) -> Layout? {
   var layout = Layout { pinned_links: saved.other_pinned_links, hidden: saved.hidden }
   for path_hash in saved.pinned_links { layout.pinned_links.add(LinkId { path_hash, number: 1 }) }
   for path, steps in saved.plans { layout.plans[path] = try plan_of(steps) }
-  layout
+  if saved.hidden.all(thing => saved.has_place_for(thing)) { layout } else { none }
+}
+
+fn SavedLayout.has_place_for(self, hidden: Thing) -> Bool {
+  place = Step.slot(Slot { key: :named(hidden.name), bytes: 0 })
+  @plans.get(hidden.folder) is some(steps) and steps.has(place)
 }
 
 fn steps_of(plan: Plan) -> List<Step> {

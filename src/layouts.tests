@@ -26,3 +26,11 @@ test "a layout from before links were numbered keeps its plans and its pin" {
   expect layout.plans.keys() == ["", "a", "a/b"]
   expect layout.pinned_links.map(link => link.number) == [1]
 }
+
+test "a layout is refused if something that's hidden has no place in it" {
+  plan = plan_of([slot("hidden", 0), slot("drawn"), :join(:stacked)]) else panic("it's a plan")
+  for (folder, name) in [("a", "hidden"), ("a", "drawn"), ("a", "other"), ("b", "hidden")] {
+    layout = Layout { plans: Map.of_pairs([("a", plan)]), hidden: [Thing { folder, name }] }
+    expect decode(layout.encode()) == if (folder, name) == ("a", "hidden") { layout } else { none }
+  }
+}

@@ -9,15 +9,12 @@ import ./survey { Entry }
 // Adds what's hidden to the layout of what a survey shows.
 pub fn remember(shown: Layout, previous: Layout, entries: [Entry]) -> Layout {
   hidden = copy out_of_sight(shown, previous, entries).last_items(most_hidden)
-  folders = Set.of(hidden.map(thing => thing.folder)).keys()
-  var layout = Layout { ..shown, hidden }
-  for folder in folders {
-    before = previous.plans.get(folder) else continue
-    layout.plans[folder] =
-      with_hidden(before, shown.plans.get(folder), keys_in(folder, hidden)) else continue
+  var saved = Map<Text, Plan>()
+  for folder in folders_of(shown, hidden) {
+    saved[folder] = plan_for(folder, shown, previous, hidden)
   }
 
-  layout
+  Layout { plans: saved, hidden }
 }
 
 // Those that have been hidden longest come first, and a folder comes after all that's in it.
@@ -31,17 +28,22 @@ fn out_of_sight(shown: Layout, previous: Layout, entries: [Entry]) -> List<Thing
   missing.filter(thing => not index.is_gone(thing.path()))
 }
 
-// The slots to keep in a folder, whether or not they're shown. Its own bytes and its small items
-// are among them, since they're part of the layout that it comes back with.
-fn keys_in(folder: Str, hidden: [Thing]) -> List<Key> {
-  hidden.filter(thing => thing.folder == folder).map(thing => Key.named(thing.name))
-    + [Key.own_bytes, :small_items]
+fn folders_of(shown: Layout, hidden: [Thing]) -> List<Text> {
+  Set.of(shown.plans.keys() + hidden.map(thing => thing.folder)).keys()
+}
+
+fn plan_for(folder: Text, shown: Layout, previous: Layout, hidden: [Thing]) -> Plan {
+  keys = hidden.filter(thing => thing.folder == folder).map(thing => Key.named(thing.name))
+  if keys.is_empty() { return shown.plans[folder] }
+
+  // Its own bytes and its small items are part of the layout that a folder comes back with.
+  with_hidden(previous.plans[folder], shown.plans.get(folder), keys + [Key.own_bytes, :small_items])
 }
 
 // A folder's new plan, in which each of the `kept` slots that isn't shown has no bytes.
-fn with_hidden(before: Plan, shown: Plan?, kept: [Key]) -> Plan? {
+fn with_hidden(before: Plan, shown: Plan?, kept: [Key]) -> Plan {
   var sizes = Map.of(kept, key => (key, ByteCount(0)))
-  plan = shown else return revising.resize(before, sizes)
+  plan = shown else return revising.resize(before, sizes) else panic("a hidden thing has a slot")
   for slot in plan.slots() { sizes[slot.key] = slot.bytes }
   restoring.restore(revising.resize(before, sizes), plan)
 }
