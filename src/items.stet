@@ -25,6 +25,7 @@ pub type Item { pub readonly facts: Facts, pub readonly children: List<Item> }
   claim every i, a in @children {
     every j, b in @children { i == j or a.facts.key != b.facts.key }
   }
+  claim every child in @children { child.facts.key is not :named(_) or child.facts.total > 0 }
   claim @facts.key is :named(_) or (@facts.key is :small_items and @children.is_empty())
   claim every child in @children {
     child.facts.path
@@ -70,7 +71,7 @@ pub fn gather(entries: [Entry], path: Str, threshold: Threshold) -> Item {
   while start < entries.size {
     invariant merged.key is :small_items and merged.own == merged.total
     invariant merged.entry_count > 0 or merged.total == 0
-    invariant every child in children { child.facts.key is :named(_) }
+    invariant every child in children { child.facts.key is :named(_) and child.facts.total > 0 }
     invariant every i, a in children {
       every j, b in children { i == j or a.facts.key != b.facts.key }
     }

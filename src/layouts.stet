@@ -42,6 +42,10 @@ data SavedLayout {
 
 SavedLayout is Bytes { is_saved = true }
 
+pub spec fn Layout.has_place_for(self, thing: Thing) -> Bool {
+  @plans.get(thing.folder) is some(plan) and plan.has(:named(thing.name))
+}
+
 // This file or folder had a rectangle of its own.
 pub spec fn draws(saved: Map<Text, Plan>, thing: Thing) -> Bool {
   saved.get(thing.folder) is some(plan)
@@ -55,17 +59,48 @@ pub spec fn has_slot_for(saved: Map<Text, Plan>, path: [u8]) -> Bool {
   }
 }
 
+// These are the `shown` plans, and besides them nothing but hidden slots, which have no bytes.
+pub spec fn draw_as(saved: Map<Text, Plan>, shown: Map<Text, Plan>) -> Bool {
+  every folder: Text {
+    if shown.get(folder) is some(plan) {
+      saved.get(folder) is some(whole) and whole.draws_as(plan)
+    } else {
+      every key: plans.Key { (saved.get(folder)?.size_of(key) else 0) == 0 }
+    }
+  }
+}
+
+pub proof fn same_things_are_drawn(saved: Map<Text, Plan>, shown: Map<Text, Plan>) {
+  require draw_as(saved, shown)
+  claim every thing: Thing { draws(saved, thing) == draws(shown, thing) }
+  claim every path: Text { has_slot_for(saved, path) == has_slot_for(shown, path) }
+}
+
 pub fn Layout.drawn_things(self) -> List<Thing> {
   claim every thing: Thing { result.has(thing) == draws(@plans, thing) }
 
   var things = List<Thing>()
   for folder, plan in @plans {
-    for slot in plan.slots() {
-      if slot.key is :named(name) and slot.bytes > 0 { things.push(Thing { folder, name }) }
+    invariant every thing: Thing {
+      things.has(thing) == (draws(@plans, thing) and not _rest.has(thing.folder))
     }
+
+    things.append(drawn_in(folder, plan))
   }
 
   things
+}
+
+fn drawn_in(folder: Text, plan: Plan) -> List<Thing> {
+  claim every thing: Thing {
+    result.has(thing) == (thing.folder == folder and (plan.size_of(:named(thing.name)) else 0) > 0)
+  }
+
+  plan.slots().filter_map(slot => if slot.key is :named(name) and slot.bytes > 0 {
+    Thing { folder, name }
+  } else {
+    none
+  })
 }
 
 pub fn Layout.drawn_paths(self) -> Set<Text> {

@@ -73,6 +73,28 @@ pub proof fn unchanged_tree_gives_same_map(entries: [Entry], previous: Layout, t
   charted_again(chart, chart_of(entries, chart.layout), entries, previous)
 }
 
+// In the layout that a map carries, any two things of a folder, hidden or not, are on the same
+// sides of each other as in the one before, unless that would have left a sliver in the folder.
+// The next survey follows those places, as `compose` claims.
+pub proof fn hidden_things_keep_their_places(entries: [Entry], previous: Layout) {
+  claim if chart_of(entries, previous) returns chart { chart.keeps_places_of(previous) }
+
+  // The rest of the layout is just what was drawn, and what's hidden has no bytes in it.
+  claim if chart_of(entries, previous) returns chart {
+    layouts.draw_as(chart.layout.plans, chart.top.layout().plans)
+  }
+
+  places_are_kept(chart_of(entries, previous), entries, previous)
+}
+
+spec fn Chart.keeps_places_of(self, previous: Layout) -> Bool {
+  every folder, after in @layout.plans {
+    if previous.plans.get(folder) is some(before) {
+      after.keeps_cuts_of(before) or @top.had_sliver_at(folder, before)
+    }
+  }
+}
+
 // What a map shows, and what it leaves for the next survey.
 data Chart { top: Tile, layout: Layout }
 
@@ -81,14 +103,16 @@ fn chart_of(take entries: List<Entry>, previous: Layout) -> Chart {
 
   hard_links.count_once(edit entries, previous)
   top = tiles.lay_out(entries, previous)
-  Chart { layout: layout_of(top, entries, previous), top }
+  layout = with_pins(remembering.remember(top.layout(), previous, entries), entries)
+  chart = Chart { top, layout }
+  prove chart.is_made_from(entries, old entries, previous)
+  chart
 }
 
-fn layout_of(top: Tile, counted: [Entry], previous: Layout) -> Layout {
-  claim top.is_recorded_in(result.plans)
-  claim hard_links.are_pinned(counted, Layout { plans: result.plans }, result, counted.size)
+fn with_pins(take layout: Layout, counted: [Entry]) -> Layout {
+  claim identical(result.plans, (old layout).plans) and result.hidden == (old layout).hidden
+  claim hard_links.are_pinned(counted, old layout, result, counted.size)
 
-  var layout = remembering.remember(top.layout(), previous, counted)
   hard_links.pin_owners(counted, edit layout)
   layout
 }

@@ -111,6 +111,41 @@ pub spec fn Plan.keeps_cuts_of(self, earlier: Plan) -> Bool {
   }
 }
 
+// `inner` has this plan's cuts, with some of the slots left out. Their sizes don't matter.
+pub spec fn Plan.includes(self, inner: Plan) -> Bool {
+  claim if result {
+    every key: Key { not inner.has(key) or @has(key) }
+  }
+
+  match self {
+    :slot(slot) => inner is :slot(same) and same.key == slot.key
+    :cut(cut) => cut.first.includes(inner)
+      or cut.second.includes(inner)
+      or (inner is :cut(same)
+        and same.axis == cut.axis
+        and cut.first.includes(same.first.value)
+        and cut.second.includes(same.second.value))
+  }
+}
+
+// This is `shown` with hidden slots added, none of which has any bytes.
+pub spec fn Plan.draws_as(self, shown: Plan) -> Bool {
+  @includes(shown) and every key: Key {
+    if shown.has(key) { @size_of(key) == shown.size_of(key) } else { (@size_of(key) else 0) == 0 }
+  }
+}
+
+// Nothing was redrawn between the two plans: the slots that they share are cut apart in one way.
+pub spec fn Plan.agrees_with(self, other: Plan) -> Bool {
+  @shares_no_key_with(other) or any common: Plan { common.is_shared_by(self, other) }
+}
+
+pub spec fn Plan.is_shared_by(self, a: Plan, b: Plan) -> Bool {
+  a.includes(self)
+    and b.includes(self)
+    and every key: Key { not (a.has(key) and b.has(key)) or @has(key) }
+}
+
 // The number of cuts that it takes to get from the whole rectangle to this key's slot.
 pub spec fn Plan.cuts_to(self, key: Key) -> Int {
   claim result >= 0

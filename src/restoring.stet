@@ -2,13 +2,25 @@
 import ./plans { Cut, Key, Plan, join }
 import ./revising { resize, sizes_of }
 
+part proofs/restoring
+
 // Adds to `shown` the slots that only `earlier` has. Each keeps its side of every cut that wasn't
 // redrawn.
 pub fn restore(earlier: Plan?, shown: Plan) -> Plan {
+  claim every key: Key {
+    result.size_of(key) == (shown.size_of(key) else earlier?.size_of(key))
+  }
+
+  claim result.includes(shown)
+  claim if earlier is some(plan) and lines_up(plan, shown) { result.includes(plan) }
+
+  proof plans.includes_itself(shown)
   plan = earlier else return shown
+  proof plans.includes_itself(plan)
   drawn = keys_of(shown)
   if not has_any(plan, drawn) { return join(:side_by_side, shown, plan) }
 
+  proof if plan is :slot(slot) { plans.includes_its_slot(shown, slot) }
   :cut(was) = plan else return shown
   (before, after) = (was.first.value, was.second.value)
   if not has_any(before, drawn) { return join(was.axis, before, restore(after, shown)) }
@@ -31,6 +43,11 @@ pub fn restore(earlier: Plan?, shown: Plan) -> Plan {
 // What belongs on each side of a cut that only sets newcomers apart, or is the one that was there.
 // Returns none for any other cut, which a redraw made.
 fn divide_as_before(was: Cut, cut: Cut) -> (Plan?, Plan?)? {
+  claim if result is some((first, second)) { divides(:cut(was), cut, first, second) }
+  claim if is_on_both_sides(was, :cut(cut)) and lines_up(:cut(was), :cut(cut)) {
+    result is some((first, second)) and parts_line_up(was, cut, first, second)
+  }
+
   region = Plan.cut(was)
   (first, second) = (keys_of(cut.first.value), keys_of(cut.second.value))
   if not has_any(region, first) { return (none, region) }
@@ -44,6 +61,8 @@ fn divide_as_before(was: Cut, cut: Cut) -> (Plan?, Plan?)? {
 
 // Each hidden slot goes to the side of the cut that its neighbor is on.
 fn divide_by_neighbors(region: Plan, cut: Cut) -> (Plan?, Plan?) {
+  claim divides(region, cut, result.0, result.1)
+
   (first, second) = (keys_of(cut.first.value), keys_of(cut.second.value))
   neighbors = Map.of_pairs(neighbors_in(region))
   slots = region.slots()
@@ -71,9 +90,15 @@ fn neighbors_in(plan: Plan, outer: Key? = none) -> List<(Key, Key)> {
   }
 }
 
-fn keys_of(plan: Plan) -> Set<Key> { Set.of(plan.slots().map(slot => slot.key)) }
+fn keys_of(plan: Plan) -> Set<Key> {
+  claim every key: Key { result.has(key) == plan.has(key) }
+
+  Set.of(plan.slots().map(slot => slot.key))
+}
 
 fn has_any(plan: Plan, keys: Set<Key>) -> Bool {
+  claim result == any key: Key { plan.has(key) and keys.has(key) }
+
   match plan {
     :slot(slot) => keys.has(slot.key)
     :cut(cut) => has_any(cut.first.value, keys) or has_any(cut.second.value, keys)

@@ -24,10 +24,13 @@ pub spec fn has_sliver(plan: Plan, rect: Rect) -> Bool {
 
 // The plan keeps every earlier cut, unless carrying those over leaves a sliver.
 pub spec fn follows(plan: Plan, before: Plan, slots: [Slot], rect: Rect) -> Bool {
-  plan.keeps_cuts_of(before)
-    or (slots.size <= Size.max_items()
-      and have_distinct_keys(slots)
-      and has_sliver(carry_over(before, slots, rect), rect))
+  (plan.keeps_cuts_of(before) and plan.agrees_with(before)) or leaves_sliver(before, slots, rect)
+}
+
+pub spec fn leaves_sliver(before: Plan, slots: [Slot], rect: Rect) -> Bool {
+  slots.size <= Size.max_items()
+    and have_distinct_keys(slots)
+    and has_sliver(carry_over(before, slots, rect), rect)
 }
 
 // Nothing is left over for the next survey to redraw.
@@ -39,9 +42,14 @@ pub fn revise(previous: Plan?, slots: [Slot], rect: Rect) -> Plan {
   claim if previous is some(before) { follows(result, before, slots, rect) }
   claim is_settled(result, rect)
 
-  // So revising the result for the same slots changes nothing.
-  claim if previous is some(before) and before.is_for(slots) and is_settled(before, rect) {
-    result == before
+  // So revising the result for the same slots changes nothing, whatever is hidden in it.
+  claim every shown: Plan {
+    if previous is some(before)
+        and before.draws_as(shown)
+        and shown.is_for(slots)
+        and is_settled(shown, rect) {
+      result == shown
+    }
   }
 
   var plan = if previous is some(before) {
@@ -54,6 +62,7 @@ pub fn revise(previous: Plan?, slots: [Slot], rect: Rect) -> Plan {
   spec first = plan
   loop {
     invariant plan.is_for(slots) and (plan == first or has_sliver(first, rect))
+    invariant plan == first or has_comeback or not is_settled(first, rect)
     decreases thin_count(plan, rect)
 
     untangled = if has_comeback { redraw_tangle(plan, rect) } else { none }
@@ -63,22 +72,37 @@ pub fn revise(previous: Plan?, slots: [Slot], rect: Rect) -> Plan {
 
 // Whether something that was hidden has a rectangle again.
 fn brings_back(before: Plan, slots: [Slot]) -> Bool {
+  claim result == any slot in slots { slot.is_drawn_thing() and before.size_of(slot.key) == 0 }
+
   sizes = sizes_of(before.slots())
   slots.any(slot => slot.is_drawn_thing() and sizes.get(slot.key) == 0)
 }
 
 fn carry_over(before: Plan, slots: [Slot], rect: Rect) -> Plan {
   proved require have_distinct_keys(slots)
-  claim result.is_for(slots) and result.keeps_cuts_of(before)
-  claim if before.is_for(slots) { result == before }
+  claim result.is_for(slots) and result.keeps_cuts_of(before) and result.agrees_with(before)
+  claim every shown: Plan {
+    if before.includes(shown) and shown.is_for(slots) { result == shown }
+  }
 
   kept = resize(before, sizes_of(slots)) else return plans.by_size(slots, rect)
+  proof plans.includes_itself(kept)
+  prove every shown: Plan {
+    if before.includes(shown) and shown.is_for(slots) { kept == shown }
+  } by {
+    plans.includes_no_more(kept, shown)
+  }
+
   known = sizes_of(kept.slots())
   newcomers = slots.filter(slot => not known.has(slot.key))
+  prove kept.is_shared_by(kept, before)
   if newcomers.is_empty() { return kept }
 
-  cheapest(insertions(kept, newcomers, rect), rect, before.place(rect))
+  prove not before.has(newcomers[0].key)
+  grown = cheapest(insertions(kept, newcomers, rect), rect, before.place(rect))
     else panic("there is always a place")
+  prove kept.is_shared_by(grown, before)
+  grown
 }
 
 fn is_too_thin(placed: Placed) -> Bool {
@@ -113,17 +137,25 @@ fn redraw_thin(plan: Plan, rect: Rect) -> Plan? {
 // Curing those from the inside out would take minutes, so this redraws the smallest region that has
 // all the thin shapes, if it's a tangle.
 fn redraw_tangle(plan: Plan, rect: Rect) -> Plan? {
+  claim if not has_sliver(plan, rect) { result is none }
+  claim if result is some(redrawn) { thin_count(redrawn, rect) < thin_count(plan, rect) }
+  claim if result is some(redrawn) { redrawn.has_slots_of(plan) }
+
   :cut(cut) = plan else return none
-  if depth_of(plan) <= deepest_tidy_region { return none }
+  if depth_of(plan) <= deepest_tidy_region or thin_count(plan, rect) == 0 { return none }
 
   (first, second) = (cut.first.value, cut.second.value)
   (first_rect, second_rect) = cut.split(rect)
-  match (thin_count(first, first_rect), thin_count(second, second_rect)) {
-    (0, 0) => none
-    (_, 0) => join(cut.axis, try redraw_tangle(first, first_rect), second)
-    (0, _) => join(cut.axis, first, try redraw_tangle(second, second_rect))
-    else => redraw_whole(plan, rect)
+  if thin_count(first, first_rect) > 0 and thin_count(second, second_rect) > 0 {
+    return redraw_whole(plan, rect)
   }
+
+  in_parts = join(
+    cut.axis,
+    redraw_tangle(first, first_rect) else first,
+    redraw_tangle(second, second_rect) else second,
+  )
+  if thin_count(in_parts, rect) < thin_count(plan, rect) { in_parts } else { none }
 }
 
 fn depth_of(plan: Plan) -> Int {
@@ -165,7 +197,13 @@ pub fn resize(plan: Plan, sizes: Map<Key, ByteCount>) -> Plan? {
     result?.size_of(key) == if plan.has(key) { sizes.get(key) } else { none }
   }
 
-  claim if result is some(resized) { resized.keeps_cuts_of(plan) }
+  claim if result is some(resized) { resized.keeps_cuts_of(plan) and plan.includes(resized) }
+  claim every inner: Plan {
+    if plan.includes(inner) and every key: Key { not inner.has(key) or sizes.has(key) } {
+      result is some(resized) and resized.includes(inner)
+    }
+  }
+
   claim if every key: Key { not plan.has(key) or sizes.get(key) == plan.size_of(key) } {
     result == plan
   }
@@ -185,9 +223,10 @@ fn insertions(plan: Plan, newcomers: [Slot], rect: Rect) -> List<Plan> {
   proved require have_distinct_keys(newcomers)
   proved require every slot in newcomers { not plan.has(slot.key) }
   claim every grown in result {
-    extends(grown, plan, newcomers) and grown.keeps_cuts_of(plan)
+    extends(grown, plan, newcomers) and grown.keeps_cuts_of(plan) and grown.includes(plan)
   }
 
+  proof plans.includes_itself(plan)
   added = newcomers.sum(slot => slot.bytes)
   total = plan.bytes() + added
   var found = List<Plan>()

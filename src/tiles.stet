@@ -26,6 +26,9 @@ pub type Tile {
   claim @facts.total == @facts.own + @children.sum(child => child.facts.total)
   claim @children.all_distinct(child => child.facts.key)
 
+  // A named slot with no bytes can stand for something hidden, since no tile has one.
+  claim every child in @children { child.facts.key is not :named(_) or child.facts.total > 0 }
+
   // The plan divides the rectangle among the children and the folder's own bytes, and nothing else.
   claim every child in @children { @plan.size_of(child.facts.key) == child.facts.total }
   claim @plan.size_of(:own_bytes) == @facts.own
@@ -72,6 +75,13 @@ pub spec fn Tile.follows(self, previous: Layout) -> Bool {
   } else {
     true
   }) and every child in @children { child.follows(previous) }
+}
+
+// This tile, or one inside it, is the folder at `path`, where carrying `before` over leaves a
+// sliver.
+pub spec fn Tile.had_sliver_at(self, path: Text, before: Plan) -> Bool {
+  (@facts.path == path and revising.leaves_sliver(before, @slots(), @rect))
+    or any child in @children { child.had_sliver_at(path, before) }
 }
 
 pub fn lay_out(entries: [Entry], previous: Layout = Layout {}) -> Tile {
@@ -154,6 +164,7 @@ pub fn Tile.is_open(self) -> Bool { @children.any(child => child.facts.key is :n
 pub fn Tile.layout(self) -> Layout {
   claim result.pinned_links.is_empty()
   claim @is_recorded_in(result.plans)
+  claim every path, plan in result.plans { @has_plan(path, plan) }
 
   var layout = Layout {}
   @save_plans(edit layout.plans)
@@ -162,6 +173,7 @@ pub fn Tile.layout(self) -> Layout {
 
 fn Tile.save_plans(self, edit saved: Map<Text, Plan>) {
   claim if @has_sound_names() { is_saving(old saved, saved, self) }
+  claim every path, plan in saved { (old saved).get(path) == plan or @has_plan(path, plan) }
 
   if @children.is_empty() { return }
 
@@ -169,6 +181,7 @@ fn Tile.save_plans(self, edit saved: Map<Text, Plan>) {
   proof if @has_sound_names() { saves_own_plan(old saved, saved, self) }
   for at, child in @children {
     invariant if @has_sound_names() { is_saving_to(old saved, saved, self, at) }
+    invariant every path, plan in saved { (old saved).get(path) == plan or @has_plan(path, plan) }
 
     spec before = saved
     child.save_plans(edit saved)

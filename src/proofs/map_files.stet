@@ -2,11 +2,16 @@ part of map_files
 
 // The steps that `chart_of` takes.
 spec fn Chart.is_made_from(self, counted: [Entry], entries: [Entry], previous: Layout) -> Bool {
+  unpinned = Layout { plans: @layout.plans, hidden: @layout.hidden }
   hard_links.is_counted(counted, entries, previous)
     and (not survey.has_sound_names(counted) or @top.is_laid_out(counted, previous))
-    and @top.is_recorded_in(@layout.plans)
-    and hard_links.are_pinned(counted, Layout { plans: @layout.plans }, @layout, counted.size)
-    and identical(@layout, layout_of(@top, counted, previous))
+    and @top.follows(previous)
+    and @top.layout() returns _
+    and @top.is_recorded_in(@top.layout().plans)
+    and remembering.remembers(@layout, @top.layout(), previous, counted)
+    and hard_links.are_pinned(counted, unpinned, @layout, counted.size)
+    and with_pins(unpinned, counted) returns _
+    and identical(@layout, with_pins(unpinned, counted))
 }
 
 spec fn Chart.is_of(self, entries: [Entry], previous: Layout) -> Bool {
@@ -31,10 +36,45 @@ proof fn charted_again(first: Chart, second: Chart, entries: [Entry], previous: 
       again,
       entries,
       previous,
-      Layout { plans: first.layout.plans },
+      Layout { plans: first.layout.plans, hidden: first.layout.hidden },
       first.layout,
     )
     survey.soundness_ignores_bytes(entries, counted)
-    tiles.laid_out_again(first.top, second.top, counted, previous, first.layout)
+    remembering.draws_what_is_shown(first.layout, first.top.layout(), previous, counted)
+    tiles.laid_out_again(
+      first.top,
+      second.top,
+      counted,
+      previous,
+      first.layout,
+      first.top.layout().plans,
+    )
+    remembering.remembered_again(first.layout, second.layout, first.top.layout(), previous, counted)
+  }
+}
+
+proof fn places_are_kept(chart: Chart, entries: [Entry], previous: Layout) {
+  require chart.is_of(entries, previous)
+  claim chart.keeps_places_of(previous)
+  claim layouts.draw_as(chart.layout.plans, chart.top.layout().plans)
+
+  prove chart.top.layout() returns _
+
+  shown = chart.top.layout()
+  prove every counted: List<Entry> {
+    if chart.is_made_from(counted, entries, previous) {
+      layouts.draw_as(chart.layout.plans, shown.plans)
+    }
+  } by {
+    remembering.draws_what_is_shown(chart.layout, shown, previous, counted)
+  }
+
+  prove every folder, before in previous.plans {
+    remembering.is_carried_over(before, shown.plans.get(folder))
+      or chart.top.had_sliver_at(folder, before)
+  } by {
+    if shown.plans.get(folder) is some(plan) {
+      tiles.each_plan_follows(chart.top, previous, folder, plan, before)
+    }
   }
 }

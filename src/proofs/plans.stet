@@ -9,12 +9,56 @@ pub proof fn lone_slot(plan: Plan, key: Key, bytes: ByteCount) {
   }
 }
 
-spec fn first_key(plan: Plan) -> Key {
+pub spec fn first_key(plan: Plan) -> Key {
   claim plan.has(result)
 
   match plan {
     :slot(slot) => slot.key
     :cut(cut) => first_key(cut.first.value)
+  }
+}
+
+pub proof fn includes_itself(plan: Plan) { claim plan.includes(plan) }
+
+pub proof fn includes_its_slot(plan: Plan, slot: Slot) {
+  require plan.has(slot.key)
+  claim plan.includes(:slot(slot))
+
+  if plan is :cut(cut) {
+    includes_its_slot(
+      if cut.first.has(slot.key) { cut.first.value } else { cut.second.value },
+      slot,
+    )
+  }
+}
+
+pub proof fn including_keeps_cuts(plan: Plan, inner: Plan) {
+  require plan.includes(inner)
+  claim plan.keeps_cuts_of(inner)
+
+  if plan is :cut(cut) {
+    if cut.first.includes(inner) {
+      including_keeps_cuts(cut.first.value, inner)
+    } else if cut.second.includes(inner) {
+      including_keeps_cuts(cut.second.value, inner)
+    } else if inner is :cut(same) {
+      including_keeps_cuts(cut.first.value, same.first.value)
+      including_keeps_cuts(cut.second.value, same.second.value)
+    }
+  }
+}
+
+// A plan that includes another, and has nothing more, is that plan.
+pub proof fn includes_no_more(plan: Plan, inner: Plan) {
+  require plan.includes(inner), plan.has_slots_of(inner)
+  claim plan == inner
+
+  if plan is :cut(cut) {
+    prove cut.first.has(first_key(cut.first.value)) and cut.second.has(first_key(cut.second.value))
+    if inner is :cut(same) {
+      includes_no_more(cut.first.value, same.first.value)
+      includes_no_more(cut.second.value, same.second.value)
+    }
   }
 }
 

@@ -22,15 +22,41 @@ spec fn Tile.shows(self, item: Item) -> Bool {
     and every i, child in @children { child.shows(item.children[i]) }
 }
 
-// Every plan is settled, and is the previous one if that was settled and had the same slots.
+// Every plan is settled, and is what the previous one drew if that was settled and had the same
+// slots.
 spec fn Tile.is_placed_from(self, previous: Layout) -> Bool {
   revising.is_settled(@plan, @rect)
     and (if previous.plans.get(@facts.path) is some(before) {
-      @plan == before or not (before.has_slots_of(@plan) and revising.is_settled(before, @rect))
+      every shown: Plan {
+        if before.draws_as(shown)
+            and shown.has_slots_of(@plan)
+            and revising.is_settled(shown, @rect) {
+          @plan == shown
+        }
+      }
     } else {
       true
     })
     and every child in @children { child.is_placed_from(previous) }
+}
+
+// This tile, or one inside it, has this path and this plan.
+pub spec fn Tile.has_plan(self, path: Text, plan: Plan) -> Bool {
+  (@facts.path == path and @plan == plan) or any child in @children { child.has_plan(path, plan) }
+}
+
+pub proof fn each_plan_follows(tile: Tile, previous: Layout, path: Text, plan: Plan, before: Plan) {
+  require tile.follows(previous), tile.has_plan(path, plan), previous.plans.get(path) == before
+  claim (plan.keeps_cuts_of(before) and plan.agrees_with(before))
+    or tile.had_sliver_at(path, before)
+
+  prove every child in tile.children {
+    if child.has_plan(path, plan) {
+      (plan.keeps_cuts_of(before) and plan.agrees_with(before)) or child.had_sliver_at(path, before)
+    }
+  } by {
+    each_plan_follows(child, previous, path, plan, before)
+  }
 }
 
 // Each folder's plan is under its path, and the path of a file has none.
@@ -44,9 +70,17 @@ spec fn Tile.is_saved_in(self, saved: Map<Text, Plan>) -> Bool {
 }
 
 // The same items get the same tiles, if the layout that they follow is their own.
-proof fn placed_again(first: Tile, second: Tile, item: Item, previous: Layout, own: Layout) {
+proof fn placed_again(
+  first: Tile,
+  second: Tile,
+  item: Item,
+  previous: Layout,
+  own: Layout,
+  shown: Map<Text, Plan>,
+) {
   require first.shows(item), second.shows(item), first.rect == second.rect
-  require first.is_placed_from(previous), second.is_placed_from(own), first.is_saved_in(own.plans)
+  require first.is_placed_from(previous), second.is_placed_from(own), first.is_saved_in(shown)
+  require layouts.draw_as(own.plans, shown)
   claim first == second
 
   if first.children.is_empty() {
@@ -57,7 +91,7 @@ proof fn placed_again(first: Tile, second: Tile, item: Item, previous: Layout, o
 
   prove first.plan.has_slots_of(second.plan)
   prove every i in 0..item.children.size { first.children[i] == second.children[i] } by {
-    placed_again(first.children[i], second.children[i], item.children[i], previous, own)
+    placed_again(first.children[i], second.children[i], item.children[i], previous, own, shown)
   }
 }
 
@@ -279,6 +313,7 @@ proof fn child_is_drawn(tile: Tile, name: Text, saved: Map<Text, Plan>, drawn: S
   }
 
   if tile.children.first_where(child => child.facts.key == :named(name)) is some(child) {
+    prove layouts.draws(saved, layouts.Thing { folder: tile.facts.path, name })
     prove layouts.has_slot_for(saved, child.facts.path)
   }
 }
@@ -315,13 +350,15 @@ pub proof fn laid_out_again(
   entries: [Entry],
   previous: Layout,
   own: Layout,
+  shown: Map<Text, Plan>,
 ) {
   require survey.has_sound_names(entries),
     first.is_laid_out(entries, previous),
     second.is_laid_out(entries, own)
-  require first.is_recorded_in(own.plans)
+  require first.is_recorded_in(shown), layouts.draw_as(own.plans, shown)
   claim first == second
 
+  layouts.same_things_are_drawn(own.plans, shown)
   prove every item: Item {
     every earlier: Threshold {
       every again: Item {
@@ -336,9 +373,9 @@ pub proof fn laid_out_again(
   } by {
     items.names_stay_sound(item, entries, earlier)
     names_stay_sound(first, item)
-    saved_is_drawn(first, item, own.plans, later.drawn)
+    saved_is_drawn(first, item, shown, later.drawn)
     items.gathered_again(item, again, entries, earlier, later)
-    placed_again(first, second, item, previous, own)
+    placed_again(first, second, item, previous, own, shown)
   }
 }
 
