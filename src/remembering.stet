@@ -110,15 +110,7 @@ fn with_hidden(before: Plan, shown: Plan?, kept: [Key]) -> Plan {
   }
 
   earlier = revising.resize(before, sizes_for(shown, kept))
-  proof plans.includes_itself(before)
-  plan = shown else {
-    proof if earlier is some(part) and part.has_slots_of(before) {
-      plans.includes_no_more(before, part)
-    }
-
-    return earlier else panic("a hidden thing has a slot")
-  }
-
+  plan = shown else return earlier else panic("a hidden thing has a slot")
   restored = restoring.restore(earlier, plan)
   proof if is_carried_over(before, shown) { cuts_survive(before, earlier, plan, restored) }
   proof if before.includes(plan) and restored.has_slots_of(before) {

@@ -16,7 +16,6 @@ pub fn restore(earlier: Plan?, shown: Plan) -> Plan {
 
   proof plans.includes_itself(shown)
   plan = earlier else return shown
-  proof plans.includes_itself(plan)
   drawn = keys_of(shown)
   if not has_any(plan, drawn) { return join(:side_by_side, shown, plan) }
 

@@ -62,7 +62,6 @@ pub fn revise(previous: Plan?, slots: [Slot], rect: Rect) -> Plan {
   spec first = plan
   loop {
     invariant plan.is_for(slots) and (plan == first or has_sliver(first, rect))
-    invariant plan == first or has_comeback or not is_settled(first, rect)
     decreases thin_count(plan, rect)
 
     untangled = if has_comeback { redraw_tangle(plan, rect) } else { none }

@@ -180,6 +180,7 @@ fn Tile.save_plans(self, edit saved: Map<Text, Plan>) {
   saved[@facts.path] = @plan
   proof if @has_sound_names() { saves_own_plan(old saved, saved, self) }
   for at, child in @children {
+    // The children so far have been saved, and every new plan is some tile's.
     invariant if @has_sound_names() { is_saving_to(old saved, saved, self, at) }
     invariant every path, plan in saved { (old saved).get(path) == plan or @has_plan(path, plan) }
 

@@ -58,8 +58,6 @@ proof fn places_are_kept(chart: Chart, entries: [Entry], previous: Layout) {
   claim chart.keeps_places_of(previous)
   claim layouts.draw_as(chart.layout.plans, chart.top.layout().plans)
 
-  prove chart.top.layout() returns _
-
   shown = chart.top.layout()
   prove every counted: List<Entry> {
     if chart.is_made_from(counted, entries, previous) {

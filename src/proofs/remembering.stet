@@ -151,7 +151,4 @@ pub proof fn remembered_again(
   layouts.same_things_are_drawn(first.plans, shown.plans)
   prove is_up_to_date(first, shown, entries)
   prove first.plans.keys() == second.plans.keys()
-  prove every folder, plan in first.plans { second.plans.get(folder) == plan } by {
-    prove second.plans[folder].has_slots_of(plan)
-  }
 }

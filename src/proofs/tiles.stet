@@ -358,6 +358,7 @@ pub proof fn laid_out_again(
   require first.is_recorded_in(shown), layouts.draw_as(own.plans, shown)
   claim first == second
 
+  // Hidden slots don't count as drawn, so the same items are merged.
   layouts.same_things_are_drawn(own.plans, shown)
   prove every item: Item {
     every earlier: Threshold {
