@@ -6,6 +6,7 @@ pub type Index { entries: [Entry], positions: Map<(Size, Str), Size> }
 
 pub fn Index.new(entries: [Entry]) -> Index {
   var positions = Map<(Size, Str), Size>()
+  positions.reserve(entries.size)
   var trail: List<Size> = [0]  // the positions of the latest entry and the folders above it
   for at in 1..entries.size {
     trail.truncate(entries[at].depth)
