@@ -6,9 +6,14 @@ Draws a folder tree on Linux as nested rectangles, in an SVG file. Each rectangl
 
     tmp/diskmap /usr /tmp/usr.svg                              # draw a map, or bring it up to date
     tmp/diskmap /usr /tmp/today.svg --previous /tmp/usr.svg    # follow another map, and keep it
-    tmp/diskmap /usr /tmp/usr.svg --fresh                      # forget the earlier layout
+    tmp/diskmap /usr /tmp/usr.svg --fresh                      # forget the earlier layout, and all that's hidden
 
 Other mounted file systems are only entered with `--cross-mounts`. The exit code is 0 if the map was written, even with unreadable folders in it, 1 on a failure, and 2 for a wrong command line.
+
+## What a map remembers
+A file or folder that loses its rectangle, but isn't known to be gone, is *hidden*. It may have been merged, or be in a folder that couldn't be read. The map remembers its place, so when you delete a huge download you get back the map that you had learned, apart from any regions that were redrawn to cure thin shapes. A map remembers at most 1,000 hidden things, and past that forgets those that have been hidden longest.
+
+**So a map's file holds names that its picture doesn't show.** Draw it with `--fresh` before you share it, if that matters.
 
 ## Reading the map
 Open it in a browser, and point at a rectangle for its path and exact size.
@@ -25,16 +30,20 @@ The proofs start at the survey, which is the list of what the walk found. They s
 - A folder's total is its own bytes plus those of the rectangles in it, and merging loses no byte.
 - A rectangle's area is its share of its folder's bytes. Each cut that leads to it may be off by a twentieth of a pixel.
 - Of the names for the same hard-linked data, one keeps its bytes and the others get none. So the map's total counts each file once, provided that its size didn't change as the walk went from one name to another. Finding which names are for the same data is only tested.
-- A survey that follows the layout of its own map gives that map again, byte for byte. That assumes the same of hard links, and that no folder lists a name twice, an empty one or one with a slash. Reading the layout back from the file is only tested.
+- A survey that follows the layout of its own map gives that map again, byte for byte, however much is hidden. That assumes the same of hard links, and that no folder lists a name twice, an empty one or one with a slash. Reading the layout back from the file is only tested.
 - Any two things that keep their rectangles in a folder stay on the same sides of each other, unless carrying the old cuts over and adding what's new leaves a shape in that folder that's under 14 pixels across, where no label fits, and has at least 1,000 square pixels. Every redraw leaves fewer shapes that the program counts as too thin. Whether a sliver does get redrawn, where new things go and how much of the folder a redraw moves are only tested.
+- The same goes for hidden things. In the layout that a map carries, any two things of a folder, hidden or not, keep their sides from the layout before, unless that folder had such a thin shape. The next survey follows those places. That a redraw spares what's hidden in the rest of the folder, and keeps what it moves near a neighbor, is only tested.
+- What's hidden has no bytes in the layout, and the rules above on areas and totals hold whatever a map remembers.
+- Whatever was drawn or hidden keeps a place, unless it's found to be gone or the map has 1,000 others hidden. It never has more, and what's found to be gone has no place. Finding what's gone, and which things are forgotten first, are only tested.
 - Each folder that the survey couldn't read or didn't enter is on exactly one marker. Every marker is on the page, and none covers another. A total counts as incomplete just when an unreadable folder is in it, and its size then ends in `+ ?`.
 - Saving the map is the program's only change to any file. What's saved is the map of what the walk found, and MAP is checked just before it's replaced. That the path is the MAP you named is enforced at run time.
 
-The claims are at the top of each function and below each type. Start at `compose` and `unchanged_tree_gives_same_map` in src/map_files.stet, and at `Tile` in src/tiles.stet. The lemmas behind them are in src/proofs/.
+The claims are at the top of each function and below each type. Start at `compose`, `unchanged_tree_gives_same_map` and `hidden_things_keep_their_places` in src/map_files.stet, at `remember` in src/remembering.stet, and at `Tile` in src/tiles.stet. The lemmas behind them are in src/proofs/.
 
 ## What's only tested
 - The walk: its totals match `du`'s, it finds hard links, even those made or removed as it goes, and it notes each unreadable folder with no size for its contents. A folder that it meets twice is listed once, which is tested on a simulated bind mount and not a real one.
 - The SVG's text: it has the layout's rectangles and byte counts, every marker, the key, and `+ ?` on the right totals. Its labels fit, and its layout reads back.
+- After a long history, a map is still small, quick to redraw and accepted by the next survey. Maps from earlier builds are followed.
 - A marker lies inside the folders around it, where they have room.
 - Areas have one scale across the whole map, apart from rounding.
 - The right earlier map is followed, and a map inside its own folder isn't counted, even when two surveys run at once.
