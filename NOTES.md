@@ -1,19 +1,23 @@
 # Notes
 
 ## Open questions
-None.
+- A marked folder that was made or deleted between two surveys fits both `unseen` and `new` or `gone`. It's called `unseen`, to keep rule 12. A new or gone folder with a marked one inside it still gets one line. Is that what you want?
+- If a folder was too small to be recorded and is now unreadable, its earlier size is unknown. So it has no `unseen` line, and the bytes that went out of sight count in the change of the folder above. Would you rather have a line with a guess?
 
 ## Rules that always hold
 1. No rectangle covers its sibling or sticks out of its folder.
 2. The numbers add up: a folder's total is its own bytes plus its rectangles', and a rectangle's area is its share of the bytes.
 3. Data with several hard links is drawn once.
-4. If nothing on my disk changed, I get exactly the same file, however much is hidden.
+4. If nothing on my disk changed, the same command gives exactly the same file, however much is hidden, marks included.
 5. Things in a folder stay on the same sides of each other, unless a shape there has become too thin to label. Something new may come between them.
 6. A folder that couldn't be read is marked, and no size is made up for it.
 7. The program changes no file but the map, and never replaces a file that isn't a map.
 8. A thing that was only out of sight comes back on the same sides of its siblings, unless that part of its folder was redrawn for a thin shape, or the limit was passed.
 9. What's remembered never takes area or changes a byte count.
 10. No history leads to a map that the program then refuses.
+11. A report's lines add up exactly to its total, which is this map's total less the earlier one's.
+12. A report invents nothing: an unchanged disk gives only a total of 0, and what couldn't be seen is never called new or gone.
+13. Marks of changes take no area, move nothing and cover no pin.
 
 ## Other rules
 - Space used means allocated blocks, as for `du`, so a sparse file is small. Blocks shared by reflinks or snapshots count for each file.
@@ -43,3 +47,18 @@ None.
 - A map with a damaged layout is refused, unless `--fresh` or `--previous` is given. A map of another folder is followed as far as the names match.
 - Maps from earlier builds are followed.
 - Maps are taken to come from people whom I trust. A forged layout can keep a survey busy for minutes.
+
+### The record, the report and the marks
+- The top folder is recorded besides the 10,000. So are each marked folder and the folders above it, however small, with the sizes that were seen.
+- Of things with the same size and depth, the record takes those that come first by name, comparing paths a name at a time from the top.
+- Add up all the changes but `unseen`, ignoring signs. One under a hundredth of that gets no line and is added to its folder's change, which may pass up in turn. It stops at a marked folder, whose line is `unseen`, or at the top. A line of 0 bytes is left out, apart from `total`.
+- In a folder that's marked in either survey, only recorded things that are still seen are compared. Whatever else came or went there is on its `unseen` line.
+- A moved thing is gone and new. So is a file that a folder replaced, or the reverse. If the new thing is no larger than something that the record left out, it counts in its folder's change.
+- Hard-linked data counts under the name that each map gives it, so if it goes to another name, one has a loss and the other a gain.
+- Lines of equal bytes are in the byte order of their paths, as printed.
+- A line is marked on its rectangle, or else on the nearest that holds its path. That's the tile of small items for something merged, if a badge fits there. What's gone is marked on its folder.
+- A rectangle has one mark for its growth and one for its loss, so they never cancel out. A badge that doesn't fit on its rectangle goes as near as it can.
+- With `--changes`, MAP keeps its marks for as long as its record stays the same. Marks are never taken from a different map, and a survey without `--changes` removes them.
+- A `--previous` map that's missing is a failure, even with `--changes`.
+- A map with a damaged record is refused with `--changes`, and followed without it.
+- If the report can't be printed, the run fails, though MAP has been saved.
