@@ -1,0 +1,69 @@
+// The sizes that a map keeps, drawn or not, so that a later survey can say what changed.
+import ./plans { ByteCount }
+import ./survey { Entry }
+
+const most_recorded = 10_000
+
+// `folder` is the position in the record of the folder that it's in, and `bytes` includes all
+// that's below it.
+pub data Recorded { folder: Size, name: Text, is_folder: Bool, is_marked: Bool, bytes: ByteCount }
+
+// The top folder comes first, and the rest are in the survey's order.
+pub data Record { things: List<Recorded>, largest_left_out: ByteCount } where things.size > 0
+
+pub fn Record.total(self) -> ByteCount { @things[0].bytes }
+
+// Records the largest files and folders. Marked folders and those above them are recorded however
+// small they are, or what came into sight in them would look new.
+pub fn record_of(entries: [Entry], limit: Size = most_recorded) -> Record {
+  folders = folders_of(entries)
+  totals = totals_of(entries)
+
+  // Both sorts are stable, so ties go to the shallower, and then by name.
+  var ranked = List.filled_by(entries.size - 1, at => at + 1)
+  ranked.sort_by_int(at => entries[at].depth)
+  ranked.sort_by_int(at => -totals[at])
+
+  var is_kept = entries.map(entry => entry.depth == 0 or entry.gap is not none)
+  for at in ranked.first_items(limit) { is_kept[at] = true }
+  for at in reverse 1..entries.size {
+    if is_kept[at] { is_kept[folders[at]] = true }
+  }
+
+  var things = List<Recorded>(), positions = Map<Int, Size>()
+  for at, entry in entries {
+    if not is_kept[at] { continue }
+
+    positions[at] = things.size
+    things.push(Recorded {
+      folder: positions[folders[at]],
+      name: entry.name,
+      is_folder: entry.kind is :folder,
+      is_marked: entry.gap is not none,
+      bytes: totals[at],
+    })
+  }
+
+  Record { things, largest_left_out: if ranked.get(limit) is some(at) { totals[at] } else { 0 } }
+}
+
+// Each entry's bytes, with those of all that's below it.
+pub fn totals_of(entries: [Entry]) -> List<ByteCount> {
+  folders = folders_of(entries)
+  var totals = entries.map(entry => entry.bytes)
+  for at in reverse 1..entries.size { totals[folders[at]] += totals[at] }
+  totals
+}
+
+// The position of each entry's folder. The top has its own.
+fn folders_of(entries: [Entry]) -> List<Size> {
+  var folders: List<Size> = [0]
+  var trail: List<Size> = [0]  // the positions of the latest entry and the folders above it
+  for at in 1..entries.size {
+    trail.truncate(entries[at].depth)
+    folders.push(trail[entries[at].depth - 1])
+    trail.push(at)
+  }
+
+  folders
+}
