@@ -1,0 +1,166 @@
+// Compares a survey with an earlier record, and reports what grew and what shrank.
+import printf
+import ./labels
+import ./plans { ByteCount }
+import ./records { Record }
+import ./survey { Entry }
+
+// A change needs one part in this many of all the changes to get a line.
+const parts = 100
+
+pub type Word = grew | shrank | gone | new | unseen
+
+pub data Line { bytes: Int, word: Word, path: Text, is_folder: Bool }
+pub data Report { lines: List<Line>, total: Int }
+
+// `entries` has hard-linked data under one name.
+pub fn compare(earlier: Record, entries: [Entry]) -> Report {
+  pairs = pair_up(earlier, entries)
+  var lines = List<Line>()
+  for at, bytes in pass_up_small(own_changes(pairs), pairs) {
+    if bytes == 0 { continue }
+
+    pair = pairs[at]
+    lines.push(Line {
+      bytes,
+      word: pair.word(bytes),
+      path: path_of(pairs, at),
+      is_folder: pair.key.is_folder,
+    })
+  }
+
+  lines.sort_by(line => (-line.bytes, line.shown_path()))
+  Report { lines, total: pairs[0].difference() }
+}
+
+// `folder` is a position in the list of pairs. A file isn't the same thing as a folder of its name.
+data Key { folder: Size, name: Text, is_folder: Bool }
+
+// A thing's size in the record and in the survey, and whether either has it marked. In a list of
+// pairs the top folder is first, and each folder comes before what's in it.
+data Pair { key: Key, before: ByteCount? = none, after: ByteCount? = none, is_marked: Bool = false }
+
+fn Pair.difference(self) -> Int { (@after else 0) - (@before else 0) }
+fn Pair.is_in_both(self) -> Bool { @before is not none and @after is not none }
+
+fn Pair.word(self, bytes: Int) -> Word {
+  if @is_marked { return :unseen }
+  if @before is none { return :new }
+  if @after is none { return :gone }
+  if bytes > 0 { :grew } else { :shrank }
+}
+
+// There's a pair for each recorded thing, and for each other thing in a recorded folder that's
+// larger than all that were left out. Sizes are added, since a damaged or changing folder can list
+// a name twice.
+fn pair_up(earlier: Record, entries: [Entry]) -> List<Pair> {
+  totals = records.totals_of(entries)
+  var pairs: List<Pair> = [
+    Pair {
+      key: Key { folder: 0, name: "", is_folder: true },
+      before: earlier.total(),
+      after: totals[0],
+      is_marked: earlier.things[0].is_marked or entries[0].gap is not none,
+    },
+  ]
+
+  var positions = Map<Key, Size>()
+  var recorded: List<Size> = [0]  // the position of each recorded thing's pair
+  for thing in earlier.things[1..] {
+    key = Key { folder: recorded[thing.folder], name: thing.name, is_folder: thing.is_folder }
+    at = find_or_add(edit pairs, edit positions, key)
+    pairs[at].before = (pairs[at].before else 0) + thing.bytes
+    if thing.is_marked { pairs[at].is_marked = true }
+    recorded.push(at)
+  }
+
+  var trail: List<Size> = [0]  // the pairs of the recorded folders above the entry
+  for found in 1..entries.size {
+    entry = entries[found]
+    trail.truncate(entry.depth)
+    folder = trail.get(entry.depth - 1) else continue
+    key = Key { folder, name: entry.name, is_folder: entry.kind is :folder }
+    if not positions.has(key) and totals[found] <= earlier.largest_left_out { continue }
+
+    at = find_or_add(edit pairs, edit positions, key)
+    pairs[at].after = (pairs[at].after else 0) + totals[found]
+    if entry.gap is not none { pairs[at].is_marked = true }
+    if pairs[at].before is not none { trail.push(at) }
+  }
+
+  pairs
+}
+
+fn find_or_add(edit pairs: List<Pair>, edit positions: Map<Key, Size>, key: Key) -> Size {
+  at: Size = positions.get_or_insert(key, pairs.size)
+  if at == pairs.size { pairs.push(Pair { key }) }
+  at
+}
+
+// Whether a pair's difference can be told apart from its folder's. A thing can only be said to have
+// come or gone if its folder was read in full both times.
+fn Pair.stands_apart_from(self, folder: Pair) -> Bool {
+  @is_in_both() or (folder.is_in_both() and not folder.is_marked)
+}
+
+// Each pair's change, without those of the things in it.
+fn own_changes(pairs: [Pair]) -> List<Int> {
+  var changes = List.filled(pairs.size, 0)
+  changes[0] = pairs[0].difference()
+  for at in 1..pairs.size {
+    pair = pairs[at]
+    if pair.stands_apart_from(pairs[pair.key.folder]) {
+      changes[at] += pair.difference()
+      changes[pair.key.folder] -= pair.difference()
+    }
+  }
+
+  changes
+}
+
+// Adds each change that's too small for a line to its folder's.
+fn pass_up_small(take changes: List<Int>, pairs: [Pair]) -> List<Int> {
+  var sum: i128 = 0
+  for at, bytes in changes {
+    if not pairs[at].is_marked { sum += bytes.abs() }
+  }
+
+  for at in reverse 1..changes.size {
+    bytes = changes[at]
+    if not pairs[at].is_marked and i128(bytes.abs()) * parts < sum {
+      changes[at] = 0
+      changes[pairs[at].key.folder] += bytes
+    }
+  }
+
+  changes
+}
+
+fn path_of(pairs: [Pair], position: Size) -> Text {
+  var names = List<Text>(), at = position
+  while at > 0 {
+    names.push(pairs[at].key.name)
+    at = pairs[at].key.folder
+  }
+
+  names.reversed().join("/")
+}
+
+pub fn Line.shown_path(self) -> Text {
+  labels.show_path(@path) + if @is_folder { "/" } else { "" }
+}
+
+pub fn signed_size(bytes: Int) -> Text { sign_of(bytes) + printf.format_size(bytes.abs(), :binary) }
+
+fn sign_of(bytes: Int) -> Text {
+  if bytes > 0 { "+" } else if bytes < 0 { "-" } else { "" }
+}
+
+pub fn Report.text(self) -> Text {
+  rows = @lines.map(line => row(line.bytes, line.word.name, line.shown_path()))
+  rows.join("") + row(@total, "total", "./")
+}
+
+fn row(bytes: Int, word: Str, path: Str) -> Text {
+  "{sign_of(bytes)}{bytes.abs()}\t{signed_size(bytes)}\t{word}\t{path}\n"
+}
