@@ -1,4 +1,5 @@
-import ./samples { survey_of }
+import ./samples { FolderName, Folders, survey_of }
+import ./survey { Gap }
 
 // Each line's bytes, word and path, for trees whose folders take no space.
 fn changes(before: [(Text, Int)], after: [(Text, Int)], limit: Size = 99) -> List<Text> {
@@ -71,4 +72,185 @@ test "a tree of any depth can be compared" {
   entries[99_999].bytes = 2
   [line, _] = compare(earlier, entries).lines else panic("it's new, and its folder shrank")
   expect line.word is :new and line.path.count("d") == 10_001
+}
+
+// The steps of a generated history. Files and folders share three names, so one often replaces the
+// other. A folder that's `obscured` is marked, but only its entries named `a` can't be seen.
+type Step =
+  | write(Folders, FolderName, size: u8, is_large: Bool)
+  | remove(Folders, FolderName)
+  | lock(Folders)
+  | obscure(Folders)
+  | unlock_all
+
+// What's really on a disk, whatever a survey can see. `marked` says if a folder is wholly unseen.
+type Drive { files: Map<Text, Int> = Map(), marked: Map<Text, Bool> = Map() }
+
+fn joined(names: [FolderName]) -> Text { names.map(name => "{name.name}").join("/") }
+
+fn is_within(path: Str, folder: Str) -> Bool { folder == "" or "{path}/".starts_with("{folder}/") }
+
+fn Drive.apply(edit self, step: Step) {
+  match step {
+    :write(folders, name, size, is_large) => {
+      path = joined(folders + [name])
+      @files.retain((other, _) => not is_within(other, path) and not is_within(path, other))
+      @files[path] = Int(size) * if is_large { 100 } else { 1 }
+    }
+    :remove(folders, name) =>
+      @files.retain((path, _) => not is_within(path, joined(folders + [name])))
+    :lock(folders) => @marked[joined(folders)] = true
+    :obscure(folders) => @marked[joined(folders)] = false
+    :unlock_all => @marked.clear()
+  }
+}
+
+fn Drive.has(self, line: Line) -> Bool {
+  @files.any((path, _) => is_within(path, line.path) and (path != line.path) == line.is_folder)
+}
+
+// A thing that a survey saw. A folder's path ends in a slash, and the top's is empty.
+data Seen { path: Text, entry: Entry }
+
+fn Drive.survey(self) -> List<Seen> {
+  var seen = List<Seen>(), names = List<Text>()
+  for found in survey_of(@files.map((path, bytes) => (path, bytes))) {
+    names.truncate(max(found.depth - 1, 0))
+    if found.depth > 0 { names.push(found.name) }
+
+    path = names.join("/")
+    is_out_of_sight = @marked.any(
+      (folder, is_locked) => path != folder
+        and is_within(path, if is_locked { folder } else { survey.path_in(folder, "a") })
+    )
+    if is_out_of_sight { continue }
+
+    var entry = found
+    if entry.kind is :folder {
+      entry.bytes = 4
+      if @marked.has(path) {
+        entry.gap = Box.of(Gap { path, cause: :unreadable(:denied) })
+      }
+    }
+
+    seen.push(Seen {
+      path: if entry.kind is :folder and path != "" { "{path}/" } else { path },
+      entry,
+    })
+  }
+
+  seen
+}
+
+// From here to `model` is the ticket's report, worked out slowly from whole paths.
+fn holds(outer: Str, path: Str) -> Bool {
+  path == outer or ((outer == "" or outer.ends_with("/")) and path.starts_with(outer))
+}
+
+fn folder_of(path: Str) -> Text {
+  (folder, name) = path.trim_suffix("/").cut_last('/')
+  if name is none { "" } else { "{folder}/" }
+}
+
+fn size_at(seen: [Seen], path: Str) -> Int {
+  seen.filter(one => holds(path, one.path)).sum(one => one.entry.bytes)
+}
+
+fn marked_paths(seen: [Seen]) -> List<Text> {
+  seen.filter(one => one.entry.gap is not none).map(one => one.path)
+}
+
+fn model(before: [Seen], after: [Seen], limit: Size) -> List<Text> {
+  ranked = before[1..].sorted_by(one => (-size_at(before, one.path), one.entry.depth))
+  cutoff = if ranked.get(limit) is some(next) { size_at(before, next.path) } else { 0 }
+  largest = ranked.first_items(limit).map(one => one.path)
+  recorded = before
+    .map(one => one.path)
+    .filter(
+      path => path == ""
+        or largest.has(path)
+        or marked_paths(before).any(inner => holds(path, inner))
+    )
+  present = after.map(one => one.path)
+  marked = marked_paths(before) + marked_paths(after)
+
+  var differences = Map<Text, Int>()
+  for path in recorded + present {
+    folder = folder_of(path)
+    was_watched = recorded.has(folder) and present.has(folder) and not marked.has(folder)
+    if recorded.has(path) and (present.has(path) or was_watched) {
+      differences[path] = size_at(after, path) - size_at(before, path)
+    } else if was_watched and size_at(after, path) > cutoff {
+      differences[path] = size_at(after, path)
+    }
+  }
+
+  var sum = 0
+  for path, bytes in differences {
+    inner = differences.keys().filter(other => other != "" and folder_of(other) == path)
+    if not marked.has(path) {
+      sum += (bytes - inner.sum(other => differences[other])).abs()
+    }
+  }
+
+  // A line has the change that no line inside it has.
+  var lines = List<(Int, Text)>()
+  for path in differences.keys().sorted_by(path => -path.size) {
+    bytes = differences[path] - lines.filter(line => holds(path, line.1)).sum(line => line.0)
+    if bytes != 0 and (path == "" or marked.has(path) or 100 * bytes.abs() >= sum) {
+      lines.push((bytes, path))
+    }
+  }
+
+  lines.sorted_by(((bytes, path)) => (-bytes, path)).map(((bytes, path)) => {
+    word = if marked.has(path) {
+      "unseen"
+    } else if not recorded.has(path) {
+      "new"
+    } else if not present.has(path) {
+      "gone"
+    } else if bytes > 0 {
+      "grew"
+    } else {
+      "shrank"
+    }
+
+    "{bytes} {word} {if path == "" { "./" } else { path }}"
+  })
+}
+
+fn drive_after(steps: [Step]) -> Drive {
+  var drive = Drive {}
+  for step in steps { drive.apply(step) }
+  drive
+}
+
+fn report_of(before: Drive, after: Drive, limit: Size) -> Report {
+  earlier = records.record_of(before.survey().map(one => one.entry), limit)
+  compare(earlier, after.survey().map(one => one.entry))
+}
+
+test "a report is the model's" (base: List<Step>, steps: List<Step>, limit: u8) {
+  (before, after) = (drive_after(base), drive_after(base + steps))
+  report = report_of(before, after, limit % 24)
+  expect report.lines.map(line => "{line.bytes} {line.word.name} {line.shown_path()}")
+    == model(before.survey(), after.survey(), limit % 24)
+  expect report.total == size_at(after.survey(), "") - size_at(before.survey(), "")
+}
+
+test "a report invents nothing" (base: List<Step>, steps: List<Step>, limit: u8) {
+  (before, after) = (drive_after(base), drive_after(base + steps))
+  expect report_of(before, before, limit % 24) == Report { lines: [], total: 0 }
+
+  // With few things recorded, what's new may have been there, but then it could be seen.
+  for line in report_of(before, after, limit % 24).lines {
+    if line.word is :gone { expect before.has(line) and not after.has(line) }
+    if line.word is :new and before.has(line) {
+      expect before.survey().any(one => one.path == line.shown_path())
+      expect not marked_paths(before.survey()).any(path => holds(line.shown_path(), path))
+    }
+  }
+
+  expect report_of(before, after, 999).lines
+    .all(line => line.word is not :new or not before.has(line))
 }
