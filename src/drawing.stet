@@ -14,14 +14,16 @@ const margin = 12 * px
 const heading_height = 40 * px
 const heading_columns = 120
 
-// `title` is the name of the top folder. `layout` is stored in the picture, and not shown.
-pub fn draw(top: Tile, title: Str, layout: Str) -> Text {
+// `title` is the name of the top folder. `layout` and `ledger` are stored in the picture, and not
+// shown. The layout is last, so a map that was cut short is never taken for one with no ledger.
+pub fn draw(top: Tile, title: Str, layout: Str, ledger: Str? = none) -> Text {
   name = printf.replace_control_chars(title)
   heading = "{unicode.truncate_start(name, heading_columns)} · {labels.size_of(top.facts)}"
   pins = markers.place(top)
   key = markers.key(pins, top.rect.width())
   width = top.rect.width() + 2 * margin
   height = heading_height + top.rect.height() + key.size * markers.row_height + margin
+  stored: Html = if ledger is some(text) { "<desc id=\"ledger\">{text}</desc>\n" } else { "" }
   picture: Html = """
     <svg class="diskmap" xmlns="http://www.w3.org/2000/svg"
       width="{width / px}" height="{height / px}" viewBox="0 0 {width} {height}" fill="#1d2430"
@@ -36,7 +38,7 @@ pub fn draw(top: Tile, title: Str, layout: Str) -> Text {
     <g id="markers">{pins.map(marker => marker.draw())}</g>
     <g transform="translate(0 {top.rect.bottom})">{key}</g>
     </g>
-    <defs><desc id="layout">{layout}</desc></defs>
+    <defs>{stored}<desc id="layout">{layout}</desc></defs>
     </svg>
 
     """

@@ -3,7 +3,7 @@ import cli
 import io
 import ./labels
 import ./layouts { Layout }
-import ./map_files
+import ./map_files { Tracking }
 import ./survey { Scope }
 
 // The one write is the map's, and it only happens once what's there has been accepted.
@@ -18,6 +18,7 @@ data Options {
   previous: cli.File?,  // keep to the layout of this map, and not MAP's
   fresh: Bool,          // forget the earlier layout
   cross_mounts: Bool,   // also enter other file systems
+  no_record: Bool,      // leave the record of sizes out of the map
 } where not fresh or previous is none, "--fresh can't be used with --previous"
 
 Options is cli.Cli { folder as "FOLDER", map as "MAP" }
@@ -29,13 +30,13 @@ fn update_map(folder: Path, map: Path, options: Options) {
 
   // It's checked again once the picture is ready, since a walk can take a long time.
   claim before io.save(path, _, _) {
-    after map_files.compose(_, _, _) returned _ { map_files.holds_map(path) returned _ }
+    after map_files.compose(_, _, _, _) returned _ { map_files.holds_map(path) returned _ }
   }
 
   // What's saved is the map of just what the walk found.
-  claim before map_files.compose(entries, _, _) { survey.walk returned entries }
+  claim before map_files.compose(entries, _, _, _) { survey.walk returned entries }
   claim before io.save(_, picture, _) {
-    any map_files.compose(_, _, _) returned composed { picture == composed }
+    any map_files.compose(_, _, _, _) returned composed { picture == composed }
   }
 
   has_map = map_files.holds_map(map)
@@ -55,7 +56,8 @@ fn update_map(folder: Path, map: Path, options: Options) {
     io.print_error("diskmap: {labels.describe_gap(gap.value)}")
   }
 
-  picture = map_files.compose(entries, previous, io.real_path(folder))
+  tracking: Tracking = if options.no_record { :no_record } else { :record }
+  picture = map_files.compose(entries, previous, io.real_path(folder), tracking)
   _ = map_files.holds_map(map)  // Another file may have taken the name during a long walk.
   io.save(map, picture)
 }

@@ -1,4 +1,5 @@
 // These tests run the real main on a simulated machine.
+import codec
 import file_details
 import io
 import server/scenarios {
@@ -298,5 +299,28 @@ test "two surveys at once don't draw each other's maps" with scenarios {
   with_tree(() => {
     _ = drawn(". map.svg")
     check_concurrent(". map.svg", ". map.svg")
+  })
+}
+
+test "a map records what's too small to draw, unless it's told not to" with scenarios {
+  with_tree(() => {
+    write_kib("home/download", 8000)
+    write_kib("home/secret.txt", 4)
+    recorded = drawn()
+    record = map_files.ledger_in(recorded)?.record else panic("it has no record")
+    expect record.things.any(thing => thing.name == "secret.txt" and thing.bytes == 4096)
+    expect stored_in(recorded).contains("secret.txt")
+
+    bare = drawn("home map.svg --fresh --no-record")
+    expect not bare.contains("secret") and not stored_in(bare).contains("secret")
+    expect bare.cut_text("<defs>").0 == recorded.cut_text("<defs>").0
+  })
+}
+
+// All that a map carries and doesn't show.
+fn stored_in(map: Str) -> List<u8> {
+  map.split_text("<desc ").list()[1..].flat_map(element => {
+    encoded = element.cut('>').1 else panic("a tag ends")
+    codec.from_base64(encoded.cut('<').0) else panic("it's in base 64")
   })
 }

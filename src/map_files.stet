@@ -3,16 +3,19 @@ import io
 import ./drawing
 import ./hard_links
 import ./layouts { Layout }
+import ./ledgers { Ledger }
 import ./markers
+import ./records
 import ./remembering
 import ./survey { Entry, Gap }
 import ./tiles { Tile }
 
 part proofs/map_files
 
-// Every map begins with this, and has its layout in this element.
+// Every map begins with this, and has its layout and any ledger in these elements.
 const signature = `<svg class="diskmap"`
 const layout_tag = `<desc id="layout">`
+const ledger_tag = `<desc id="ledger">`
 
 pub data Unusable { path: Text, problem: Problem }
 
@@ -25,25 +28,33 @@ pub Unusable is Shown {
   fn text(self) -> LogLine { "{@path} {@problem.message}" }
 }
 
+// What a survey does about sizes.
+pub type Tracking = no_record | record
+
 // Returns the contents of a survey's map.
-pub fn compose(take entries: List<Entry>, previous: Layout, title: Str) -> Text {
+pub fn compose(
+  take entries: List<Entry>,
+  previous: Layout,
+  title: Str,
+  tracking: Tracking = :record,
+) -> Text {
   claim drawing.draw returned result
 
   // The map follows the previous layout, and carries its own.
-  claim before drawing.draw(top, _, _) { top.follows(previous) }
-  claim before drawing.draw(_, _, saved) {
+  claim before drawing.draw(top, _, _, _) { top.follows(previous) }
+  claim before drawing.draw(_, _, saved, _) {
     if chart_of(entries, previous) returns chart and chart.layout.encode() returns text {
       saved == text
     }
   }
 
   // Its total counts each file's data once.
-  claim before drawing.draw(top, _, _) {
+  claim before drawing.draw(top, _, _, _) {
     if hard_links.links_agree(entries) { top.facts.total == hard_links.space_used(entries) }
   }
 
   // Each gap in the survey is on a marker, and an unreadable one makes the total incomplete.
-  claim before drawing.draw(top, _, _) {
+  claim before drawing.draw(top, _, _, _) {
     if markers.place(top) returns pins {
       every gap: Gap {
         markers.gap_count(pins, gap) == survey.gap_count(entries, gap)
@@ -51,12 +62,17 @@ pub fn compose(take entries: List<Entry>, previous: Layout, title: Str) -> Text 
     }
   }
 
-  claim before drawing.draw(top, _, _) {
+  claim before drawing.draw(top, _, _, _) {
     top.facts.is_incomplete == any entry in entries { entry.is_unreadable() }
   }
 
   chart = chart_of(entries, previous)
-  drawing.draw(chart.top, title, chart.layout.encode())
+  ledger = match tracking {
+    :no_record => none
+    :record => some(Ledger { record: records.record_of(chart.counted) })
+  }
+
+  drawing.draw(chart.top, title, chart.layout.encode(), ledger?.encode())
 }
 
 // If a survey follows the layout of its own map, it gives that map again, byte for byte.
@@ -95,8 +111,9 @@ spec fn Chart.keeps_places_of(self, previous: Layout) -> Bool {
   }
 }
 
-// What a map shows, and what it leaves for the next survey.
-data Chart { top: Tile, layout: Layout }
+// What a map shows, and what it leaves for the next survey. `counted` is the survey, with
+// hard-linked data under one name.
+data Chart { top: Tile, layout: Layout, counted: List<Entry> }
 
 fn chart_of(take entries: List<Entry>, previous: Layout) -> Chart {
   claim result.is_of(entries, previous)
@@ -104,8 +121,8 @@ fn chart_of(take entries: List<Entry>, previous: Layout) -> Chart {
   hard_links.count_once(edit entries, previous)
   top = tiles.lay_out(entries, previous)
   layout = with_pins(remembering.remember(top.layout(), previous, entries), entries)
-  chart = Chart { top, layout }
-  prove chart.is_made_from(entries, old entries, previous)
+  chart = Chart { top, layout, counted: entries }
+  prove chart.is_made_from(chart.counted, old entries, previous)
   chart
 }
 
@@ -133,8 +150,11 @@ pub fn read_layout(path: Path) -> Layout {
   layout_in(io.read(path)) else fail Unusable { path: "{path}", problem: :unreadable_layout }
 }
 
-pub fn layout_in(map: [u8]) -> Layout? {
-  (_, some(rest)) = map.cut_bytes(layout_tag) else return none
+pub fn layout_in(map: [u8]) -> Layout? { layouts.decode(try text_after(layout_tag, map)) }
+pub fn ledger_in(map: [u8]) -> Ledger? { ledgers.decode(try text_after(ledger_tag, map)) }
+
+fn text_after(tag: Str, map: [u8]) -> Str? {
+  (_, some(rest)) = map.cut_bytes(tag) else return none
   (encoded, some(_)) = rest.cut('<') else return none
-  layouts.decode(try encoded.utf8())
+  encoded.utf8()
 }

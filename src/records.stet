@@ -13,6 +13,19 @@ pub data Record { things: List<Recorded>, largest_left_out: ByteCount } where th
 
 pub fn Record.total(self) -> ByteCount { @things[0].bytes }
 
+// Each thing comes after its folder, and no folder holds more than its own size.
+pub fn Record.is_sound(self) -> Bool {
+  var room: List<ByteCount> = [@total()]
+  for thing in @things[1..] {
+    if thing.folder >= room.size or thing.bytes > room[thing.folder] { return false }
+
+    room[thing.folder] -= thing.bytes
+    room.push(thing.bytes)
+  }
+
+  true
+}
+
 // Records the largest files and folders. Marked folders and those above them are recorded however
 // small they are, or what came into sight in them would look new.
 pub fn record_of(entries: [Entry], limit: Size = most_recorded) -> Record {

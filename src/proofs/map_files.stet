@@ -4,6 +4,7 @@ part of map_files
 spec fn Chart.is_made_from(self, counted: [Entry], entries: [Entry], previous: Layout) -> Bool {
   unpinned = Layout { plans: @layout.plans, hidden: @layout.hidden }
   hard_links.is_counted(counted, entries, previous)
+    and identical(@counted, counted)
     and (not survey.has_sound_names(counted) or @top.is_laid_out(counted, previous))
     and @top.follows(previous)
     and @top.layout() returns _
