@@ -30,9 +30,9 @@ test "a new link doesn't move the data, until the old name goes" {
 }
 
 fn expect_steady(entries: [Entry], previous: Layout) -> Layout {
-  map = map_files.compose(entries, previous, "")
+  map = map_files.compose(entries, previous, "").picture
   layout = map_files.layout_in(map) else panic("a map has a layout")
-  expect map_files.compose(entries, layout, "") == map
+  expect map_files.compose(entries, layout, "").picture == map
   layout
 }
 

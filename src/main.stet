@@ -1,9 +1,9 @@
 // diskmap FOLDER MAP.svg
 import cli
 import io
+import ./changes { Report }
 import ./labels
-import ./layouts { Layout }
-import ./map_files { Tracking }
+import ./map_files { Previous, Tracking }
 import ./survey { Scope }
 
 // The one write is the map's, and it only happens once what's there has been accepted.
@@ -19,11 +19,15 @@ data Options {
   fresh: Bool,          // forget the earlier layout
   cross_mounts: Bool,   // also enter other file systems
   no_record: Bool,      // leave the record of sizes out of the map
-} where not fresh or previous is none, "--fresh can't be used with --previous"
+  changes: Bool,        // print what grew and shrank since the earlier map
+}
+  where not fresh or previous is none, "--fresh can't be used with --previous",
+    not changes or not fresh, "--changes can't be used with --fresh",
+    not changes or not no_record, "--changes can't be used with --no-record"
 
 Options is cli.Cli { folder as "FOLDER", map as "MAP" }
 
-fn update_map(folder: Path, map: Path, options: Options) {
+fn update_map(folder: Path, map: Path, options: Options) -> Report? {
   claim before io.save(path, _, _) {
     identical(path, map) and map_files.holds_map(path) returned _
   }
@@ -36,16 +40,16 @@ fn update_map(folder: Path, map: Path, options: Options) {
   // What's saved is the map of just what the walk found.
   claim before map_files.compose(entries, _, _, _) { survey.walk returned entries }
   claim before io.save(_, picture, _) {
-    any map_files.compose(_, _, _, _) returned composed { picture == composed }
+    any map_files.compose(_, _, _, _) returned composed { picture == composed.picture }
   }
 
   has_map = map_files.holds_map(map)
   previous = if options.previous is some(other) {
-    map_files.read_layout(other.path())
+    map_files.read_previous(other.path(), options.changes)
   } else if has_map and not options.fresh {
-    map_files.read_layout(map)
+    map_files.read_previous(map, options.changes)
   } else {
-    Layout {}
+    Previous {}
   }
 
   // If the map counted itself, writing it would change the next picture.
@@ -56,16 +60,29 @@ fn update_map(folder: Path, map: Path, options: Options) {
     io.print_error("diskmap: {labels.describe_gap(gap.value)}")
   }
 
-  tracking: Tracking = if options.no_record { :no_record } else { :record }
-  picture = map_files.compose(entries, previous, io.real_path(folder), tracking)
+  tracking: Tracking = match previous.ledger {
+    some(earlier) => :compare(earlier)
+    none => if options.no_record { :no_record } else { :record }
+  }
+
+  outcome = map_files.compose(entries, previous.layout, io.real_path(folder), tracking)
   _ = map_files.holds_map(map)  // Another file may have taken the name during a long walk.
-  io.save(map, picture)
+  io.save(map, outcome.picture)
+  outcome.report
 }
 
 fn main() -> u8 {
   options = cli.read<Options>("diskmap") catch e { return cli.report(e) }
-  update_map(options.folder.path(), options.map.path(), options) catch e {
+  report = update_map(options.folder.path(), options.map.path(), options) catch e {
     return io.report(1, "diskmap: {e}")
+  }
+
+  if report is some(found) {
+    io.write_stdout(found.text()) catch e {
+      return io.report(1, "diskmap: the map was saved, but its report was lost: {e}")
+    }
+  } else if options.changes {
+    io.print_error("diskmap: there's nothing to compare with, since no earlier map has a record")
   }
 
   0

@@ -324,3 +324,152 @@ fn stored_in(map: Str) -> List<u8> {
     codec.from_base64(encoded.cut('<').0) else panic("it's in base 64")
   })
 }
+
+// The base of the cases for --changes, with its first map.
+fn with_base(scene: fn()) {
+  scenarios.run(main, autostart: false, () => {
+    write_kib("home/Downloads/old.zip", 1024)
+    for at, name in ["a", "b", "c", "d"] { write_kib("home/Photos/{name}", 100 * (at + 1)) }
+    _ = drawn()
+    scene()
+  })
+}
+
+// Each line of the report, as its bytes, word and path.
+fn reported(command: Str = "home map.svg --changes") -> List<Text> {
+  outcome = run_command(command)
+  expect outcome.exit_code == 0
+  outcome.stdout.lines().map(line => {
+    [bytes, _, word, path] = line.split('\t').list() else panic("a line has four fields")
+    "{bytes} {word} {path}"
+  })
+}
+
+fn rectangles() -> Text {
+  tiles = io.read_text("map.svg").cut_text(`<g id="tiles"`).1 else panic("it has tiles")
+  "{tiles.cut_text("<g pointer-events").0}"
+}
+
+test "a report says what grew, came and went, and moves no rectangle" with scenarios {
+  with_base(() => {
+    io.copy_file("map.svg", "base.svg")
+    write_kib("home/Photos/a", 600)
+    write_kib("home/Photos/b", 204)
+    io.remove("home/Photos/d")
+    for name in ["x", "y"] { write_kib("home/Music/{name}", 100) }
+    expect run_command("home map.svg --changes") == CommandResult {
+      stdout: """
+        +512000\t+500.0 KiB\tgrew\tPhotos/a
+        +208896\t+204.0 KiB\tnew\tMusic/
+        +4096\t+4.0 KiB\tgrew\t./
+        -409600\t-400.0 KiB\tgone\tPhotos/d
+        +315392\t+308.0 KiB\ttotal\t./
+
+        """,
+    }
+
+    with_changes = rectangles()
+    _ = drawn("home map.svg --previous base.svg")
+    expect rectangles() == with_changes
+  })
+}
+
+test "many small changes are one line for their folder" with scenarios {
+  with_base(() => {
+    for at in 0..300 { write_kib("home/Cache/{at}", 4) }
+    _ = drawn()
+    for at in 0..300 { write_kib("home/Cache/{at}", 8) }
+    expect reported() == ["+1228800 grew Cache/", "+1228800 total ./"]
+  })
+}
+
+test "what goes out of sight and comes back is unseen" with scenarios {
+  with_base(() => {
+    file_details.chmod("home/Photos", 0)
+    write_kib("home/Downloads/old.zip", 2048)
+    expect reported()
+      == ["+1048576 grew Downloads/old.zip", "-1024000 unseen Photos/", "+24576 total ./"]
+
+    file_details.chmod("home/Photos", 0o755)
+    expect reported() == ["+1024000 unseen Photos/", "+1024000 total ./"]
+  })
+}
+
+test "a file system that only one survey entered is unseen" with scenarios {
+  with_base(() => {
+    main_host().edit_disk(disk => disk.mount("home/Photos"))
+    expect reported() == ["-1028096 unseen Photos/", "-1028096 total ./"]
+    expect reported("home map.svg --changes --cross-mounts")
+      == ["+1028096 unseen Photos/", "+1028096 total ./"]
+  })
+}
+
+test "a new hard link is no change, until the data is drawn under it" with scenarios {
+  with_base(() => {
+    file_details.make_hard_link("home/Downloads/old.zip", "home/z")
+    expect reported() == ["0 total ./"]
+
+    io.remove("home/Downloads/old.zip")
+    expect reported() == ["+1048576 grew z", "-1048576 gone Downloads/old.zip", "0 total ./"]
+  })
+}
+
+test "a survey can be compared with another map, which is left alone" with scenarios {
+  with_base(() => {
+    monday = io.read_text("map.svg")
+    write_file("monday.svg", monday)
+    write_kib("home/Photos/a", 200)
+    expect reported() == ["+102400 grew Photos/a", "+102400 total ./"]
+
+    write_kib("home/Photos/a", 300)
+    command = "home map.svg --changes --previous monday.svg"
+    expect reported(command) == ["+204800 grew Photos/a", "+204800 total ./"]
+    map = read_file("map.svg")
+    expect reported(command) == ["+204800 grew Photos/a", "+204800 total ./"]
+    expect read_file("map.svg") == map and read_file("monday.svg") == monday
+  })
+}
+
+// A map with no record is just what earlier builds wrote.
+test "with no earlier record, the map is written and there's no report" with scenarios {
+  with_base(() => {
+    whole = read_file("map.svg")
+    if each(true, false) { io.remove("map.svg") } else { _ = drawn("home map.svg --no-record") }
+    expect run_command("home map.svg --changes") == CommandResult {
+      stderr: "diskmap: there's nothing to compare with, since no earlier map has a record\n",
+    }
+
+    expect read_file("map.svg") == whole
+    expect run_command("home map.svg --changes") == CommandResult { stdout: "0\t0 B\ttotal\t./\n" }
+  })
+}
+
+test "a run that's refused or fails prints no report, and leaves the map alone" with scenarios {
+  with_base(() => {
+    map = read_file("map.svg")
+    write_kib("home/download", 300)
+    for (command, exit_code) in [
+      ("home map.svg --fresh", 2),
+      ("home map.svg --no-record", 2),
+      ("home map.svg --previous sunday.svg", 1),
+      ("home nowhere/map.svg --previous map.svg", 1),
+    ] {
+      outcome = run_command("{command} --changes")
+      expect outcome.exit_code == exit_code and outcome.stdout == "" and read_file("map.svg") == map
+    }
+
+    file_details.chmod("map.svg", 0o444)
+    outcome = run_command("home map.svg --changes")
+    expect outcome.exit_code == 1 and outcome.stdout == "" and read_file("map.svg") == map
+  })
+}
+
+test "a damaged record is only refused by a survey that needs it" with scenarios {
+  with_base(() => {
+    whole = io.read_text("map.svg")
+    write_file("map.svg", whole.replace(`<desc id="ledger">`, `<desc id="ledger">AAAA`))
+    outcome = run_command("home map.svg --changes")
+    expect outcome.exit_code == 1 and outcome.stderr.contains("has a record that's damaged")
+    expect drawn() == whole
+  })
+}

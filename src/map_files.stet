@@ -1,5 +1,6 @@
 // A map is an SVG file that carries its own layout, so the two are always saved together.
 import io
+import ./changes { Report }
 import ./drawing
 import ./hard_links
 import ./layouts { Layout }
@@ -22,6 +23,7 @@ pub data Unusable { path: Text, problem: Problem }
 pub table Problem   | message: LogLine {
   not_a_map         | "isn't a disk map, so it was left alone"
   unreadable_layout | "has a layout that's damaged or from a newer version. Use --fresh to start over"
+  unreadable_ledger | "has a record that's damaged or from a newer version, so it can't be compared"
 }
 
 pub Unusable is Shown {
@@ -29,16 +31,18 @@ pub Unusable is Shown {
 }
 
 // What a survey does about sizes.
-pub type Tracking = no_record | record
+pub type Tracking = no_record | record | compare(Ledger)
 
-// Returns the contents of a survey's map.
+// The contents of a survey's map, and its report if it was compared with an earlier one.
+pub data Outcome { picture: Text, report: Report? }
+
 pub fn compose(
   take entries: List<Entry>,
   previous: Layout,
   title: Str,
   tracking: Tracking = :record,
-) -> Text {
-  claim drawing.draw returned result
+) -> Outcome {
+  claim any drawing.draw(_, _, _, _) returned drawn { result.picture == drawn }
 
   // The map follows the previous layout, and carries its own.
   claim before drawing.draw(top, _, _, _) { top.follows(previous) }
@@ -67,12 +71,19 @@ pub fn compose(
   }
 
   chart = chart_of(entries, previous)
-  ledger = match tracking {
-    :no_record => none
-    :record => some(Ledger { record: records.record_of(chart.counted) })
+  (ledger, report) = track(tracking, chart.counted)
+  Outcome {
+    picture: drawing.draw(chart.top, title, chart.layout.encode(), ledger?.encode()),
+    report,
   }
+}
 
-  drawing.draw(chart.top, title, chart.layout.encode(), ledger?.encode())
+fn track(tracking: Tracking, counted: [Entry]) -> (Ledger?, Report?) {
+  if tracking is :no_record { return (none, none) }
+
+  record = records.record_of(counted)
+  :compare(earlier) = tracking else return (Ledger { record }, none)
+  (Ledger { record }, changes.compare(earlier.record, counted))
 }
 
 // If a survey follows the layout of its own map, it gives that map again, byte for byte.
@@ -82,7 +93,7 @@ pub proof fn unchanged_tree_gives_same_map(entries: [Entry], previous: Layout, t
   claim if chart_of(entries, previous) returns chart
       and compose(entries, previous, title) returns first
       and compose(entries, chart.layout, title) returns second {
-    first == second
+    first.picture == second.picture
   }
 
   chart = chart_of(entries, previous)
@@ -145,9 +156,17 @@ pub fn holds_map(path: Path) -> Bool {
   fail Unusable { path: "{path}", problem: :not_a_map }
 }
 
-pub fn read_layout(path: Path) -> Layout {
+// What a survey takes from the map that it follows.
+pub data Previous { layout: Layout = Layout {}, ledger: Ledger? = none }
+
+pub fn read_previous(path: Path, wants_ledger: Bool) -> Previous {
   _ = holds_map(path)
-  layout_in(io.read(path)) else fail Unusable { path: "{path}", problem: :unreadable_layout }
+  map = io.read(path)
+  layout = layout_in(map) else fail Unusable { path: "{path}", problem: :unreadable_layout }
+  if not wants_ledger or not map.contains(ledger_tag) { return Previous { layout } }
+
+  ledger = ledger_in(map) else fail Unusable { path: "{path}", problem: :unreadable_ledger }
+  Previous { layout, ledger }
 }
 
 pub fn layout_in(map: [u8]) -> Layout? { layouts.decode(try text_after(layout_tag, map)) }

@@ -43,9 +43,9 @@ fn Home.survey(edit self) {
     if tile.facts.key is :named(_) { @rects[tile.facts.path] = tile.rect }
   })
 
-  @map = map_files.compose(entries, @layout, "home")
+  @map = map_files.compose(entries, @layout, "home").picture
   @layout = map_files.layout_in(@map) else panic("the map was refused")
-  expect map_files.compose(entries, @layout, "home") == @map
+  expect map_files.compose(entries, @layout, "home").picture == @map
 }
 
 fn Home.hidden_paths(self) -> List<Text> { @layout.hidden.map(thing => thing.path()) }
