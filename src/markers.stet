@@ -7,7 +7,7 @@ import ./labels { to_baseline }
 import ./survey { Gap }
 import ./tiles { Tile }
 
-const diameter = 18 * px
+pub const diameter = 18 * px
 const caption_columns = 14
 pub const row_height = 20 * px
 
@@ -65,7 +65,7 @@ fn add_markers(edit markers: List<Marker>, tile: Tile, outer: Rect) {
   if not tile.facts.gaps.is_empty() { mark(edit markers, tile.facts.gaps, tile.rect, room) }
 }
 
-fn has_room(rect: Rect) -> Bool { min(rect.width(), rect.height()) >= diameter }
+pub fn has_room(rect: Rect) -> Bool { min(rect.width(), rect.height()) >= diameter }
 
 // The earlier markers haven't moved or grown, and the new ones are in `room`.
 spec fn stay_within(markers: [Marker], earlier: [Marker], room: Rect) -> Bool {
@@ -126,7 +126,7 @@ fn caption_for(gaps: [Gap], room: Rect) -> Text {
 }
 
 // The spots in `room` for a marker of this width, starting nearest the tile's bottom right corner.
-fn spots_near(tile: Rect, room: Rect, width: Int) -> List<Rect> {
+pub fn spots_near(tile: Rect, room: Rect, width: Int) -> List<Rect> {
   claim every spot in result {
     room.contains(spot) and spot.width() == width and spot.height() == diameter
   }
