@@ -7,23 +7,35 @@ import xxh
 import ./geometry { Rect, px }
 import ./items { Facts }
 import ./labels { Label, Tab, font_size, line_height, to_baseline }
+import ./ledgers { Ledger }
 import ./markers
+import ./marks
 import ./tiles { Tile }
 
 const margin = 12 * px
 const heading_height = 40 * px
 const heading_columns = 120
 
-// `title` is the name of the top folder. `layout` and `ledger` are stored in the picture, and not
-// shown. The layout is last, so a map that was cut short is never taken for one with no ledger.
-pub fn draw(top: Tile, title: Str, layout: Str, ledger: Str? = none) -> Text {
+// `title` is the name of the top folder. `layout` and `ledger` are stored in the picture, which
+// only shows the ledger's marks. The layout is last, so a map that was cut short is never taken for
+// one with no ledger.
+pub fn draw(top: Tile, title: Str, layout: Str, ledger: Ledger? = none) -> Text {
   name = printf.replace_control_chars(title)
   heading = "{unicode.truncate_start(name, heading_columns)} · {labels.size_of(top.facts)}"
   pins = markers.place(top)
-  key = markers.key(pins, top.rect.width())
+  captions = top.children.flat_map(tile => words(tile, []))
+  lines = ledger?.marks else []
+  placed = marks.place(top, lines, pins, captions.map(caption => caption.extent()))
+  var key = markers.key(pins, top.rect.width())
+  key.append(marks.key(lines, top.rect.width(), key.size))
   width = top.rect.width() + 2 * margin
   height = heading_height + top.rect.height() + key.size * markers.row_height + margin
-  stored: Html = if ledger is some(text) { "<desc id=\"ledger\">{text}</desc>\n" } else { "" }
+  stored: Html = if ledger is some(kept) {
+    "<desc id=\"ledger\">{kept.encode()}</desc>\n"
+  } else {
+    ""
+  }
+
   picture: Html = """
     <svg class="diskmap" xmlns="http://www.w3.org/2000/svg"
       width="{width / px}" height="{height / px}" viewBox="0 0 {width} {height}" fill="#1d2430"
@@ -34,8 +46,8 @@ pub fn draw(top: Tile, title: Str, layout: Str, ledger: Str? = none) -> Text {
     <g transform="translate({margin} {heading_height})">
     <g id="tiles" stroke="#fff" stroke-width="{px}">{shapes(top)}</g>
     <g pointer-events="none" fill="none" stroke="#1d2430">{outlines(top)}</g>
-    <g pointer-events="none" text-anchor="middle">{top.children.map(tile => words(tile, []))}</g>
-    <g id="markers">{pins.map(marker => marker.draw())}</g>
+    <g pointer-events="none" text-anchor="middle">{captions.map(caption => caption.draw())}</g>
+    {marks.draw(placed)}<g id="markers">{pins.map(marker => marker.draw())}</g>
     <g transform="translate(0 {top.rect.bottom})">{key}</g>
     </g>
     <defs>{stored}<desc id="layout">{layout}</desc></defs>
@@ -84,15 +96,31 @@ fn outlines(top: Tile) -> List<Html> {
   lines
 }
 
+type Words = tab(Tab, fill: Color) | label(Label)
+
+fn Words.extent(self) -> Rect {
+  match self {
+    :tab(tab, _) => tab.rect
+    :label(label) => label.extent()
+  }
+}
+
+fn Words.draw(self) -> Html {
+  match self {
+    :tab(tab, fill) => tab_text(tab, fill)
+    :label(label) => label_text(label)
+  }
+}
+
 // `tabs` are those of the folders around the tile. A folder with no room for a tab is labeled as
 // one piece, since its own name matters more than those inside it.
-fn words(tile: Tile, tabs: [Rect]) -> Html {
+fn words(tile: Tile, tabs: [Rect]) -> List<Words> {
   if tile.is_open() and labels.tab_for(tile.facts, tile.rect, tabs) is some(tab) {
-    inner = tile.children.map(child => words(child, tabs + [tab.rect]))
-    return "{tab_text(tab, tint(tile.facts.path, 0.36, 0.07))}{inner}"
+    inner = tile.children.flat_map(child => words(child, tabs + [tab.rect]))
+    return [Words.tab(tab, tint(tile.facts.path, 0.36, 0.07))] + inner
   }
 
-  label_text(labels.label_for(tile.facts, tile.rect, tabs) else return "")
+  [:label(labels.label_for(tile.facts, tile.rect, tabs) else return [])]
 }
 
 fn tab_text(tab: Tab, fill: Color) -> Html {

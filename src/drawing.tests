@@ -1,3 +1,5 @@
+import ./changes { Line }
+import ./records
 import ./samples { SampleFile, survey_of }
 
 test "a folder that's too narrow for a tab still shows its name" {
@@ -114,4 +116,68 @@ test "the key names each marker's folder, between the map and the bottom of the 
   expect first.contains("(90 200)") and first.contains(">1<") and first.contains(">a/x?: size")
   expect second.contains("(90 400)") and second.contains(">2<") and second.contains(">b/y?: size")
   expect picture.contains(`viewBox="0 0 14640 9020"`)
+}
+
+fn marked(files: [(Text, Int)], lines: List<Line>) -> Text {
+  entries = survey_of(files)
+  draw(tiles.lay_out(entries), "", "", Ledger { record: records.record_of(entries), marks: lines })
+}
+
+fn between(text: Str, start: Str, end: Str) -> Text {
+  rest = text.cut_text(start).1 else panic("the start is missing")
+  "{rest.cut_text(end).0}"
+}
+
+test "growth and loss differ in shape, and have their sizes and tooltips" {
+  picture = marked(
+    [("<a>", 500), ("b", 700)],
+    [
+      Line { bytes: 2048, word: :grew, path: "<a>", is_folder: false },
+      Line { bytes: -9, word: :gone, path: "c", is_folder: true },
+      Line { bytes: -20, word: :shrank, path: "", is_folder: true },
+    ],
+  )
+
+  // They come before the pins, so they lie under them.
+  [_, growth, loss] = between(picture, `<g id="changes">`, `<g id="markers">`)
+      .split_text("<title>")
+      .list()
+    else panic("there are two marks")
+  expect growth.starts_with("+2.0 KiB grew &lt;a&gt; (2,048 bytes)<")
+  expect growth.contains(">&lt;a&gt; +2.0 KiB<") and growth.contains(`stroke-dasharray="none"`)
+  expect loss.starts_with("-9 B gone c/ (9 bytes)\n-20 B shrank ./ (20 bytes)<")
+  expect loss.contains(">2 changes -29 B<") and loss.contains(`stroke-dasharray="60 40"`)
+  expect growth.contains("M0 -50L55 45") and loss.contains("M0 50L55 -45")
+  expect loss.contains(`d="M10 10H14390V8090H10Z"`)
+}
+
+test "the key lists the ten largest changes, below the pins" {
+  lines = List.filled_by(12, at => Line {
+    bytes: if at % 2 == 0 { at + 1 } else { -at - 1 },
+    word: if at % 2 == 0 { :new } else { :gone },
+    path: "{at}",
+    is_folder: false,
+  })
+
+  picture = marked([("big", 500), ("x?", 0)], lines)
+  rows = between(picture, `<g transform="translate(0 8100)">`, "<defs>")
+    .split_text(`<g transform="translate(0 `)
+    .list()
+  expect rows.size == 11 and rows[0].contains("(90 200)") and rows[0].contains(">x?: size")
+  expect rows[1].starts_with("310)") and rows[1].contains(">-12 B gone 11<")
+  expect rows[10].starts_with("2110)") and rows[10].contains(">+3 B new 2<")
+  expect picture.contains(`viewBox="0 0 14640 10820"`)
+}
+
+test "marks leave the rectangles, labels and pins as they are" (
+  earlier: List<SampleFile>,
+  later: List<SampleFile>,
+) {
+  (record, entries) = (records.record_of(samples.generated(earlier)), samples.generated(later))
+  top = tiles.lay_out(entries)
+  plain = draw(top, "", "")
+  picture = draw(top, "", "", Ledger { record, marks: changes.compare(record, entries).lines })
+  expect not plain.contains(`id="changes"`)
+  expect picture.contains(between(plain, `<g id="tiles"`, `<g id="markers">`))
+  expect picture.contains(between(plain, `<g id="markers">`, "</g>\n</g>\n<defs>"))
 }

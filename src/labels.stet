@@ -69,6 +69,15 @@ pub fn tab_for(facts: Facts, rect: Rect, outer: [Rect]) -> Tab? {
 // Lines that are centered in `rect`. Turned ones read upward.
 pub data Label { lines: List<Text>, rect: Rect, is_turned: Bool }
 
+// The part of its rectangle that the lines cover.
+pub fn Label.extent(self) -> Rect {
+  along = @lines.map(line => width_of(line)).max() else 0
+  across = @lines.size * line_height
+  (width, height) = if @is_turned { (across, along) } else { (along, across) }
+  (x, y) = @rect.center()
+  Rect { left: x - width / 2, top: y - height / 2, right: x + width / 2, bottom: y + height / 2 }
+}
+
 // Labels the part of `rect` that's below the tabs that lie over it.
 pub fn label_for(facts: Facts, rect: Rect, tabs: [Rect]) -> Label? {
   // This is what it means for a shape to be too thin to label.

@@ -54,3 +54,12 @@ test "a label or a tab never shows an incomplete total without its question mark
   tab = tab_for(facts, rect, [])?.text else ""
   for text in [label, tab] { expect text is "" | "a" | "a 2.0 KiB + ?" }
 }
+
+test "a label's lines are inside its rectangle, whatever the name" (
+  name: Text,
+  width: u8,
+  height: u8,
+) {
+  label = label_for(named(name), Rect.of_pixels(width, height), []) else return
+  expect label.rect.contains(label.extent())
+}

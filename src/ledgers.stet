@@ -2,9 +2,11 @@
 // so only a survey that reports has to read it.
 import bytes { Bytes }
 import codec
+import ./changes { Line }
 import ./records { Record }
 
-pub data Ledger { record: Record }
+// `marks` are the lines that the picture shows.
+pub data Ledger { record: Record, marks: List<Line> = [] }
 
 Ledger is Bytes { is_saved = true }
 
@@ -12,5 +14,15 @@ pub fn Ledger.encode(self) -> Text { codec.base64(bytes.encode(self)) }
 
 pub fn decode(text: Str) -> Ledger? {
   ledger = try bytes.try_decode<Ledger>(try codec.from_base64(text))
-  if ledger.record.is_sound() { ledger } else { none }
+  if ledger.record.is_sound() and can_be_added(ledger.marks) { ledger } else { none }
+}
+
+// A report's growth is at most one map's total, and its loss at most the other's.
+fn can_be_added(lines: [Line]) -> Bool {
+  var growth: i128 = 0, loss: i128 = 0
+  for line in lines {
+    if line.bytes > 0 { growth += line.bytes } else { loss -= line.bytes }
+  }
+
+  max(growth, loss) <= Int.max_value()
 }

@@ -27,3 +27,13 @@ test "a record that isn't a tree of sizes is refused" {
   expect not is_accepted([(0, 9), (0, 5), (0, 5)])
   expect not is_accepted([(0, 9), (each(1, 2, 3), 0), (0, 0)])
 }
+
+test "marks are refused if they're larger than any disk" {
+  record = records.record_of(samples.survey_of([]))
+  most = Int.max_value()
+  for (a, b, is_sound) in [(most, -most, true), (most, 1, false), (-most, -1, false)] {
+    marks = [a, b].map(size => Line { bytes: size, word: :grew, path: "a", is_folder: false })
+    ledger = Ledger { record, marks }
+    expect decode(ledger.encode()) == if is_sound { ledger } else { none }
+  }
+}

@@ -72,10 +72,7 @@ pub fn compose(
 
   chart = chart_of(entries, previous)
   (ledger, report) = track(tracking, chart.counted)
-  Outcome {
-    picture: drawing.draw(chart.top, title, chart.layout.encode(), ledger?.encode()),
-    report,
-  }
+  Outcome { picture: drawing.draw(chart.top, title, chart.layout.encode(), ledger), report }
 }
 
 fn track(tracking: Tracking, counted: [Entry]) -> (Ledger?, Report?) {

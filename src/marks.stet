@@ -1,15 +1,18 @@
 // Marks a report's lines on the map. A mark is an outline and a badge that lie over a rectangle, so
 // it takes no area from anything.
+import markup
 import unicode
 import ./changes { Line }
 import ./geometry { Rect, px }
-import ./labels
-import ./markers { Marker, diameter }
+import ./labels { to_baseline }
+import ./markers { Marker, diameter, row_height }
 import ./plans { Key }
 import ./tiles { Tile }
 
 const name_columns = 20
 const badge_padding = 4 * px
+const outline_width = 2 * px
+const most_rows = 10
 
 // The growth on one rectangle, or the loss. It only lacks a badge if the page is full.
 pub data Mark { lines: List<Line>, rect: Rect, badge: Badge? }
@@ -36,9 +39,8 @@ fn grouped(top: Tile, lines: [Line]) -> List<(Target, List<Line>)> {
   var groups = List<(Target, List<Line>)>()
   for line in lines {
     target = target_of(line, top)
-    if groups.find_where(
-      ((other, group)) => other == target and is_growth(group) == (line.bytes > 0)
-    ) is some(at) {
+    if groups.find_where(((other, group)) => other == target and look_of(group[0]) == look_of(line))
+        is some(at) {
       groups[at].1.push(line)
     } else {
       groups.push((target, [line]))
@@ -47,8 +49,6 @@ fn grouped(top: Tile, lines: [Line]) -> List<(Target, List<Line>)> {
 
   groups
 }
-
-fn is_growth(lines: [Line]) -> Bool { lines[0].bytes > 0 }
 
 // What's gone is marked on its folder, even if something else has taken its name.
 fn target_of(line: Line, top: Tile) -> Target {
@@ -99,4 +99,73 @@ fn fit(caption: Str, near: Rect, room: Rect, obstacles: [Rect]) -> Badge? {
     caption,
     rect: try spots.first_where(spot => obstacles.all(other => other.is_apart_from(spot))),
   }
+}
+
+// Growth has a solid outline, and a dark badge that points up. Loss has a dashed one, and a white
+// badge that points down.
+table Look | color: Literal | paper: Literal | ink: Literal | dashes: Literal | arrow: Literal {
+  growth   | "#9a3f00"      | "#9a3f00"      | "#fff"       | "none"          | "M0 -50L55 45H-55Z"
+  loss     | "#1350c0"      | "#fff"         | "#1350c0"    | "60 40"         | "M0 50L55 -45H-55Z"
+}
+
+fn look_of(line: Line) -> Look {
+  if line.bytes > 0 { :growth } else { :loss }
+}
+
+fn size_and_word(line: Line) -> Text { "{changes.signed_size(line.bytes)} {line.word.name}" }
+
+pub fn draw(marks: [Mark]) -> Html {
+  if marks.is_empty() { return "" }
+
+  "<g id=\"changes\">{marks.map(mark => mark.draw())}</g>\n"
+}
+
+fn Mark.draw(self) -> Html {
+  look = look_of(@lines[0])
+  tooltip = @lines
+    .map(
+      line => "{size_and_word(line)} {line.shown_path()} ({line.bytes.abs().with_commas()} bytes)"
+    )
+    .join("\n")
+  inset = min(outline_width, min(@rect.width(), @rect.height())) / 2
+  (left, top, right, bottom) =
+    (@rect.left + inset, @rect.top + inset, @rect.right - inset, @rect.bottom - inset)
+  badge: Html = if @badge is some(placed) { placed.draw(look) } else { "" }
+  """
+
+    <g><title>{tooltip}</title>
+    <path d="M{left} {top}H{right}V{bottom}H{left}Z" fill="none" stroke="{look.color}"
+      stroke-width="{outline_width}" stroke-dasharray="{look.dashes}"/>{badge}</g>
+    """
+}
+
+// Its border is inside its rectangle, since a pin may be next to it.
+fn Badge.draw(self, look: Look) -> Html {
+  half = diameter / 2
+  """
+
+    <g transform="translate({@rect.left + half} {@rect.top + half})" fill="{look.ink}">
+    <rect x="{px / 2 - half}" y="{px / 2 - half}" width="{@rect.width() - px}" height="{diameter - px}"
+      fill="{look.paper}" stroke="{look.color}" stroke-width="{px}"/>
+    <path d="{look.arrow}"/><text x="{half}" y="{to_baseline}">{@caption}</text></g>
+    """
+}
+
+// The key's rows for the largest lines, which go below its first `rows_above`.
+pub fn key(lines: [Line], width: Int, rows_above: Int) -> List<Html> {
+  indent = diameter + 6 * px
+  symbol = Badge { caption: "", rect: Rect { left: 0, top: 0, right: diameter, bottom: diameter } }
+  var rows = List<Html>()
+  for at, line in lines.sorted_by(line => -line.bytes.abs()).first_items(most_rows) {
+    start = "{size_and_word(line)} "
+    path = unicode.truncate_start(line.shown_path(), labels.columns_in(width - indent) - start.size)
+    top = (rows_above + at + 1) * row_height - diameter / 2
+    rows.push("""
+
+      <g transform="translate(0 {top})">{symbol.draw(look_of(line))}<text
+        x="{indent}" y="{diameter / 2 + to_baseline}">{start}{path}</text></g>
+      """)
+  }
+
+  rows
 }
