@@ -2,13 +2,24 @@
 // so only a survey that reports has to read it.
 import bytes { Bytes }
 import codec
-import ./changes { Line }
+import ./changes { Line, Report }
 import ./records { Record }
+import ./survey { Entry }
 
 // `marks` are the lines that the picture shows.
 pub data Ledger { record: Record, marks: List<Line> = [] }
 
 Ledger is Bytes { is_saved = true }
+
+// Returns the next map's ledger, and the report. While the record stays the same so do the marks,
+// or repeating a command would change the map.
+pub fn Ledger.compare(self, counted: [Entry]) -> (Ledger, Report) {
+  record = records.record_of(counted)
+  if record == @record { return (self, Report { lines: [], total: 0 }) }
+
+  report = changes.compare(@record, counted)
+  (Ledger { record, marks: report.lines.filter(line => line.word is not :unseen) }, report)
+}
 
 pub fn Ledger.encode(self) -> Text { codec.base64(bytes.encode(self)) }
 

@@ -44,12 +44,17 @@ fn update_map(folder: Path, map: Path, options: Options) -> Report? {
   }
 
   has_map = map_files.holds_map(map)
-  previous = if options.previous is some(other) {
+  var previous = if options.previous is some(other) {
     map_files.read_previous(other.path(), options.changes)
   } else if has_map and not options.fresh {
     map_files.read_previous(map, options.changes)
   } else {
     Previous {}
+  }
+
+  // MAP may keep its own marks, but another map's are from a comparison that wasn't asked for.
+  if options.previous is not none and edit previous.ledger is some(ledger) {
+    if not has_map or map_files.ledger_in(io.read(map)) != ledger { ledger.marks.clear() }
   }
 
   // If the map counted itself, writing it would change the next picture.

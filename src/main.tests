@@ -345,6 +345,14 @@ fn reported(command: Str = "home map.svg --changes") -> List<Text> {
   })
 }
 
+// The tooltip of each mark.
+fn marks_on(map: Path) -> List<Text> {
+  picture = io.read_text(map)
+  (_, some(marks)) =
+    picture.cut_text(`<g id="markers">`).0.cut_text(`<g id="changes">`) else return []
+  marks.split_text("<title>").list()[1..].map(rest => "{rest.cut('<').0}")
+}
+
 fn rectangles() -> Text {
   tiles = io.read_text("map.svg").cut_text(`<g id="tiles"`).1 else panic("it has tiles")
   "{tiles.cut_text("<g pointer-events").0}"
@@ -390,8 +398,12 @@ test "what goes out of sight and comes back is unseen" with scenarios {
     expect reported()
       == ["+1048576 grew Downloads/old.zip", "-1024000 unseen Photos/", "+24576 total ./"]
 
+    expect marks_on("map.svg") == ["+1.0 MiB grew Downloads/old.zip (1,048,576 bytes)"]
+    expect io.read_text("map.svg").contains("<title>Photos: size unknown")
+
     file_details.chmod("home/Photos", 0o755)
     expect reported() == ["+1024000 unseen Photos/", "+1024000 total ./"]
+    expect marks_on("map.svg").is_empty()
   })
 }
 
@@ -471,5 +483,42 @@ test "a damaged record is only refused by a survey that needs it" with scenarios
     outcome = run_command("home map.svg --changes")
     expect outcome.exit_code == 1 and outcome.stderr.contains("has a record that's damaged")
     expect drawn() == whole
+  })
+}
+
+test "marks stay while the disk is unchanged, and go without --changes" with scenarios {
+  with_base(() => {
+    write_kib("home/Photos/a", 200)
+    command = each("home map.svg --changes", "home map.svg --changes --previous ./map.svg")
+    _ = reported(command)
+    expect marks_on("map.svg") == ["+100.0 KiB grew Photos/a (102,400 bytes)"]
+
+    map = read_file("map.svg")
+    expect reported(command) == ["0 total ./"] and read_file("map.svg") == map
+    _ = drawn()
+    expect marks_on("map.svg").is_empty()
+  })
+}
+
+test "another map's marks aren't copied, and don't keep MAP's" with scenarios {
+  with_base(() => {
+    write_kib("home/Photos/a", 200)
+    _ = reported()
+    command = "home tuesday.svg --changes --previous map.svg"
+    expect reported(command) == ["0 total ./"] and marks_on("tuesday.svg").is_empty()
+
+    tuesday = read_file("tuesday.svg")
+    expect reported(command) == ["0 total ./"] and read_file("tuesday.svg") == tuesday
+    expect reported("home map.svg --changes --previous tuesday.svg") == ["0 total ./"]
+    expect marks_on("map.svg").is_empty()
+  })
+}
+
+test "two reports on the same earlier map act as if one ran after the other" with scenarios {
+  with_base(() => {
+    write_kib("home/download", 300)
+    io.copy_file("map.svg", "monday.svg")
+    command = "home map.svg --changes --previous monday.svg"
+    check_concurrent(command, command)
   })
 }

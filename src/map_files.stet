@@ -76,11 +76,14 @@ pub fn compose(
 }
 
 fn track(tracking: Tracking, counted: [Entry]) -> (Ledger?, Report?) {
-  if tracking is :no_record { return (none, none) }
-
-  record = records.record_of(counted)
-  :compare(earlier) = tracking else return (Ledger { record }, none)
-  (Ledger { record }, changes.compare(earlier.record, counted))
+  match tracking {
+    :no_record => (none, none)
+    :record => (Ledger { record: records.record_of(counted) }, none)
+    :compare(earlier) => {
+      (ledger, report) = earlier.compare(counted)
+      (ledger, report)
+    }
+  }
 }
 
 // If a survey follows the layout of its own map, it gives that map again, byte for byte.
