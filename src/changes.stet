@@ -13,11 +13,19 @@ pub type Word = grew | shrank | gone | new | unseen
 pub data Line { bytes: Int, word: Word, path: Text, is_folder: Bool }
 pub data Report { lines: List<Line>, total: Int }
 
+pub spec fn Report.adds_up(self) -> Bool { @lines.sum(line => line.bytes) == @total }
+
 // `entries` has hard-linked data under one name.
 pub fn compare(earlier: Record, entries: [Entry]) -> Report {
+  claim result.adds_up()
+  claim result.total == entries.sum(entry => entry.bytes) - earlier.total()
+
   pairs = pair_up(earlier, entries)
   var lines = List<Line>()
-  for at, bytes in pass_up_small(own_changes(pairs), pairs) {
+  amounts = pass_up_small(own_changes(pairs), pairs)
+  for at, bytes in amounts {
+    invariant lines.sum(line => line.bytes) == amounts[..at].sum()
+
     if bytes == 0 { continue }
 
     pair = pairs[at]
@@ -54,19 +62,25 @@ fn Pair.word(self, bytes: Int) -> Word {
 // larger than all that were left out. Sizes are added, since a damaged or changing folder can list
 // a name twice.
 fn pair_up(earlier: Record, entries: [Entry]) -> List<Pair> {
-  totals = records.totals_of(entries)
-  var pairs: List<Pair> = [
-    Pair {
-      key: Key { folder: 0, name: "", is_folder: true },
-      before: earlier.total(),
-      after: totals[0],
-      is_marked: earlier.things[0].is_marked or entries[0].gap is not none,
-    },
-  ]
+  claim result.size > 0 and result[0].before == earlier.total()
+  claim result[0].after == entries.sum(entry => entry.bytes)
 
-  var positions = Map<Key, Size>()
+  totals = records.totals_of(entries)
+  top = Pair {
+    key: Key { folder: 0, name: "", is_folder: true },
+    before: earlier.total(),
+    after: totals[0],
+    is_marked: earlier.things[0].is_marked or entries[0].gap is not none,
+  }
+
+  var pairs: List<Pair> = [top], positions = Map<Key, Size>()
+  spec first = pairs[0]
   var recorded: List<Size> = [0]  // the position of each recorded thing's pair
   for thing in earlier.things[1..] {
+    invariant pairs.size > 0
+      and pairs[0] == first
+      and every _, position in positions { position > 0 }
+
     key = Key { folder: recorded[thing.folder], name: thing.name, is_folder: thing.is_folder }
     at = find_or_add(edit pairs, edit positions, key)
     pairs[at].before = (pairs[at].before else 0) + thing.bytes
@@ -76,6 +90,10 @@ fn pair_up(earlier: Record, entries: [Entry]) -> List<Pair> {
 
   var trail: List<Size> = [0]  // the pairs of the recorded folders above the entry
   for found in 1..entries.size {
+    invariant pairs.size > 0
+      and pairs[0] == first
+      and every _, position in positions { position > 0 }
+
     entry = entries[found]
     trail.truncate(entry.depth)
     folder = trail.get(entry.depth - 1) else continue
@@ -105,6 +123,8 @@ fn Pair.stands_apart_from(self, folder: Pair) -> Bool {
 
 // Each pair's change, without those of the things in it.
 fn own_changes(pairs: [Pair]) -> List<Int> {
+  claim result.sum() == pairs[0].difference()
+
   var changes = List.filled(pairs.size, 0)
   changes[0] = pairs[0].difference()
   for at in 1..pairs.size {
@@ -120,6 +140,8 @@ fn own_changes(pairs: [Pair]) -> List<Int> {
 
 // Adds each change that's too small for a line to its folder's.
 fn pass_up_small(take changes: List<Int>, pairs: [Pair]) -> List<Int> {
+  claim result.sum() == (old changes).sum()
+
   var sum: i128 = 0
   for at, bytes in changes {
     if not pairs[at].is_marked { sum += bytes.abs() }

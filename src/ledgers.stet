@@ -14,6 +14,12 @@ Ledger is Bytes { is_saved = true }
 // Returns the next map's ledger, and the report. While the record stays the same so do the marks,
 // or repeating a command would change the map.
 pub fn Ledger.compare(self, counted: [Entry]) -> (Ledger, Report) {
+  claim result.1.adds_up() and result.1.total == result.0.record.total() - @record.total()
+  claim result.0.record == records.record_of(counted)
+  claim if result.0.record == @record {
+    result.0 == self and result.1.lines.is_empty() and result.1.total == 0
+  }
+
   record = records.record_of(counted)
   if record == @record { return (self, Report { lines: [], total: 0 }) }
 

@@ -70,6 +70,26 @@ pub fn compose(
     top.facts.is_incomplete == any entry in entries { entry.is_unreadable() }
   }
 
+  // Whatever is reported or marked, the rectangles are the same.
+  claim before drawing.draw(top, _, _, _) {
+    if chart_of(entries, previous) returns chart { identical(top, chart.top) }
+  }
+
+  // The record has the map's total, and a report's lines add up to the change in that.
+  claim before drawing.draw(top, _, _, ledger) {
+    if ledger is some(kept) {
+      kept.record.total() == top.facts.total
+    } else {
+      tracking is :no_record
+    }
+  }
+
+  claim if tracking is :compare(earlier) and chart_of(entries, previous) returns chart {
+    result.report is some(report)
+      and report.adds_up()
+      and report.total == chart.top.facts.total - earlier.record.total()
+  }
+
   chart = chart_of(entries, previous)
   (ledger, report) = track(tracking, chart.counted)
   Outcome { picture: drawing.draw(chart.top, title, chart.layout.encode(), ledger), report }
@@ -86,14 +106,32 @@ fn track(tracking: Tracking, counted: [Entry]) -> (Ledger?, Report?) {
   }
 }
 
-// If a survey follows the layout of its own map, it gives that map again, byte for byte.
-// - That the layout reads back from the map's text is only tested.
-pub proof fn unchanged_tree_gives_same_map(entries: [Entry], previous: Layout, title: Str) {
+// If a survey follows its own map, it gives that map again, byte for byte, and reports no change.
+// - That the layout and the ledger read back from the map's text is only tested.
+pub proof fn unchanged_tree_gives_same_map(
+  entries: [Entry],
+  previous: Layout,
+  title: Str,
+  tracking: Tracking,
+) {
   require survey.has_sound_names(entries), hard_links.links_agree(entries)
   claim if chart_of(entries, previous) returns chart
-      and compose(entries, previous, title) returns first
-      and compose(entries, chart.layout, title) returns second {
+      and tracking is not :compare(_)
+      and compose(entries, previous, title, tracking) returns first
+      and compose(entries, chart.layout, title, tracking) returns second {
     first.picture == second.picture
+  }
+
+  // With --changes, whether or not the first survey had anything to compare with.
+  claim if chart_of(entries, previous) returns chart
+      and track(tracking, chart.counted) returns tracked
+      and tracked.0 is some(ledger)
+      and compose(entries, previous, title, tracking) returns first
+      and compose(entries, chart.layout, title, :compare(ledger)) returns second {
+    first.picture == second.picture
+      and second.report is some(report)
+      and report.lines.is_empty()
+      and report.total == 0
   }
 
   chart = chart_of(entries, previous)
@@ -128,6 +166,7 @@ data Chart { top: Tile, layout: Layout, counted: List<Entry> }
 
 fn chart_of(take entries: List<Entry>, previous: Layout) -> Chart {
   claim result.is_of(entries, previous)
+  claim result.top.facts.total == result.counted.sum(entry => entry.bytes)
 
   hard_links.count_once(edit entries, previous)
   top = tiles.lay_out(entries, previous)

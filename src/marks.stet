@@ -20,6 +20,12 @@ pub data Badge { caption: Text, rect: Rect }
 
 // `words` are the places of the tabs and labels, which badges avoid if they can.
 pub fn place(top: Tile, lines: [Line], pins: [Marker], words: [Rect]) -> List<Mark> {
+  claim every mark in result {
+    if mark.badge is some(badge) {
+      every pin in pins { pin.rect.is_apart_from(badge.rect) }
+    }
+  }
+
   var taken = pins.map(pin => pin.rect), marks = List<Mark>()
 
   // Small rectangles have the fewest spots, so they choose first.
@@ -76,6 +82,10 @@ fn nearest(tile: Tile, names: [Str]) -> Target {
 // A badge says as much as fits between the words on its rectangle. A bare one may cover words, or
 // failing that stick out of the rectangle, but it never covers what's `taken`.
 fn badge_for(lines: [Line], rect: Rect, page: Rect, taken: [Rect], words: [Rect]) -> Badge? {
+  claim if result is some(badge) {
+    every other in taken { other.is_apart_from(badge.rect) }
+  }
+
   size = changes.signed_size(lines.sum(line => line.bytes))
   crowd = (taken + words).filter(other => not other.is_apart_from(rect))
   fit("{subject_of(lines)} {size}", rect, rect, crowd)
@@ -93,6 +103,10 @@ fn subject_of(lines: [Line]) -> Text {
 }
 
 fn fit(caption: Str, near: Rect, room: Rect, obstacles: [Rect]) -> Badge? {
+  claim if result is some(badge) {
+    room.contains(badge.rect) and every other in obstacles { other.is_apart_from(badge.rect) }
+  }
+
   width = diameter + if caption.is_empty() { 0 } else { labels.width_of(caption) + badge_padding }
   spots = markers.spots_near(near, room, width)
   Badge {

@@ -29,6 +29,8 @@ pub fn Record.is_sound(self) -> Bool {
 // Records the largest files and folders. Marked folders and those above them are recorded however
 // small they are, or what came into sight in them would look new.
 pub fn record_of(entries: [Entry], limit: Size = most_recorded) -> Record {
+  claim result.total() == entries.sum(entry => entry.bytes)
+
   folders = folders_of(entries)
   totals = totals_of(entries)
 
@@ -37,7 +39,8 @@ pub fn record_of(entries: [Entry], limit: Size = most_recorded) -> Record {
   ranked.sort_by_int(at => entries[at].depth)
   ranked.sort_by_int(at => -totals[at])
 
-  var is_kept = entries.map(entry => entry.depth == 0 or entry.gap is not none)
+  var is_kept = entries.map(entry => entry.gap is not none)
+  is_kept[0] = true
   for at in ranked.first_items(limit) { is_kept[at] = true }
   for at in reverse 1..entries.size {
     if is_kept[at] { is_kept[folders[at]] = true }
@@ -45,6 +48,9 @@ pub fn record_of(entries: [Entry], limit: Size = most_recorded) -> Record {
 
   var things = List<Recorded>(), positions = Map<Int, Size>()
   for at, entry in entries {
+    invariant things.size == 0 or things[0].bytes == totals[0]
+    invariant at == 0 or things.size > 0
+
     if not is_kept[at] { continue }
 
     positions[at] = things.size
@@ -62,14 +68,25 @@ pub fn record_of(entries: [Entry], limit: Size = most_recorded) -> Record {
 
 // Each entry's bytes, with those of all that's below it.
 pub fn totals_of(entries: [Entry]) -> List<ByteCount> {
+  claim result.size == entries.size
+  claim if entries.size > 0 { result[0] == entries.sum(entry => entry.bytes) }
+
   folders = folders_of(entries)
   var totals = entries.map(entry => entry.bytes)
-  for at in reverse 1..entries.size { totals[folders[at]] += totals[at] }
+  for at in reverse 1..entries.size {
+    invariant totals.size == entries.size
+    invariant if entries.size > 0 { totals[..at].sum() == entries.sum(entry => entry.bytes) }
+
+    totals[folders[at]] += totals[at]
+  }
+
   totals
 }
 
 // The position of each entry's folder. The top has its own.
 fn folders_of(entries: [Entry]) -> List<Size> {
+  claim every at in 1..result.size { result[at] < at }
+
   var folders: List<Size> = [0]
   var trail: List<Size> = [0]  // the positions of the latest entry and the folders above it
   for at in 1..entries.size {
