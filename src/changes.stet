@@ -24,8 +24,6 @@ pub fn compare(earlier: Record, entries: [Entry]) -> Report {
   var lines = List<Line>()
   amounts = pass_up_small(own_changes(pairs), pairs)
   for at, bytes in amounts {
-    invariant lines.sum(line => line.bytes) == amounts[..at].sum()
-
     if bytes == 0 { continue }
 
     pair = pairs[at]

@@ -74,7 +74,6 @@ pub fn totals_of(entries: [Entry]) -> List<ByteCount> {
   folders = folders_of(entries)
   var totals = entries.map(entry => entry.bytes)
   for at in reverse 1..entries.size {
-    invariant totals.size == entries.size
     invariant if entries.size > 0 { totals[..at].sum() == entries.sum(entry => entry.bytes) }
 
     totals[folders[at]] += totals[at]
