@@ -20,6 +20,8 @@ const heading_columns = 120
 // only shows the ledger's marks. The layout is last, so a map that was cut short is never taken for
 // one with no ledger.
 pub fn draw(top: Tile, title: Str, layout: Str, ledger: Ledger? = none) -> Text {
+  claim before marks.place(_, _, avoided, _) { markers.place(top) returned avoided }
+
   name = printf.replace_control_chars(title)
   heading = "{unicode.truncate_start(name, heading_columns)} · {labels.size_of(top.facts)}"
   pins = markers.place(top)
