@@ -57,8 +57,8 @@
 - Hard-linked data counts under the name that each map gives it, so if it goes to another name, one has a loss and the other a gain.
 - Lines of equal bytes are in the byte order of their paths, as printed.
 - A line is marked on its rectangle, or else on the nearest that holds its path. That's the tile of small items for something merged, if a badge fits there. What's gone is marked on its folder.
-- A rectangle has one mark for its growth and one for its loss, so they never cancel out. A badge that doesn't fit on its rectangle goes as near as it can.
-- With `--changes`, MAP keeps its marks for as long as its record stays the same. Marks are never taken from a different map, and a survey without `--changes` removes them.
+- A rectangle has one mark for its growth and one for its loss, so they never cancel out. A badge that doesn't fit on its rectangle goes as near as it can, and is left out if pins fill the page.
+- With `--changes`, MAP keeps its marks for as long as its record stays the same. Another map's marks aren't copied, and a survey without `--changes` has none.
 - A `--previous` map that's missing is a failure, even with `--changes`.
 - A map with a damaged record is refused with `--changes`, and followed without it.
 - If the report can't be printed, the run fails, though MAP has been saved.

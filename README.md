@@ -7,13 +7,34 @@ Draws a folder tree on Linux as nested rectangles, in an SVG file. Each rectangl
     tmp/diskmap /usr /tmp/usr.svg                              # draw a map, or bring it up to date
     tmp/diskmap /usr /tmp/today.svg --previous /tmp/usr.svg    # follow another map, and keep it
     tmp/diskmap /usr /tmp/usr.svg --fresh                      # forget the earlier layout, and all that's hidden
+    tmp/diskmap /usr /tmp/usr.svg --changes                    # also say what grew since the map that's followed
+    tmp/diskmap /usr /tmp/share.svg --fresh --no-record        # a map to share
 
-Other mounted file systems are only entered with `--cross-mounts`. The exit code is 0 if the map was written, even with unreadable folders in it, 1 on a failure, and 2 for a wrong command line.
+Other mounted file systems are only entered with `--cross-mounts`. The exit code is 0 if the map was written, even with unreadable folders in it, 1 on a failure, which includes a report that can't be printed, and 2 for a wrong command line.
 
 ## What a map remembers
 A file or folder that loses its rectangle, but isn't known to be gone, is *hidden*. It may have been merged, or be in a folder that couldn't be read. The map remembers its place, so when you delete a huge download you get back the map that you had learned, apart from any regions that were redrawn to cure thin shapes. A map remembers at most 1,000 hidden things, and past that forgets those that have been hidden longest.
 
-**So a map's file holds names that its picture doesn't show.** Draw it with `--fresh` before you share it, if that matters.
+A map also records the names and sizes of its 10,000 largest files and folders, drawn or not, and which folders were marked. That adds a few hundred kilobytes. `--no-record` leaves it out.
+
+**So a map's file holds names that its picture doesn't show.** Draw it with both `--fresh` and `--no-record` before you share it, if that matters. Either one alone leaves some in.
+
+## What grew
+`--changes` compares the survey with the map that it follows, which is MAP or the one given by `--previous`. Once MAP is saved, it prints a report, from the greatest growth to the greatest loss. The fields are separated by tabs.
+
+    +512000	+500.0 KiB	grew	Photos/a
+    +208896	+204.0 KiB	new	Music/
+    +4096	+4.0 KiB	grew	./
+    -409600	-400.0 KiB	gone	Photos/d
+    +315392	+308.0 KiB	total	./
+
+- `grew`, `shrank`: a recorded thing changed size. For a folder, it's the change that no line inside it has.
+- `gone`: a recorded thing no longer exists. A folder gets one line for all that was in it.
+- `new`: a thing that wasn't recorded is now larger than all that were left out. The line has its whole size. **It may have been there before, and small.** Its old size then counts as a loss in its folder.
+- `unseen`: a folder couldn't be read, or wasn't entered, in either survey. The line has whatever part of its difference couldn't be compared.
+- `total`: this map's total less the earlier one's. The other lines add up to it.
+
+A change that's under a hundredth of all the changes gets no line, and is added to its folder's. If there's no earlier map, or it has no record, the map is written and standard error says that there's nothing to compare with. `--changes` can't be used with `--fresh` or `--no-record`.
 
 ## Reading the map
 Open it in a browser, and point at a rectangle for its path and exact size.
@@ -21,6 +42,7 @@ Open it in a browser, and point at a rectangle for its path and exact size.
 - A dark tab names a folder, and lies over the top of its contents.
 - A gray tile holds a folder's small items, merged. To see into one, map that folder.
 - A red pin marks folders that couldn't be read, and a gray pin other file systems. Pins take no area. A key below the map lists them, and so does standard error.
+- After `--changes`, a solid outline and a dark ▲ badge mark growth, and a dashed outline and a white ▼ badge mark a loss. Point at a badge for its lines. The key lists the ten largest. If you repeat the command and nothing has changed, the marks stay.
 - `12.0 GiB + ?` means that 12 GiB was seen, and something more couldn't be.
 
 ## What's proved
@@ -30,12 +52,14 @@ The proofs start at the survey, which is the list of what the walk found. They s
 - A folder's total is its own bytes plus those of the rectangles in it, and merging loses no byte.
 - A rectangle's area is its share of its folder's bytes. Each cut that leads to it may be off by a twentieth of a pixel.
 - Of the names for the same hard-linked data, one keeps its bytes and the others get none. So the map's total counts each file once, provided that its size didn't change as the walk went from one name to another. Finding which names are for the same data is only tested.
-- A survey that follows the layout of its own map gives that map again, byte for byte, however much is hidden. That assumes the same of hard links, and that no folder lists a name twice, an empty one or one with a slash. Reading the layout back from the file is only tested.
+- A survey that follows its own map, with the same options, gives that map again, byte for byte, however much is hidden. With `--changes` that includes the marks, and the report is just a total of 0. That assumes the same of hard links, and that no folder lists a name twice, an empty one or one with a slash. Reading the layout, the record and the marks back from the file is only tested.
 - Any two things that keep their rectangles in a folder stay on the same sides of each other, unless carrying the old cuts over and adding what's new leaves a shape in that folder that's under 14 pixels across, where no label fits, and has at least 1,000 square pixels. Every redraw leaves fewer shapes that the program counts as too thin. Whether a sliver does get redrawn, where new things go and how much of the folder a redraw moves are only tested.
 - The same goes for hidden things. In the layout that a map carries, any two things of a folder, hidden or not, keep their sides from the layout before, unless that folder had such a thin shape. The next survey follows those places. That a redraw spares what's hidden in the rest of the folder, and keeps what it moves near a neighbor, is only tested.
 - What's hidden has no bytes in the layout, and the rules above on areas and totals hold whatever a map remembers.
 - Whatever was drawn or hidden keeps a place, unless it's found to be gone or the map has 1,000 others hidden. It never has more, and what's found to be gone has no place. Finding what's gone, and which things are forgotten first, are only tested.
 - Each folder that the survey couldn't read or didn't enter is on exactly one marker. Every marker is on the page, and none covers another. A total counts as incomplete just when an unreadable folder is in it, and its size then ends in `+ ?`.
+- A report's lines add up exactly to its total, which is this map's total less the one in the earlier record. A record has its own map's total. Which lines there are, and printing them, are only tested.
+- The rectangles are the same with or without `--changes`, and no badge overlaps a pin. That outlines lie under the pins is only tested.
 - Saving the map is the program's only change to any file. What's saved is the map of what the walk found, and MAP is checked just before it's replaced. That the path is the MAP you named is enforced at run time.
 
 The claims are at the top of each function and below each type. Start at `compose`, `unchanged_tree_gives_same_map` and `hidden_things_keep_their_places` in src/map_files.stet, at `remember` in src/remembering.stet, and at `Tile` in src/tiles.stet. The lemmas behind them are in src/proofs/.
@@ -44,6 +68,8 @@ The claims are at the top of each function and below each type. Start at `compos
 - The walk: its totals match `du`'s, it finds hard links, even those made or removed as it goes, and it notes each unreadable folder with no size for its contents. A folder that it meets twice is listed once, which is tested on a simulated bind mount and not a real one.
 - The SVG's text: it has the layout's rectangles and byte counts, every marker, the key, and `+ ?` on the right totals. Its labels fit, and its layout reads back.
 - After a long history, a map is still small, quick to redraw and accepted by the next survey. Maps from earlier builds are followed.
+- The record has the largest things, with their sizes, and reads back. A report has the lines of a slow model of the rules, and its total matches `du`'s. What couldn't be seen is never called new or gone.
+- Each line but `unseen` and `total` has a mark on the right rectangle, with its tooltip, and the key has the largest.
 - A marker lies inside the folders around it, where they have room.
 - Areas have one scale across the whole map, apart from rounding.
 - The right earlier map is followed, and a map inside its own folder isn't counted, even when two surveys run at once.
