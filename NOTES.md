@@ -1,8 +1,8 @@
 # Notes
 
 ## Open questions
-- A marked folder that was made or deleted between two surveys fits both `unseen` and `new` or `gone`. It's called `unseen`, to keep rule 12. A new or gone folder with a marked one inside it still gets one line. Is that what you want?
-- If a folder was too small to be recorded and is now unreadable, its earlier size is unknown. So it has no `unseen` line, and the bytes that went out of sight count in the change of the folder above. Would you rather have a line with a guess?
+- If only one of two surveys skips a thing, their totals differ though the disk is unchanged. To keep rules 11 and 12, the report has that difference on an `unseen` line, as for `--cross-mounts`. Would you rather it had a word of its own?
+- If a skipped file has another hard link that isn't skipped, its data is drawn under that name, and may stay there once nothing is skipped. Should skipping one name leave out the data under all of them?
 
 ## Rules that always hold
 1. No rectangle covers its sibling or sticks out of its folder.
@@ -10,14 +10,17 @@
 3. Data with several hard links is drawn once.
 4. If nothing on my disk changed, the same command gives exactly the same file, however much is hidden, marks included.
 5. Things in a folder stay on the same sides of each other, unless a shape there has become too thin to label. Something new may come between them.
-6. A folder that couldn't be read is marked, and no size is made up for it.
+6. A folder that couldn't be read is marked, unless it's skipped, and no size is made up for it.
 7. The program changes no file but the map, and never replaces a file that isn't a map.
 8. A thing that was only out of sight comes back on the same sides of its siblings, unless that part of its folder was redrawn for a thin shape, or the limit was passed.
 9. What's remembered never takes area or changes a byte count.
 10. No history leads to a map that the program then refuses.
 11. A report's lines add up exactly to its total, which is this map's total less the earlier one's.
-12. A report invents nothing: an unchanged disk gives only a total of 0, and what couldn't be seen is never called new or gone.
+12. A report invents nothing: an unchanged disk, surveyed with the same options, gives only a total of 0, and what couldn't be seen or was skipped is never called new or gone.
 13. Marks of changes take no area, move nothing and cover no pin.
+14. A skipped folder is never opened, and what's skipped adds nothing to any total.
+15. The order of the `--skip` options makes no difference to the map.
+16. If `--skip` is never used, it changes no picture and no report.
 
 ## Other rules
 - Space used means allocated blocks, as for `du`, so a sparse file is small. Blocks shared by reflinks or snapshots count for each file.
@@ -31,11 +34,11 @@
 - A shape is too thin to label when it's under 14 pixels across. One under 1,000 square pixels needs no label, and causes no redraw. Labels may be turned.
 - A redraw may rearrange any part of the folder that has the thin shape, and not only that shape's neighbors.
 - A sliver may stay if curing it would move much of the map.
-- A file or folder that has had a rectangle is *hidden* while it has none, but isn't known to be gone. It may be merged, or be inside something that's merged, drawn whole, unreadable, or another file system that wasn't entered.
+- A file or folder that has had a rectangle is *hidden* while it has none, but isn't known to be gone. It may be merged or skipped, or be inside something that's merged, skipped, drawn whole, unreadable, or another file system that wasn't entered.
 - A hidden thing's place is remembered through any number of surveys. It comes back on the same sides of its siblings, hidden or not, as when they were last drawn together, and a folder comes back with its inner layout at every depth.
 - What was hidden in a part of a folder that's redrawn, meanwhile or on the return, may come back elsewhere. It stays near a former neighbor if it can.
 - A hidden thing has no label and causes no redraw, and it needs 2,400 square pixels to come back.
-- A thing is gone when the nearest folder above it was read in full and has no such name. It's then forgotten with all below it, and is placed as new if the name returns. Nothing that's missing from a marked folder counts as gone.
+- A thing is gone when the nearest folder above it was read in full and has no such name. It's then forgotten with all below it, and is placed as new if the name returns. Nothing that's missing from a marked or skipped folder counts as gone.
 - Past the limit of 1,000 hidden things, those that have been hidden longest are forgotten first. Of those that were hidden by one survey, the deepest go first.
 - `--fresh` forgets all that's hidden, and `--previous` takes what the other map remembers.
 - An unreadable folder's own blocks count, since they can be seen from outside it. A folder with an entry that can't be examined is marked too.
@@ -48,11 +51,23 @@
 - Maps from earlier builds are followed.
 - Maps are taken to come from people whom I trust. A forged layout can keep a survey busy for minutes.
 
+### Skipping
+- Doubled slashes and names that are just `.` make no difference anywhere in a PATH.
+- The key's `Left out` lines come after the pins and before the changes, in the byte order of their paths without the last slash.
+- A PATH that isn't found is named once, in its plain form, in the same order. Nothing was skipped there, so a PATH inside it is named too.
+- A PATH inside a folder that couldn't be listed, or wasn't entered, isn't found. One that its folder lists is found, even if it can't be examined.
+- MAP is never found, since it isn't counted anyway, and a first survey has to match the next.
+- MAP may be in a skipped folder. Saving it uses that folder, but the walk doesn't.
+- Skipping goes by path. A skipped folder that's also bind-mounted elsewhere in the tree is drawn there.
+- In the record and the report, a skipped file or folder counts as a marked one of 0 bytes. So if both surveys skip it, it has no line, and if only one does, its line is `unseen`.
+
 ### The record, the report and the marks
 - The top folder is recorded besides the 10,000. So are each marked folder and the folders above it, however small, with the sizes that were seen.
 - Of things with the same size and depth, the record takes those that come first by name, comparing paths a name at a time from the top.
 - Add up all the changes but `unseen`, ignoring signs. One under a hundredth of that gets no line and is added to its folder's change, which may pass up in turn. It stops at a marked folder, whose line is `unseen`, or at the top. A line of 0 bytes is left out, apart from `total`.
 - In a folder that's marked in either survey, only recorded things that are still seen are compared. Whatever else came or went there is on its `unseen` line.
+- A marked folder that was made or deleted between two surveys is `unseen`, and not `new` or `gone`. A new or gone folder with a marked one inside it still gets one line.
+- A thing that was too small to be recorded, and is now unreadable or skipped, has no `unseen` line. Its loss counts in the change of the folder above.
 - A moved thing is gone and new. So is a file that a folder replaced, or the reverse. If the new thing is no larger than something that the record left out, it counts in its folder's change.
 - Hard-linked data counts under the name that each map gives it, so if it goes to another name, one has a loss and the other a gain.
 - Lines of equal bytes are in the byte order of their paths, as printed.
