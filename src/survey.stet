@@ -21,8 +21,16 @@ pub data Gap { path: Text, cause: Cause }
 pub type Cause = unreadable(FsError) | other_file_system
 
 // A survey is a list of these. It starts with the top folder, at depth 0, and each folder is
-// followed by all that's below it. `bytes` is the space allocated to the entry itself.
-pub data Entry { name: Text, depth: Int, kind: Kind, bytes: ByteCount, gap: Box<Gap>? = none }
+// followed by all that's below it. `bytes` is the space allocated to the entry itself. Of what's
+// skipped, a survey only says that it's there.
+pub data Entry {
+  name: Text,
+  depth: Int,
+  kind: Kind,
+  bytes: ByteCount,
+  gap: Box<Gap>? = none,
+  is_skipped: Bool = false,
+} where not is_skipped or (bytes == 0 and gap is none and kind is not :linked(_))
 
 // The number of entries that have this gap.
 pub spec fn gap_count(entries: [Entry], gap: Gap) -> Int {
@@ -33,7 +41,11 @@ pub spec fn Entry.is_unreadable(self) -> Bool {
   @gap is some(gap) and gap.value.cause is :unreadable(_)
 }
 
-pub data Scope { crosses_mounts: Bool = false, output: Output? = none }
+pub data Scope {
+  crosses_mounts: Bool = false,
+  output: Output? = none,
+  skips: Set<List<u8>> = Set(),  // the paths to leave out, as the disk spells them
+}
 
 // Where the map will be saved. `file` is the one that's there now.
 pub data Output { folder: FileId, name: Text, file: FileId? }
@@ -160,7 +172,13 @@ type Walker {
 }
 
 fn Walker.add_found(edit self, found: WalkEntry, metadata: Metadata) -> WalkAction {
+  // The walk only opens a folder that it's told to enter.
+  claim if succeeds and old @scope.skips.has(found.relative_path) { result is :skip }
+
+  is_skipped = @scope.skips.has(found.relative_path)
   if metadata.kind is :folder {
+    if is_skipped { return @add_skipped(found, :folder) }
+
     return @add_folder(found.name, found.depth, found.relative_path, metadata)
   }
 
@@ -169,10 +187,18 @@ fn Walker.add_found(edit self, found: WalkEntry, metadata: Metadata) -> WalkActi
     return :skip
   }
 
+  if is_skipped { return @add_skipped(found, :file) }
+
   id = file_id(metadata)
   if metadata.links > 1 { @linked_files.add(id) }
   @files.push((@entries.size, id))
   @add(found.name, found.depth, :file, metadata)
+  :skip
+}
+
+fn Walker.add_skipped(edit self, found: WalkEntry, kind: Kind) -> WalkAction {
+  name = system.decode_file_name(found.name)
+  @entries.push(Entry { name, depth: found.depth, kind, bytes: 0, is_skipped: true })
   :skip
 }
 
@@ -226,6 +252,11 @@ fn Walker.add(edit self, name: [u8], depth: Int, kind: Kind, metadata: Metadata)
 
 // Marks the folder that couldn't be listed, or else the one that holds what couldn't be examined.
 fn Walker.note_failure(edit self, found: WalkEntry, reason: FsError) -> WalkAction {
+  // What's skipped needn't be examined. The walk itself only tries to examine folders.
+  if @scope.skips.has(found.relative_path) {
+    return @add_skipped(found, if found.event is :failed(_) { :folder } else { :file })
+  }
+
   var folder = @latest_folders[0], names = List<Text>()
   for part in found.relative_path.split('/') {
     name = system.decode_file_name(part)

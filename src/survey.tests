@@ -67,6 +67,49 @@ test "a size that can't be counted is refused" {
   expect walk("top/b", Scope {}) fails io.Error { reason: :too_large, .. }
 }
 
+fn skipping(paths: [Str]) -> Scope { Scope { skips: Set.of(paths.map(path => copy path.bytes)) } }
+
+fn skipped(name: Str, depth: Int, kind: Kind) -> Entry {
+  Entry { name, depth, kind, bytes: 0, is_skipped: true }
+}
+
+test "what's skipped is listed with no bytes, and nothing below it" {
+  entries = walk("top", skipping(["a/inner", "z", "one", "b/thre"]))
+  expect outline(entries) == "0 1a 2inner 2one 1b 2three 1z"
+  expect entries.filter(entry => entry.is_skipped)
+    == [skipped("inner", 2, :folder), skipped("z", 1, :file)]
+}
+
+test "a skipped folder is never opened" {
+  _ = walk("top", skipping(["a", "a/inner", "b"]))
+  expect Disk.open.calls.size == 1  // That's the top.
+
+  _ = walk("top", skipping(["a"]))
+  expect Disk.open.calls.size == 3  // It was the top again, and b.
+}
+
+test "a skipped folder is no gap, even if it's unreadable or another file system" {
+  if each(true, false) { file_details.chmod("top/a", 0) } else { Fs.mount("top/a") }
+  entries = walk("top", skipping(["a"]))
+  expect entries[1] == skipped("a", 1, :folder) and gaps(entries).is_empty()
+}
+
+test "what's skipped doesn't mark its folder, even if it can't be examined" {
+  file_details.chmod("top/a", 0o444)
+  entries = walk("top", skipping(["a/inner", "a/one"]))
+  expect entries[2..4] == [skipped("inner", 2, :folder), skipped("one", 2, :file)]
+  expect gaps(entries).is_empty()
+  expect gaps(walk("top", skipping(["a/inner"]))).map(gap => gap.path) == ["a"]
+}
+
+test "hard-linked data goes to a name that isn't skipped" {
+  file_details.make_hard_link("top/z", "top/b/link")
+  var entries = walk("top", skipping(["z"]))
+  hard_links.count_once(edit entries, Layout {})
+  expect entries.first_where(entry => entry.name == "link")?.bytes == 8192
+  expect entries.last() == skipped("z", 1, :file)
+}
+
 // Shows the folder with the inode `source` in place of the one with the inode `target`. That's all
 // that a walk can see of a bind mount, since the device stays the same.
 type BindMount { source: Int, target: Int }
@@ -161,12 +204,13 @@ fn make_tree(wanted: [(Names, Node)]) -> Map<List<Text>, Node> {
     }
   }
 
-  for path in reverse nodes.keys().sorted() {
-    if nodes[path] is :unlistable_folder { file_details.chmod(place_of(path), 0o111) }
-    if nodes[path] is :unsearchable_folder { file_details.chmod(place_of(path), 0o444) }
-  }
-
+  for path in reverse nodes.keys().sorted() { lock(path, nodes[path]) }
   nodes
+}
+
+fn lock(path: [Text], node: Node) {
+  if node is :unlistable_folder { file_details.chmod(place_of(path), 0o111) }
+  if node is :unsearchable_folder { file_details.chmod(place_of(path), 0o444) }
 }
 
 fn place_of(path: [Text]) -> Path {
@@ -202,6 +246,30 @@ test "a survey has all that can be seen, and a gap on just the folders that hide
     expect gaps([entry]) == [gap].filter(_ => hiding.has(path))
     expect entry.bytes == 4096  // A locked folder takes as much as any other.
   }
+}
+
+test "apart from what's skipped, a survey is that of the tree without it" (
+  wanted: List<(Names, Node)>,
+  chosen: List<Names>,
+) {
+  nodes = make_tree(wanted)
+  paths = chosen.map(names => names.map(name => "{name.name}"))
+  entries = walk("tree", Scope { skips: Set.of(paths.map(path => path.join("/").into_bytes())) })
+  expect_sound(entries)
+
+  for path in nodes.keys().sorted() {
+    if nodes[path] is not :file | :link { file_details.chmod(place_of(path), 0o755) }
+  }
+
+  for path in reverse nodes.keys().sorted() {
+    if paths.any(other => other == path or is_below(path, other)) {
+      io.remove(place_of(path))
+    } else {
+      lock(path, nodes[path])
+    }
+  }
+
+  expect entries.filter(entry => not entry.is_skipped) == walk("tree", Scope {})
 }
 
 // The proof that an unchanged tree gives the same picture assumes this of a survey.
