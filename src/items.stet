@@ -15,8 +15,8 @@ pub data Facts {
   is_folder: Bool,
   own: ByteCount,  // the bytes that no inner rectangle shows
   total: ByteCount,
-  entry_count: Size,    // the files and folders that it covers, at any depth
-  gaps: List<Gap>,      // those that no inner rectangle has
+  entry_count: Size,  // the files and folders that it covers, at any depth, unless they're skipped
+  gaps: List<Gap>,  // those that no inner rectangle has
   is_incomplete: Bool,  // something in it couldn't be read, so `total` is only what was seen
 }
 
@@ -137,7 +137,7 @@ pub fn gather(entries: [Entry], path: Str, threshold: Threshold) -> Item {
     is_folder: top.kind is :folder,
     own: top.bytes,
     total: entries.sum(entry => entry.bytes),
-    entry_count: entries.size,
+    entry_count: count_of(entries),
     gaps: gaps_in(entries[..1]),
     is_incomplete: has_unreadable(entries),
   }
@@ -170,10 +170,12 @@ fn no_small_items(path: Str) -> Facts {
 fn Facts.absorb(edit self, entries: [Entry]) {
   @total += entries.sum(entry => entry.bytes)
   @own = @total
-  @entry_count += entries.size
+  @entry_count += count_of(entries)
   @gaps.append(gaps_in(entries))
   if has_unreadable(entries) { @is_incomplete = true }
 }
+
+fn count_of(entries: [Entry]) -> Size { entries.count(entry => not entry.is_skipped) }
 
 fn gaps_in(entries: [Entry]) -> List<Gap> {
   claim result == gaps_of(entries)

@@ -25,6 +25,25 @@ test "an unreadable folder adds no size, and makes the totals above it incomplet
   expect top.children[0].children[1].facts.gaps.map(gap => gap.path) == ["a/locked?"]
 }
 
+test "what's skipped isn't among the small items" {
+  whole = survey_of([("a/big", 50), ("a/vm", 900), ("b/x", 3), ("b/y", 2), ("c/z", 70)])
+  entries = samples.skipping(["a/vm", "b/y", "c"], whole)
+  expect outline(gather(entries, "", Threshold { least_bytes: 10 }))
+    == "=53(a=50(big=50), 2 small=3)"
+}
+
+test "the items are those of the survey without what's skipped" (
+  files: List<SampleFile>,
+  chosen: List<SampleFile>,
+  least: u32,
+) {
+  paths = chosen.map(file => file.path().first_bytes(file.number + 1).trim_suffix("/") + "")
+  entries = samples.skipping(paths, samples.generated(files + chosen))
+  threshold = Threshold { least_bytes: least }
+  expect gather(entries, "", threshold)
+    == gather(entries.filter(entry => not entry.is_skipped), "", threshold)
+}
+
 test "each gap ends up on exactly one item" (files: List<SampleFile>, least: u32) {
   entries = samples.generated(files)
   expected = entries.filter_map(entry => entry.gap?.value.path).sorted()

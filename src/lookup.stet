@@ -1,4 +1,4 @@
-// Looks up paths in a survey, to tell what's gone from what just couldn't be seen.
+// Looks up paths in a survey, to tell what's gone from what was skipped or couldn't be seen.
 import ./survey { Entry }
 
 // Each entry's position, by its folder's position and its own name.
@@ -21,7 +21,7 @@ pub fn Index.new(entries: [Entry]) -> Index {
 pub fn Index.is_gone(self, path: Str) -> Bool {
   var at: Size = 0
   for name in path.split('/') {
-    at = @positions.get((at, name)) else return @entries[at].gap is none
+    at = @positions.get((at, name)) else return not @entries[at].hides_contents()
   }
 
   false

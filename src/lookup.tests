@@ -19,6 +19,12 @@ test "nothing is known to be gone from a folder that's marked" {
   expect is_gone("c", entries) and is_gone("a/seen/c", entries)
 }
 
+test "what's skipped isn't gone, and nor is anything in a skipped folder" {
+  entries = samples.skipping(["a", "file"], survey_of([("a/b", 5), ("file", 5)]))
+  expect not is_gone(each("a", "a/b", "a/c/d", "file"), entries)
+  expect is_gone(each("c", "file/was-a-folder"), entries)
+}
+
 test "a file is gone just when the later tree lacks it" (
   earlier: List<SampleFile>,
   later: List<SampleFile>,

@@ -10,6 +10,7 @@ const kib = 1024
 type Home {
   files: Map<Text, Int> = Map(),
   marked: Map<Text, survey.Cause> = Map(),  // the folders that a survey can't see into
+  skipped: Set<Text> = Set(),
   map: Text = "",
   layout: Layout = Layout {},
   rects: Map<Text, Rect> = Map(),
@@ -32,7 +33,7 @@ fn Home.entries(self) -> List<Entry> {
     entries.push(entry)
   }
 
-  entries
+  samples.skipping(@skipped.keys(), entries)
 }
 
 // Every survey is made twice, and has to give the same file.
@@ -107,6 +108,18 @@ test "a folder that couldn't be seen into comes back with its layout" {
     == (home.marked["Photos"] is :unreadable(_))
 
   home.marked.clear()
+  home.survey()
+  expect home.map == learned().map
+}
+
+test "what was skipped comes back to its place, with its layout" {
+  var home = learned()
+  path = each("Photos", "Photos/a", "Downloads/old.zip")
+  home.skipped.add(path)
+  home.survey()
+  expect not home.rects.has(path) and home.hidden_paths().has(path)
+
+  home.skipped.clear()
   home.survey()
   expect home.map == learned().map
 }
@@ -225,7 +238,12 @@ table Folder | path: Str {
   right      | "b"
 }
 
-type Change = write(SmallFile, Units) | delete(SmallFile) | toggle_lock(Folder) | toggle_download
+type Change =
+  | write(SmallFile, Units)
+  | delete(SmallFile)
+  | toggle_lock(Folder)
+  | toggle_skip(Folder, FileNumber?)
+  | toggle_download
 
 fn SmallFile.path(self) -> Text { survey.path_in(@folder.path, "{@number}") }
 
@@ -237,6 +255,16 @@ fn Home.apply(edit self, change: Change) {
     :toggle_lock(folder) => if @marked.swap_remove(folder.path) is none {
       @marked[folder.path] = :unreadable(:denied)
     }
+    :toggle_skip(:top, none) => {}
+    :toggle_skip(folder, number) => {
+      path: Text = if number is some(file) {
+        SmallFile { folder, number: file }.path()
+      } else {
+        folder.path
+      }
+
+      if @skipped.has(path) { @skipped.swap_remove(path) } else { @skipped.add(path) }
+    }
     :toggle_download => if @files.swap_remove("download") is none { @files["download"] = 1 << 50 }
   }
 }
@@ -244,7 +272,7 @@ fn Home.apply(edit self, change: Change) {
 // Whether a survey would see that nothing is at this path.
 fn Home.lacks(self, path: Str) -> Bool {
   exists = @files.any((file, _) => file == path or file.starts_with("{path}/"))
-  is_covered = @marked.any((folder, _) => {
+  is_covered = (@marked.keys() + @skipped.keys()).any(folder => {
     path.starts_with("{folder}/") and @files.any((file, _) => file.starts_with("{folder}/"))
   })
 

@@ -30,6 +30,28 @@ pub fn survey_of(files: [(Text, Int)]) -> List<Entry> {
   entries
 }
 
+// What the survey would have been, had it skipped these paths.
+pub fn skipping(paths: [Text], whole: [Entry]) -> List<Entry> {
+  var entries = List<Entry>(), names = List<Text>()
+  for entry in whole {
+    names.truncate(max(entry.depth - 1, 0))
+    if entry.depth > 0 { names.push(entry.name) }
+
+    path = names.join("/")
+    if paths.any(skipped => path.starts_with("{skipped}/")) { continue }
+
+    entries.push(
+      if entry.depth > 0 and paths.has(path) {
+        Entry { ..entry, bytes: 0, gap: none, is_skipped: true }
+      } else {
+        entry
+      }
+    )
+  }
+
+  entries
+}
+
 // A file for a generated tree. There are few names, so two trees have many in common, and sizes
 // range from nothing to terabytes.
 pub data SampleFile {

@@ -32,6 +32,9 @@ pub data Entry {
   is_skipped: Bool = false,
 } where not is_skipped or (bytes == 0 and gap is none and kind is not :linked(_))
 
+// Whether there may be more in it than the survey lists.
+pub fn Entry.hides_contents(self) -> Bool { @gap is not none or (@is_skipped and @kind is :folder) }
+
 // The number of entries that have this gap.
 pub spec fn gap_count(entries: [Entry], gap: Gap) -> Int {
   entries.count(entry => entry.gap is some(own) and own.value == gap)
