@@ -42,8 +42,8 @@ pub fn compare(earlier: Record, entries: [Entry]) -> Report {
 // `folder` is a position in the list of pairs. A file isn't the same thing as a folder of its name.
 data Key { folder: Size, name: Text, is_folder: Bool }
 
-// A thing's size in the record and in the survey, and whether either has it marked. In a list of
-// pairs the top folder is first, and each folder comes before what's in it.
+// A thing's size in the record and in the survey, and whether either has it marked or skipped. In a
+// list of pairs the top folder is first, and each folder comes before what's in it.
 data Pair { key: Key, before: ByteCount? = none, after: ByteCount? = none, is_marked: Bool = false }
 
 fn Pair.difference(self) -> Int { (@after else 0) - (@before else 0) }
@@ -68,7 +68,7 @@ fn pair_up(earlier: Record, entries: [Entry]) -> List<Pair> {
     key: Key { folder: 0, name: "", is_folder: true },
     before: earlier.total(),
     after: totals[0],
-    is_marked: earlier.things[0].is_marked or entries[0].gap is not none,
+    is_marked: earlier.things[0].is_marked or entries[0].is_marked(),
   }
 
   var pairs: List<Pair> = [top], positions = Map<Key, Size>()
@@ -100,7 +100,7 @@ fn pair_up(earlier: Record, entries: [Entry]) -> List<Pair> {
 
     at = find_or_add(edit pairs, edit positions, key)
     pairs[at].after = (pairs[at].after else 0) + totals[found]
-    if entry.gap is not none { pairs[at].is_marked = true }
+    if entry.is_marked() { pairs[at].is_marked = true }
     if pairs[at].before is not none { trail.push(at) }
   }
 

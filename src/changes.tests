@@ -51,6 +51,28 @@ test "a marked folder that comes or goes is unseen, unless it's in a folder that
   expect changes([("a/x?", 4)], [("b/y?", 4)]) == ["4 new b/", "-4 gone a/"]
 }
 
+test "what only one survey skips is unseen, and what both skip has no line" {
+  whole = survey_of([("a/x", 5), ("b", 1), ("c", 900)])
+  (path, bytes, is_folder) = each(("a", 5, true), ("a/x", 5, false), ("b", 1, false))
+  rest = samples.skipping([path], whole)
+  line = Line { bytes, word: :unseen, path, is_folder }
+  expect compare(records.record_of(whole), rest).lines == [Line { ..line, bytes: -bytes }]
+  expect compare(records.record_of(rest, limit: each(0, 99)), rest).lines.is_empty()
+  expect compare(records.record_of(rest), whole).lines == [line]
+}
+
+test "what was skipped isn't new, however little was recorded" {
+  whole = survey_of([("a/b/vm", 500), ("big", 90), ("c", 50)])
+  expect compare(records.record_of(samples.skipping(["a/b/vm"], whole), limit: 1), whole).lines
+    == [Line { bytes: 500, word: :unseen, path: "a/b/vm", is_folder: false }]
+}
+
+test "skipping what was too small to be recorded is a loss in its folder" {
+  whole = survey_of([("big", 90), ("small/x", 5)])
+  expect compare(records.record_of(whole, limit: 1), samples.skipping(["small"], whole)).lines
+    == [Line { bytes: -5, word: :shrank, path: "", is_folder: true }]
+}
+
 test "a name that's listed twice is one thing" {
   once = survey_of([("a/x", 5)])
   twice = once + once[1..]
@@ -82,9 +104,15 @@ type Step =
   | lock(Folders)
   | obscure(Folders)
   | unlock_all
+  | skip(Folders, FolderName)
+  | skip_nothing
 
 // What's really on a disk, whatever a survey can see. `marked` says if a folder is wholly unseen.
-type Drive { files: Map<Text, Int> = Map(), marked: Map<Text, Bool> = Map() }
+type Drive {
+  files: Map<Text, Int> = Map(),
+  marked: Map<Text, Bool> = Map(),
+  skipped: List<Text> = [],
+}
 
 fn joined(names: [FolderName]) -> Text { names.map(name => "{name.name}").join("/") }
 
@@ -102,6 +130,8 @@ fn Drive.apply(edit self, step: Step) {
     :lock(folders) => @marked[joined(folders)] = true
     :obscure(folders) => @marked[joined(folders)] = false
     :unlock_all => @marked.clear()
+    :skip(folders, name) => @skipped.push(joined(folders + [name]))
+    :skip_nothing => @skipped.clear()
   }
 }
 
@@ -114,7 +144,7 @@ data Seen { path: Text, entry: Entry }
 
 fn Drive.survey(self) -> List<Seen> {
   var seen = List<Seen>(), names = List<Text>()
-  for found in survey_of(@files.map((path, bytes) => (path, bytes))) {
+  for found in samples.skipping(@skipped, survey_of(@files.map((path, bytes) => (path, bytes)))) {
     names.truncate(max(found.depth - 1, 0))
     if found.depth > 0 { names.push(found.name) }
 
@@ -126,7 +156,7 @@ fn Drive.survey(self) -> List<Seen> {
     if is_out_of_sight { continue }
 
     var entry = found
-    if entry.kind is :folder {
+    if entry.kind is :folder and not entry.is_skipped {
       entry.bytes = 4
       if @marked.has(path) {
         entry.gap = Box.of(Gap { path, cause: :unreadable(:denied) })
@@ -157,7 +187,7 @@ fn size_at(seen: [Seen], path: Str) -> Int {
 }
 
 fn marked_paths(seen: [Seen]) -> List<Text> {
-  seen.filter(one => one.entry.gap is not none).map(one => one.path)
+  seen.filter(one => one.entry.gap is not none or one.entry.is_skipped).map(one => one.path)
 }
 
 fn model(before: [Seen], after: [Seen], limit: Size) -> List<Text> {

@@ -26,8 +26,8 @@ pub fn Record.is_sound(self) -> Bool {
   true
 }
 
-// Records the largest files and folders. Marked folders and those above them are recorded however
-// small they are, or what came into sight in them would look new.
+// Records the largest files and folders. What's marked or skipped, and the folders above it, are
+// recorded however small they are, or what came into sight would look new.
 pub fn record_of(entries: [Entry], limit: Size = most_recorded) -> Record {
   claim result.total() == entries.sum(entry => entry.bytes)
 
@@ -39,7 +39,7 @@ pub fn record_of(entries: [Entry], limit: Size = most_recorded) -> Record {
   ranked.sort_by_int(at => entries[at].depth)
   ranked.sort_by_int(at => -totals[at])
 
-  var is_kept = entries.map(entry => entry.gap is not none)
+  var is_kept = entries.map(entry => entry.is_marked())
   is_kept[0] = true
   for at in ranked.first_items(limit) { is_kept[at] = true }
   for at in reverse 1..entries.size {
@@ -58,7 +58,7 @@ pub fn record_of(entries: [Entry], limit: Size = most_recorded) -> Record {
       folder: positions[folders[at]],
       name: entry.name,
       is_folder: entry.kind is :folder,
-      is_marked: entry.gap is not none,
+      is_marked: entry.is_marked(),
       bytes: totals[at],
     })
   }

@@ -32,6 +32,9 @@ pub data Entry {
   is_skipped: Bool = false,
 } where not is_skipped or (bytes == 0 and gap is none and kind is not :linked(_))
 
+// Whether the survey lacks some or all of its size.
+pub fn Entry.is_marked(self) -> Bool { @gap is not none or @is_skipped }
+
 // Whether there may be more in it than the survey lists.
 pub fn Entry.hides_contents(self) -> Bool { @gap is not none or (@is_skipped and @kind is :folder) }
 
