@@ -10,6 +10,7 @@ import ./labels { Label, Tab, font_size, line_height, to_baseline }
 import ./ledgers { Ledger }
 import ./markers
 import ./marks
+import ./skips { LeftOut }
 import ./tiles { Tile }
 
 const margin = 12 * px
@@ -19,7 +20,13 @@ const heading_columns = 120
 // `title` is the name of the top folder. `layout` and `ledger` are stored in the picture, which
 // only shows the ledger's marks. The layout is last, so a map that was cut short is never taken for
 // one with no ledger.
-pub fn draw(top: Tile, title: Str, layout: Str, ledger: Ledger? = none) -> Text {
+pub fn draw(
+  top: Tile,
+  title: Str,
+  layout: Str,
+  ledger: Ledger? = none,
+  left_out: [LeftOut] = [],
+) -> Text {
   claim before marks.place(_, _, avoided, _) { markers.place(top) returned avoided }
 
   name = printf.replace_control_chars(title)
@@ -29,6 +36,7 @@ pub fn draw(top: Tile, title: Str, layout: Str, ledger: Ledger? = none) -> Text 
   lines = ledger?.marks else []
   placed = marks.place(top, lines, pins, captions.map(caption => caption.extent()))
   var key = markers.key(pins, top.rect.width())
+  key.append(skips.key(left_out, top.rect.width(), key.size))
   key.append(marks.key(lines, top.rect.width(), key.size))
   width = top.rect.width() + 2 * margin
   height = heading_height + top.rect.height() + key.size * markers.row_height + margin

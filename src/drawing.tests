@@ -169,6 +169,26 @@ test "the key lists the ten largest changes, below the pins" {
   expect picture.contains(`viewBox="0 0 14640 10820"`)
 }
 
+test "the key has a row for each thing that's left out, between the pins and the changes" {
+  entries = survey_of([("big", 500), ("x?", 0)])
+  line = Line { bytes: 5, word: :grew, path: "big", is_folder: false }
+  ledger = Ledger { record: records.record_of(entries), marks: [line] }
+  left_out = [
+    LeftOut { path: "<a>\n", is_folder: true },
+    LeftOut { path: "long/".repeat(99) + "end", is_folder: false },
+  ]
+
+  picture = draw(tiles.lay_out(entries), "", "", ledger, left_out)
+  key = between(picture, `<g transform="translate(0 8100)">`, "<defs>")
+  expect key.contains("(90 200)") and key.contains("(0 710)")
+  expect key.contains("<text y=\"440\">Left out: &lt;a&gt;\u{fffd}/</text>")
+  expect picture.contains(`viewBox="0 0 14640 9420"`)
+
+  long = between(key, `<text y="640">`, "<")
+  expect long.starts_with("Left out: …") and long.ends_with("long/end")
+  expect labels.width_of(long) <= tiles.page.width()
+}
+
 test "marks leave the rectangles, labels and pins as they are" (
   earlier: List<SampleFile>,
   later: List<SampleFile>,

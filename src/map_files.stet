@@ -8,6 +8,7 @@ import ./ledgers { Ledger }
 import ./markers
 import ./records
 import ./remembering
+import ./skips
 import ./survey { Entry, Gap }
 import ./tiles { Tile }
 
@@ -42,23 +43,23 @@ pub fn compose(
   title: Str,
   tracking: Tracking = :record,
 ) -> Outcome {
-  claim any drawing.draw(_, _, _, _) returned drawn { result.picture == drawn }
+  claim any drawing.draw(_, _, _, _, _) returned drawn { result.picture == drawn }
 
   // The map follows the previous layout, and carries its own.
-  claim before drawing.draw(top, _, _, _) { top.follows(previous) }
-  claim before drawing.draw(_, _, saved, _) {
+  claim before drawing.draw(top, _, _, _, _) { top.follows(previous) }
+  claim before drawing.draw(_, _, saved, _, _) {
     if chart_of(entries, previous) returns chart and chart.layout.encode() returns text {
       saved == text
     }
   }
 
   // Its total counts each file's data once.
-  claim before drawing.draw(top, _, _, _) {
+  claim before drawing.draw(top, _, _, _, _) {
     if hard_links.links_agree(entries) { top.facts.total == hard_links.space_used(entries) }
   }
 
   // Each gap in the survey is on a marker, and an unreadable one makes the total incomplete.
-  claim before drawing.draw(top, _, _, _) {
+  claim before drawing.draw(top, _, _, _, _) {
     if markers.place(top) returns pins {
       every gap: Gap {
         markers.gap_count(pins, gap) == survey.gap_count(entries, gap)
@@ -66,17 +67,17 @@ pub fn compose(
     }
   }
 
-  claim before drawing.draw(top, _, _, _) {
+  claim before drawing.draw(top, _, _, _, _) {
     top.facts.is_incomplete == any entry in entries { entry.is_unreadable() }
   }
 
   // Whatever is reported or marked, the rectangles are the same.
-  claim before drawing.draw(top, _, _, _) {
+  claim before drawing.draw(top, _, _, _, _) {
     if chart_of(entries, previous) returns chart { identical(top, chart.top) }
   }
 
   // The record has the map's total, and a report's lines add up to the change in that.
-  claim before drawing.draw(top, _, _, ledger) {
+  claim before drawing.draw(top, _, _, ledger, _) {
     if ledger is some(kept) {
       kept.record.total() == top.facts.total
     } else {
@@ -92,7 +93,9 @@ pub fn compose(
 
   chart = chart_of(entries, previous)
   (ledger, report) = track(tracking, chart.counted)
-  Outcome { picture: drawing.draw(chart.top, title, chart.layout.encode(), ledger), report }
+  left_out = skips.left_out_of(chart.counted)
+  picture = drawing.draw(chart.top, title, chart.layout.encode(), ledger, left_out)
+  Outcome { picture, report }
 }
 
 fn track(tracking: Tracking, counted: [Entry]) -> (Ledger?, Report?) {
