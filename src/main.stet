@@ -4,6 +4,7 @@ import io
 import ./changes { Report }
 import ./labels
 import ./map_files { Previous, Tracking }
+import ./skips { SkipPath }
 import ./survey { Scope }
 
 // The one write is the map's, and it only happens once what's there has been accepted.
@@ -15,17 +16,18 @@ claim never uses io.save except [update_map]
 data Options {
   folder: cli.File,
   map: cli.File,
-  previous: cli.File?,  // keep to the layout of this map, and not MAP's
-  fresh: Bool,          // forget the earlier layout
-  cross_mounts: Bool,   // also enter other file systems
-  no_record: Bool,      // leave the record of sizes out of the map
-  changes: Bool,        // print what grew and shrank since the earlier map
+  previous: cli.File?,   // keep to the layout of this map, and not MAP's
+  fresh: Bool,           // forget the earlier layout
+  cross_mounts: Bool,    // also enter other file systems
+  skip: List<SkipPath>,  // leave out this file or folder, counted from FOLDER, with no wildcards
+  no_record: Bool,       // leave the record of sizes out of the map
+  changes: Bool,         // print what grew and shrank since the earlier map
 }
   where not fresh or previous is none, "--fresh can't be used with --previous",
     not changes or not fresh, "--changes can't be used with --fresh",
     not changes or not no_record, "--changes can't be used with --no-record"
 
-Options is cli.Cli { folder as "FOLDER", map as "MAP" }
+Options is cli.Cli { folder as "FOLDER", map as "MAP", skip as "--skip PATH" }
 
 fn update_map(folder: Path, map: Path, options: Options) -> Report? {
   claim before io.save(path, _, _) {
@@ -59,10 +61,20 @@ fn update_map(folder: Path, map: Path, options: Options) -> Report? {
 
   // If the map counted itself, writing it would change the next picture.
   output = survey.output_at(map)
-  entries = survey.walk(folder, Scope { crosses_mounts: options.cross_mounts, output })
+  scope = Scope {
+    crosses_mounts: options.cross_mounts,
+    output,
+    skips: skips.plain_paths(options.skip),
+  }
+
+  entries = survey.walk(folder, scope)
   for entry in entries {
     gap = entry.gap else continue
     io.print_error("diskmap: {labels.describe_gap(gap.value)}")
+  }
+
+  for path in skips.not_found(scope.skips, skips.left_out_of(entries)) {
+    io.print_error("diskmap: {labels.show_path(path)}: not found, so there was nothing to skip")
   }
 
   tracking: Tracking = match previous.ledger {

@@ -522,3 +522,145 @@ test "two reports on the same earlier map act as if one ran after the other" wit
     check_concurrent(command, command)
   })
 }
+
+// The base of the cases for --skip, with no map yet.
+fn with_vm(scene: fn()) {
+  scenarios.run(main, autostart: false, () => {
+    write_kib("home/vm.img", 64 * 1024)
+    write_kib("home/Downloads/old.zip", 1024)
+    for at, name in ["a", "b", "c", "d"] { write_kib("home/Photos/{name}", 100 * (at + 1)) }
+    scene()
+  })
+}
+
+// The bytes of the rectangle at this path, where the top's is a dot.
+fn bytes_at(path: Str) -> Int? {
+  picture = io.read_text("map.svg")
+  (before, some(_)) = picture.cut_text("><title>{path}: ") else return none
+  tag = try before.cut_last('<').1
+  (try tag.split('"').get(1)).to_int()
+}
+
+// What the key says was left out.
+fn left_out() -> List<Text> {
+  io.read_text("map.svg").split_text(">Left out: ").list()[1..].map(rest => "{rest.cut('<').0}")
+}
+
+fn has_doubts(map: Str) -> Bool { map.contains("+ ?") or map.contains("<circle") }
+
+fn not_found(paths: [Str]) -> CommandResult {
+  lines = paths.map(path => "diskmap: {path}: not found, so there was nothing to skip\n")
+  CommandResult { stderr: lines.join("") }
+}
+
+test "a skipped file is in the key, and the rest is drawn as if it weren't there" with scenarios {
+  with_vm(() => {
+    map = drawn("home map.svg --skip vm.img")
+    expect bytes_at(".") == 2_084_864 and not has_doubts(map) and left_out() == ["vm.img"]
+    expect drawn("home map.svg --skip vm.img") == map
+
+    skipped = rectangles()
+    io.remove("home/vm.img")
+    _ = drawn("home map.svg --fresh")
+    expect rectangles() == skipped
+  })
+}
+
+test "the order, spelling, repeats and nesting of skips make no difference" with scenarios {
+  with_vm(() => {
+    map = drawn("home map.svg --skip vm.img --skip Photos")
+    expect bytes_at(".") == 1_056_768 and left_out() == ["Photos/", "vm.img"]
+    for options in [
+      "--skip ./Photos/ --skip Photos/a --skip vm.img --skip vm.img",
+      "--skip Photos/nothing --skip vm.img/ --skip Photos",
+    ] {
+      io.remove("map.svg")
+      expect drawn("home map.svg {options}") == map
+    }
+  })
+}
+
+test "a skipped file adds nothing to the folders above it" with scenarios {
+  with_vm(() => {
+    _ = drawn("home map.svg --skip Photos/d")
+    expect bytes_at("Photos") == 618_496 and bytes_at(".") == 68_784_128
+  })
+}
+
+test "a path that isn't found is named on standard error, and not in the key" with scenarios {
+  with_vm(() => {
+    expect run_command("home map.svg --skip d --skip 'Photos/*'") == not_found(["Photos/*", "d"])
+    expect bytes_at(".") == 69_193_728 and left_out().is_empty()
+    expect io.read_text("map.svg") == drawn("home map.svg --fresh")
+  })
+}
+
+test "an unreadable folder that's skipped causes no doubt" with scenarios {
+  with_vm(() => {
+    file_details.chmod("home/Photos", 0)
+    expect not has_doubts(drawn("home map.svg --skip Photos")) and bytes_at(".") == 68_165_632
+  })
+}
+
+test "a symbolic link can be skipped, but isn't followed" with scenarios {
+  with_vm(() => {
+    file_details.make_symlink("Photos", "home/pics")
+    expect run_command("home map.svg --skip pics/a") == not_found(["pics/a"])
+    expect bytes_at("Photos") == 1_028_096
+
+    io.remove("map.svg")
+    _ = drawn("home map.svg --skip pics")
+    expect bytes_at("Photos") == 1_028_096 and left_out() == ["pics"]
+  })
+}
+
+test "a report has no line for what both surveys skip" with scenarios {
+  with_vm(() => {
+    _ = drawn("home map.svg --skip vm.img")
+    write_kib("home/vm.img", 96 * 1024)
+    write_kib("home/Photos/a", 200)
+    expect reported("home map.svg --skip vm.img --changes")
+      == ["+102400 grew Photos/a", "+102400 total ./"]
+  })
+}
+
+test "a path that isn't below the top is a wrong command line" with scenarios {
+  with_tree(() => {
+    for path in ["''", ".", "/Photos", "Downloads/../Photos"] {
+      expect run_command("home map.svg --skip {path}").exit_code == 2
+      expect read_file("map.svg") is none
+    }
+  })
+}
+
+test "skipping for one survey is unseen in the reports, and the map comes back" with scenarios {
+  with_base(() => {
+    write_kib("home/Photos/a", 500)  // No first map would have this layout.
+    learned = drawn()
+    (path, bytes) = each(("Photos/", 1_437_696), ("Photos/a", 512_000))
+    expect reported("home map.svg --changes --skip {path}")
+      == ["-{bytes} unseen {path}", "-{bytes} total ./"]
+    expect marks_on("map.svg").is_empty()
+    expect reported() == ["+{bytes} unseen {path}", "+{bytes} total ./"]
+    expect io.read_text("map.svg") == learned
+  })
+}
+
+test "skipping the map itself finds nothing, so a repeat gives the same file" with scenarios {
+  with_tree(() => {
+    expect run_command(". map.svg --skip map.svg") == not_found(["map.svg"])
+    first = read_file("map.svg")
+    expect run_command(". map.svg --skip map.svg") == not_found(["map.svg"])
+    expect read_file("map.svg") == first
+  })
+}
+
+test "a map can be saved in a folder that's skipped" with scenarios {
+  with_tree(() => {
+    command = "home home/music/map.svg --skip music"
+    expect run_command(command) == CommandResult {}
+    first = io.read_text("home/music/map.svg")
+    expect first.contains(">Left out: music/<") and run_command(command) == CommandResult {}
+    expect io.read_text("home/music/map.svg") == first
+  })
+}

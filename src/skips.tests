@@ -12,3 +12,20 @@ test "what's left out is in order of path" {
 
   expect left_out_of(whole).is_empty()
 }
+
+fn plain(typed: [SkipPath]) -> List<Text> { plain_paths(typed).map(path => path.utf8_lossy()) }
+
+test "the spellings of a path are one path" {
+  expect plain(["b", "./a/c/", "a/c", "././a//c/.", "b/"]) == ["a/c", "b"]
+  expect plain([".a", "...", "a..", " ", "*"]) == [" ", "*", "...", ".a", "a.."]
+}
+
+test "a path has to be below the top" {
+  expect SkipPath.of(each("", ".", "./", ".//.", "/", "/a", "..", "../a", "a/..", "a/../b")) is none
+}
+
+test "a path is found if it's left out, or a folder above it is" {
+  left_out = [LeftOut { path: "a/b", is_folder: true }]
+  expect not_found(plain_paths(["x/y", "a/b/c/d", "a/bc", "a/b", "x", "b"]), left_out)
+    == ["a/bc", "b", "x", "x/y"]
+}
