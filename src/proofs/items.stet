@@ -41,7 +41,7 @@ spec fn Facts.sum_up(self, entries: [Entry]) -> Bool {
     and not @is_folder
     and @total == entries.sum(entry => entry.bytes)
     and @own == @total
-    and @entry_count == entries.size
+    and @entry_count == entries.count(entry => not entry.is_skipped)
     and @gaps == gaps_of(entries)
 }
 
@@ -51,7 +51,7 @@ spec fn Facts.describe(self, entries: [Entry]) -> Bool {
     and @is_folder == (entries[0].kind is :folder)
     and @own == entries[0].bytes
     and @total == entries.sum(entry => entry.bytes)
-    and @entry_count == entries.size
+    and @entry_count == entries.count(entry => not entry.is_skipped)
     and @gaps == gaps_of(entries[..1])
 }
 
@@ -60,9 +60,10 @@ pub spec fn Item.is_gathered(self, entries: [Entry], threshold: Threshold) -> Bo
 
   starts = kept(entries, @facts.path, threshold, entries.size)
   rest = merged_entries(entries, @facts.path, threshold, entries.size)
+  has_small_items = rest.count(entry => not entry.is_skipped) > 0
   @facts.describe(entries)
-    and @children.size == starts.size + min(rest.size, 1)
-    and (rest.is_empty() or @children[starts.size].facts.sum_up(rest))
+    and @children.size == starts.size + (if has_small_items { 1 } else { 0 })
+    and (not has_small_items or @children[starts.size].facts.sum_up(rest))
     and every i, at in starts { @children[i].is_gathered(subtree_at(entries, at), threshold) }
 }
 
