@@ -8,16 +8,25 @@ Draws a folder tree on Linux as nested rectangles, in an SVG file. Each rectangl
     tmp/diskmap /usr /tmp/today.svg --previous /tmp/usr.svg    # follow another map, and keep it
     tmp/diskmap /usr /tmp/usr.svg --fresh                      # forget the earlier layout, and all that's hidden
     tmp/diskmap /usr /tmp/usr.svg --changes                    # also say what grew since the map that's followed
+    tmp/diskmap /usr /tmp/usr.svg --skip share/doc --skip src  # leave these out, this time
     tmp/diskmap /usr /tmp/share.svg --fresh --no-record        # a map to share
 
 Other mounted file systems are only entered with `--cross-mounts`. The exit code is 0 if the map was written, even with unreadable folders in it, 1 on a failure, which includes a report that can't be printed, and 2 for a wrong command line.
 
+## Leaving things out
+`--skip PATH` leaves a file or folder out of this one survey, and may be given several times, in any order. A skipped folder is never opened, so you don't wait for it. What's skipped gets no rectangle and no pin, adds nothing to any total and causes no `+ ?`. The key has a line for it, such as `Left out: Photos/`.
+
+- PATH is counted from FOLDER and matched exactly, with no wildcards. Symbolic links in it aren't followed. A leading `./` and a trailing `/` make no difference. If it begins with a dash, write `--skip=-name`.
+- A PATH that's repeated, or is inside another that's skipped, changes nothing. Any other that isn't found is named on standard error, and the map is still written.
+- A PATH that's empty, is FOLDER itself, begins with `/` or has `..` as one of its names is a wrong command line.
+- Skipping a file doesn't skip its other hard links, so its data still counts if it has another name in the tree.
+
 ## What a map remembers
-A file or folder that loses its rectangle, but isn't known to be gone, is *hidden*. It may have been merged, or be in a folder that couldn't be read. The map remembers its place, so when you delete a huge download you get back the map that you had learned, apart from any regions that were redrawn to cure thin shapes. A map remembers at most 1,000 hidden things, and past that forgets those that have been hidden longest.
+A file or folder that loses its rectangle, but isn't known to be gone, is *hidden*. It may have been merged or skipped, or be in a folder that couldn't be read. The map remembers its place, so when you delete a huge download you get back the map that you had learned, apart from any regions that were redrawn to cure thin shapes. A map remembers at most 1,000 hidden things, and past that forgets those that have been hidden longest.
 
-A map also records the names and sizes of its 10,000 largest files and folders, drawn or not, and which folders were marked. That adds a few hundred kilobytes. `--no-record` leaves it out.
+A map also records the names and sizes of its 10,000 largest files and folders, drawn or not, and what was marked or skipped. That adds a few hundred kilobytes. `--no-record` leaves it out.
 
-**So a map's file holds names that its picture doesn't show.** Draw it with both `--fresh` and `--no-record` before you share it, if that matters. Either one alone leaves some in.
+**So a map's file holds names that its picture doesn't show.** Draw it with both `--fresh` and `--no-record` before you share it, if that matters. Either one alone leaves some in. The key names what you skip.
 
 ## What grew
 `--changes` compares the survey with the map that it follows, which is MAP or the one given by `--previous`. Once MAP is saved, it prints a report, from the greatest growth to the greatest loss. The fields are separated by tabs.
@@ -31,8 +40,10 @@ A map also records the names and sizes of its 10,000 largest files and folders, 
 - `grew`, `shrank`: a recorded thing changed size. For a folder, it's the change that no line inside it has.
 - `gone`: a recorded thing no longer exists. A folder gets one line for all that was in it.
 - `new`: a thing that wasn't recorded is now larger than all that were left out. The line has its whole size. **It may have been there before, and small.** Its old size then counts as a loss in its folder.
-- `unseen`: a folder couldn't be read, or wasn't entered, in either survey. The line has whatever part of its difference couldn't be compared.
+- `unseen`: a folder couldn't be read, or wasn't entered, or a file or folder was skipped, in either survey. The line has whatever part of its difference couldn't be compared, so what both surveys skip has none.
 - `total`: this map's total less the earlier one's. The other lines add up to it.
+
+**If something was too small to be among the 10,000, and is now unreadable or skipped, it has no `unseen` line,** since its earlier size is unknown. The bytes that went out of sight count as a loss in the folder above.
 
 A change that's under a hundredth of all the changes gets no line, and is added to its folder's. If there's no earlier map, or it has no record, the map is written and standard error says that there's nothing to compare with. `--changes` can't be used with `--fresh` or `--no-record`.
 
@@ -57,7 +68,7 @@ The proofs start at the survey, which is the list of what the walk found. They s
 - The same goes for hidden things. In the layout that a map carries, any two things of a folder, hidden or not, keep their sides from the layout before, unless that folder had such a thin shape. The next survey follows those places. That a redraw spares what's hidden in the rest of the folder, and keeps what it moves near a neighbor, is only tested.
 - What's hidden has no bytes in the layout, and the rules above on areas and totals hold whatever a map remembers.
 - Whatever was drawn or hidden keeps a place, unless it's found to be gone or the map has 1,000 others hidden. It never has more, and what's found to be gone has no place. Finding what's gone, and which things are forgotten first, are only tested.
-- Each folder that the survey couldn't read or didn't enter is on exactly one marker. Every marker is on the page, and none covers another. A total counts as incomplete just when an unreadable folder is in it, and its size then ends in `+ ?`.
+- Each folder that the survey couldn't read, or didn't enter because it's another file system, is on exactly one marker, unless it's skipped. Every marker is on the page, and none covers another. A total counts as incomplete just when an unreadable folder is in it, and its size then ends in `+ ?`.
 - A report's lines add up exactly to its total, which is this map's total less the one in the earlier record. A record has its own map's total. Which lines there are, and printing them, are only tested.
 - The rectangles are the same with or without `--changes`, and no badge overlaps a pin. That outlines lie under the pins is only tested.
 - Saving the map is the program's only change to any file. What's saved is the map of what the walk found, and MAP is checked just before it's replaced. That the path is the MAP you named is enforced at run time.
@@ -66,9 +77,10 @@ The claims are at the top of each function and below each type. Start at `compos
 
 ## What's only tested
 - The walk: its totals match `du`'s, it finds hard links, even those made or removed as it goes, and it notes each unreadable folder with no size for its contents. A folder that it meets twice is listed once, which is tested on a simulated bind mount and not a real one.
+- Skipping: a skipped folder isn't opened, the rest is surveyed and drawn as if what's skipped weren't there, its place is remembered, the key lists it, and the order of the options makes no difference.
 - The SVG's text: it has the layout's rectangles and byte counts, every marker, the key, and `+ ?` on the right totals. Its labels fit, and its layout reads back.
 - After a long history, a map is still small, quick to redraw and accepted by the next survey. Maps from earlier builds are followed.
-- The record has the largest things, with their sizes, and reads back. A report has the lines of a slow model of the rules, and its total matches `du`'s. What couldn't be seen is never called new or gone.
+- The record has the largest things, with their sizes, and reads back. A report has the lines of a slow model of the rules, and its total matches `du`'s. What couldn't be seen, or was skipped, is never called new or gone.
 - Each line but `unseen` and `total` has a mark on the right rectangle, with its tooltip, and the key has the largest.
 - A marker lies inside the folders around it, where they have room.
 - Areas have one scale across the whole map, apart from rounding.
