@@ -57,21 +57,34 @@ Open it in a browser, and point at a rectangle for its path and exact size.
 - `12.0 GiB + ?` means that 12 GiB was seen, and something more couldn't be.
 
 ## What's proved
-The proofs start at the survey, which is the list of what the walk found. They stop at the rectangles, markers and sizes that go into the SVG. They hold for every survey and every earlier layout, in runs that finish.
+The proofs start at the list of what the walk found, and stop at the rectangles, markers and sizes that go into the SVG. They hold whatever the earlier map was, within these limits:
 
+- The walk and the SVG's text are only tested. So is reading an earlier map back from its file, which every rule about two surveys relies on. Damage to that file isn't always noticed.
+- Some rules assume that a hard-linked file keeps its size during the walk, and that no folder lists a name twice, an empty name or one with a slash.
+- It isn't proved that a run finishes, or how soon.
+
+**One map**
 - No rectangle overlaps a sibling or leaves its folder.
 - A folder's total is its own bytes plus those of the rectangles in it, and merging loses no byte.
-- A rectangle's area is its share of its folder's bytes. Each cut that leads to it may be off by a twentieth of a pixel.
-- Of the names for the same hard-linked data, one keeps its bytes and the others get none. So the map's total counts each file once, provided that its size didn't change as the walk went from one name to another. Finding which names are for the same data is only tested.
-- A survey that follows its own map, with the same options, gives that map again, byte for byte, however much is hidden. With `--changes` that includes the marks, and the report is just a total of 0. That assumes the same of hard links, and that no folder lists a name twice, an empty one or one with a slash. Reading the layout, the record and the marks back from the file is only tested.
-- Any two things that keep their rectangles in a folder stay on the same sides of each other, unless carrying the old cuts over and adding what's new leaves a shape in that folder that's under 14 pixels across, where no label fits, and has at least 1,000 square pixels. Every redraw leaves fewer shapes that the program counts as too thin. Whether a sliver does get redrawn, where new things go and how much of the folder a redraw moves are only tested.
-- The same goes for hidden things. In the layout that a map carries, any two things of a folder, hidden or not, keep their sides from the layout before, unless that folder had such a thin shape. The next survey follows those places. That a redraw spares what's hidden in the rest of the folder, and keeps what it moves near a neighbor, is only tested.
-- What's hidden has no bytes in the layout, and the rules above on areas and totals hold whatever a map remembers.
-- Whatever was drawn or hidden keeps a place, unless it's found to be gone or the map has 1,000 others hidden. It never has more, and what's found to be gone has no place. Finding what's gone, and which things are forgotten first, are only tested.
-- Each folder that the survey couldn't read, or didn't enter because it's another file system, is on exactly one marker, unless it's skipped. Every marker is on the page, and none covers another. A total counts as incomplete just when an unreadable folder is in it, and its size then ends in `+ ?`.
-- A report's lines add up exactly to its total, which is this map's total less the one in the earlier record. A record has its own map's total. Which lines there are, and printing them, are only tested.
+- A rectangle's area is its share of its folder's bytes. Each dividing line may be off by a twentieth of a pixel.
+- Hard-linked data counts once, under one of its names. Finding which names share data is only tested.
+- Each folder that the walk notes as unreadable, or as another file system, is on exactly one pin. Every pin is on the page, and none covers another. That a pin is near its folder is only tested.
+- A size ends in `+ ?` if an unreadable folder is in it. No other total counts as incomplete.
+
+**From one survey to the next**
+- If the walk finds just what it found last time, the same command gives the same map, byte for byte. With `--changes` the marks stay, and the report is just a total of 0. That the walk finds the same on an unchanged disk is only tested.
+- Any two things in a folder, drawn or hidden, stay on the same sides of each other, unless the folder gets a sliver. A sliver is a shape of at least 1,000 square pixels that's under 14 pixels across, so no label fits.
+- Every redraw leaves fewer shapes that the program counts as too thin. Where new things go, whether a sliver is redrawn and how much that moves, hidden things included, are only tested.
+- Whatever was drawn or hidden keeps a place, unless it's found to be gone or 1,000 others are hidden. No more than 1,000 are ever hidden, and what's found to be gone has no place. Finding what's gone, and what's forgotten first, are only tested.
+- What's hidden takes no area and changes no total.
+
+**Reports**
+- A report's total is this map's total less the one that the earlier map recorded, and its lines add up to that exactly. Which lines there are, and printing them, are only tested.
 - The rectangles are the same with or without `--changes`, and no badge overlaps a pin. That outlines lie under the pins is only tested.
-- Saving the map is the program's only change to any file. What's saved is the map of what the walk found, and MAP is checked just before it's replaced. That the path is the MAP you named is enforced at run time.
+
+**Your files**
+- Saving the map is the program's only change to any file, and what's saved is the map of what the walk found. That it's saved nowhere but MAP is checked at run time.
+- MAP is checked just before it's replaced. That the check refuses a file that isn't a map is only tested.
 
 The claims are at the top of each function and below each type. Start at `compose`, `unchanged_tree_gives_same_map` and `hidden_things_keep_their_places` in src/map_files.stet, at `remember` in src/remembering.stet, and at `Tile` in src/tiles.stet. The lemmas behind them are in src/proofs/.
 
