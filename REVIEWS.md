@@ -37,3 +37,51 @@ README.md or NOTES.md allows each of these, but they could hurt a user.
 - /usr and a tree of 90,000 unreadable folders and 630,000 hard links, whose totals match `du`'s. Folders of 400 to 900 files that rotate, grow, or are hidden and come back never took over 1.5 s.
 
 Not tried: real bind mounts, since this machine allows no new mounts, and looking at a picture, since it has no SVG renderer.
+
+## 2027-01-09, at feff25d
+The code is the same as at the review above, so its two bugs are still open. This one looked elsewhere: at the pictures, a tree that changes during the walk, failing system calls and earlier builds. It found two more bugs, both minor. `home` is the same tree.
+
+### Bugs
+**1. A report calls MAP gone, though it's still there.**
+- Input: keep a daily map in the folder, and compare it with a weekly one.
+
+      diskmap home home/today.svg
+      diskmap home week.svg
+      diskmap home home/today.svg --previous week.svg --changes
+
+- Right answer: no `gone` line. README.md says that `gone` means "a recorded thing no longer exists", and rule 12 says that a report invents nothing. MAP isn't counted, but it was never deleted.
+- What it did: it exited with 0 and printed this. The map has the same loss as a mark and in its key.
+
+      -4096	-4.0 KiB	gone	today.svg
+      -4096	-4.0 KiB	total	./
+
+**2. A readable folder loses most of its contents if it's in use and has a branch 65 levels down.**
+- Input: `top/p/z/big` is 16 MiB. `top/p/a` has 63 folders named `d`, each inside the last, with 3,000 empty files in the innermost. Survey `top` while `while :; do touch top/p/lock; rm top/p/lock; done` runs.
+- Right answer: 17,108,992 bytes and no pin, as `du` gives at the same time. Everything is readable, and `z` never changed. NOTES.md only excuses files that are moved during a survey.
+- What it did: in 20 runs of 20 it gave `p` a red pin, with "couldn't be read (it's busy)". `z` was missing, and the total was 327,680 bytes `+ ?`. With one `d` fewer, no run of 20 had a pin. One new file in `p` is enough, if it's made while the walk is at the bottom.
+- If `p` is renamed at that moment instead, there's no pin or warning. The map still has `p`, but without `z`, and the report has `gone p/z/`.
+
+### For the owner to decide
+README.md or NOTES.md allows each of these, or says nothing of it.
+- **A large download can rearrange the map for good.** I mapped a copy of a real tree of 555 MiB, added one file and surveyed, then deleted it and surveyed again. The table counts the rectangles, of 263, that ended up wholly off their first place. Regions that were redrawn while they were squeezed stay that way, and many come back as long strips. Those redraws are allowed, but this is the case that SPEC.md is about.
+
+  | The download's size, in trees | 0.2 | 0.5 | 1 | 2 | 4 | 8 | 16 |
+  |-|-|-|-|-|-|-|-|
+  | In an empty folder at the top | 0 | 0 | 0 | 3 | 54 | 10 | 32 |
+  | In one drawn folder, two levels down | 0 | 21 | 21 | 25 | 103 | 25 | 32 |
+  | In another | 0 | 0 | 4 | 22 | 39 | 21 | 168 |
+
+- **Skipping for "this one survey" changes the later maps too.** Give that tree a `vm.img` of half its size, and survey it three times, skipping `vm.img` only the second time. The disk is unchanged, but the third map has 264 rectangles where the first had 211, and 34 are wholly off their places.
+- **A small thing that was hidden may not come back.** Beside 100 files of 1 MiB, shrink `x` from 250 KiB to 152 KiB, and it keeps its rectangle. After one `--skip x`, it stays merged. NOTES.md has this rule, but README.md's "you get back the map that you had learned" doesn't mention it.
+- **A report can't tell apart names that aren't UTF-8.** With `café` and `cafè` in Latin-1, deleting one gives `gone caf�`, which fits both.
+- **A right-to-left name splits the size that follows it.** A badge for an Arabic name is drawn as `1.0+`, the name, and then `MiB`.
+
+### Tried, with nothing wrong
+- Looking at pictures, by calling librsvg from Python: a real tree before, during and after a download, pins, badges, the key, and a page that's full of pins. The ticket's first case has the rectangles of the tree without `vm.img`.
+- 7,980 surveys in random histories without `--skip`. Each map, report and warning was the same as that of be94430, the build before that option. Maps from a build for each of the three older saved layouts were followed, with the same rectangles.
+- With `strace`: a skipped folder is never opened, and five kinds of error on the walk's calls gave a failure or `+ ?`, never a total that was short without warning. "No such file" counts as deleted, as it should.
+- Pausing the walk to remove a folder, rename a shallow one, swap one for a symbolic link, turn a file into a folder, or put another file at MAP.
+- MAP keeps its mode and owner. A read-only MAP, a pipe or a limit on file size fails and leaves the old file. Also dangling and looping links, paths with `/./` and `..`, few open files, and `--cross-mounts` on the kernel's own file systems, whose totals are 0.
+- 749 histories of up to 480 files that are added, hidden, brought back and squeezed. The slowest survey took 1 s. One folder of 1,500,000 files takes 4 s and 260 MB.
+
+Not tried: real bind mounts, a real browser, and Chinese or Japanese labels, since this machine has no font for them.
