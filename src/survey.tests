@@ -329,3 +329,62 @@ test "a file is counted once, however its names come and go during the walk" (
 test "a new file that gets a removed one's inode isn't taken for a link to it" {
   expect walk_with_link_counts([1, 1]).map(entry => entry.bytes) == [4096, 8192, 8192]
 }
+
+// Makes or removes an empty file in each of these folders, whenever the walk examines a name.
+type Bustle { folders: List<Path> }
+
+Bustle is FileInfo {
+  forward stat_of,
+    id_of,
+    open_parent,
+    read_folder,
+    read_names,
+    read_link_in,
+    disk_space,
+    get_attribute,
+    read_attributes,
+    check_access,
+    has_writer_in,
+    real_path_of,
+    take_cause,
+    forget_causes,
+    are_new_files_private
+
+  fn stat(self, at: system.At, follow: Bool) -> FileInfo.stat {
+    for folder in @folders {
+      toggle_lock(folder) catch e { panic("the folder is there: {e}") }
+    }
+
+    FileInfo.stat(at, follow)
+  }
+}
+
+fn toggle_lock(folder: Path) {
+  handle = io.Folder.open_to_edit(folder).into_handle()
+  if FileControl.remove_in(handle, "lock") is :done { return }
+
+  expect Disk.open(handle.entry("lock"), :create_new, :default) is :ok(_)
+}
+
+// The folder this many levels down a branch of folders named `d`.
+fn level(depth: Int) -> Path { place_of(["deep"] + List.filled(depth, "d")) }
+
+// Beside each `d` is a folder `z` with a file in it, which the walk comes back for.
+fn make_branch(depth: Int) {
+  for above in 0..=depth {
+    io.make_folders("{level(above)}/z", durable: false)
+    io.save("{level(above)}/z/data", "z", durable: false)
+  }
+}
+
+type Depth = Int where 0 <= it <= 140
+
+test "files that come and go cost nothing beside them, at any depth" (depth: Depth, busy: [u8; 2]) {
+  make_branch(depth)
+  still = walk(level(0), Scope {})
+  expect still.size == 3 * (depth + 1)
+
+  with FileInfo = Bustle { folders: Set.of(busy.map(at => Int(at) % (depth + 1))).map(level) } {
+    expect walk(level(0), Scope {}).filter(entry => entry.name != "lock") == still
+  }
+}
