@@ -21,11 +21,13 @@
 14. A skipped folder is never opened, and what's skipped adds nothing to any total.
 15. The order of the `--skip` options makes no difference to the map.
 16. If `--skip` is never used, it changes no picture and no report.
+17. Making or removing a file in a folder during a survey never costs the things beside it, at any depth.
 
 ## Other rules
 - Space used means allocated blocks, as for `du`, so a sparse file is small. Blocks shared by reflinks or snapshots count for each file.
 - Symbolic links in the tree count as themselves and aren't followed. FOLDER and MAP may be links.
 - A survey isn't a snapshot. A file that's moved during one may be counted twice or missed.
+- A folder that's over 64 levels down is marked as busy if it's moved or removed while the walk is below it, and the rest of it can't be reached.
 - Other mounts are marked, and not entered by default. Only folders are checked for this, so a file that's mounted by itself is counted.
 - A folder that's bind-mounted in two places is drawn at the first, and counts as gone from the second.
 - Hard-linked data goes to the name that's nearest to something that the previous map drew, so a new link doesn't usually move it. On a first map that's the shallowest name. Ties go by the order of names.

@@ -89,7 +89,7 @@ The proofs start at the list of what the walk found, and stop at the rectangles,
 The claims are at the top of each function and below each type. Start at `compose`, `unchanged_tree_gives_same_map` and `hidden_things_keep_their_places` in src/map_files.stet, at `remember` in src/remembering.stet, and at `Tile` in src/tiles.stet. The lemmas behind them are in src/proofs/.
 
 ## What's only tested
-- The walk: its totals match `du`'s, it finds hard links, even those made or removed as it goes, and it notes each unreadable folder with no size for its contents. A folder that it meets twice is listed once, which is tested on a simulated bind mount and not a real one.
+- The walk: its totals match `du`'s, it finds hard links, even those made or removed as it goes, and it notes each unreadable folder with no size for its contents. Files that come and go cost nothing beside them, at any depth. A folder that it meets twice is listed once, which is tested on a simulated bind mount and not a real one.
 - Skipping: a skipped folder isn't opened, the rest is surveyed and drawn as if what's skipped weren't there, its place is remembered, the key lists it, and the order of the options makes no difference.
 - The SVG's text: it has the layout's rectangles and byte counts, every marker, the key, and `+ ?` on the right totals. Its labels fit, and its layout reads back.
 - After a long history, a map is still small, quick to redraw and accepted by the next survey. Maps from earlier builds are followed.

@@ -1,11 +1,12 @@
 // Walks a folder tree, and lists what's in it and what couldn't be seen. It opens no file and
 // follows no link.
 import file_details
-import file_trees { WalkAction, WalkEntry }
+import file_trees
 import io
 import system { FsError }
 import unix { Metadata }
 import ./plans { ByteCount }
+import ./trails { Trail }
 
 part proofs/survey
 
@@ -153,13 +154,10 @@ pub fn walk(path: Path, scope: Scope) -> List<Entry> {
   var walker = Walker { scope, device: metadata.device }
   _ = walker.add_folder("", 0, "", metadata) catch reason { fail io.error(path, reason) }
 
-  file_trees.walk_in(top, found => {
-    if found.event is :leaving(_) { return :enter }
-    if found.event is :failed(reason) { return walker.note_failure(found, reason) }
-
-    details = file_trees.metadata_of(found) catch e { return walker.note_failure(found, e.reason) }
-    walker.add_found(found, details else return :skip)  // It was removed after it was listed.
-  })
+  var trail = Trail(top.into_handle()) catch reason { fail io.error(path, reason) }
+  while trail.advance() {
+    walker.visit(edit trail) catch reason { fail io.error(path, reason) }
+  }
 
   walker.mark_links()
   take walker.entries
@@ -177,19 +175,33 @@ type Walker {
   output_folder: Size? = none,  // its position in `entries`
 }
 
-fn Walker.add_found(edit self, found: WalkEntry, metadata: Metadata) -> WalkAction {
-  // The walk only opens a folder that it's told to enter.
-  claim if succeeds and old @scope.skips.has(found.relative_path) { result is :skip }
+type Action = enter | skip
 
-  is_skipped = @scope.skips.has(found.relative_path)
+fn Walker.visit(edit self, edit trail: Trail) {
+  claim before Trail.enter(_) { Walker.add_found returned :enter }
+
+  found = trail.examine() catch reason { return @note_failure(trail, reason) }
+  metadata = found else return
+  if @add_found(trail, metadata) is :enter {
+    trail.enter() catch reason { @mark(trail.depth(), trail.path, reason) }
+  }
+}
+
+fn Walker.add_found(edit self, found: Trail, metadata: Metadata) -> Action {
+  // The walk only opens a folder that it's told to enter.
+  claim if succeeds and old @scope.skips.has(found.path) { result is :skip }
+
+  is_skipped = @scope.skips.has(found.path)
   if metadata.kind is :folder {
     if is_skipped { return @add_skipped(found, :folder) }
 
-    return @add_folder(found.name, found.depth, found.relative_path, metadata)
+    return @add_folder(found.name(), found.depth(), found.path, metadata)
   }
 
-  is_beside_output = @latest_folders[found.depth - 1] == @output_folder
-  if is_beside_output and @scope.output is some(output) and output.includes(found.name, metadata) {
+  is_beside_output = @latest_folders[found.depth() - 1] == @output_folder
+  if is_beside_output
+      and @scope.output is some(output)
+      and output.includes(found.name(), metadata) {
     return :skip
   }
 
@@ -198,13 +210,13 @@ fn Walker.add_found(edit self, found: WalkEntry, metadata: Metadata) -> WalkActi
   id = file_id(metadata)
   if metadata.links > 1 { @linked_files.add(id) }
   @files.push((@entries.size, id))
-  @add(found.name, found.depth, :file, metadata)
+  @add(found.name(), found.depth(), :file, metadata)
   :skip
 }
 
-fn Walker.add_skipped(edit self, found: WalkEntry, kind: Kind) -> WalkAction {
-  name = system.decode_file_name(found.name)
-  @entries.push(Entry { name, depth: found.depth, kind, bytes: 0, is_skipped: true })
+fn Walker.add_skipped(edit self, found: Trail, kind: Kind) -> Action {
+  name = system.decode_file_name(found.name())
+  @entries.push(Entry { name, depth: found.depth(), kind, bytes: 0, is_skipped: true })
   :skip
 }
 
@@ -216,13 +228,7 @@ fn Walker.mark_links(edit self) {
   }
 }
 
-fn Walker.add_folder(
-  edit self,
-  name: [u8],
-  depth: Int,
-  path: [u8],
-  metadata: Metadata,
-) -> WalkAction {
+fn Walker.add_folder(edit self, name: [u8], depth: Int, path: [u8], metadata: Metadata) -> Action {
   // A bind mount can show one folder in two places.
   id = file_id(metadata)
   if @seen_folders.has(id) { return :skip }
@@ -256,23 +262,17 @@ fn Walker.add(edit self, name: [u8], depth: Int, kind: Kind, metadata: Metadata)
   @entries.push(Entry { name: system.decode_file_name(name), depth, kind, bytes })
 }
 
-// Marks the folder that couldn't be listed, or else the one that holds what couldn't be examined.
-fn Walker.note_failure(edit self, found: WalkEntry, reason: FsError) -> WalkAction {
-  // What's skipped needn't be examined. The walk itself only tries to examine folders.
-  if @scope.skips.has(found.relative_path) {
-    return @add_skipped(found, if found.event is :failed(_) { :folder } else { :file })
+// Marks the folder that holds what couldn't be examined, unless that's skipped and needn't be.
+fn Walker.note_failure(edit self, found: Trail, reason: FsError) {
+  if @scope.skips.has(found.path) {
+    _ = @add_skipped(found, if found.is_listed_as_folder { :folder } else { :file })
+  } else {
+    @mark(found.depth() - 1, found.path[..found.path.find_last('/') else 0], reason)
   }
+}
 
-  var folder = @latest_folders[0], names = List<Text>()
-  for part in found.relative_path.split('/') {
-    name = system.decode_file_name(part)
-    inner = @latest_folders.get(names.size + 1) else break
-    if @entries[inner].name != name { break }
-
-    folder = inner
-    names.push(name)
-  }
-
-  @entries[folder].gap = Box.of(Gap { path: names.join("/"), cause: :unreadable(reason) })
-  :skip
+// Marks the latest folder at this depth.
+fn Walker.mark(edit self, depth: Size, path: [u8], reason: FsError) {
+  gap = Gap { path: system.decode_file_name(path), cause: :unreadable(reason) }
+  @entries[@latest_folders[depth]].gap = Box.of(gap)
 }
