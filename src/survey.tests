@@ -388,3 +388,18 @@ test "files that come and go cost nothing beside them, at any depth" (depth: Dep
     expect walk(level(0), Scope {}).filter(entry => entry.name != "lock") == still
   }
 }
+
+// Each call takes longer the deeper it's made, so a deep tree can't afford many for each folder.
+test "a walk opens a folder at most twice on average, however deep it is" {
+  depth = each(10, 70, 300)
+  make_branch(depth)
+  earlier = Disk.open.calls.size
+  folders = walk(level(0), Scope {}).count(entry => entry.kind is :folder)
+  expect Disk.open.calls.size - earlier <= 2 * folders
+}
+
+test "a walk never opens a folder again if it has nothing more to visit there" {
+  io.make_folders(level(300), durable: false)
+  earlier = Disk.open.calls.size
+  expect walk(level(0), Scope {}).size == 301 and Disk.open.calls.size - earlier == 301
+}
