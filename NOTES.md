@@ -1,8 +1,7 @@
 # Notes
 
 ## Open questions
-- If only one of two surveys skips a thing, their totals differ though the disk is unchanged. To keep rules 11 and 12, the report has that difference on an `unseen` line, as for `--cross-mounts`. Would you rather it had a word of its own?
-- If a skipped file has another hard link that isn't skipped, its data is drawn under that name, and may stay there once nothing is skipped. Should skipping one name leave out the data under all of them?
+- A survey of 20,000 levels takes 7 s, nearly all of it in the checks that keep the program to reading FOLDER and changing MAP. With `may read anything` and `may edit anything` in package.stet it takes 0.1 s, and grows in step with the depth. Neither line helps alone. The checks are kept, since they guard rule 7. Would you rather have the speed?
 
 ## Rules that always hold
 1. No rectangle covers its sibling or sticks out of its folder.

@@ -13,6 +13,12 @@ Draws a folder tree on Linux as nested rectangles, in an SVG file. Each rectangl
 
 Other mounted file systems are only entered with `--cross-mounts`. The exit code is 0 if the map was written, even with unreadable folders in it, 1 on a failure, which includes a report that can't be printed, and 2 for a wrong command line.
 
+**A tree that's thousands of levels deep is slow, and twice the depth takes four times as long.** Stet checks each call against the files that this program may use, and that check takes longer the deeper the call is. These times are for folders that are each inside the last. With two files and another folder at each level, 20,000 levels take 18 s. To avoid the wait, `--skip` the branch.
+
+| Levels | 1,000 | 5,000 | 10,000 | 20,000 | 40,000 |
+|-|-|-|-|-|-|
+| Time | 0.03 s | 0.5 s | 1.8 s | 7 s | 28 s |
+
 ## Leaving things out
 `--skip PATH` leaves a file or folder out of this one survey, and may be given several times, in any order. A skipped folder is never opened, so you don't wait for it. What's skipped gets no rectangle and no pin, adds nothing to any total and causes no `+ ?`. The key has a line for it, such as `Left out: Photos/`.
 
