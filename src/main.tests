@@ -664,3 +664,17 @@ test "a map can be saved in a folder that's skipped" with scenarios {
     expect io.read_text("home/music/map.svg") == first
   })
 }
+
+test "a map that the earlier one counted is unseen once it's MAP, and isn't marked" with scenarios {
+  with_base(() => {
+    expect run_command("home home/today.svg") == CommandResult {}
+    expect run_command("home week.svg") == CommandResult {}
+    bytes = (file_details.metadata("home/today.svg", true)?.blocks else panic("it's there")) * 512
+    expect reported("home home/today.svg --previous week.svg --changes")
+      == ["-{bytes} unseen today.svg", "-{bytes} total ./"]
+
+    io.copy_file("home/today.svg", "map.svg")
+    expect bytes_at(".") == 2_084_864 and marks_on("map.svg").is_empty() and left_out().is_empty()
+    expect not has_doubts(io.read_text("map.svg"))
+  })
+}
