@@ -678,3 +678,38 @@ test "a map that the earlier one counted is unseen once it's MAP, and isn't mark
     expect not has_doubts(io.read_text("map.svg"))
   })
 }
+
+// What a survey is told: where MAP is, how it's spelled, and what to skip.
+data Request { place: Place, is_upper_case: Bool, skipped: Skippable? }
+
+table Skippable | path: Str {
+  folder        | "music"
+  map           | "map.svg"
+  inner_map     | "music/map.svg"
+}
+
+fn Request.command(self) -> Text {
+  skip = if @skipped is some(skipped) { " --skip {skipped.path}" } else { "" }
+  "home {@place.path_of(if @is_upper_case { "MAP.svg" } else { "map.svg" })}{skip}"
+}
+
+test "whatever two surveys leave out, nothing that's there is called gone" (
+  requests: [Request; 2],
+  lookalikes: List<(Place, LookalikeName)>,
+) with scenarios {
+  with_tree(() => {
+    main_host().edit_disk(disk => disk.ignores_case = requests.any(one => one.is_upper_case))
+    map = drawn("home map.svg")
+    for (folder, name) in lookalikes { write_file("{folder.path_of(name.file_name)}", map) }
+    expect run_command(requests[0].command()).exit_code == 0
+    io.copy_file(requests[0].place.path_of("map.svg"), "week.svg")
+
+    // A save may clear away what a killed one left, so this looks at the disk as the walk does.
+    present = io.walk("home", _ => true).map(entry => entry.name.lower_ascii())
+    for line in reported("{requests[1].command()} --previous week.svg --changes") {
+      if line.cut_text(" gone ").1 is some(path) {
+        expect not present.has(path.trim_suffix("/").lower_ascii())
+      }
+    }
+  })
+}

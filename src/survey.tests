@@ -1,6 +1,8 @@
 import system { FakeDisk }
+import ./changes
 import ./hard_links
 import ./layouts { Layout }
+import ./records
 
 fn sample_disk() -> FakeDisk {
   var disk = FakeDisk.new()
@@ -166,6 +168,13 @@ test "a folder that's mounted inside itself isn't entered again" {
   entries = walk_with_bind_mount(source: "top", target: "top/a/inner")
   expect outline(entries) == "0 1a 2one 1b 2three 1z"
   expect gaps(entries).is_empty()
+}
+
+test "a folder that's left out because it was met before isn't called gone" {
+  Fs.files["top/c/three"] = List.filled(8192, u8(1))
+  earlier = records.record_of(walk("top", Scope {}))
+  report = changes.compare(earlier, walk_with_bind_mount(source: "top/c", target: "top/b"))
+  expect report.lines.map(line => line.word) == [:unseen]
 }
 
 test "folders on two file systems may have the same inode" {
