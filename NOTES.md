@@ -15,7 +15,7 @@
 9. What's remembered never takes area or changes a byte count.
 10. No history leads to a map that the program then refuses.
 11. A report's lines add up exactly to its total, which is this map's total less the earlier one's.
-12. A report invents nothing: an unchanged disk, surveyed with the same options, gives only a total of 0, and what couldn't be seen or was skipped is never called new or gone.
+12. A report invents nothing: an unchanged disk, surveyed with the same options, gives only a total of 0, what couldn't be seen or was skipped is never called new or gone, and nor is anything else called gone that was only left out.
 13. Marks of changes take no area, move nothing and cover no pin.
 14. A skipped folder is never opened, and what's skipped adds nothing to any total.
 15. The order of the `--skip` options makes no difference to the map.
@@ -28,7 +28,7 @@
 - A survey isn't a snapshot. A file that's moved during one may be counted twice or missed.
 - A folder that's over 64 levels down is marked as busy if it's moved or removed while the walk is below it, and the rest of it can't be reached.
 - Other mounts are marked, and not entered by default. Only folders are checked for this, so a file that's mounted by itself is counted.
-- A folder that's bind-mounted in two places is drawn at the first, and counts as gone from the second.
+- A folder that's bind-mounted in two places is drawn at the first. If the earlier map recorded it at the second, its line there is `unseen`.
 - Hard-linked data goes to the name that's nearest to something that the previous map drew, so a new link doesn't usually move it. On a first map that's the shallowest name. Ties go by the order of names.
 - The map is 1440 by 810 pixels. An item under 2,400 square pixels is merged, but one that has a rectangle keeps it down to 1,200. "N small items" counts files and folders at every depth.
 - A folder of nothing but small items is one rectangle, and so is a folder 64 levels down.
@@ -67,6 +67,7 @@
 - Of things with the same size and depth, the record takes those that come first by name, comparing paths a name at a time from the top.
 - Add up all the changes but `unseen`, ignoring signs. One under a hundredth of that gets no line and is added to its folder's change, which may pass up in turn. It stops at a marked folder, whose line is `unseen`, or at the top. A line of 0 bytes is left out, apart from `total`.
 - In a folder that's marked in either survey, only recorded things that are still seen are compared. Whatever else came or went there is on its `unseen` line.
+- If the earlier map recorded MAP, or an unfinished save of it that's still there, its line is `unseen`. The key has no `Left out` line for it. A map that's counted for the first time is `new`.
 - A marked folder that was made or deleted between two surveys is `unseen`, and not `new` or `gone`. A new or gone folder with a marked one inside it still gets one line.
 - A thing that was too small to be recorded, and is now unreadable or skipped, has no `unseen` line. Its loss counts in the change of the folder above.
 - A moved thing is gone and new. So is a file that a folder replaced, or the reverse. If the new thing is no larger than something that the record left out, it counts in its folder's change.

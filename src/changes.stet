@@ -42,8 +42,8 @@ pub fn compare(earlier: Record, entries: [Entry]) -> Report {
 // `folder` is a position in the list of pairs. A file isn't the same thing as a folder of its name.
 data Key { folder: Size, name: Text, is_folder: Bool }
 
-// A thing's size in the record and in the survey, and whether either has it marked or skipped. In a
-// list of pairs the top folder is first, and each folder comes before what's in it.
+// A thing's size in the record and in the survey, and whether either has it marked, skipped or
+// uncounted. In a list of pairs the top folder is first, and each folder comes before what's in it.
 data Pair { key: Key, before: ByteCount? = none, after: ByteCount? = none, is_marked: Bool = false }
 
 fn Pair.difference(self) -> Int { (@after else 0) - (@before else 0) }
@@ -86,6 +86,7 @@ fn pair_up(earlier: Record, entries: [Entry]) -> List<Pair> {
     recorded.push(at)
   }
 
+  mark_uncounted(edit pairs, positions, 0, entries[0])
   var trail: List<Size> = [0]  // the pairs of the recorded folders above the entry
   for found in 1..entries.size {
     invariant pairs.size > 0
@@ -101,10 +102,20 @@ fn pair_up(earlier: Record, entries: [Entry]) -> List<Pair> {
     at = find_or_add(edit pairs, edit positions, key)
     pairs[at].after = (pairs[at].after else 0) + totals[found]
     if entry.is_marked() { pairs[at].is_marked = true }
+    mark_uncounted(edit pairs, positions, at, entry)
     if pairs[at].before is not none { trail.push(at) }
   }
 
   pairs
+}
+
+// What was recorded in this folder isn't gone just because the walk now passes over it.
+fn mark_uncounted(edit pairs: List<Pair>, positions: Map<Key, Size>, folder: Size, entry: Entry) {
+  uncounted = entry.uncounted else return
+  for thing in uncounted.value {
+    key = Key { folder, name: thing.name, is_folder: thing.is_folder }
+    if positions.get(key) is some(at) { pairs[at].is_marked = true }
+  }
 }
 
 fn find_or_add(edit pairs: List<Pair>, edit positions: Map<Key, Size>, key: Key) -> Size {

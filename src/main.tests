@@ -713,3 +713,16 @@ test "whatever two surveys leave out, nothing that's there is called gone" (
     }
   })
 }
+
+test "a report that MAP was counted in gives the same file, whether or not MAP was there"
+    with scenarios {
+  with_base(() => {
+    io.copy_file("map.svg", "home/today.svg")
+    _ = drawn()
+    io.remove("home/today.svg")
+    command = "home home/today.svg --previous map.svg --changes"
+    report = reported(command)
+    first = read_file("home/today.svg")
+    expect reported(command) == report and read_file("home/today.svg") == first
+  })
+}

@@ -21,6 +21,10 @@ pub type Kind = folder | file | linked(FileId)
 pub data Gap { path: Text, cause: Cause }
 pub type Cause = unreadable(FsError) | other_file_system
 
+// A name that the walk passes over unasked: the map's, an unfinished save's, or that of a folder
+// that it has met before. A map can't depend on whether it exists yet, so only a report uses these.
+pub data Uncounted { name: Text, is_folder: Bool }
+
 // A survey is a list of these. It starts with the top folder, at depth 0, and each folder is
 // followed by all that's below it. `bytes` is the space allocated to the entry itself. Of what's
 // skipped, a survey only says that it's there.
@@ -31,6 +35,7 @@ pub data Entry {
   bytes: ByteCount,
   gap: Box<Gap>? = none,
   is_skipped: Bool = false,
+  uncounted: Box<List<Uncounted>>? = none,  // in this folder
 } where not is_skipped or (bytes == 0 and gap is none and kind is not :linked(_))
 
 // Whether the survey lacks some or all of its size.
@@ -202,6 +207,7 @@ fn Walker.add_found(edit self, found: Trail, metadata: Metadata) -> Action {
   if is_beside_output
       and @scope.output is some(output)
       and output.includes(found.name(), metadata) {
+    @note_uncounted(found.depth(), found.name(), is_folder: false)
     return :skip
   }
 
@@ -231,7 +237,10 @@ fn Walker.mark_links(edit self) {
 fn Walker.add_folder(edit self, name: [u8], depth: Int, path: [u8], metadata: Metadata) -> Action {
   // A bind mount can show one folder in two places.
   id = file_id(metadata)
-  if @seen_folders.has(id) { return :skip }
+  if @seen_folders.has(id) {
+    @note_uncounted(depth, name, is_folder: true)
+    return :skip
+  }
 
   @latest_folders.truncate(depth)
   @latest_folders.push(@entries.size)
@@ -248,10 +257,23 @@ fn Walker.add_folder(edit self, name: [u8], depth: Int, path: [u8], metadata: Me
     return :skip
   }
 
-  if id == @scope.output?.folder { @output_folder = @entries.size }
   @seen_folders.add(id)
   @add(name, depth, :folder, metadata)
+  if @scope.output is some(output) and output.folder == id {
+    @output_folder = @latest_folders[depth]
+
+    // It's noted even if it's missing, since it will be there by the time of the report.
+    @note_uncounted(depth + 1, system.raw_name_bytes(output.name), is_folder: false)
+  }
+
   :enter
+}
+
+fn Walker.note_uncounted(edit self, depth: Int, name: [u8], is_folder: Bool) {
+  edit folder = @entries[@latest_folders[depth - 1]]
+  var names: List<Uncounted> = folder.uncounted?.value else []
+  names.push_unique(Uncounted { name: system.decode_file_name(name), is_folder })
+  folder.uncounted = Box.of(names)
 }
 
 // A damaged or a virtual file system can report any number of blocks.
