@@ -726,3 +726,15 @@ test "a report that MAP was counted in gives the same file, whether or not MAP w
     expect reported(command) == report and read_file("home/today.svg") == first
   })
 }
+
+test "a record in which one letter of a name has changed is refused" with scenarios {
+  with_vm(() => {
+    whole = drawn()
+    encoded = (whole.cut_text(`<desc id="ledger">`).1 else panic("it has a record")).cut('<').0
+    saved = codec.from_base64(encoded) else panic("it's in base 64")
+    damaged = whole.replace(encoded, codec.base64(saved.replace("vm.img", "vm.imf")))
+    write_file("map.svg", damaged)
+    outcome = run_command("home map.svg --changes")
+    expect outcome.stdout == "" and outcome.exit_code == 1 and read_file("map.svg") == damaged
+  })
+}
