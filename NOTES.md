@@ -20,7 +20,8 @@
 14. A skipped folder is never opened, and what's skipped adds nothing to any total.
 15. The order of the `--skip` options makes no difference to the map.
 16. If `--skip` is never used, it changes no picture and no report.
-17. Making or removing a file in a folder during a survey never costs the things beside it, at any depth.
+17. A damaged map never makes a report invent a change, unless an earlier build wrote it.
+18. Making or removing a file in a folder during a survey never costs the things beside it, at any depth.
 
 ## Other rules
 - Space used means allocated blocks, as for `du`, so a sparse file is small. Blocks shared by reflinks or snapshots count for each file.
@@ -49,7 +50,7 @@
 - If saving MAP enlarges a folder in the tree, the tree has changed.
 - MAP has to be a map, an empty file or missing.
 - A map with a damaged layout is refused, unless `--fresh` or `--previous` is given. A map of another folder is followed as far as the names match.
-- Maps from earlier builds are followed.
+- A map's layout and its record each have a checksum, against accidents. Maps from earlier builds have none, but are followed and compared with. Those builds refuse today's maps.
 - Maps are taken to come from people whom I trust. A forged layout can keep a survey busy for minutes.
 
 ### Skipping

@@ -65,7 +65,7 @@ Open it in a browser, and point at a rectangle for its path and exact size.
 ## What's proved
 The proofs start at the list of what the walk found, and stop at the rectangles, markers and sizes that go into the SVG. They hold whatever the earlier map was, within these limits:
 
-- The walk and the SVG's text are only tested. So is reading an earlier map back from its file, which every rule about two surveys relies on. Damage to that file isn't always noticed.
+- The walk and the SVG's text are only tested. So is reading an earlier map back from its file, which every rule about two surveys relies on.
 - Some rules assume that a hard-linked file keeps its size during the walk, and that no folder lists a name twice, an empty name or one with a slash.
 - It isn't proved that a run finishes, or how soon.
 
@@ -104,4 +104,5 @@ The claims are at the top of each function and below each type. Start at `compos
 - A marker lies inside the folders around it, where they have room.
 - Areas have one scale across the whole map, apart from rounding.
 - The right earlier map is followed, and a map inside its own folder isn't counted, even when two surveys run at once.
+- A map whose layout or record has been damaged by accident is refused, if the survey needs that part. Maps from earlier builds have no checksums, so damage to those isn't always noticed.
 - The check on MAP refuses a file that isn't a map, and a crash or a failing disk leaves a whole map.

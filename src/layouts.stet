@@ -1,8 +1,8 @@
 // What one survey leaves for the next, and how that's saved.
 import bytes { Bytes }
-import codec
 import ./geometry { Axis }
 import ./plans { Plan, Slot }
+import ./seals
 import ./survey
 
 // The most files and folders that a map remembers without showing them.
@@ -119,11 +119,11 @@ pub fn Layout.encode(self) -> Text {
     hidden: @hidden,
   }
 
-  codec.base64(bytes.encode(saved))
+  seals.seal(bytes.encode(saved))
 }
 
 pub fn decode(text: Str) -> Layout? {
-  saved = try bytes.try_decode<SavedLayout>(try codec.from_base64(text))
+  saved = try bytes.try_decode<SavedLayout>(try seals.unseal(text))
   var layout = Layout { pinned_links: saved.other_pinned_links, hidden: saved.hidden }
   for path_hash in saved.pinned_links { layout.pinned_links.add(LinkId { path_hash, number: 1 }) }
   for path, steps in saved.plans { layout.plans[path] = try plan_of(steps) }

@@ -1,9 +1,9 @@
 // What a map keeps for the next survey's report, and how that's saved. It's apart from the layout,
 // so only a survey that reports has to read it.
 import bytes { Bytes }
-import codec
 import ./changes { Line, Report }
 import ./records { Record }
+import ./seals
 import ./survey { Entry }
 
 // `marks` are the lines that the picture shows.
@@ -27,10 +27,10 @@ pub fn Ledger.compare(self, counted: [Entry]) -> (Ledger, Report) {
   (Ledger { record, marks: report.lines.filter(line => line.word is not :unseen) }, report)
 }
 
-pub fn Ledger.encode(self) -> Text { codec.base64(bytes.encode(self)) }
+pub fn Ledger.encode(self) -> Text { seals.seal(bytes.encode(self)) }
 
 pub fn decode(text: Str) -> Ledger? {
-  ledger = try bytes.try_decode<Ledger>(try codec.from_base64(text))
+  ledger = try bytes.try_decode<Ledger>(try seals.unseal(text))
   if ledger.record.is_sound() and can_be_added(ledger.marks) { ledger } else { none }
 }
 

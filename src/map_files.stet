@@ -19,6 +19,9 @@ const signature = `<svg class="diskmap"`
 const layout_tag = `<desc id="layout">`
 const ledger_tag = `<desc id="ledger">`
 
+// Only a map with no ledger has this, so damage to a ledger's tag can't pass for having none.
+const layout_alone = `<defs><desc id="layout">`
+
 pub data Unusable { path: Text, problem: Problem }
 
 pub table Problem   | message: LogLine {
@@ -205,7 +208,7 @@ pub fn read_previous(path: Path, wants_ledger: Bool) -> Previous {
   _ = holds_map(path)
   map = io.read(path)
   layout = layout_in(map) else fail Unusable { path: "{path}", problem: :unreadable_layout }
-  if not wants_ledger or not map.contains(ledger_tag) { return Previous { layout } }
+  if not wants_ledger or map.contains(layout_alone) { return Previous { layout } }
 
   ledger = ledger_in(map) else fail Unusable { path: "{path}", problem: :unreadable_ledger }
   Previous { layout, ledger }

@@ -21,6 +21,14 @@ test "a damaged layout is refused, or else can be drawn from" (position: u8, new
   expect tiles.lay_out(survey_of([("a/b", 500), ("e", 200)]), layout).children.size == 2
 }
 
+test "a ledger from before there were checksums is compared with" {
+  ledger = ledgers.decode(
+    "gvwBX+GCDV9O0QCoBd8ws2zNhN2HtbVAAAEAGgDQH0lEb3dubG9hZHMAAQAaABAQR29sZC56aXABAAAaAAAQRlBob3RvcwABABoAsA9BYQMAABoAkAFBYgMAABoAIANBYwMAABoAsARBZAMAABoAQAZg"
+  ) else panic("it didn't read")
+  expect ledger.compare(home_with(photos)).1 == Report { lines: [], total: 0 }
+  expect ledger.compare(home_with(photos[1..])).1.lines.map(line => line.path) == ["Photos/a"]
+}
+
 test "a map's layout and pins read back exactly" (
   files: List<SampleFile>,
   pins: List<(u64, u8)>,
