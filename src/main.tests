@@ -738,3 +738,85 @@ test "a record in which one letter of a name has changed is refused" with scenar
     expect outcome.stdout == "" and outcome.exit_code == 1 and read_file("map.svg") == damaged
   })
 }
+
+// The base of the cases for hard links, with no map yet.
+fn with_snapshot(scene: fn()) {
+  with_vm(() => {
+    io.remove("home/vm.img")
+    io.make_folders("home/snap/1")
+    file_details.make_hard_link("home/Downloads/old.zip", "home/snap/1/old.zip")
+    scene()
+  })
+}
+
+fn three_sizes() -> List<Int?> { [".", "Downloads", "snap"].map(bytes_at) }
+
+// The tooltip and the place of each file's and folder's rectangle.
+fn named_rectangles() -> Set<Text> {
+  shapes = rectangles().split_text("<title>").list()[1..].map(rest => "{rest.cut_text("/>").0}")
+  Set.of(shapes.filter(shape => not shape.contains(" small item")))
+}
+
+test "hard-linked data comes back to a folder that was skipped" with scenarios {
+  with_snapshot(() => {
+    _ = drawn()
+    first = named_rectangles()
+    expect three_sizes() == [2_093_056, 1_052_672, 8192]
+
+    _ = reported("home map.svg --changes --skip Downloads")
+    expect three_sizes() == [2_088_960, none, 1_056_768]
+
+    _ = reported()
+    expect three_sizes() == [2_093_056, 1_052_672, 8192] and named_rectangles().has_all(first)
+  })
+}
+
+test "hard-linked data comes back to its name after several surveys" with scenarios {
+  with_snapshot(() => {
+    _ = drawn()
+    first = named_rectangles()
+    (mode, option) = each((0, ""), (0o755, " --skip Downloads/old.zip"))
+    file_details.chmod("home/Downloads", mode)
+    var maps = Set<Text>()
+    for _ in 0..3 {
+      _ = reported("home map.svg --changes{option}")
+      maps.add(io.read_text("map.svg"))
+    }
+
+    expect maps.size == 1 and bytes_at("snap") == 1_056_768
+
+    file_details.chmod("home/Downloads", 0o755)
+    _ = reported()
+    expect three_sizes() == [2_093_056, 1_052_672, 8192] and named_rectangles().has_all(first)
+  })
+}
+
+test "hard-linked data that's too small to draw comes back, whichever side is skipped"
+    with scenarios {
+  with_snapshot(() => {
+    write_kib("home/snap/own", 1024)
+    io.make_folders("home/snap/1/Mail")
+    for at in 0..500 {
+      write_kib("home/Mail/{at}", 4)
+      file_details.make_hard_link("home/Mail/{at}", "home/snap/1/Mail/{at}")
+    }
+
+    _ = drawn()
+    expect bytes_at("Mail") == 2_048_000 + 4096
+    for folder in each(["Mail", "snap"], ["snap", "Mail"]) {
+      _ = reported("home map.svg --changes --skip {folder}")
+      _ = reported()
+      expect bytes_at("Mail") == 2_048_000 + 4096
+    }
+  })
+}
+
+test "hard-linked data stays where it is if its name was deleted out of sight" with scenarios {
+  with_snapshot(() => {
+    _ = drawn()
+    _ = reported("home map.svg --changes --skip Downloads")
+    io.remove("home/Downloads/old.zip")
+    _ = drawn()
+    expect bytes_at(".") == 2_093_056 and bytes_at("snap") == 1_056_768
+  })
+}
