@@ -6,7 +6,7 @@
 ## Rules that always hold
 1. No rectangle covers its sibling or sticks out of its folder.
 2. The numbers add up: a folder's total is its own bytes plus its rectangles', and a rectangle's area is its share of the bytes.
-3. Data with several hard links is drawn once.
+3. Data with several hard links is drawn once, and returns to its name when that name was only out of sight, unless a limit in README.md was passed.
 4. If nothing on my disk changed, the same command gives exactly the same file, however much is hidden, marks included.
 5. Things in a folder stay on the same sides of each other, unless a shape there has become too thin to label. Something new may come between them.
 6. A folder that couldn't be read is marked, unless it's skipped, and no size is made up for it.
@@ -30,7 +30,9 @@
 - A folder that's over 64 levels down is marked as busy if it's moved or removed while the walk is below it, and the rest of it can't be reached.
 - Other mounts are marked, and not entered by default. Only folders are checked for this, so a file that's mounted by itself is counted.
 - A folder that's bind-mounted in two places is drawn at the first. If the earlier map recorded it at the second, its line there is `unseen`.
-- Hard-linked data goes to the name that's nearest to something that the previous map drew, so a new link doesn't usually move it. On a first map that's the shallowest name. Ties go by the order of names.
+- Hard-linked data that has no remembered name in sight goes to the name that's nearest to something that the previous map drew, so a new link doesn't usually move it. On a first map that's the shallowest name. Ties go by the order of names.
+- If the name that stands in for another goes out of sight too, the data goes to whichever of those in sight had it first. A name is forgotten once it's seen to be gone, or to have no hard-linked data. What's remembered is the path, so a file that's put there meanwhile inherits it.
+- Over 31 levels down, a name is taken to be out of sight, and not gone, while anything in the same folder at level 31 is marked or skipped.
 - The map is 1440 by 810 pixels. An item under 2,400 square pixels is merged, but one that has a rectangle keeps it down to 1,200. "N small items" counts files and folders at every depth.
 - A folder of nothing but small items is one rectangle, and so is a folder 64 levels down.
 - A shape is too thin to label when it's under 14 pixels across. One under 1,000 square pixels needs no label, and causes no redraw. Labels may be turned.
@@ -42,7 +44,7 @@
 - A hidden thing has no label and causes no redraw, and it needs 2,400 square pixels to come back.
 - A thing is gone when the nearest folder above it was read in full and has no such name. It's then forgotten with all below it, and is placed as new if the name returns. Nothing that's missing from a marked or skipped folder counts as gone.
 - Past the limit of 1,000 hidden things, those that have been hidden longest are forgotten first. Of those that were hidden by one survey, the deepest go first.
-- `--fresh` forgets all that's hidden, and `--previous` takes what the other map remembers.
+- `--fresh` forgets all that's hidden and the names of hard-linked data, and `--previous` takes what the other map remembers.
 - An unreadable folder's own blocks count, since they can be seen from outside it. A folder with an entry that can't be examined is marked too.
 - Unreadable folders that merge into one tile share a pin, and so do those in a folder that has no room for another. The key names eight for each pin, and the pin's tooltip names all.
 - If FOLDER itself can't be opened, the run fails and the old map stays.

@@ -25,14 +25,19 @@ Other mounted file systems are only entered with `--cross-mounts`. The exit code
 - PATH is counted from FOLDER and matched exactly, with no wildcards. Symbolic links in it aren't followed. A leading `./` and a trailing `/` make no difference. If it begins with a dash, write `--skip=-name`.
 - A PATH that's repeated, or is inside another that's skipped, changes nothing. Any other that isn't found is named on standard error, and the map is still written.
 - A PATH that's empty, is FOLDER itself, begins with `/` or has `..` as one of its names is a wrong command line.
-- Skipping a file doesn't skip its other hard links, so its data still counts if it has another name in the tree.
+- Skipping a file doesn't skip its other hard links, so its data still counts if it has another name in the tree. It comes back once it's no longer skipped.
 
 ## What a map remembers
 A file or folder that loses its rectangle, but isn't known to be gone, is *hidden*. It may have been merged or skipped, or be in a folder that couldn't be read. The map remembers its place, so when you delete a huge download you get back the map that you had learned, apart from any regions that were redrawn to cure thin shapes. A map remembers at most 1,000 hidden things, and past that forgets those that have been hidden longest.
 
+Hard-linked data is drawn under one of its names, and the map remembers which. While that name is skipped or in a marked folder, the data counts under another, and it goes back once the name is in sight again, however many surveys came between. There are two limits:
+
+- A map remembers this for the 100,000 largest hard-linked files that it sees, which takes about 15 bytes each, and has room for as many again that are out of sight. The data of any others may stay where it went.
+- If a file had only one name when it was last seen, or was last seen by a build from before this rule, its data is only sure to come back if the file has had a rectangle.
+
 A map also records the names and sizes of its 10,000 largest files and folders, drawn or not, and what was marked or skipped. That adds a few hundred kilobytes. `--no-record` leaves it out.
 
-**So a map's file holds names that its picture doesn't show.** Draw it with both `--fresh` and `--no-record` before you share it, if that matters. Either one alone leaves some in. The key names what you skip.
+**So a map's file holds names that its picture doesn't show.** Draw it with both `--fresh` and `--no-record` before you share it, if that matters. Either one alone leaves some in. The key names what you skip. Even with both, the file has hashes of the paths of hard-linked files, against which someone could test a guess.
 
 ## What grew
 `--changes` compares the survey with the map that it follows, which is MAP or the one given by `--previous`. Once MAP is saved, it prints a report, from the greatest growth to the greatest loss. The fields are separated by tabs.
@@ -97,6 +102,7 @@ The claims are at the top of each function and below each type. Start at `compos
 ## What's only tested
 - The walk: its totals match `du`'s, it finds hard links, even those made or removed as it goes, and it notes each unreadable folder with no size for its contents. Files that come and go cost nothing beside them, at any depth. A folder that it meets twice is listed once, which is tested on a simulated bind mount and not a real one.
 - Skipping: a skipped folder isn't opened, the rest is surveyed and drawn as if what's skipped weren't there, its place is remembered, the key lists it, and the order of the options makes no difference.
+- Hard-linked data comes back to its name, through any history of links, skips and unreadable folders.
 - The SVG's text: it has the layout's rectangles and byte counts, every marker, the key, and `+ ?` on the right totals. Its labels fit, and its layout reads back.
 - After a long history, a map is still small, quick to redraw and accepted by the next survey. Maps from earlier builds are followed.
 - The record has the largest things, with their sizes, and reads back. A report has the lines of a slow model of the rules, and its total matches `du`'s. What couldn't be seen, or was skipped, is never called new or gone, and MAP is never called gone.

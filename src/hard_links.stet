@@ -1,5 +1,6 @@
 // Chooses the one name under which hard-linked data is drawn, which is called its owner.
 import xxh
+import ./homes
 import ./layouts { Layout, LinkId }
 import ./plans { Plan }
 import ./survey { Entry, FileId }
@@ -75,8 +76,9 @@ pub fn pin_owners(counted: [Entry], edit layout: Layout) {
   }
 }
 
-// Returns the position of each file's owner: the name that's nearest to something on the map, or
-// the first of those. So a new link doesn't draw the data away from where it was.
+// Returns the position of each file's owner, which is its oldest home. If it has none, it's the
+// name that's nearest to something on the map, or the first of those. So a new link doesn't draw
+// the data away from where it was.
 fn choose_owners(entries: [Entry], layout: Layout) -> Map<FileId, Size> {
   claim every entry in entries {
     if entry.kind is :linked(file) { result.has(file) }
@@ -87,8 +89,12 @@ fn choose_owners(entries: [Entry], layout: Layout) -> Map<FileId, Size> {
     if entry.kind is :linked(file) { (result.get(file) == at) == is_owner(entries, layout, at) }
   }
 
-  ranks = standings(entries, layout)
-    .map(standing => if layout.pinned_links.has(standing.id) { -1 } else { standing.distance })
+  positions = homes.positions_of(layout.homes)
+  ranks = standings(entries, layout).map(standing => if layout.pinned_links.has(standing.id) {
+    -1
+  } else {
+    positions.get(standing.id.path_hash) else (layout.homes.size + standing.distance)
+  })
 
   var owners = Map<FileId, Size>()
   for at, entry in entries {
@@ -143,7 +149,7 @@ fn standings(entries: [Entry], layout: Layout) -> List<Standing> {
       if drawn.has(path) { drawn_trail.push(path) }
     }
 
-    hash = xxh.xxh64(entry.name, trail[entry.depth - 1].id.path_hash)
+    hash = homes.hash_in(trail[entry.depth - 1].id.path_hash, entry.name)
     if entry.kind is :linked(_) { link_counts.increment(hash) }
 
     standing = Standing {

@@ -1,6 +1,7 @@
 // What one survey leaves for the next, and how that's saved.
 import bytes { Bytes }
 import ./geometry { Axis }
+import ./homes { Home, SavedHome }
 import ./plans { Plan, Slot }
 import ./seals
 import ./survey
@@ -19,6 +20,7 @@ pub data Layout {
   plans: Map<Text, Plan> = Map(),
   pinned_links: Set<LinkId> = Set(),  // from `hard_links.pin_owners`
   hidden: List<Thing> = [],           // in the order in which they'll be forgotten
+  homes: List<Home> = [],             // the oldest first
 }
 
 // A file or a folder.
@@ -38,6 +40,7 @@ data SavedLayout {
   pinned_links: Set<u64>,  // the hashes of those whose number is 1, as nearly all are
   other_pinned_links: Set<LinkId> = Set(),
   hidden: List<Thing> = [],
+  homes: List<SavedHome> = [],
 }
 
 SavedLayout is Bytes { is_saved = true }
@@ -117,6 +120,7 @@ pub fn Layout.encode(self) -> Text {
     ),
     other_pinned_links: @pinned_links.filter(link => link.number != 1),
     hidden: @hidden,
+    homes: homes.pack(@homes),
   }
 
   seals.seal(bytes.encode(saved))
@@ -124,7 +128,12 @@ pub fn Layout.encode(self) -> Text {
 
 pub fn decode(text: Str) -> Layout? {
   saved = try bytes.try_decode<SavedLayout>(try seals.unseal(text))
-  var layout = Layout { pinned_links: saved.other_pinned_links, hidden: saved.hidden }
+  var layout = Layout {
+    pinned_links: saved.other_pinned_links,
+    hidden: saved.hidden,
+    homes: try homes.unpack(saved.homes),
+  }
+
   for path_hash in saved.pinned_links { layout.pinned_links.add(LinkId { path_hash, number: 1 }) }
   for path, steps in saved.plans { layout.plans[path] = try plan_of(steps) }
   if saved.hidden.all(thing => saved.has_place_for(thing)) { layout } else { none }

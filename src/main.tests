@@ -751,30 +751,29 @@ fn with_snapshot(scene: fn()) {
 
 fn three_sizes() -> List<Int?> { [".", "Downloads", "snap"].map(bytes_at) }
 
-// The tooltip and the place of each file's and folder's rectangle.
-fn named_rectangles() -> Set<Text> {
-  shapes = rectangles().split_text("<title>").list()[1..].map(rest => "{rest.cut_text("/>").0}")
-  Set.of(shapes.filter(shape => not shape.contains(" small item")))
+// The tooltip and the place of each rectangle.
+fn each_rectangle() -> Set<Text> {
+  Set.of(rectangles().split_text("<title>").list()[1..].map(rest => "{rest.cut_text("/>").0}"))
 }
 
 test "hard-linked data comes back to a folder that was skipped" with scenarios {
   with_snapshot(() => {
     _ = drawn()
-    first = named_rectangles()
+    first = each_rectangle()
     expect three_sizes() == [2_093_056, 1_052_672, 8192]
 
     _ = reported("home map.svg --changes --skip Downloads")
     expect three_sizes() == [2_088_960, none, 1_056_768]
 
     _ = reported()
-    expect three_sizes() == [2_093_056, 1_052_672, 8192] and named_rectangles().has_all(first)
+    expect three_sizes() == [2_093_056, 1_052_672, 8192] and each_rectangle().has_all(first)
   })
 }
 
 test "hard-linked data comes back to its name after several surveys" with scenarios {
   with_snapshot(() => {
     _ = drawn()
-    first = named_rectangles()
+    first = each_rectangle()
     (mode, option) = each((0, ""), (0o755, " --skip Downloads/old.zip"))
     file_details.chmod("home/Downloads", mode)
     var maps = Set<Text>()
@@ -787,7 +786,7 @@ test "hard-linked data comes back to its name after several surveys" with scenar
 
     file_details.chmod("home/Downloads", 0o755)
     _ = reported()
-    expect three_sizes() == [2_093_056, 1_052_672, 8192] and named_rectangles().has_all(first)
+    expect three_sizes() == [2_093_056, 1_052_672, 8192] and each_rectangle().has_all(first)
   })
 }
 
@@ -818,5 +817,18 @@ test "hard-linked data stays where it is if its name was deleted out of sight" w
     io.remove("home/Downloads/old.zip")
     _ = drawn()
     expect bytes_at(".") == 2_093_056 and bytes_at("snap") == 1_056_768
+  })
+}
+
+test "a file that had a rectangle gets its data back, even if it was linked out of sight"
+    with scenarios {
+  with_base(() => {
+    io.make_folders("home/snap/1")
+    file_details.make_hard_link("home/Downloads/old.zip", "home/snap/1/old.zip")
+    _ = reported("home map.svg --changes --skip Downloads")
+    expect bytes_at("snap") == 1_056_768
+
+    _ = reported()
+    expect three_sizes() == [2_093_056, 1_052_672, 8192]
   })
 }

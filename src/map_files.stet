@@ -3,6 +3,7 @@ import io
 import ./changes { Report }
 import ./drawing
 import ./hard_links
+import ./homes
 import ./layouts { Layout }
 import ./ledgers { Ledger }
 import ./markers
@@ -176,7 +177,9 @@ fn chart_of(take entries: List<Entry>, previous: Layout) -> Chart {
 
   hard_links.count_once(edit entries, previous)
   top = tiles.lay_out(entries, previous)
-  layout = with_pins(remembering.remember(top.layout(), previous, entries), entries)
+  var unpinned = remembering.remember(top.layout(), previous, entries)
+  unpinned.homes = homes.renew(previous.homes, unpinned.hidden, entries)
+  layout = with_pins(unpinned, entries)
   chart = Chart { top, layout, counted: entries }
   prove chart.is_made_from(chart.counted, old entries, previous)
   chart

@@ -214,10 +214,19 @@ fn Walker.add_found(edit self, found: Trail, metadata: Metadata) -> Action {
   if is_skipped { return @add_skipped(found, :file) }
 
   id = file_id(metadata)
-  if metadata.links > 1 { @linked_files.add(id) }
+  if @link_count(metadata) > 1 { @linked_files.add(id) }
   @files.push((@entries.size, id))
   @add(found.name(), found.depth(), :file, metadata)
   :skip
+}
+
+// The map's own name doesn't count, since saving takes it away, and the next survey has to match.
+// Another run may have taken it already, so a file that's met twice still counts as linked.
+fn Walker.link_count(self, metadata: Metadata) -> Int {
+  id = file_id(metadata)
+  if id != @scope.output?.file or @files.any(((_, met)) => met == id) { return metadata.links }
+
+  metadata.links - 1
 }
 
 fn Walker.add_skipped(edit self, found: Trail, kind: Kind) -> Action {

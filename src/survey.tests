@@ -412,3 +412,11 @@ test "a walk never opens a folder again if it has nothing more to visit there" {
   earlier = Disk.open.calls.size
   expect walk(level(0), Scope {}).size == 301 and Disk.open.calls.size - earlier == 301
 }
+
+test "links to the map are counted once, even if another run has replaced it" {
+  Fs.files["map.svg"] = List.filled(4096, u8(1))
+  for name in ["one", "two"] { file_details.make_hard_link("map.svg", "top/b/{name}") }
+  scope = Scope { output: output_at("map.svg") }
+  if each(false, true) { io.save("map.svg", "newer") }
+  expect walk("top/b", scope).count(entry => entry.kind is :linked(_)) == 2
+}

@@ -1,0 +1,143 @@
+// Remembers the names that hard-linked data has counted under, which are called its homes. Data
+// goes to the oldest of its homes that's in sight. A name that stands in for one that's out of
+// sight becomes a younger home, so it gives the data back.
+import xxh
+import ./layouts { Thing }
+import ./survey { Entry }
+
+// Only this many of a survey's hard-linked files get homes, which are the largest. There's room for
+// as many again that are out of sight.
+const most_files = 100_000
+
+// A home knows this many of the folders above it, so a deep tree can't make it huge.
+const most_folders = 32
+
+// The hashes of a file's path, and of the folders above it from the top down. A map that's shared
+// shouldn't have the names.
+pub data Home { path_hash: u64, folders: List<u64> }
+
+// The top folder's hash is 0.
+pub fn hash_in(folder: u64, name: Str) -> u64 { xxh.xxh64(name, folder) }
+
+// `trail` has the hash of each path from the top down to the file.
+fn home_at(trail: [u64]) -> Home {
+  last = trail.size - 1
+  Home { path_hash: trail[last], folders: trail[..last].first_items(most_folders) }
+}
+
+fn home_of(thing: Thing) -> Home {
+  var trail: List<u64> = [0]
+  for name in thing.path().split('/') { trail.push(hash_in(trail[trail.size - 1], name)) }
+  home_at(trail)
+}
+
+// Each home's position among these, by its hash.
+pub fn positions_of(homes: [Home]) -> Map<u64, Size> {
+  claim every hash: u64 {
+    result.get(hash) == homes.find_where(home => home.path_hash == hash)
+  }
+
+  var positions = Map<u64, Size>()
+  for at, home in homes {
+    invariant every hash: u64 {
+      positions.get(hash) == homes[..at].find_where(earlier => earlier.path_hash == hash)
+    }
+
+    _ = positions.get_or_insert(home.path_hash, at)
+  }
+
+  positions
+}
+
+// What a survey says about homes.
+data Sight {
+  owners: List<Home> = [],        // of the largest hard-linked files
+  links: Map<u64, Bool> = Map(),  // each hard link that was seen, and whether it's among those
+  marked: Set<u64> = Set(),       // what was skipped, or couldn't be seen into
+}
+
+fn sight_of(counted: [Entry], limit: Size) -> Sight {
+  var largest = List<Size>()
+  for at, entry in counted {
+    if entry.kind is :linked(_) and entry.bytes > 0 { largest.push(at) }
+  }
+
+  largest.sort_by_int(at => -counted[at].bytes)
+  owning = Set.of(largest.first_items(limit))
+
+  var sight = Sight {}, trail: List<u64> = [0]
+  for at, entry in counted {
+    if at > 0 {
+      trail.truncate(entry.depth)
+      trail.push(hash_in(trail[entry.depth - 1], entry.name))
+    }
+
+    // Whatever is marked below the folders that a home knows counts against the last of them.
+    if entry.is_marked() { sight.marked.add(trail[min(entry.depth, most_folders - 1)]) }
+    if entry.kind is :linked(_) { sight.links[trail[entry.depth]] = owning.has(at) }
+    if owning.has(at) { sight.owners.push(home_at(trail)) }
+  }
+
+  sight
+}
+
+// A name stays a home while it has the data, or may be out of sight.
+fn Sight.keeps(self, home: Home) -> Bool {
+  @links.get(home.path_hash)
+    else (@marked.has(home.path_hash) or home.folders.any(folder => @marked.has(folder)))
+}
+
+// A file that has had a rectangle may have been linked since it went out of sight, or been drawn
+// by a build that kept no homes. So it comes before any name that could be standing in for it.
+fn Sight.newcomers(self, hidden: [Thing]) -> List<Home> {
+  if @owners.is_empty() { [] } else { hidden.map(home_of) + @owners }
+}
+
+// The homes for the next survey, from the oldest to the youngest. `counted` has hard-linked data
+// under one name.
+pub fn renew(
+  previous: [Home],
+  hidden: [Thing],
+  counted: [Entry],
+  limit: Size = most_files,
+) -> List<Home> {
+  sight = sight_of(counted, limit)
+  sight.update(previous, sight.newcomers(hidden), 2 * limit)
+}
+
+fn Sight.update(self, previous: [Home], newcomers: [Home], room: Int) -> List<Home> {
+  known = Set.of(previous.filter(home => @keeps(home)).map(home => home.path_hash))
+  var homes = previous.filter(home => @keeps(home))
+  homes.append(newcomers.filter(home => @keeps(home) and not known.has(home.path_hash)))
+  homes.truncate(room)
+  homes
+}
+
+// Neighbors have most of their folders in common, so a home is saved with only those that it
+// doesn't share with the one before.
+pub data SavedHome { path_hash: u64, shared: Size, more: List<u64> }
+
+pub fn pack(homes: [Home]) -> List<SavedHome> {
+  var saved = List<SavedHome>(), before: [u64] = []
+  for home in homes {
+    var shared: Size = 0
+    while shared < before.size and home.folders.get(shared) == before[shared] { shared += 1 }
+    saved.push(SavedHome { path_hash: home.path_hash, shared, more: home.folders[shared..] })
+    before = home.folders
+  }
+
+  saved
+}
+
+pub fn unpack(saved: [SavedHome]) -> List<Home>? {
+  var homes = List<Home>(), folders = List<u64>()
+  for home in saved {
+    if home.shared > folders.size { return none }
+
+    folders.truncate(home.shared)
+    folders.extend(home.more)
+    homes.push(Home { path_hash: home.path_hash, folders })
+  }
+
+  homes
+}
