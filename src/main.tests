@@ -832,3 +832,28 @@ test "a file that had a rectangle gets its data back, even if it was linked out 
     expect three_sizes() == [2_093_056, 1_052_672, 8192]
   })
 }
+
+test "hard-linked data that only changes names for a skip is unseen, both ways" with scenarios {
+  with_snapshot(() => {
+    _ = drawn()
+    expect reported("home map.svg --changes --skip Downloads")
+      == ["+1048576 unseen snap/1/old.zip", "-1052672 unseen Downloads/", "-4096 total ./"]
+    expect marks_on("map.svg").is_empty()
+    expect reported()
+      == ["+1052672 unseen Downloads/", "-1048576 unseen snap/1/old.zip", "+4096 total ./"]
+  })
+}
+
+test "hard-linked data that only changes names for an unreadable folder is unseen" with scenarios {
+  with_snapshot(() => {
+    _ = drawn()
+    file_details.chmod("home/Downloads", 0)
+    expect reported()
+      == ["+1048576 unseen snap/1/old.zip", "-1048576 unseen Downloads/", "0 total ./"]
+    expect reported() == ["0 total ./"]
+
+    file_details.chmod("home/Downloads", 0o755)
+    expect reported()
+      == ["+1048576 unseen Downloads/", "-1048576 unseen snap/1/old.zip", "0 total ./"]
+  })
+}
