@@ -162,3 +162,27 @@ test "linked data counts once, and under its own name whenever that's in sight" 
     }
   }
 }
+
+fn Step.file_changed(self) -> File? {
+  match self {
+    :toggle_link(_, file) | :toggle_growth(file) => file
+    :toggle_lock(_) | :toggle_skip(_, _) | :show_all => none
+  }
+}
+
+test "all that a report says of data that nobody touched is that it's unseen" (
+  links: [(Folder, File); 9],
+  history: [[Step; 2]; 6],
+) {
+  var drive = Drive(links)
+  for steps in history {
+    for step in steps { drive.apply(step) }
+    touched = steps.filter_map(step => step.file_changed())
+    for line in drive.survey() {
+      if line.word is :unseen { continue }
+
+      // A small change may pass up to a folder's line.
+      expect touched.any(file => line.is_folder or line.path.ends_with("/{file.name}"))
+    }
+  }
+}
