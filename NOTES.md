@@ -74,7 +74,9 @@
 - A marked folder that was made or deleted between two surveys is `unseen`, and not `new` or `gone`. A new or gone folder with a marked one inside it still gets one line.
 - A thing that was too small to be recorded, and is now unreadable or skipped, has no `unseen` line. Its loss counts in the change of the folder above.
 - A moved thing is gone and new. So is a file that a folder replaced, or the reverse. If the new thing is no larger than something that the record left out, it counts in its folder's change.
-- Hard-linked data counts under the name that each map gives it, so if it goes to another name, one has a loss and the other a gain.
+- Hard-linked data counts under the name that each map gives it, so if it goes to another name, one has a loss and the other a gain. Both are `unseen` if that's because a recorded name went out of sight, or because a name came into sight and the recorded one is still there.
+- Those `unseen` bytes have a line of their own, beside any for a real change at that path. Among themselves, the small ones pass up to their folders by the rule of a hundredth.
+- If the record doesn't show that a file was linked, its size stands for it: when it goes out of sight, a hard link of just that size that has gained its data is taken for it, if that has a name that the survey didn't see.
 - Lines of equal bytes are in the byte order of their paths, as printed.
 - A line is marked on its rectangle, or else on the nearest that holds its path. That's the tile of small items for something merged, if a badge fits there. What's gone is marked on its folder.
 - A rectangle has one mark for its growth and one for its loss, so they never cancel out. A badge that doesn't fit on its rectangle goes as near as it can, and is left out if pins fill the page.

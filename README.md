@@ -51,10 +51,10 @@ A map also records the names and sizes of its 10,000 largest files and folders, 
 - `grew`, `shrank`: a recorded thing changed size. For a folder, it's the change that no line inside it has.
 - `gone`: a recorded thing no longer exists. A folder gets one line for all that was in it.
 - `new`: a thing that wasn't recorded is now larger than all that were left out. The line has its whole size. **It may have been there before, and small.** Its old size then counts as a loss in its folder.
-- `unseen`: a folder couldn't be read, or wasn't entered, or a file or folder was skipped, in either survey. The line has whatever part of its difference couldn't be compared, so what both surveys skip has none. MAP is `unseen` too if the earlier map counted it, since a map never counts itself.
+- `unseen`: a folder couldn't be read, or wasn't entered, or a file or folder was skipped, in either survey. The line has whatever part of its difference couldn't be compared, so what both surveys skip has none. MAP is `unseen` too if the earlier map counted it, since a map never counts itself. So is hard-linked data that went to another name because its own was out of sight, or that came back.
 - `total`: this map's total less the earlier one's. The other lines add up to it.
 
-**If something was too small to be among the 10,000, and is now unreadable or skipped, it has no `unseen` line,** since its earlier size is unknown. The bytes that went out of sight count as a loss in the folder above.
+**If something was too small to be among the 10,000, and is now unreadable or skipped, it has no `unseen` line,** since its earlier size is unknown. The bytes that went out of sight count as a loss in the folder above. In the same way, hard-linked data that wasn't among them counts as a gain or a loss in the folder that stands in for it.
 
 A change that's under a hundredth of all the changes gets no line, and is added to its folder's. If there's no earlier map, or it has no record, the map is written and standard error says that there's nothing to compare with. `--changes` can't be used with `--fresh` or `--no-record`.
 
@@ -102,7 +102,7 @@ The claims are at the top of each function and below each type. Start at `compos
 ## What's only tested
 - The walk: its totals match `du`'s, it finds hard links, even those made or removed as it goes, and it notes each unreadable folder with no size for its contents. Files that come and go cost nothing beside them, at any depth. A folder that it meets twice is listed once, which is tested on a simulated bind mount and not a real one.
 - Skipping: a skipped folder isn't opened, the rest is surveyed and drawn as if what's skipped weren't there, its place is remembered, the key lists it, and the order of the options makes no difference.
-- Hard-linked data comes back to its name, through any history of links, skips and unreadable folders.
+- Hard-linked data comes back to its name, through any history of links, skips and unreadable folders, and both moves are `unseen`.
 - The SVG's text: it has the layout's rectangles and byte counts, every marker, the key, and `+ ?` on the right totals. Its labels fit, and its layout reads back.
 - After a long history, a map is still small, quick to redraw and accepted by the next survey. Maps from earlier builds are followed.
 - The record has the largest things, with their sizes, and reads back. A report has the lines of a slow model of the rules, and its total matches `du`'s. What couldn't be seen, or was skipped, is never called new or gone, and MAP is never called gone.

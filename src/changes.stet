@@ -3,7 +3,9 @@ import printf
 import ./labels
 import ./plans { ByteCount }
 import ./records { Record }
-import ./survey { Entry }
+import ./survey { Entry, FileId }
+
+part moves
 
 // A change needs one part in this many of all the changes to get a line.
 const parts = 100
@@ -21,22 +23,31 @@ pub fn compare(earlier: Record, entries: [Entry]) -> Report {
   claim result.total == entries.sum(entry => entry.bytes) - earlier.total()
 
   pairs = pair_up(earlier, entries)
+  moved = moved_bytes(pairs, entries, earlier.largest_left_out)
+  changes = without_moves(own_changes(pairs), moved, pairs, earlier.largest_left_out)
+  (amounts, unseen) = (pass_up_small(changes, pairs), pass_up_small(moved, pairs))
   var lines = List<Line>()
-  amounts = pass_up_small(own_changes(pairs), pairs)
   for at, bytes in amounts {
-    if bytes == 0 { continue }
+    invariant lines.sum(line => line.bytes) == amounts[..at].sum() + unseen[..at].sum()
 
-    pair = pairs[at]
-    lines.push(Line {
-      bytes,
-      word: pair.word(bytes),
-      path: path_of(pairs, at),
-      is_folder: pair.key.is_folder,
-    })
+    if pairs[at].is_marked {
+      add_line(edit lines, bytes + unseen[at], :unseen, pairs, at)
+    } else {
+      add_line(edit lines, bytes, pairs[at].word(bytes), pairs, at)
+      add_line(edit lines, unseen[at], :unseen, pairs, at)
+    }
   }
 
   lines.sort_by(line => (-line.bytes, line.shown_path()))
   Report { lines, total: pairs[0].difference() }
+}
+
+fn add_line(edit lines: List<Line>, bytes: Int, word: Word, pairs: [Pair], at: Size) {
+  claim lines.sum(line => line.bytes) == (old lines).sum(line => line.bytes) + bytes
+
+  if bytes == 0 { return }
+
+  lines.push(Line { bytes, word, path: path_of(pairs, at), is_folder: pairs[at].key.is_folder })
 }
 
 // `folder` is a position in the list of pairs. A file isn't the same thing as a folder of its name.
@@ -44,13 +55,19 @@ data Key { folder: Size, name: Text, is_folder: Bool }
 
 // A thing's size in the record and in the survey, and whether either has it marked, skipped or
 // uncounted. In a list of pairs the top folder is first, and each folder comes before what's in it.
-data Pair { key: Key, before: ByteCount? = none, after: ByteCount? = none, is_marked: Bool = false }
+data Pair {
+  key: Key,
+  before: ByteCount? = none,
+  after: ByteCount? = none,
+  is_marked: Bool = false,
+  inode: Int? = none,   // in the record
+  entry: Size? = none,  // its position in the survey
+}
 
 fn Pair.difference(self) -> Int { (@after else 0) - (@before else 0) }
 fn Pair.is_in_both(self) -> Bool { @before is not none and @after is not none }
 
 fn Pair.word(self, bytes: Int) -> Word {
-  if @is_marked { return :unseen }
   if @before is none { return :new }
   if @after is none { return :gone }
   if bytes > 0 { :grew } else { :shrank }
@@ -82,6 +99,7 @@ fn pair_up(earlier: Record, entries: [Entry]) -> List<Pair> {
     key = Key { folder: recorded[thing.folder], name: thing.name, is_folder: thing.is_folder }
     at = find_or_add(edit pairs, edit positions, key)
     pairs[at].before = (pairs[at].before else 0) + thing.bytes
+    pairs[at].inode = thing.inode
     if thing.is_marked { pairs[at].is_marked = true }
     recorded.push(at)
   }
@@ -101,6 +119,7 @@ fn pair_up(earlier: Record, entries: [Entry]) -> List<Pair> {
 
     at = find_or_add(edit pairs, edit positions, key)
     pairs[at].after = (pairs[at].after else 0) + totals[found]
+    pairs[at].entry = found
     if entry.is_marked() { pairs[at].is_marked = true }
     mark_uncounted(edit pairs, positions, at, entry)
     if pairs[at].before is not none { trail.push(at) }
@@ -132,7 +151,7 @@ fn Pair.stands_apart_from(self, folder: Pair) -> Bool {
 
 // Each pair's change, without those of the things in it.
 fn own_changes(pairs: [Pair]) -> List<Int> {
-  claim result.sum() == pairs[0].difference()
+  claim result.size == pairs.size and result.sum() == pairs[0].difference()
 
   var changes = List.filled(pairs.size, 0)
   changes[0] = pairs[0].difference()
@@ -149,7 +168,7 @@ fn own_changes(pairs: [Pair]) -> List<Int> {
 
 // Adds each change that's too small for a line to its folder's.
 fn pass_up_small(take changes: List<Int>, pairs: [Pair]) -> List<Int> {
-  claim result.sum() == (old changes).sum()
+  claim result.size == (old changes).size and result.sum() == (old changes).sum()
 
   var sum: i128 = 0
   for at, bytes in changes {

@@ -73,6 +73,26 @@ test "skipping what was too small to be recorded is a loss in its folder" {
     == [Line { bytes: -5, word: :shrank, path: "", is_folder: true }]
 }
 
+test "a folder that was too small to be recorded isn't new when it stands in for a name" {
+  var whole = survey_of([("a/data", 90), ("b/link", 0), ("b/small", 1), ("c", 50)])
+  for at in [2, 4] { whole[at].kind = :linked(FileId { device: 1, inode: 1 }) }
+
+  var rest = samples.skipping(["a"], whole)
+  rest[3] = Entry { ..rest[3], bytes: 90, has_unseen_names: true }
+  lines = compare(records.record_of(whole, limit: 3), rest).lines
+  expect lines.map(line => "{line.bytes} {line.word.name} {line.path}")
+    == ["90 unseen b", "-90 unseen a"]
+}
+
+test "data is unseen when its owner goes out of sight along with another of its names" {
+  var whole = survey_of([("a/owner", 90), ("a/spare", 0), ("b", 0)])
+  for at in 2..5 { whole[at].kind = :linked(FileId { device: 1, inode: 1 }) }
+
+  var rest = samples.skipping(["a"], whole)
+  rest[2] = Entry { ..rest[2], bytes: 90, has_unseen_names: true }
+  expect compare(records.record_of(whole), rest).lines.map(line => line.word) == [:unseen, :unseen]
+}
+
 test "a name that's listed twice is one thing" {
   once = survey_of([("a/x", 5)])
   twice = once + once[1..]

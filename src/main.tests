@@ -770,6 +770,10 @@ test "hard-linked data comes back to a folder that was skipped" with scenarios {
   })
 }
 
+fn expect_only_unseen(lines: [Text]) {
+  expect lines.filter(line => not line.contains(" unseen ")) == ["0 total ./"]
+}
+
 test "hard-linked data comes back to its name after several surveys" with scenarios {
   with_snapshot(() => {
     _ = drawn()
@@ -778,14 +782,14 @@ test "hard-linked data comes back to its name after several surveys" with scenar
     file_details.chmod("home/Downloads", mode)
     var maps = Set<Text>()
     for _ in 0..3 {
-      _ = reported("home map.svg --changes{option}")
+      expect_only_unseen(reported("home map.svg --changes{option}"))
       maps.add(io.read_text("map.svg"))
     }
 
     expect maps.size == 1 and bytes_at("snap") == 1_056_768
 
     file_details.chmod("home/Downloads", 0o755)
-    _ = reported()
+    expect_only_unseen(reported())
     expect three_sizes() == [2_093_056, 1_052_672, 8192] and each_rectangle().has_all(first)
   })
 }
@@ -803,8 +807,9 @@ test "hard-linked data that's too small to draw comes back, whichever side is sk
     _ = drawn()
     expect bytes_at("Mail") == 2_048_000 + 4096
     for folder in each(["Mail", "snap"], ["snap", "Mail"]) {
-      _ = reported("home map.svg --changes --skip {folder}")
-      _ = reported()
+      lines = reported("home map.svg --changes --skip {folder}") + reported()
+      expect lines.all(line => line.contains(" unseen ") or line.ends_with(" total ./"))
+      expect lines.has("+2048000 unseen snap/1/Mail/") == (folder == "Mail")
       expect bytes_at("Mail") == 2_048_000 + 4096
     }
   })
@@ -825,7 +830,12 @@ test "a file that had a rectangle gets its data back, even if it was linked out 
   with_base(() => {
     io.make_folders("home/snap/1")
     file_details.make_hard_link("home/Downloads/old.zip", "home/snap/1/old.zip")
-    _ = reported("home map.svg --changes --skip Downloads")
+    expect reported("home map.svg --changes --skip Downloads") == [
+      "+1048576 unseen snap/",
+      "+8192 new snap/",
+      "-1052672 unseen Downloads/",
+      "+4096 total ./",
+    ]
     expect bytes_at("snap") == 1_056_768
 
     _ = reported()
@@ -855,5 +865,35 @@ test "hard-linked data that only changes names for an unreadable folder is unsee
     file_details.chmod("home/Downloads", 0o755)
     expect reported()
       == ["+1048576 unseen Downloads/", "-1048576 unseen snap/1/old.zip", "0 total ./"]
+  })
+}
+
+test "what really changes while hard-linked data changes names is still reported" with scenarios {
+  with_snapshot(() => {
+    _ = drawn()
+    io.open_to_write("home/snap/1/old.zip").add(List.filled(512 * 1024, u8(1)))
+    write_kib("home/twin", 1024)
+    file_details.make_hard_link("home/twin", "elsewhere")
+    expect reported("home map.svg --changes --skip Downloads") == [
+      "+1048576 unseen snap/1/old.zip",
+      "+1048576 new twin",
+      "+524288 grew snap/1/old.zip",
+      "-1052672 unseen Downloads/",
+      "+1568768 total ./",
+    ]
+
+    io.remove("home/snap/1/old.zip")
+    expect reported()
+      == ["+1576960 unseen Downloads/", "-1572864 gone snap/1/old.zip", "+4096 total ./"]
+  })
+}
+
+test "a new file whose names are all in sight isn't taken for one that went out of sight"
+    with scenarios {
+  with_base(() => {
+    write_kib("home/twin", 1024)
+    file_details.make_hard_link("home/twin", "home/Photos/twin")
+    expect reported("home map.svg --changes --skip Downloads")
+      == ["+1048576 new Photos/twin", "-1052672 unseen Downloads/", "-4096 total ./"]
   })
 }

@@ -6,7 +6,17 @@ const most_recorded = 10_000
 
 // `folder` is the position in the record of the folder that it's in, and `bytes` includes all
 // that's below it.
-pub data Recorded { folder: Size, name: Text, is_folder: Bool, is_marked: Bool, bytes: ByteCount }
+pub data Recorded {
+  folder: Size,
+  name: Text,
+  is_folder: Bool,
+  is_marked: Bool,
+  bytes: ByteCount,
+
+  // This is only kept for the owner of data that was met under another name too. Some file systems
+  // make up new inodes from run to run, and an unchanged disk has to give the same record.
+  inode: Int? = none,
+}
 
 // The top folder comes first, and the rest are in the survey's order.
 pub data Record { things: List<Recorded>, largest_left_out: ByteCount } where things.size > 0
@@ -46,6 +56,12 @@ pub fn record_of(entries: [Entry], limit: Size = most_recorded) -> Record {
     if is_kept[at] { is_kept[folders[at]] = true }
   }
 
+  shared = Set.of(entries.filter_map(entry => if entry.bytes == 0 and entry.kind is :linked(file) {
+    file
+  } else {
+    none
+  }))
+
   var things = List<Recorded>(), positions = Map<Int, Size>()
   for at, entry in entries {
     invariant things.size == 0 or things[0].bytes == totals[0]
@@ -60,6 +76,11 @@ pub fn record_of(entries: [Entry], limit: Size = most_recorded) -> Record {
       is_folder: entry.kind is :folder,
       is_marked: entry.is_marked(),
       bytes: totals[at],
+      inode: if entry.bytes > 0 and entry.kind is :linked(file) and shared.has(file) {
+        file.inode
+      } else {
+        none
+      },
     })
   }
 

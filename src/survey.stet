@@ -35,6 +35,7 @@ pub data Entry {
   bytes: ByteCount,
   gap: Box<Gap>? = none,
   is_skipped: Bool = false,
+  has_unseen_names: Bool = false,           // it has more hard links than the walk found
   uncounted: Box<List<Uncounted>>? = none,  // in this folder
 } where not is_skipped or (bytes == 0 and gap is none and kind is not :linked(_))
 
@@ -175,9 +176,9 @@ type Walker {
   total_bytes: ByteCount = 0,
   latest_folders: List<Size> = [],  // the position in `entries` of the last folder at each depth
   seen_folders: Set<FileId> = Set(),
-  files: List<(Size, FileId)> = [],  // each with its position in `entries`
-  linked_files: Set<FileId> = Set(),
-  output_folder: Size? = none,  // its position in `entries`
+  files: List<(Size, FileId)> = [],        // each with its position in `entries`
+  linked_files: Map<FileId, Int> = Map(),  // each with the number of its names still to be found
+  output_folder: Size? = none,             // its position in `entries`
 }
 
 type Action = enter | skip
@@ -214,7 +215,8 @@ fn Walker.add_found(edit self, found: Trail, metadata: Metadata) -> Action {
   if is_skipped { return @add_skipped(found, :file) }
 
   id = file_id(metadata)
-  if @link_count(metadata) > 1 { @linked_files.add(id) }
+  links = @link_count(metadata)
+  if links > 1 { @linked_files.get_or_insert(id, links) -= 1 }
   @files.push((@entries.size, id))
   @add(found.name(), found.depth(), :file, metadata)
   :skip
@@ -239,7 +241,9 @@ fn Walker.add_skipped(edit self, found: Trail, kind: Kind) -> Action {
 // that never shows a second name isn't a link, even if it's met twice: it may have been reused.
 fn Walker.mark_links(edit self) {
   for (at, id) in @files {
-    if @linked_files.has(id) { @entries[at].kind = :linked(id) }
+    unseen = @linked_files.get(id) else continue
+    @entries[at].kind = :linked(id)
+    @entries[at].has_unseen_names = unseen > 0
   }
 }
 

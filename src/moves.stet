@@ -1,0 +1,121 @@
+// Finds the hard-linked data that has only changed names because one of them went out of sight, or
+// came back. That name's line is `unseen`, so the other's has to be too.
+part of changes
+
+// One name of a hard-linked file. `line` is the pair whose line has its change.
+data Link { file: FileId, before: ByteCount, after: ByteCount, has_unseen_names: Bool, line: Size }
+
+// The part of each pair's own change that's such data.
+fn moved_bytes(pairs: [Pair], entries: [Entry], largest_left_out: ByteCount) -> List<Int> {
+  claim result.size == pairs.size
+
+  var moved = List.filled(pairs.size, 0)
+  if not pairs.any(pair => pair.is_marked) { return moved }
+
+  lines = lines_of(pairs)
+  links = links_in(entries, pairs, lines)
+  var missing = Missing(pairs, lines, largest_left_out)
+  returned = Map.of(
+    links.filter(link => link.after > 0 and pairs[link.line].is_marked),
+    link => (link.file, link.after),
+  )
+
+  for link in links {
+    if pairs[link.line].is_marked { continue }
+
+    if returned.get(link.file) is some(bytes) {
+      moved[link.line] -= min(link.before, bytes)
+    } else if link.before == 0 and link.after > 0 and link.has_unseen_names {
+      moved[link.line] += min(link.after, missing.remove(link) else continue)
+    }
+  }
+
+  moved
+}
+
+// For each pair, the one whose line has its change.
+fn lines_of(pairs: [Pair]) -> List<Size> {
+  var lines: List<Size> = [0]
+  for at in 1..pairs.size {
+    folder = pairs[at].key.folder
+    lines.push(if pairs[at].stands_apart_from(pairs[folder]) { at } else { lines[folder] })
+  }
+
+  lines
+}
+
+fn links_in(entries: [Entry], pairs: [Pair], lines: [Size]) -> List<Link> {
+  var paired = Map<Size, Size>()
+  for at, pair in pairs { paired[pair.entry else continue] = at }
+
+  var links = List<Link>()
+  var trail: List<Size> = [0]  // the lines of the latest entry and the folders above it
+  for found in 1..entries.size {
+    Entry { depth, kind, bytes, has_unseen_names, .. } = entries[found]
+    own = paired.get(found)
+    line = if own is some(at) { lines[at] } else { trail[depth - 1] }
+    trail.truncate(depth)
+    trail.push(line)
+    if kind is :linked(file) {
+      before = if own is some(at) { pairs[at].before else 0 } else { 0 }
+      links.push(Link { file, before, after: bytes, has_unseen_names, line })
+    }
+  }
+
+  links
+}
+
+// The recorded files whose bytes have gone out of sight. The record has no inode for one that was
+// linked since, so that can only be known by its size.
+type Missing { sizes: Map<Int, ByteCount> = Map(), counts: Map<ByteCount, Int> = Map() }
+
+fn Missing.new(pairs: [Pair], lines: [Size], largest_left_out: ByteCount) -> Missing {
+  var missing = Missing {}
+  for at, pair in pairs {
+    bytes = pair.before else continue
+    if pair.key.is_folder or (pair.after else 0) > 0 or not pairs[lines[at]].is_marked { continue }
+
+    if pair.inode is some(inode) {
+      missing.sizes[inode] = bytes
+    } else if bytes > largest_left_out {  // A link that's no larger may have had its data all along.
+      missing.counts.increment(bytes)
+    }
+  }
+
+  missing
+}
+
+// Takes out the file whose data this link now has, and returns its recorded size.
+fn Missing.remove(edit self, link: Link) -> ByteCount? {
+  if @sizes.swap_remove(link.file.inode) is some(bytes) { return bytes }
+
+  edit count = @counts.get(link.after) else return none
+  if count == 0 { return none }
+
+  count -= 1
+  link.after
+}
+
+// Takes the moved bytes out of each change. A thing isn't new if only they make it large enough.
+fn without_moves(
+  take changes: List<Int>,
+  moved: [Int],
+  pairs: [Pair],
+  largest_left_out: ByteCount,
+) -> List<Int> {
+  require moved.size == changes.size
+  claim result.size == moved.size and result.sum() + moved.sum() == (old changes).sum()
+
+  for at, bytes in moved {
+    invariant changes.size == moved.size
+    invariant changes.sum() + moved[..at].sum() == (old changes).sum()
+
+    changes[at] -= bytes
+    if bytes > 0 and pairs[at].before is none and changes[at] <= largest_left_out {
+      rest = replace(edit changes[at], 0)
+      changes[pairs[at].key.folder] += rest
+    }
+  }
+
+  changes
+}
