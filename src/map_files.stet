@@ -211,7 +211,8 @@ pub fn read_previous(path: Path, wants_ledger: Bool) -> Previous {
   _ = holds_map(path)
   map = io.read(path)
   layout = layout_in(map) else fail Unusable { path: "{path}", problem: :unreadable_layout }
-  if not wants_ledger or map.contains(layout_alone) { return Previous { layout } }
+  has_ledger = map.contains(ledger_tag) or not map.contains(layout_alone)
+  if not wants_ledger or not has_ledger { return Previous { layout } }
 
   ledger = ledger_in(map) else fail Unusable { path: "{path}", problem: :unreadable_ledger }
   Previous { layout, ledger }

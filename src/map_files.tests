@@ -191,3 +191,8 @@ test "after any accident, a map is refused or reads as before" (
   rest = whole[min(start + lost, whole.size)..]
   expect_refused_or_harmless(concat([whole[..start], accident.added, rest]), whole)
 }
+
+test "a map's ledger is still read if part of another map has been added to it" {
+  whole = compose(sample(), Layout {}, "").picture
+  expect_refused_or_harmless(whole + layout_alone, whole)
+}
