@@ -62,12 +62,13 @@ pub fn count_once(edit entries: List<Entry>, previous: Layout) {
 // The choice of owners depends on the layout, which depends on the owners. So this pins each owner
 // that the new layout wouldn't choose again, or an unchanged tree could be drawn differently.
 pub fn pin_owners(counted: [Entry], edit layout: Layout) {
-  claim identical(layout.plans, (old layout).plans)
+  claim identical(layout.plans, (old layout).plans) and layout.homes == (old layout).homes
   claim are_pinned(counted, old layout, layout, counted.size)
 
   owners = choose_owners(counted, layout)
   for at, standing in standings(counted, layout) {
     invariant identical(layout.plans, (old layout).plans)
+      and layout.homes == (old layout).homes
       and are_pinned(counted, old layout, layout, at)
 
     if counted[at].bytes > 0 and counted[at].kind is :linked(file) and owners.get(file) != at {

@@ -5,6 +5,8 @@ import xxh
 import ./layouts { Thing }
 import ./survey { Entry }
 
+part proofs/homes
+
 // Only this many of a survey's hard-linked files get homes, which are the largest. There's room for
 // as many again that are out of sight.
 const most_files = 100_000
@@ -33,15 +35,11 @@ fn home_of(thing: Thing) -> Home {
 
 // Each home's position among these, by its hash.
 pub fn positions_of(homes: [Home]) -> Map<u64, Size> {
-  claim every hash: u64 {
-    result.get(hash) == homes.find_where(home => home.path_hash == hash)
-  }
+  claim every hash: u64 { result.get(hash) == position_of(homes, hash) }
 
   var positions = Map<u64, Size>()
   for at, home in homes {
-    invariant every hash: u64 {
-      positions.get(hash) == homes[..at].find_where(earlier => earlier.path_hash == hash)
-    }
+    invariant every hash: u64 { positions.get(hash) == position_of(homes[..at], hash) }
 
     _ = positions.get_or_insert(home.path_hash, at)
   }
@@ -101,13 +99,26 @@ pub fn renew(
   counted: [Entry],
   limit: Size = most_files,
 ) -> List<Home> {
+  claim if limit == most_files { are_renewed(result, previous, hidden, counted) }
+
   sight = sight_of(counted, limit)
   sight.update(previous, sight.newcomers(hidden), 2 * limit)
 }
 
 fn Sight.update(self, previous: [Home], newcomers: [Home], room: Int) -> List<Home> {
-  known = Set.of(previous.filter(home => @keeps(home)).map(home => home.path_hash))
+  require room >= 0
+
+  // No home is dropped while it has its data or is out of sight, and none loses its turn.
+  claim if previous.size <= room {
+    kept = previous.filter(home => @keeps(home))
+    kept.size <= result.size and result[..kept.size] == kept
+  }
+
+  claim @is_up_to_date(result, newcomers, room)
+  claim if @is_up_to_date(previous, newcomers, room) { result == previous }
+
   var homes = previous.filter(home => @keeps(home))
+  known = Set.of(homes.map(home => home.path_hash))
   homes.append(newcomers.filter(home => @keeps(home) and not known.has(home.path_hash)))
   homes.truncate(room)
   homes

@@ -187,6 +187,7 @@ fn chart_of(take entries: List<Entry>, previous: Layout) -> Chart {
 
 fn with_pins(take layout: Layout, counted: [Entry]) -> Layout {
   claim identical(result.plans, (old layout).plans) and result.hidden == (old layout).hidden
+  claim result.homes == (old layout).homes
   claim hard_links.are_pinned(counted, old layout, result, counted.size)
 
   hard_links.pin_owners(counted, edit layout)

@@ -127,7 +127,11 @@ spec fn distance(entries: [Entry], saved: Map<Text, Plan>, at: Int) -> Int {
 }
 
 spec fn rank(entries: [Entry], layout: Layout, at: Int) -> Int {
-  if layout.pinned_links.has(id_of(entries, at)) { -1 } else { distance(entries, layout.plans, at) }
+  id = id_of(entries, at)
+  if layout.pinned_links.has(id) { return -1 }
+
+  homes.position_of(layout.homes, id.path_hash)
+    else (layout.homes.size + distance(entries, layout.plans, at))
 }
 
 // No other name for the entry's data has a lower rank, or the same rank and an earlier position.
@@ -197,6 +201,7 @@ pub proof fn counted_again(
   require is_counted(first, entries, previous), is_counted(second, entries, own)
   require unpinned.pinned_links.is_empty(),
     identical(own.plans, unpinned.plans),
+    own.homes == unpinned.homes,
     are_pinned(first, unpinned, own, first.size)
   claim first == second
 
@@ -228,6 +233,7 @@ proof fn owner_stays(
   require entries.size <= Size.max_items(), is_counted(counted, entries, previous)
   require unpinned.pinned_links.is_empty(),
     identical(own.plans, unpinned.plans),
+    own.homes == unpinned.homes,
     are_pinned(counted, unpinned, own, counted.size)
   require every i in 0..entries.size {
     id_of(counted, i) == id_of(entries, i)

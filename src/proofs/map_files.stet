@@ -2,7 +2,7 @@ part of map_files
 
 // The steps that `chart_of` takes.
 spec fn Chart.is_made_from(self, counted: [Entry], entries: [Entry], previous: Layout) -> Bool {
-  unpinned = Layout { plans: @layout.plans, hidden: @layout.hidden }
+  unpinned = Layout { plans: @layout.plans, hidden: @layout.hidden, homes: @layout.homes }
   hard_links.is_counted(counted, entries, previous)
     and identical(@counted, counted)
     and (not survey.has_sound_names(counted) or @top.is_laid_out(counted, previous))
@@ -10,6 +10,7 @@ spec fn Chart.is_made_from(self, counted: [Entry], entries: [Entry], previous: L
     and @top.layout() returns _
     and @top.is_recorded_in(@top.layout().plans)
     and remembering.remembers(@layout, @top.layout(), previous, counted)
+    and homes.are_renewed(@layout.homes, previous.homes, @layout.hidden, counted)
     and hard_links.are_pinned(counted, unpinned, @layout, counted.size)
     and with_pins(unpinned, counted) returns _
     and identical(@layout, with_pins(unpinned, counted))
@@ -37,7 +38,7 @@ proof fn charted_again(first: Chart, second: Chart, entries: [Entry], previous: 
       again,
       entries,
       previous,
-      Layout { plans: first.layout.plans, hidden: first.layout.hidden },
+      Layout { plans: first.layout.plans, hidden: first.layout.hidden, homes: first.layout.homes },
       first.layout,
     )
     survey.soundness_ignores_bytes(entries, counted)
@@ -51,6 +52,7 @@ proof fn charted_again(first: Chart, second: Chart, entries: [Entry], previous: 
       first.top.layout().plans,
     )
     remembering.remembered_again(first.layout, second.layout, first.top.layout(), previous, counted)
+    prove first.layout.homes == second.layout.homes
   }
 }
 
