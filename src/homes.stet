@@ -38,11 +38,7 @@ pub fn positions_of(homes: [Home]) -> Map<u64, Size> {
   claim every hash: u64 { result.get(hash) == position_of(homes, hash) }
 
   var positions = Map<u64, Size>()
-  for at, home in homes {
-    invariant every hash: u64 { positions.get(hash) == position_of(homes[..at], hash) }
-
-    _ = positions.get_or_insert(home.path_hash, at)
-  }
+  for at, home in homes { _ = positions.get_or_insert(home.path_hash, at) }
 
   positions
 }

@@ -107,9 +107,6 @@ fn without_moves(
   claim result.size == moved.size and result.sum() + moved.sum() == (old changes).sum()
 
   for at, bytes in moved {
-    invariant changes.size == moved.size
-    invariant changes.sum() + moved[..at].sum() == (old changes).sum()
-
     changes[at] -= bytes
     if bytes > 0 and pairs[at].before is none and changes[at] <= largest_left_out {
       rest = replace(edit changes[at], 0)

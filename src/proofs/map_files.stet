@@ -52,7 +52,6 @@ proof fn charted_again(first: Chart, second: Chart, entries: [Entry], previous: 
       first.top.layout().plans,
     )
     remembering.remembered_again(first.layout, second.layout, first.top.layout(), previous, counted)
-    prove first.layout.homes == second.layout.homes
   }
 }
 
