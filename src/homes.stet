@@ -61,6 +61,7 @@ fn sight_of(counted: [Entry], limit: Size) -> Sight {
 
   var sight = Sight {}, trail: List<u64> = [0]
   for at, entry in counted {
+    if entry.kind is :file and not entry.is_marked() { continue }
     if at > 0 {
       trail.truncate(entry.depth)
       trail.push(hash_in(trail[entry.depth - 1], entry.name))

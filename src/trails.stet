@@ -12,9 +12,14 @@ const longest_stride = 1024
 // The most that one call can go down by.
 const most_path_bytes = 4093
 
-// A folder that has been entered. `path_size` counts the slash after its path, and `names` are
-// those still to visit, with the next at the end.
-type Level { handle: OpenFile?, metadata: Metadata, path_size: Size, names: List<unix.Entry> }
+// A folder that has been entered.
+type Level {
+  handle: OpenFile?,
+  metadata: Metadata,
+  path_size: Size,  // with the slash after its path
+  names: List<unix.Entry>,
+  visited: Size = 0,  // how many of the names
+}
 
 // The name that's being visited, and the folders from the top down to it.
 pub type Trail {
@@ -39,10 +44,11 @@ pub fn Trail.name(self) -> [u8] { @path[@levels[@depth() - 1].path_size..] }
 pub fn Trail.advance(edit self) -> Bool {
   while not @levels.is_empty() {
     edit level = @levels[@levels.size - 1]
-    if level.names.pop() is some(next) {
+    if level.names.get(level.visited) is some(next) {
       @path.truncate(level.path_size)
       @path.extend(next.name)
       @is_listed_as_folder = next.kind is :folder
+      level.visited += 1
       return true
     }
 
@@ -124,7 +130,7 @@ fn metadata_of(folder: OpenFile) -> Metadata {
   }
 }
 
-// They're in reverse byte order. A folder that has been removed has none left.
+// They're in byte order. A folder that has been removed has none left.
 fn names_in(folder: OpenFile) -> List<unix.Entry> {
   var names = List<unix.Entry>()
   loop {
@@ -135,6 +141,6 @@ fn names_in(folder: OpenFile) -> List<unix.Entry> {
     }
   }
 
-  names.sort_with((a, b) => a.name > b.name)
+  names.sort_with((a, b) => a.name < b.name)
   names
 }
