@@ -15,7 +15,7 @@
 9. What's remembered never takes area or changes a byte count.
 10. No history leads to a map that the program then refuses.
 11. A report's lines add up exactly to its total, which is this map's total less the earlier one's.
-12. A report invents nothing: an unchanged disk, surveyed with the same options, gives only a total of 0, what couldn't be seen or was skipped is never called new or gone, and nor is anything else called gone that was only left out.
+12. A report invents nothing: an unchanged disk, surveyed with the same options, gives only a total of 0. What couldn't be seen or was skipped is never called new or gone, and nothing that was only left out is called gone.
 13. Marks of changes take no area, move nothing and cover no pin.
 14. A skipped folder is never opened, and what's skipped adds nothing to any total.
 15. The order of the `--skip` options makes no difference to the map.

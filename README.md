@@ -33,7 +33,7 @@ A file or folder that loses its rectangle, but isn't known to be gone, is *hidde
 Hard-linked data is drawn under one of its names, and the map remembers which. While that name is skipped or in a marked folder, the data counts under another, and it goes back once the name is in sight again, however many surveys came between. There are two limits:
 
 - A map remembers this for the 100,000 largest hard-linked files that it sees, which takes about 15 bytes each, and has room for as many again that are out of sight. The data of any others may stay where it went.
-- If a file had only one name when it was last seen, or was last seen by a build from before this rule, its data is only sure to come back if the file has had a rectangle.
+- If a file had only one name when it was last seen, or was last seen by a build from before this rule, its data is only sure to come back if the file had a rectangle, and is among the 1,000 hidden things.
 
 A map also records the names and sizes of its 10,000 largest files and folders, drawn or not, and what was marked or skipped. That adds a few hundred kilobytes. `--no-record` leaves it out.
 
@@ -54,7 +54,7 @@ A map also records the names and sizes of its 10,000 largest files and folders, 
 - `unseen`: a folder couldn't be read, or wasn't entered, or a file or folder was skipped, in either survey. The line has whatever part of its difference couldn't be compared, so what both surveys skip has none. MAP is `unseen` too if the earlier map counted it, since a map never counts itself. So is hard-linked data that went to another name because its own was out of sight, or that came back.
 - `total`: this map's total less the earlier one's. The other lines add up to it.
 
-**If something was too small to be among the 10,000, and is now unreadable or skipped, it has no `unseen` line,** since its earlier size is unknown. The bytes that went out of sight count as a loss in the folder above. In the same way, hard-linked data that wasn't among them counts as a gain or a loss in the folder that stands in for it.
+**If something was too small to be among the 10,000, and is now unreadable or skipped, it has no `unseen` line,** since its earlier size is unknown. The bytes that went out of sight count as a loss in the folder above. In the same way, if hard-linked data that wasn't among them changes names, the folder of its other name is said to grow or shrink.
 
 A change that's under a hundredth of all the changes gets no line, and is added to its folder's. If there's no earlier map, or it has no record, the map is written and standard error says that there's nothing to compare with. `--changes` can't be used with `--fresh` or `--no-record`.
 
@@ -102,10 +102,10 @@ The claims are at the top of each function and below each type. Start at `compos
 ## What's only tested
 - The walk: its totals match `du`'s, it finds hard links, even those made or removed as it goes, and it notes each unreadable folder with no size for its contents. Files that come and go cost nothing beside them, at any depth. A folder that it meets twice is listed once, which is tested on a simulated bind mount and not a real one.
 - Skipping: a skipped folder isn't opened, the rest is surveyed and drawn as if what's skipped weren't there, its place is remembered, the key lists it, and the order of the options makes no difference.
-- Hard-linked data comes back to its name, through any history of links, skips and unreadable folders, and both moves are `unseen`.
+- Hard-linked data comes back to its name, through histories of links, skips and unreadable folders, and both moves are `unseen`. slow/links.sh tries it at the limit.
 - The SVG's text: it has the layout's rectangles and byte counts, every marker, the key, and `+ ?` on the right totals. Its labels fit, and its layout reads back.
 - After a long history, a map is still small, quick to redraw and accepted by the next survey. Maps from earlier builds are followed.
-- The record has the largest things, with their sizes, and reads back. A report has the lines of a slow model of the rules, and its total matches `du`'s. What couldn't be seen, or was skipped, is never called new or gone, and MAP is never called gone.
+- The record has the largest things, with their sizes, and reads back. For a tree with no hard links, a report has the lines of a slow model of the rules, and its total matches `du`'s. What couldn't be seen, or was skipped, is never called new or gone, and MAP is never called gone.
 - Each line but `unseen` and `total` has a mark on the right rectangle, with its tooltip, and the key has the largest.
 - A marker lies inside the folders around it, where they have room.
 - Areas have one scale across the whole map, apart from rounding.
