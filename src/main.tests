@@ -706,11 +706,9 @@ test "whatever two surveys leave out, nothing that's there is called gone" (
 
     // A save may clear away what a killed one left, so this looks at the disk as the walk does.
     present = io.walk("home", _ => true).map(entry => entry.name.lower_ascii())
-    for line in reported("{requests[1].command()} --previous week.svg --changes") {
-      if line.cut_text(" gone ").1 is some(path) {
-        expect not present.has(path.trim_suffix("/").lower_ascii())
-      }
-    }
+    lines = reported("{requests[1].command()} --previous week.svg --changes")
+    gone = lines.filter_map(line => line.cut_text(" gone ").1?.trim_suffix("/").lower_ascii())
+    expect not gone.any(path => present.has(path))
   })
 }
 

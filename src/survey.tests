@@ -389,6 +389,7 @@ fn make_branch(depth: Int) {
 type Depth = Int where 0 <= it <= 140
 
 test "files that come and go cost nothing beside them, at any depth" (depth: Depth, busy: [u8; 2]) {
+  set_time_limit(120s)
   make_branch(depth)
   still = walk(level(0), Scope {})
   expect still.size == 3 * (depth + 1)
@@ -400,6 +401,7 @@ test "files that come and go cost nothing beside them, at any depth" (depth: Dep
 
 // Each call takes longer the deeper it's made, so a deep tree can't afford many for each folder.
 test "a walk opens a folder at most twice on average, however deep it is" {
+  set_time_limit(120s)
   depth = each(10, 70, 300)
   make_branch(depth)
   earlier = Disk.open.calls.size

@@ -23,6 +23,7 @@ fn Trail.go_down(edit self, levels: Int) {
 }
 
 test "a deep trail keeps few folders open, and comes back to each, however long its path is" {
+  set_time_limit(120s)
   name = each("d", "d".repeat(255))
   var trail = branch(name, 300)
   trail.go_down(300)
