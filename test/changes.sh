@@ -1,10 +1,7 @@
 #!/bin/sh
 # Runs the built program, $PROGRAM, with --changes, on more files than a map records.
 set -eu
-
-die() { echo "$1"; exit 1; }
-fill() { head -c "$2" /dev/urandom > "$1"; sync "$1"; }
-used() { du -sxB1 "$1" | cut -f 1; }
+. "$(dirname "$0")/common.sh"
 
 # Saves the report, and checks it against du. Repeating the command has to change nothing.
 survey() {

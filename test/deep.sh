@@ -1,8 +1,8 @@
 #!/bin/sh
 # Runs the built program, $PROGRAM, on 20,000 folders, each inside the last.
 set -eu
+. "$(dirname "$0")/common.sh"
 
-die() { echo "$1"; exit 1; }
 trap 'rm -rf chain' EXIT
 
 # No path could name the innermost, so they're made from the bottom up, a thousand at a time.
@@ -16,6 +16,4 @@ done
 
 # README.md gives 7 s, and the rest is for a slower machine.
 (ulimit -t 30 && ulimit -n 128 && "$PROGRAM" chain map.svg) || die "the survey failed, or was slow"
-total=$(grep -o -m 1 'data-total="[0-9]*"' map.svg | tr -dc 0-9)
-expected=$(du -sxB1 chain | cut -f 1)
-[ "$total" = "$expected" ] || die "the map has $total bytes, but du says $expected"
+expect_total map.svg "$(used chain)"

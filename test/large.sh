@@ -2,6 +2,7 @@
 # Runs the built program, $PROGRAM, on a tree that's crowded, full of hard links, and deeper than
 # the longest path that Linux accepts.
 set -eu
+. "$(dirname "$0")/common.sh"
 
 mkdir -p tree/crowd tree/many
 head -c 28M /dev/urandom | split -b 64K - tree/crowd/
@@ -16,9 +17,7 @@ mkdir -p "tree/$(printf 'a-long-way-down-%s/' $(seq 400))"
 expect_exact_and_steady() {
   sync tree/crowd/*
   "$PROGRAM" tree map.svg
-  total=$(grep -o -m 1 'data-total="[0-9]*"' map.svg | tr -dc 0-9)
-  expected=$(du -sxB1 tree | cut -f 1)
-  [ "$total" = "$expected" ] || { echo "the map has $total bytes, but du says $expected"; exit 1; }
+  expect_total map.svg "$(used tree)"
 
   cp map.svg before.svg
   "$PROGRAM" tree map.svg

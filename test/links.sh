@@ -1,22 +1,21 @@
 #!/bin/sh
 # Runs the built program, $PROGRAM, on more hard-linked files than a map records, or on $1 of them.
 set -eu
-
-die() { echo "$1"; exit 1; }
-bytes_in() { grep -o -m 1 "data-total=\"[0-9]*\"[^>]*><title>$1:" map.svg | cut -d '"' -f 2; }
+. "$(dirname "$0")/common.sh"
 
 mkdir -p home/Mail home/snap/1
 head -c "$((${1:-12000} * 4))K" /dev/urandom | split -a 4 -b 4K - home/Mail/
 cp -al home/Mail home/snap/1/Mail
-head -c 4M /dev/urandom > home/snap/own
+fill home/snap/own 4M
 sync -f home
-expected=$(du -sxB1 home/Mail | cut -f 1)
+expected=$(used home/Mail)
 
 for options in "" "--skip Mail" "" "--skip Mail" "--skip snap" "--skip Mail --skip snap" ""; do
   "$PROGRAM" home map.svg $options
+  mail=$(bytes_at Mail map.svg)
   case "$options" in
     *Mail*) ;;
-    *) [ "$(bytes_in Mail)" = "$expected" ] || die "Mail has $(bytes_in Mail) bytes of $expected" ;;
+    *) [ "$mail" = "$expected" ] || die "Mail has $mail bytes of $expected" ;;
   esac
 
   cp map.svg before.svg

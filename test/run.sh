@@ -1,16 +1,7 @@
 #!/bin/sh
 # Runs the built program, $PROGRAM, on a real file system. It starts in an empty folder.
 set -eu
-
-die() { echo "$1"; exit 1; }
-fill() { head -c "$2" /dev/urandom > "$1"; }
-total_of() { grep -o -m 1 'data-total="[0-9]*"' "$1" | tr -dc 0-9; }
-
-expect_same_total_as_du() {
-  total=$(total_of "$2")
-  expected=$(du -sxB1 "$1" | cut -f 1)
-  [ "$total" = "$expected" ] || die "$2 has $total bytes, but du says $expected"
-}
+. "$(dirname "$0")/common.sh"
 
 # Sparse files, links, pipes and names that aren't UTF-8 count as they do for du.
 mkdir -p tree/music tree/photos/2026 tree/empty
@@ -21,9 +12,8 @@ truncate -s 10G tree/sparse
 ln tree/music/song tree/photos/song
 ln -s .. tree/photos/loop
 mkfifo tree/pipe
-sync tree/music/song tree/photos/2026/cat tree/odd*
 "$PROGRAM" tree map.svg
-expect_same_total_as_du tree map.svg
+expect_total map.svg "$(used tree)"
 
 # Root may read anything, so it runs the program without that right.
 bound_by_modes() {
@@ -42,11 +32,11 @@ chmod 444 shared/names-only
 trap 'chmod 755 shared/locked shared/names-only' EXIT
 bound_by_modes "$PROGRAM" shared shared.svg 2> warnings
 for name in locked names-only; do
-  grep -q "$name: size unknown" shared.svg || die "$name has no marker"
+  grep -q "$name: size unknown" shared.svg || die "$name has no pin"
   grep -q "$name: size unknown" warnings || die "$name wasn't reported"
 done
 seen=$(bound_by_modes du -sB1 shared 2> /dev/null | cut -f 1)
-[ "$(total_of shared.svg)" = "$seen" ] || die "the total isn't the $seen bytes that can be seen"
+expect_total shared.svg "$seen"
 
 cp map.svg first.svg
 "$PROGRAM" tree map.svg

@@ -1,10 +1,8 @@
 #!/bin/sh
 # Runs the built program, $PROGRAM, with --skip, on a real file system.
 set -eu
+. "$(dirname "$0")/common.sh"
 
-die() { echo "$1"; exit 1; }
-fill() { head -c "$2" /dev/urandom > "$1"; sync "$1"; }
-total() { grep -o -m 1 'data-total="[0-9]*"' map.svg | tr -dc 0-9; }
 rows() { grep -c '>Left out: ' map.svg; }
 
 odd=$(printf 'odd\377\n<name>')
@@ -20,8 +18,7 @@ touch -a -d @1000 home/snapshots
 "$PROGRAM" home map.svg --skip snapshots --skip "$odd" --skip=-dash 2> errors
 [ "$(stat -c %X home/snapshots)" -eq 1000 ] || die "the skipped folder was listed"
 [ ! -s errors ] || die "$(cat errors)"
-expected=$(du -sxB1 --exclude snapshots --exclude 'odd*' --exclude=-dash home | cut -f 1)
-[ "$(total)" = "$expected" ] || die "the map has $(total) bytes, but du says $expected"
+expect_total map.svg "$(used home --exclude snapshots --exclude 'odd*' --exclude=-dash)"
 [ "$(rows)" -eq 3 ] || die "the key has $(rows) rows"
 
 # However many there are, each is in the key or on standard error, whatever their order.
