@@ -9,12 +9,11 @@ import server/scenarios {
 
 fn write_kib(path: Str, kib: Int) { write_file(path, List.filled(kib * 1024, u8(1))) }
 
-fn with_tree(scene: fn()) {
+// Each folder takes 4 KiB, so home's total is 2,084,864 bytes. It has no map yet.
+fn with_home(scene: fn()) {
   scenarios.run(main, autostart: false, () => {
-    write_kib("home/music/song.ogg", 400)
-    write_kib("home/photos/cat.jpg", 200)
-    write_kib("home/photos/dog.jpg", 100)
-    write_kib("home/notes.txt", 60)
+    write_kib("home/Downloads/old.zip", 1024)
+    for at, name in ["a", "b", "c", "d"] { write_kib("home/Photos/{name}", 100 * (at + 1)) }
     scene()
   })
 }
@@ -26,16 +25,16 @@ fn drawn(command: Str = "home map.svg") -> Text {
 }
 
 test "a map names its folders and files, with their sizes" with scenarios {
-  with_tree(() => {
+  with_home(() => {
     map = drawn()
     expect map.contains("<title>Disk map of /here/home</title>")
-    expect map.contains("<title>photos/cat.jpg: 200.0 KiB (204,800 bytes)</title>")
-    expect map.contains(">song.ogg</text>") and map.contains(">400.0 KiB</text>")
+    expect map.contains("<title>Photos/b: 200.0 KiB (204,800 bytes)</title>")
+    expect map.contains(">old.zip</text>") and map.contains(">1.0 MiB</text>")
   })
 }
 
 test "a name can't add markup to the picture" with scenarios {
-  with_tree(() => {
+  with_home(() => {
     write_kib("home/<script>&\u{1b}", 400)
     map = drawn()
     expect map.contains(">&lt;script&gt;&amp;\u{fffd}</text>") and not map.contains("<script")
@@ -43,10 +42,10 @@ test "a name can't add markup to the picture" with scenarios {
 }
 
 test "each kind of failure has its exit code" with scenarios {
-  with_tree(() => {
+  with_home(() => {
     expect run_command("nowhere map.svg")
       == CommandResult { exit_code: 1, stderr: "diskmap: \"nowhere\": no such file or folder\n" }
-    expect run_command("home/notes.txt map.svg").exit_code == 1
+    expect run_command("home/Photos/a map.svg").exit_code == 1
     expect run_command("home nowhere/map.svg").exit_code == 1
     expect run_command("home").exit_code == 2
     expect read_file("map.svg") is none
@@ -54,45 +53,47 @@ test "each kind of failure has its exit code" with scenarios {
 }
 
 test "an unreadable folder is marked and reported, and its contents aren't counted" with scenarios {
-  with_tree(() => {
-    file_details.chmod("home/photos", 0)
+  with_home(() => {
+    file_details.chmod("home/Photos", 0)
     outcome = run_command("home map.svg")
     expect outcome == CommandResult {
-      stderr: "diskmap: photos: size unknown, couldn't be read (access is denied)\n",
+      stderr: "diskmap: Photos: size unknown, couldn't be read (access is denied)\n",
     }
 
     map = read_file("map.svg") else panic("no map was written")
-    expect map.contains("<title>photos: size unknown") and map.contains("<circle")
-    expect map.contains("/here/home · 472.0 KiB + ?")  // Each of three folders takes 4 KiB.
+    expect map.contains("<title>Photos: size unknown") and map.contains("<circle")
+    expect map.contains("/here/home · 1.0 MiB + ?") and bytes_at(".") == 1_060_864
   })
 }
 
 test "another file system gets a gray marker, unless it's entered" with scenarios {
-  with_tree(() => {
-    main_host().edit_disk(disk => disk.mount("home/photos"))
+  with_home(() => {
+    main_host().edit_disk(disk => disk.mount("home/Photos"))
     expect run_command("home map.svg")
-      == CommandResult { stderr: "diskmap: photos: another file system, not entered\n" }
+      == CommandResult { stderr: "diskmap: Photos: another file system, not entered\n" }
 
     map = read_file("map.svg") else panic("no map was written")
-    expect map.contains("<title>photos: another file system") and map.contains(`fill="#667085"`)
-    expect map.contains("/here/home · 468.0 KiB<") and not map.contains("+ ?")
-    expect drawn("home map.svg --cross-mounts").contains("/here/home · 772.0 KiB<")
+    expect map.contains("<title>Photos: another file system") and map.contains(`fill="#667085"`)
+    expect map.contains("/here/home · 1.0 MiB<") and not map.contains("+ ?")
+    expect bytes_at(".") == 1_056_768
+    expect drawn("home map.svg --cross-mounts").contains("/here/home · 2.0 MiB<")
+    expect bytes_at(".") == 2_084_864
   })
 }
 
 test "a new hard link changes neither the total nor the place of its data" with scenarios {
-  with_tree(() => {
+  with_home(() => {
     _ = drawn()
-    file_details.make_hard_link("home/music/song.ogg", "home/a-copy.ogg")
+    file_details.make_hard_link("home/Downloads/old.zip", "home/A-copy.zip")
     map = drawn()
-    expect map.contains("/here/home · 772.0 KiB<")
-    expect map.contains("<title>music/song.ogg: 400.0 KiB") and not map.contains("a-copy.ogg")
+    expect map.contains("/here/home · 2.0 MiB<") and bytes_at(".") == 2_084_864
+    expect map.contains("<title>Downloads/old.zip: 1.0 MiB") and not map.contains("A-copy.zip")
     expect drawn() == map
   })
 }
 
 test "an unchanged tree gives the same picture, even with the map inside it" with scenarios {
-  with_tree(() => {
+  with_home(() => {
     first = drawn(". map.svg")
     expect drawn(". map.svg") == first and drawn("/here/ map.svg") == first
   })
@@ -100,7 +101,7 @@ test "an unchanged tree gives the same picture, even with the map inside it" wit
 
 test "an unchanged tree gives the same picture, even if a backup has a link to the map"
     with scenarios {
-  with_tree(() => {
+  with_home(() => {
     _ = drawn(". map.svg")
     file_details.make_hard_link("map.svg", "home/map.svg")
     first = drawn(". map.svg")
@@ -109,7 +110,7 @@ test "an unchanged tree gives the same picture, even if a backup has a link to t
 }
 
 test "what a killed survey left of its map isn't drawn" with scenarios {
-  with_tree(() => {
+  with_home(() => {
     first = drawn(". map.svg")
     write_file(".map.svg.230521a48333dff8.saving~", first)
     expect drawn(". map.svg") == first
@@ -117,7 +118,7 @@ test "what a killed survey left of its map isn't drawn" with scenarios {
 }
 
 test "a map isn't counted under another spelling, on a disk that ignores case" with scenarios {
-  with_tree(() => {
+  with_home(() => {
     main_host().edit_disk(disk => disk.ignores_case = true)
     first = drawn(". map.svg")
     expect run_command(". MAP.svg") == CommandResult {} and io.read_text("map.svg") == first
@@ -132,7 +133,7 @@ type Place = top | inner | outside
 fn Place.path_of(self, name: Literal) -> Path {
   match self {
     :top => "home/{name}"
-    :inner => "home/music/{name}"
+    :inner => "home/Downloads/{name}"
     :outside => "{name}"
   }
 }
@@ -161,7 +162,7 @@ test "a map counts all but itself and its unfinished saves, wherever it is" (
   has_earlier_map: Bool,
   lookalikes: List<Lookalike>,
 ) with scenarios {
-  with_tree(() => {
+  with_home(() => {
     map = place.path_of("map.svg")
     file_details.make_symlink(map, "link.svg")
     command = if is_named_by_link { "home link.svg" } else { "home {map}" }
@@ -187,9 +188,9 @@ test "a map counts all but itself and its unfinished saves, wherever it is" (
 }
 
 test "a map keeps to its own layout, or another's, unless it's told to start over" with scenarios {
-  with_tree(() => {
+  with_home(() => {
     write_file("monday.svg", drawn())
-    write_kib("home/photos/dog.jpg", 900)
+    write_kib("home/Photos/a", 900)
     steady = drawn()
     expect drawn("home map.svg --cross-mounts") == steady
     expect drawn("home map.svg --fresh") != steady
@@ -200,15 +201,15 @@ test "a map keeps to its own layout, or another's, unless it's told to start ove
 }
 
 test "what's hidden is taken from another map too, and forgotten on starting over" with scenarios {
-  with_tree(() => {
+  with_home(() => {
     _ = drawn()
-    write_kib("home/photos/dog.jpg", 900)
+    write_kib("home/Photos/a", 900)
     learned = drawn()
     expect run_command("home first.svg") == CommandResult {} and read_file("first.svg") != learned
 
-    file_details.chmod("home/photos", 0)
+    file_details.chmod("home/Photos", 0)
     expect run_command("home map.svg").exit_code == 0
-    file_details.chmod("home/photos", 0o755)
+    file_details.chmod("home/Photos", 0o755)
     expect run_command("home new.svg --previous map.svg") == CommandResult {}
     expect read_file("new.svg") == learned
     expect drawn("home map.svg --fresh") == read_file("first.svg")
@@ -216,7 +217,7 @@ test "what's hidden is taken from another map too, and forgotten on starting ove
 }
 
 test "a file that isn't a map is never replaced" with scenarios {
-  with_tree(() => {
+  with_home(() => {
     _ = drawn()
     write_file("logo.svg", "<svg>precious</svg>")
     for option in ["", " --fresh", " --previous map.svg"] {
@@ -232,7 +233,7 @@ test "a file that isn't a map is never replaced" with scenarios {
 
 test "a file that isn't a map is kept, however short it is" (first: u8, rest: List<u8>)
     with scenarios {
-  with_tree(() => {
+  with_home(() => {
     contents: List<u8> = [first] + rest
     write_file("precious", contents)
     expect run_command("home precious --fresh").exit_code == 1 and io.read("precious") == contents
@@ -240,7 +241,7 @@ test "a file that isn't a map is kept, however short it is" (first: u8, rest: Li
 }
 
 test "a damaged map is only replaced on request, and an empty file always" with scenarios {
-  with_tree(() => {
+  with_home(() => {
     whole = drawn()
     write_file("map.svg", whole.first_bytes(500))
     expect run_command("home map.svg").stderr.contains("Use --fresh")
@@ -252,7 +253,7 @@ test "a damaged map is only replaced on request, and an empty file always" with 
 }
 
 test "whatever interrupts a survey, the map is the old one or the new one" with scenarios {
-  with_tree(() => {
+  with_home(() => {
     _ = drawn()
     write_kib("home/download", 300)
 
@@ -262,7 +263,7 @@ test "whatever interrupts a survey, the map is the old one or the new one" with 
 }
 
 test "whichever call fails, the map is whole, and says so if it missed anything" with scenarios {
-  with_tree(() => {
+  with_home(() => {
     earlier = drawn()
     write_kib("home/download", 300)
     later = drawn()
@@ -288,7 +289,7 @@ test "whichever call fails, the map is whole, and says so if it missed anything"
 }
 
 test "two surveys at once act as if one ran after the other" with scenarios {
-  with_tree(() => {
+  with_home(() => {
     _ = drawn()
     write_kib("home/download", 300)
     check_concurrent("home map.svg", "home map.svg")
@@ -296,14 +297,14 @@ test "two surveys at once act as if one ran after the other" with scenarios {
 }
 
 test "two surveys at once don't draw each other's maps" with scenarios {
-  with_tree(() => {
+  with_home(() => {
     _ = drawn(". map.svg")
     check_concurrent(". map.svg", ". map.svg")
   })
 }
 
 test "a map records what's too small to draw, unless it's told not to" with scenarios {
-  with_tree(() => {
+  with_home(() => {
     write_kib("home/download", 8000)
     write_kib("home/secret.txt", 4)
     recorded = drawn()
@@ -322,16 +323,6 @@ fn stored_in(map: Str) -> List<u8> {
   map.split_text("<desc ").list()[1..].flat_map(element => {
     encoded = element.cut('>').1 else panic("a tag ends")
     codec.from_base64(encoded.cut('<').0) else panic("it's in base 64")
-  })
-}
-
-// The base of the cases for --changes, with its first map.
-fn with_base(scene: fn()) {
-  scenarios.run(main, autostart: false, () => {
-    write_kib("home/Downloads/old.zip", 1024)
-    for at, name in ["a", "b", "c", "d"] { write_kib("home/Photos/{name}", 100 * (at + 1)) }
-    _ = drawn()
-    scene()
   })
 }
 
@@ -359,7 +350,8 @@ fn rectangles() -> Text {
 }
 
 test "a report says what grew, came and went, and moves no rectangle" with scenarios {
-  with_base(() => {
+  with_home(() => {
+    _ = drawn()
     io.copy_file("map.svg", "base.svg")
     write_kib("home/Photos/a", 600)
     write_kib("home/Photos/b", 204)
@@ -383,7 +375,8 @@ test "a report says what grew, came and went, and moves no rectangle" with scena
 }
 
 test "many small changes are one line for their folder" with scenarios {
-  with_base(() => {
+  with_home(() => {
+    _ = drawn()
     for at in 0..300 { write_kib("home/Cache/{at}", 4) }
     _ = drawn()
     for at in 0..300 { write_kib("home/Cache/{at}", 8) }
@@ -392,7 +385,8 @@ test "many small changes are one line for their folder" with scenarios {
 }
 
 test "what goes out of sight and comes back is unseen" with scenarios {
-  with_base(() => {
+  with_home(() => {
+    _ = drawn()
     file_details.chmod("home/Photos", 0)
     write_kib("home/Downloads/old.zip", 2048)
     expect reported()
@@ -408,7 +402,8 @@ test "what goes out of sight and comes back is unseen" with scenarios {
 }
 
 test "a file system that only one survey entered is unseen" with scenarios {
-  with_base(() => {
+  with_home(() => {
+    _ = drawn()
     main_host().edit_disk(disk => disk.mount("home/Photos"))
     expect reported() == ["-1028096 unseen Photos/", "-1028096 total ./"]
     expect reported("home map.svg --changes --cross-mounts")
@@ -417,7 +412,8 @@ test "a file system that only one survey entered is unseen" with scenarios {
 }
 
 test "a new hard link is no change, until the data is drawn under it" with scenarios {
-  with_base(() => {
+  with_home(() => {
+    _ = drawn()
     file_details.make_hard_link("home/Downloads/old.zip", "home/z")
     expect reported() == ["0 total ./"]
 
@@ -427,7 +423,8 @@ test "a new hard link is no change, until the data is drawn under it" with scena
 }
 
 test "a survey can be compared with another map, which is left alone" with scenarios {
-  with_base(() => {
+  with_home(() => {
+    _ = drawn()
     monday = io.read_text("map.svg")
     write_file("monday.svg", monday)
     write_kib("home/Photos/a", 200)
@@ -442,9 +439,9 @@ test "a survey can be compared with another map, which is left alone" with scena
   })
 }
 
-// A map with no record is just what earlier builds wrote.
 test "with no earlier record, the map is written and there's no report" with scenarios {
-  with_base(() => {
+  with_home(() => {
+    _ = drawn()
     whole = read_file("map.svg")
     if each(true, false) { io.remove("map.svg") } else { _ = drawn("home map.svg --no-record") }
     expect run_command("home map.svg --changes") == CommandResult {
@@ -457,7 +454,8 @@ test "with no earlier record, the map is written and there's no report" with sce
 }
 
 test "a run that's refused or fails prints no report, and leaves the map alone" with scenarios {
-  with_base(() => {
+  with_home(() => {
+    _ = drawn()
     map = read_file("map.svg")
     write_kib("home/download", 300)
     for (command, exit_code) in [
@@ -477,7 +475,8 @@ test "a run that's refused or fails prints no report, and leaves the map alone" 
 }
 
 test "a damaged record is only refused by a survey that needs it" with scenarios {
-  with_base(() => {
+  with_home(() => {
+    _ = drawn()
     whole = io.read_text("map.svg")
     write_file("map.svg", whole.replace(`<desc id="ledger">`, `<desc id="ledger">AAAA`))
     outcome = run_command("home map.svg --changes")
@@ -487,7 +486,8 @@ test "a damaged record is only refused by a survey that needs it" with scenarios
 }
 
 test "marks stay while the disk is unchanged, and go without --changes" with scenarios {
-  with_base(() => {
+  with_home(() => {
+    _ = drawn()
     write_kib("home/Photos/a", 200)
     command = each("home map.svg --changes", "home map.svg --changes --previous ./map.svg")
     _ = reported(command)
@@ -501,7 +501,8 @@ test "marks stay while the disk is unchanged, and go without --changes" with sce
 }
 
 test "another map's marks aren't copied, and don't keep MAP's" with scenarios {
-  with_base(() => {
+  with_home(() => {
+    _ = drawn()
     write_kib("home/Photos/a", 200)
     _ = reported()
     command = "home tuesday.svg --changes --previous map.svg"
@@ -515,7 +516,8 @@ test "another map's marks aren't copied, and don't keep MAP's" with scenarios {
 }
 
 test "two reports on the same earlier map act as if one ran after the other" with scenarios {
-  with_base(() => {
+  with_home(() => {
+    _ = drawn()
     write_kib("home/download", 300)
     io.copy_file("map.svg", "monday.svg")
     command = "home map.svg --changes --previous monday.svg"
@@ -523,15 +525,7 @@ test "two reports on the same earlier map act as if one ran after the other" wit
   })
 }
 
-// The base of the cases for --skip, with no map yet.
-fn with_vm(scene: fn()) {
-  scenarios.run(main, autostart: false, () => {
-    write_kib("home/vm.img", 64 * 1024)
-    write_kib("home/Downloads/old.zip", 1024)
-    for at, name in ["a", "b", "c", "d"] { write_kib("home/Photos/{name}", 100 * (at + 1)) }
-    scene()
-  })
-}
+fn add_vm() { write_kib("home/vm.img", 64 * 1024) }
 
 // The bytes of the rectangle at this path, where the top's is a dot.
 fn bytes_at(path: Str) -> Int? {
@@ -554,7 +548,8 @@ fn not_found(paths: [Str]) -> CommandResult {
 }
 
 test "a skipped file is in the key, and the rest is drawn as if it weren't there" with scenarios {
-  with_vm(() => {
+  with_home(() => {
+    add_vm()
     map = drawn("home map.svg --skip vm.img")
     expect bytes_at(".") == 2_084_864 and not has_doubts(map) and left_out() == ["vm.img"]
     expect drawn("home map.svg --skip vm.img") == map
@@ -567,7 +562,8 @@ test "a skipped file is in the key, and the rest is drawn as if it weren't there
 }
 
 test "the order, spelling, repeats and nesting of skips make no difference" with scenarios {
-  with_vm(() => {
+  with_home(() => {
+    add_vm()
     map = drawn("home map.svg --skip vm.img --skip Photos")
     expect bytes_at(".") == 1_056_768 and left_out() == ["Photos/", "vm.img"]
     for options in [
@@ -581,29 +577,29 @@ test "the order, spelling, repeats and nesting of skips make no difference" with
 }
 
 test "a skipped file adds nothing to the folders above it" with scenarios {
-  with_vm(() => {
+  with_home(() => {
     _ = drawn("home map.svg --skip Photos/d")
-    expect bytes_at("Photos") == 618_496 and bytes_at(".") == 68_784_128
+    expect bytes_at("Photos") == 618_496 and bytes_at(".") == 1_675_264
   })
 }
 
 test "a path that isn't found is named on standard error, and not in the key" with scenarios {
-  with_vm(() => {
+  with_home(() => {
     expect run_command("home map.svg --skip d --skip 'Photos/*'") == not_found(["Photos/*", "d"])
-    expect bytes_at(".") == 69_193_728 and left_out().is_empty()
+    expect bytes_at(".") == 2_084_864 and left_out().is_empty()
     expect io.read_text("map.svg") == drawn("home map.svg --fresh")
   })
 }
 
 test "an unreadable folder that's skipped causes no doubt" with scenarios {
-  with_vm(() => {
+  with_home(() => {
     file_details.chmod("home/Photos", 0)
-    expect not has_doubts(drawn("home map.svg --skip Photos")) and bytes_at(".") == 68_165_632
+    expect not has_doubts(drawn("home map.svg --skip Photos")) and bytes_at(".") == 1_056_768
   })
 }
 
 test "a symbolic link can be skipped, but isn't followed" with scenarios {
-  with_vm(() => {
+  with_home(() => {
     file_details.make_symlink("Photos", "home/pics")
     expect run_command("home map.svg --skip pics/a") == not_found(["pics/a"])
     expect bytes_at("Photos") == 1_028_096
@@ -615,7 +611,8 @@ test "a symbolic link can be skipped, but isn't followed" with scenarios {
 }
 
 test "a report has no line for what both surveys skip" with scenarios {
-  with_vm(() => {
+  with_home(() => {
+    add_vm()
     _ = drawn("home map.svg --skip vm.img")
     write_kib("home/vm.img", 96 * 1024)
     write_kib("home/Photos/a", 200)
@@ -625,7 +622,7 @@ test "a report has no line for what both surveys skip" with scenarios {
 }
 
 test "a path that isn't below the top is a wrong command line" with scenarios {
-  with_tree(() => {
+  with_home(() => {
     for path in ["''", ".", "/Photos", "Downloads/../Photos"] {
       expect run_command("home map.svg --skip {path}").exit_code == 2
       expect read_file("map.svg") is none
@@ -634,7 +631,8 @@ test "a path that isn't below the top is a wrong command line" with scenarios {
 }
 
 test "skipping for one survey is unseen in the reports, and the map comes back" with scenarios {
-  with_base(() => {
+  with_home(() => {
+    _ = drawn()
     write_kib("home/Photos/a", 500)  // No first map would have this layout.
     learned = drawn()
     (path, bytes) = each(("Photos/", 1_437_696), ("Photos/a", 512_000))
@@ -647,7 +645,7 @@ test "skipping for one survey is unseen in the reports, and the map comes back" 
 }
 
 test "skipping the map itself finds nothing, so a repeat gives the same file" with scenarios {
-  with_tree(() => {
+  with_home(() => {
     expect run_command(". map.svg --skip map.svg") == not_found(["map.svg"])
     first = read_file("map.svg")
     expect run_command(". map.svg --skip map.svg") == not_found(["map.svg"])
@@ -656,17 +654,18 @@ test "skipping the map itself finds nothing, so a repeat gives the same file" wi
 }
 
 test "a map can be saved in a folder that's skipped" with scenarios {
-  with_tree(() => {
-    command = "home home/music/map.svg --skip music"
+  with_home(() => {
+    command = "home home/Downloads/map.svg --skip Downloads"
     expect run_command(command) == CommandResult {}
-    first = io.read_text("home/music/map.svg")
-    expect first.contains(">Left out: music/<") and run_command(command) == CommandResult {}
-    expect io.read_text("home/music/map.svg") == first
+    first = io.read_text("home/Downloads/map.svg")
+    expect first.contains(">Left out: Downloads/<") and run_command(command) == CommandResult {}
+    expect io.read_text("home/Downloads/map.svg") == first
   })
 }
 
 test "a map that the earlier one counted is unseen once it's MAP, and isn't marked" with scenarios {
-  with_base(() => {
+  with_home(() => {
+    _ = drawn()
     expect run_command("home home/today.svg") == CommandResult {}
     expect run_command("home week.svg") == CommandResult {}
     bytes = (file_details.metadata("home/today.svg", true)?.blocks else panic("it's there")) * 512
@@ -683,9 +682,9 @@ test "a map that the earlier one counted is unseen once it's MAP, and isn't mark
 data Request { place: Place, is_upper_case: Bool, skipped: Skippable? }
 
 table Skippable | path: Str {
-  folder        | "music"
+  folder        | "Downloads"
   map           | "map.svg"
-  inner_map     | "music/map.svg"
+  inner_map     | "Downloads/map.svg"
 }
 
 fn Request.command(self) -> Text {
@@ -697,7 +696,7 @@ test "whatever two surveys leave out, nothing that's there is called gone" (
   requests: [Request; 2],
   lookalikes: List<(Place, LookalikeName)>,
 ) with scenarios {
-  with_tree(() => {
+  with_home(() => {
     main_host().edit_disk(disk => disk.ignores_case = requests.any(one => one.is_upper_case))
     map = drawn("home map.svg")
     for (folder, name) in lookalikes { write_file("{folder.path_of(name.file_name)}", map) }
@@ -714,7 +713,8 @@ test "whatever two surveys leave out, nothing that's there is called gone" (
 
 test "a report that MAP was counted in gives the same file, whether or not MAP was there"
     with scenarios {
-  with_base(() => {
+  with_home(() => {
+    _ = drawn()
     io.copy_file("map.svg", "home/today.svg")
     _ = drawn()
     io.remove("home/today.svg")
@@ -726,25 +726,21 @@ test "a report that MAP was counted in gives the same file, whether or not MAP w
 }
 
 test "a record in which one letter of a name has changed is refused" with scenarios {
-  with_vm(() => {
+  with_home(() => {
     whole = drawn()
     encoded = (whole.cut_text(`<desc id="ledger">`).1 else panic("it has a record")).cut('<').0
     saved = codec.from_base64(encoded) else panic("it's in base 64")
-    damaged = whole.replace(encoded, codec.base64(saved.replace("vm.img", "vm.imf")))
+    damaged = whole.replace(encoded, codec.base64(saved.replace("old.zip", "old.zit")))
     write_file("map.svg", damaged)
     outcome = run_command("home map.svg --changes")
     expect outcome.stdout == "" and outcome.exit_code == 1 and read_file("map.svg") == damaged
   })
 }
 
-// The base of the cases for hard links, with no map yet.
-fn with_snapshot(scene: fn()) {
-  with_vm(() => {
-    io.remove("home/vm.img")
-    io.make_folders("home/snap/1")
-    file_details.make_hard_link("home/Downloads/old.zip", "home/snap/1/old.zip")
-    scene()
-  })
+// Gives old.zip another name, in snap/1 or the like.
+fn add_snapshot(number: Int = 1) {
+  io.make_folders("home/snap/{number}")
+  file_details.make_hard_link("home/Downloads/old.zip", "home/snap/{number}/old.zip")
 }
 
 fn three_sizes() -> List<Int?> { [".", "Downloads", "snap"].map(bytes_at) }
@@ -755,7 +751,8 @@ fn each_rectangle() -> Set<Text> {
 }
 
 test "hard-linked data comes back to a folder that was skipped" with scenarios {
-  with_snapshot(() => {
+  with_home(() => {
+    add_snapshot()
     _ = drawn()
     first = each_rectangle()
     expect three_sizes() == [2_093_056, 1_052_672, 8192]
@@ -773,7 +770,8 @@ fn expect_only_unseen(lines: [Text]) {
 }
 
 test "hard-linked data comes back to its name after several surveys" with scenarios {
-  with_snapshot(() => {
+  with_home(() => {
+    add_snapshot()
     _ = drawn()
     first = each_rectangle()
     (mode, option) = each((0, ""), (0o755, " --skip Downloads/old.zip"))
@@ -794,7 +792,8 @@ test "hard-linked data comes back to its name after several surveys" with scenar
 
 test "hard-linked data that's too small to draw comes back, whichever side is skipped"
     with scenarios {
-  with_snapshot(() => {
+  with_home(() => {
+    add_snapshot()
     write_kib("home/snap/own", 1024)
     io.make_folders("home/snap/1/Mail")
     for at in 0..500 {
@@ -814,7 +813,8 @@ test "hard-linked data that's too small to draw comes back, whichever side is sk
 }
 
 test "hard-linked data stays where it is if its name was deleted out of sight" with scenarios {
-  with_snapshot(() => {
+  with_home(() => {
+    add_snapshot()
     _ = drawn()
     _ = reported("home map.svg --changes --skip Downloads")
     io.remove("home/Downloads/old.zip")
@@ -825,9 +825,9 @@ test "hard-linked data stays where it is if its name was deleted out of sight" w
 
 test "a file that had a rectangle gets its data back, even if it was linked out of sight"
     with scenarios {
-  with_base(() => {
-    io.make_folders("home/snap/1")
-    file_details.make_hard_link("home/Downloads/old.zip", "home/snap/1/old.zip")
+  with_home(() => {
+    _ = drawn()
+    add_snapshot()
     expect reported("home map.svg --changes --skip Downloads") == [
       "+1048576 unseen snap/",
       "+8192 new snap/",
@@ -842,7 +842,8 @@ test "a file that had a rectangle gets its data back, even if it was linked out 
 }
 
 test "hard-linked data that only changes names for a skip is unseen, both ways" with scenarios {
-  with_snapshot(() => {
+  with_home(() => {
+    add_snapshot()
     _ = drawn()
     expect reported("home map.svg --changes --skip Downloads")
       == ["+1048576 unseen snap/1/old.zip", "-1052672 unseen Downloads/", "-4096 total ./"]
@@ -853,7 +854,8 @@ test "hard-linked data that only changes names for a skip is unseen, both ways" 
 }
 
 test "hard-linked data that only changes names for an unreadable folder is unseen" with scenarios {
-  with_snapshot(() => {
+  with_home(() => {
+    add_snapshot()
     _ = drawn()
     file_details.chmod("home/Downloads", 0)
     expect reported()
@@ -867,7 +869,8 @@ test "hard-linked data that only changes names for an unreadable folder is unsee
 }
 
 test "what really changes while hard-linked data changes names is still reported" with scenarios {
-  with_snapshot(() => {
+  with_home(() => {
+    add_snapshot()
     _ = drawn()
     io.open_to_write("home/snap/1/old.zip").add(List.filled(512 * 1024, u8(1)))
     write_kib("home/twin", 1024)
@@ -888,7 +891,8 @@ test "what really changes while hard-linked data changes names is still reported
 
 test "a new file whose names are all in sight isn't taken for one that went out of sight"
     with scenarios {
-  with_base(() => {
+  with_home(() => {
+    _ = drawn()
     write_kib("home/twin", 1024)
     file_details.make_hard_link("home/twin", "home/Photos/twin")
     expect reported("home map.svg --changes --skip Downloads")
