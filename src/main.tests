@@ -19,11 +19,16 @@ pub fn drawn(command: Str = "home map.svg") -> Text {
   read_file("map.svg") else panic("no map was written")
 }
 
-// Each line of the report, as its bytes, word and path.
+// Runs a command that has to succeed, and returns its report.
 pub fn reported(command: Str = "home map.svg --changes") -> List<Text> {
   outcome = run_command(command)
   expect outcome.exit_code == 0
-  outcome.stdout.lines().map(line => {
+  lines_of(outcome.stdout)
+}
+
+// Each line as its bytes, word and path.
+pub fn lines_of(report: Str) -> List<Text> {
+  report.lines().map(line => {
     [bytes, _, word, path] = line.split('\t').list() else panic("a line has four fields")
     "{bytes} {word} {path}"
   })

@@ -3,7 +3,7 @@ import codec
 import file_details
 import io
 import server/scenarios { CommandResult, read_file, run_command, write_file }
-import ../main { drawn, with_home, write_kib }
+import ../main { bytes_at, lines_of, rectangles, reported, drawn, with_home, write_kib }
 import ../map_files
 
 test "a map keeps to its own layout, or another's, unless it's told to start over" with scenarios {
@@ -32,6 +32,37 @@ test "what's hidden is taken from another map too, and forgotten on starting ove
     expect run_command("home new.svg --previous map.svg") == CommandResult {}
     expect read_file("new.svg") == learned
     expect drawn("home map.svg --fresh") == read_file("first.svg")
+  })
+}
+
+test "a kept map brings back the learned picture, even after a redraw" with scenarios {
+  with_home(() => {
+    kept = drawn()
+    learned = rectangles()
+    write_file("kept.svg", kept)
+    write_kib("home/Downloads/big.iso", 64 * 1024)
+    _ = drawn()
+    io.remove("home/Downloads/big.iso")
+    _ = drawn()
+    expect rectangles() != learned
+    expect drawn("home map.svg --previous kept.svg") == kept
+  })
+}
+
+test "a map of another folder is compared with and replaced, with no warning" with scenarios {
+  with_home(() => {
+    _ = drawn()
+    outcome = run_command("home/Photos map.svg --changes")
+    expect outcome.exit_code == 0 and outcome.stderr == "" and bytes_at(".") == 1_028_096
+    expect lines_of(outcome.stdout) == [
+      "+409600 new d",
+      "+307200 new c",
+      "+204800 new b",
+      "+102400 new a",
+      "-1028096 gone Photos/",
+      "-1052672 gone Downloads/",
+      "-1056768 total ./",
+    ]
   })
 }
 
@@ -67,6 +98,17 @@ test "a damaged map is only replaced on request, and an empty file always" with 
 
     write_file("map.svg", "")
     expect drawn() == whole
+  })
+}
+
+test "a damaged map is replaced if another is followed" with scenarios {
+  with_home(() => {
+    kept = drawn()
+    write_file("kept.svg", kept)
+    write_file("map.svg", kept.first_bytes(500))
+    expect run_command("home map.svg").exit_code == 1
+    expect reported("home map.svg --previous kept.svg --changes") == ["0 total ./"]
+    expect read_file("map.svg") == kept
   })
 }
 

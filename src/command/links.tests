@@ -79,6 +79,35 @@ test "hard-linked data comes back to its name after several surveys" with scenar
   })
 }
 
+test "hard-linked data goes from one stand-in to the next, and back the same way" with scenarios {
+  with_home(() => {
+    for number in [1, 2] { add_snapshot(number) }
+    _ = drawn()
+    expect bytes_at(".") == 2_097_152
+    for (options, holder, change) in [
+      ("--skip Downloads", "snap/1", "-4096"),
+      ("--skip Downloads --skip snap/1", "snap/2", "-4096"),
+      ("--skip Downloads", "snap/1", "+4096"),
+      ("", "Downloads", "+4096"),
+    ] {
+      [gain, loss, total] =
+        reported("home map.svg --changes {options}") else panic("it has three lines")
+      expect gain.contains(" unseen ") and loss.contains(" unseen ")
+      expect total == "{change} total ./" and bytes_at(holder) == 1_052_672
+    }
+  })
+}
+
+test "starting over forgets the name that hard-linked data had" with scenarios {
+  with_home(() => {
+    add_snapshot()
+    _ = drawn()
+    _ = drawn("home map.svg --fresh --skip Downloads")
+    _ = drawn()
+    expect bytes_at(".") == 2_093_056 and bytes_at("snap") == 1_056_768
+  })
+}
+
 test "hard-linked data that's too small to draw comes back, whichever side is skipped"
     with scenarios {
   with_home(() => {

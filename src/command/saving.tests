@@ -1,10 +1,11 @@
 // What may be replaced by a map, and what a failure or a second survey leaves there.
+import file_details
 import io
 import server/scenarios {
   CommandResult, check_all_or_nothing, check_concurrent, main_host, read_file, run_command,
   write_file,
 }
-import ../main { drawn, with_home, write_kib }
+import ../main { drawn, reported, with_home, write_kib }
 
 test "a file that isn't a map is never replaced" with scenarios {
   with_home(() => {
@@ -27,6 +28,27 @@ test "a file that isn't a map is kept, however short it is" (first: u8, rest: Li
     contents: List<u8> = [first] + rest
     write_file("precious", contents)
     expect run_command("home precious --fresh").exit_code == 1 and io.read("precious") == contents
+  })
+}
+
+test "if the top folder can't be read, the map stays as it was" with scenarios {
+  with_home(() => {
+    kept = drawn()
+    file_details.chmod("home", 0)
+    expect run_command("home map.svg --changes")
+      == CommandResult { exit_code: 1, stderr: "diskmap: \"home\": access is denied\n" }
+    expect read_file("map.svg") == kept
+  })
+}
+
+test "the folder and the map may be named by symbolic links, which stay links" with scenarios {
+  with_home(() => {
+    kept = drawn()
+    file_details.make_symlink("home", "here")
+    file_details.make_symlink("map.svg", "link.svg")
+    expect reported("here link.svg --changes") == ["0 total ./"]
+    expect file_details.metadata("link.svg", follow: false)?.kind == :link
+    expect read_file("map.svg") == kept
   })
 }
 

@@ -1,7 +1,7 @@
 // What --skip leaves out, and what the map and the report say of it.
 import file_details
 import io
-import server/scenarios { read_file, run_command }
+import server/scenarios { CommandResult, read_file, run_command }
 import ../main {
   bytes_at, drawn, has_doubts, left_out, marks_on, not_found, rectangles, reported, with_home,
   write_kib,
@@ -66,6 +66,18 @@ test "an unreadable folder that's skipped causes no doubt" with scenarios {
   with_home(() => {
     file_details.chmod("home/Photos", 0)
     expect not has_doubts(drawn("home map.svg --skip Photos")) and bytes_at(".") == 1_056_768
+  })
+}
+
+test "a path in an unreadable folder isn't found" with scenarios {
+  with_home(() => {
+    _ = drawn()
+    file_details.chmod("home/Photos", 0)
+    warning = "diskmap: Photos: size unknown, couldn't be read (access is denied)\n"
+    expect run_command("home map.svg --skip Photos/a")
+      == CommandResult { stderr: warning + not_found(["Photos/a"]).stderr }
+    expect io.read_text("map.svg").contains("<title>.: 1.0 MiB + ? (1,060,864 bytes seen)<")
+    expect left_out().is_empty()
   })
 }
 
