@@ -163,12 +163,9 @@ fn Drive.has(self, line: Line) -> Bool {
 data Seen { path: Text, entry: Entry }
 
 fn Drive.survey(self) -> List<Seen> {
-  var seen = List<Seen>(), names = List<Text>()
-  for found in samples.skipping(@skipped, survey_of(@files.map((path, bytes) => (path, bytes)))) {
-    names.truncate(max(found.depth - 1, 0))
-    if found.depth > 0 { names.push(found.name) }
-
-    path = names.join("/")
+  var seen = List<Seen>()
+  whole = survey_of(@files.map((path, bytes) => (path, bytes)))
+  for (path, found) in samples.with_paths(samples.skipping(@skipped, whole)) {
     is_out_of_sight = @marked.any(
       (folder, is_locked) => path != folder
         and is_within(path, if is_locked { folder } else { survey.path_in(folder, "a") })
@@ -192,7 +189,8 @@ fn Drive.survey(self) -> List<Seen> {
   seen
 }
 
-// From here to `model` is the ticket's report, worked out slowly from whole paths.
+// From here to `model` are README.md's and NOTES.md's rules for a report, worked out slowly from
+// whole paths.
 fn holds(outer: Str, path: Str) -> Bool {
   path == outer or ((outer == "" or outer.ends_with("/")) and path.starts_with(outer))
 }

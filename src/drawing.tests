@@ -1,6 +1,6 @@
 import ./changes { Line }
 import ./records
-import ./samples { SampleFile, survey_of }
+import ./samples { SampleFile, between, survey_of }
 
 test "a folder that's too narrow for a tab still shows its name" {
   top = tiles.lay_out(survey_of([("big", 1420), ("narrow/inside", 20)]))
@@ -121,11 +121,6 @@ test "the key names each marker's folder, between the map and the bottom of the 
 fn marked(files: [(Text, Int)], lines: List<Line>) -> Text {
   entries = survey_of(files)
   draw(tiles.lay_out(entries), "", "", Ledger { record: records.record_of(entries), marks: lines })
-}
-
-fn between(text: Str, start: Str, end: Str) -> Text {
-  rest = text.cut_text(start).1 else panic("the start is missing")
-  "{rest.cut_text(end).0}"
 }
 
 test "growth and loss differ in shape, and have their sizes and tooltips" {

@@ -1,17 +1,6 @@
 import ./map_files
-import ./samples { SampleFile, survey_of }
+import ./samples { SampleFile, linked_by_size, survey_of }
 import ./tiles
-
-// Makes all the files of one size names for the same data.
-fn linked_by_size(take entries: List<Entry>) -> List<Entry> {
-  for edit entry in entries {
-    if entry.kind is :file {
-      entry.kind = :linked(FileId { device: 1, inode: entry.bytes })
-    }
-  }
-
-  entries
-}
 
 fn owner_names(files: [(Text, Int)], previous: Layout) -> List<Text> {
   var entries = linked_by_size(survey_of(files))

@@ -4,6 +4,7 @@ import io
 import system { FakeDisk }
 import ./changes { Line }
 import ./map_files { Previous, Tracking }
+import ./samples
 import ./survey { Scope }
 
 with Fs, Disk, FileInfo, FileControl = FakeDisk.new()
@@ -122,15 +123,11 @@ fn Drive.could_see(self, folder: Folder, file: File) -> Bool {
 
 // The folders in which the latest map counted this data.
 fn Drive.holders(self, file: File) -> List<Folder> {
-  things = @previous.ledger?.record.things else panic("it has a record")
-  var paths: List<Text> = [""], counted = Set<Text>()
-  for thing in things[1..] {
-    path = survey.path_in(paths[thing.folder], thing.name)
-    if thing.bytes > 0 { counted.add(path) }
-    paths.push(path)
-  }
-
-  Folder.all.filter(folder => counted.has(path_of(folder, file)))
+  record = @previous.ledger?.record else panic("it has a record")
+  paths = samples.recorded_paths(record)
+  Folder.all.filter(
+    folder => paths.find(path_of(folder, file)) is some(at) and record.things[at].bytes > 0
+  )
 }
 
 test "linked data counts once, and under its own name whenever that's in sight" (

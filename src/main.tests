@@ -1,6 +1,7 @@
 // What the tests in command/ share. They run the real main on a simulated machine.
 import io
 import server/scenarios { CommandResult, read_file, run_command, write_file }
+import ./samples { between }
 
 pub fn write_kib(path: Str, kib: Int) { write_file(path, List.filled(kib * 1024, u8(1))) }
 
@@ -43,8 +44,7 @@ pub fn marks_on(map: Path) -> List<Text> {
 }
 
 pub fn rectangles() -> Text {
-  tiles = io.read_text("map.svg").cut_text(`<g id="tiles"`).1 else panic("it has tiles")
-  "{tiles.cut_text("<g pointer-events").0}"
+  between(io.read_text("map.svg"), `<g id="tiles"`, "<g pointer-events")
 }
 
 // The bytes of the rectangle at this path, where the top's is a dot.

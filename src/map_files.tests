@@ -1,6 +1,5 @@
 import system { FakeDisk }
-import ./samples { SampleFile, survey_of }
-import ./survey { FileId }
+import ./samples { SampleFile, between, generated, linked_by_size, survey_of }
 
 with Fs, Disk, FileInfo, FileControl = FakeDisk.new()
 
@@ -34,7 +33,7 @@ test "a map's layout and pins read back exactly" (
   pins: List<(u64, u8)>,
   title: Text,
 ) {
-  top = tiles.lay_out(samples.generated(files))
+  top = tiles.lay_out(generated(files))
   layout = Layout {
     ..top.layout(),
     pinned_links: Set.of(pins.map(((path_hash, number)) => layouts.LinkId {
@@ -70,7 +69,7 @@ const photos: List<(Text, Int)> = [
   ("Photos/d", 400 << 10),
 ]
 
-// The base of the cases for --changes, with these files. Each folder takes 4 KiB.
+// The survey of these files and one download. Each folder takes 4 KiB.
 fn home_with(files: [(Text, Int)]) -> List<Entry> {
   var entries = survey_of(files + [("Downloads/old.zip", 1 << 20)])
   for edit entry in entries {
@@ -78,11 +77,6 @@ fn home_with(files: [(Text, Int)]) -> List<Entry> {
   }
 
   entries
-}
-
-fn between(text: Str, start: Str, end: Str) -> Text {
-  rest = text.cut_text(start).1 else panic("the start is missing")
-  "{rest.cut_text(end).0}"
 }
 
 test "a huge download is new and then gone, and what it squeezed hasn't changed" {
@@ -122,18 +116,6 @@ test "past 10,000 things, what comes into sight isn't new, and what outgrows the
   ]
 }
 
-// Files of the same size are names for the same data.
-fn with_links(files: [SampleFile]) -> List<Entry> {
-  var entries = samples.generated(files)
-  for edit entry in entries {
-    if entry.kind is :file {
-      entry.kind = :linked(FileId { device: 1, inode: entry.bytes })
-    }
-  }
-
-  entries
-}
-
 fn total_of(map: Str) -> Int {
   between(map, `data-total="`, `"`).to_int() else panic("it's a number")
 }
@@ -141,10 +123,10 @@ fn total_of(map: Str) -> Int {
 test "through any history, a report's lines add up to the change in the map's total" (
   days: [List<SampleFile>; 3],
 ) {
-  var map = compose(with_links([]), Layout {}, "home").picture
+  var map = compose(linked_by_size(generated([])), Layout {}, "home").picture
   for files in days {
     before = total_of(map)
-    amounts = follow(edit map, with_links(files))
+    amounts = follow(edit map, linked_by_size(generated(files)))
       .map(line => line.cut(' ').0.to_int() else panic("it's a number"))
     expect amounts.last() == total_of(map) - before
     expect amounts[..amounts.size - 1].sum() == total_of(map) - before
@@ -185,7 +167,7 @@ test "after any accident, a map is refused or reads as before" (
   files: [SampleFile; 4],
   accident: Accident,
 ) {
-  whole = compose(with_links(files), Layout {}, "").picture.into_bytes()
+  whole = compose(linked_by_size(generated(files)), Layout {}, "").picture.into_bytes()
   start = whole.size - Int(accident.back) % whole.size
   lost = if accident.is_as_long { accident.added.size } else { accident.lost }
   rest = whole[min(start + lost, whole.size)..]

@@ -18,12 +18,8 @@ type Home {
 
 // Each folder takes 4 KiB, unless it's another file system's.
 fn Home.entries(self) -> List<Entry> {
-  var entries = List<Entry>(), names = List<Text>()
-  for found in survey_of(@files.map((path, bytes) => (path, bytes))) {
-    names.truncate(max(found.depth - 1, 0))
-    if found.depth > 0 { names.push(found.name) }
-
-    path = names.join("/")
+  var entries = List<Entry>()
+  for (path, found) in samples.with_paths(survey_of(@files.map((path, bytes) => (path, bytes)))) {
     if @marked.any((folder, _) => path.starts_with("{folder}/")) { continue }
 
     var entry = found

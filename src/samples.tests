@@ -1,5 +1,6 @@
-// Surveys for tests to share.
-import ./survey { Entry, Gap }
+// Surveys and helpers for tests to share.
+import ./records { Record }
+import ./survey { Entry, FileId, Gap }
 
 // The survey of a tree that has these files, with their sizes, and the folders on their paths. A
 // path that ends in `?` is a folder that can't be read.
@@ -30,14 +31,40 @@ pub fn survey_of(files: [(Text, Int)]) -> List<Entry> {
   entries
 }
 
-// What the survey would have been, had it skipped these paths.
-pub fn skipping(paths: [Text], whole: [Entry]) -> List<Entry> {
-  var entries = List<Entry>(), names = List<Text>()
-  for entry in whole {
+// Each entry, after its path.
+pub fn with_paths(entries: [Entry]) -> List<(Text, Entry)> {
+  var found = List<(Text, Entry)>(), names = List<Text>()
+  for entry in entries {
     names.truncate(max(entry.depth - 1, 0))
     if entry.depth > 0 { names.push(entry.name) }
+    found.push((names.join("/"), entry))
+  }
 
-    path = names.join("/")
+  found
+}
+
+// The path of each thing in a record.
+pub fn recorded_paths(record: Record) -> List<Text> {
+  var paths: List<Text> = [""]
+  for thing in record.things[1..] { paths.push(survey.path_in(paths[thing.folder], thing.name)) }
+  paths
+}
+
+// Makes all the files of one size names for the same data.
+pub fn linked_by_size(take entries: List<Entry>) -> List<Entry> {
+  for edit entry in entries {
+    if entry.kind is :file {
+      entry.kind = :linked(FileId { device: 1, inode: entry.bytes })
+    }
+  }
+
+  entries
+}
+
+// What the survey would have been, had it skipped these paths.
+pub fn skipping(paths: [Text], whole: [Entry]) -> List<Entry> {
+  var entries = List<Entry>()
+  for (path, entry) in with_paths(whole) {
     if paths.any(skipped => path.starts_with("{skipped}/")) { continue }
 
     entries.push(
@@ -87,4 +114,10 @@ pub fn generated(files: [SampleFile]) -> List<Entry> {
   }
 
   entries
+}
+
+// The text after the first `start`, up to the next `end`.
+pub fn between(text: Str, start: Str, end: Str) -> Text {
+  rest = text.cut_text(start).1 else panic("the start is missing")
+  "{rest.cut_text(end).0}"
 }
