@@ -1,5 +1,7 @@
+import codec
 import system { FakeDisk }
 import ./samples { SampleFile, between, generated, linked_by_size, survey_of }
+import ./seals
 
 with Fs, Disk, FileInfo, FileControl = FakeDisk.new()
 
@@ -10,14 +12,45 @@ test "a map's layout reads back, whatever its title" {
     == tiles.lay_out(sample()).layout()
 }
 
-test "a damaged layout is refused, or else can be drawn from" (position: u8, new_byte: u8?) {
-  var map = compose(sample(), Layout {}, "").picture.into_bytes()
-  start = map.find_bytes(layout_tag) else panic("a map has a layout")
-  at = start + Int(position) % (map.size - start)
-  if new_byte is some(byte) { map[at] = byte } else { map.truncate(at) }
+// The sample's map. If it isn't sealed, its layout has no checksum, like an earlier build's.
+fn sample_map(is_sealed: Bool) -> List<u8> {
+  map = compose(sample(), Layout {}, "").picture
+  sealed = between(map, layout_tag, "<")
+  bare = codec.base64(seals.unseal(sealed) else panic("it's whole"))
+  map.replace(sealed, if is_sealed { sealed } else { bare }).into_bytes()
+}
 
-  layout = layout_in(map) else return
+fn expect_drawable(layout: Layout) {
   expect tiles.lay_out(survey_of([("a/b", 500), ("e", 200)]), layout).children.size == 2
+}
+
+test "a damaged layout is refused, or else can be drawn from" (position: u8, new_byte: u8?) {
+  for is_sealed in [false, true] {
+    var map = sample_map(is_sealed)
+    start = map.find_bytes(layout_tag) else panic("a map has a layout")
+    at = start + Int(position) % (map.size - start)
+    if new_byte is some(byte) { map[at] = byte } else { map.truncate(at) }
+
+    if layout_in(map) is some(layout) { expect_drawable(layout) }
+  }
+}
+
+// Few random bytes are even in base 64, so the test above seldom gets as far as drawing.
+test "without a checksum, some damage gives another layout, which can be drawn from" {
+  whole = sample_map(is_sealed: false)
+  original = layout_in(whole) else panic("it's whole")
+  var changed = 0
+  for at in (whole.find_bytes(layout_tag) else panic("a map has a layout"))..whole.size {
+    for letter in "ABQgw09+/".bytes {
+      var map = copy whole
+      map[at] = letter
+      layout = layout_in(map) else continue
+      expect_drawable(layout)
+      if layout != original { changed += 1 }
+    }
+  }
+
+  expect changed > 0
 }
 
 test "a ledger from before there were checksums is compared with" {
