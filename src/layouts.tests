@@ -27,6 +27,20 @@ test "a layout from before links were numbered keeps its plans and its pin" {
   expect layout.pinned_links.map(link => link.number) == [1]
 }
 
+// The names of saved fields are part of the text, so renaming one takes an `as`.
+test "a layout with every part is saved as it always has been" {
+  plan = plan_of([slot("hidden", 0), slot("drawn"), :join(:stacked)]) else panic("it's a plan")
+  layout = Layout {
+    plans: Map.of_pairs([("a", plan)]),
+    pinned_links: Set.of([1, 2].map(number => LinkId { path_hash: 7, number })),
+    hidden: [Thing { folder: "a", name: "hidden" }],
+    homes: [Home { path_hash: 8, folders: [0, 9] }],
+  }
+
+  saved = "c2VhbGVkapurxrF4HZ6FIQdNO3lrfptqu6EC3zCzbEZoaWRkZW5BYaEDtaks4LDuQgAJAAhiQWFjweQ3gnmgtbXBQ4BGaGlkZGVuAMHkN4J5oLW1wUOARWRyYXduAcFbdcCy/GEHYYJ2a7DuAgc="
+  expect layout.encode() == saved and decode(saved) == layout
+}
+
 test "a layout is refused if something that's hidden has no place in it" {
   plan = plan_of([slot("hidden", 0), slot("drawn"), :join(:stacked)]) else panic("it's a plan")
   for (folder, name) in [("a", "hidden"), ("a", "drawn"), ("a", "other"), ("b", "hidden")] {

@@ -6,6 +6,20 @@ test "a survey's record reads back exactly" (files: List<SampleFile>, limit: u8)
   expect decode(ledger.encode()) == ledger
 }
 
+// The names of saved fields are part of the text, so renaming one takes an `as`.
+test "a ledger with every part is saved as it always has been" {
+  top = Recorded { folder: 0, name: "", is_folder: true, is_marked: true, bytes: 9 }
+  file = Recorded { folder: 0, name: "a", is_folder: false, is_marked: false, bytes: 5, inode: 7 }
+  ledger = Ledger {
+    record: Record { things: [top, file], largest_left_out: 2 },
+    marks: [Line { bytes: 3, word: :grew, path: "a", is_folder: false }],
+  }
+
+  saved =
+    "c2VhbGVko0Ox/1KDNAKC/AFf4YINX07RAqIGBQffMLNszYTdh7W14EAAAQEJB0FhAAAABaEEZYPNhLW1scnA9JUAA0Fh"
+  expect ledger.encode() == saved and decode(saved) == ledger
+}
+
 // Each thing is given as its folder's position and its size.
 fn is_accepted(things: [(Size, Int)]) -> Bool {
   record = Record {
