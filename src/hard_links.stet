@@ -59,20 +59,20 @@ pub fn count_once(edit entries: List<Entry>, previous: Layout) {
   proof if links_agree(old entries) { any_owners_will_do(old entries, entries, owners) }
 }
 
-// The choice of owners depends on the layout, which depends on the owners. So this pins each owner
-// that the new layout wouldn't choose again, or an unchanged tree could be drawn differently.
-pub fn pin_owners(counted: [Entry], edit layout: Layout) {
+// The choice of owners depends on the layout, which depends on the owners. So this forces each
+// owner that the new layout wouldn't choose again, or an unchanged tree could be drawn differently.
+pub fn force_owners(counted: [Entry], edit layout: Layout) {
   claim identical(layout.plans, (old layout).plans) and layout.homes == (old layout).homes
-  claim are_pinned(counted, old layout, layout, counted.size)
+  claim are_forced(counted, old layout, layout, counted.size)
 
   owners = choose_owners(counted, layout)
   for at, standing in standings(counted, layout) {
     invariant identical(layout.plans, (old layout).plans)
       and layout.homes == (old layout).homes
-      and are_pinned(counted, old layout, layout, at)
+      and are_forced(counted, old layout, layout, at)
 
     if counted[at].bytes > 0 and counted[at].kind is :linked(file) and owners.get(file) != at {
-      layout.pinned_links.add(standing.id)
+      layout.forced_owners.add(standing.id)
     }
   }
 }
@@ -91,7 +91,7 @@ fn choose_owners(entries: [Entry], layout: Layout) -> Map<FileId, Size> {
   }
 
   positions = homes.positions_of(layout.homes)
-  ranks = standings(entries, layout).map(standing => if layout.pinned_links.has(standing.id) {
+  ranks = standings(entries, layout).map(standing => if layout.forced_owners.has(standing.id) {
     -1
   } else {
     positions.get(standing.id.path_hash) else (layout.homes.size + standing.distance)

@@ -29,12 +29,12 @@ test "an owner stays one when its own map puts another name nearer" {
   entries = linked_by_size(survey_of([("a/b/big", 9000), ("a/b/link", 1), ("c/link", 1)]))
   var layout = expect_steady(entries, Layout {})
 
-  // Past the limit on homes, it takes a pin.
+  // Past the limit on homes, it has to be forced.
   var counted = copy entries
   count_once(edit counted, layout)
   layout.homes.clear()
-  pin_owners(counted, edit layout)
-  expect layout.pinned_links.size == 1
+  force_owners(counted, edit layout)
+  expect layout.forced_owners.size == 1
   expect map_files.compose(entries, layout, "").picture
     == map_files.compose(entries, Layout {}, "").picture
 }

@@ -18,9 +18,9 @@ const most_slots = 1000 + most_hidden
 pub data Layout {
   // for each folder that has something drawn or hidden, by its path
   plans: Map<Text, Plan> = Map(),
-  pinned_links: Set<LinkId> = Set(),  // from `hard_links.pin_owners`
-  hidden: List<Thing> = [],           // in the order in which they'll be forgotten
-  homes: List<Home> = [],             // the oldest first
+  forced_owners: Set<LinkId> = Set(),  // from `hard_links.force_owners`
+  hidden: List<Thing> = [],            // in the order in which they'll be forgotten
+  homes: List<Home> = [],              // the oldest first
 }
 
 // A file or a folder.
@@ -37,13 +37,17 @@ type Step = slot(Slot) | join(Axis)
 
 data SavedLayout {
   plans: Map<Text, List<Step>>,
-  pinned_links: Set<u64>,  // the hashes of those whose number is 1, as nearly all are
-  other_pinned_links: Set<LinkId> = Set(),
+  forced_owners: Set<u64>,  // the hashes of those whose number is 1, as nearly all are
+  other_forced_owners: Set<LinkId> = Set(),
   hidden: List<Thing> = [],
   homes: List<SavedHome> = [],
 }
 
-SavedLayout is Bytes { is_saved = true }
+SavedLayout is Bytes {
+  is_saved = true
+  forced_owners as "pinned_links"
+  other_forced_owners as "other_pinned_links"
+}
 
 pub spec fn Layout.has_place_for(self, thing: Thing) -> Bool {
   @plans.get(thing.folder) is some(plan) and plan.has(:named(thing.name))
@@ -115,10 +119,10 @@ pub fn Layout.drawn_paths(self) -> Set<Text> {
 pub fn Layout.encode(self) -> Text {
   saved = SavedLayout {
     plans: Map.of_pairs(@plans.map((path, plan) => (path, steps_of(plan)))),
-    pinned_links: Set.of(
-      @pinned_links.filter(link => link.number == 1).map(link => link.path_hash)
+    forced_owners: Set.of(
+      @forced_owners.filter(link => link.number == 1).map(link => link.path_hash)
     ),
-    other_pinned_links: @pinned_links.filter(link => link.number != 1),
+    other_forced_owners: @forced_owners.filter(link => link.number != 1),
     hidden: @hidden,
     homes: homes.pack(@homes),
   }
@@ -129,12 +133,12 @@ pub fn Layout.encode(self) -> Text {
 pub fn decode(text: Str) -> Layout? {
   saved = try bytes.try_decode<SavedLayout>(try seals.unseal(text))
   var layout = Layout {
-    pinned_links: saved.other_pinned_links,
+    forced_owners: saved.other_forced_owners,
     hidden: saved.hidden,
     homes: try homes.unpack(saved.homes),
   }
 
-  for path_hash in saved.pinned_links { layout.pinned_links.add(LinkId { path_hash, number: 1 }) }
+  for path_hash in saved.forced_owners { layout.forced_owners.add(LinkId { path_hash, number: 1 }) }
   for path, steps in saved.plans { layout.plans[path] = try plan_of(steps) }
   if saved.hidden.all(thing => saved.has_place_for(thing)) { layout } else { none }
 }

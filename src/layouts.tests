@@ -19,12 +19,12 @@ test "the deepest possible plan reads back, and a larger one is refused" {
   expect plan_of(steps + [slot("more"), :join(:stacked)]) is none
 }
 
-test "a layout from before links were numbered keeps its plans and its pin" {
+test "a layout from before links were numbered keeps its plans and its forced owner" {
   layout = decode(
     "gnlrfptmQGXB5DeCeaC1tcFDgEFhGwAgoAXB5DeCeaC1tcDGHBoAoAHB5DeCeaC1tcDAIhkAEMFbdcCy/MFbdcAEikFhY8HkN4J5oLW1wUOAQWIbABCgBcHkN4J5oLW1wMAiGQAQwVt1wASKQ2EvYmXB5DeCeaC1tcFDgENiaWcbAACgBcHkN4J5oLW1wMAiGQAQweQ3gnmgtbXAxhwAwVt1wLL8wVt1wASKYR8QaBlG9DIRww=="
   ) else panic("it didn't read")
   expect layout.plans.keys() == ["", "a", "a/b"]
-  expect layout.pinned_links.map(link => link.number) == [1]
+  expect layout.forced_owners.map(link => link.number) == [1]
 }
 
 // The names of saved fields are part of the text, so renaming one takes an `as`.
@@ -32,7 +32,7 @@ test "a layout with every part is saved as it always has been" {
   plan = plan_of([slot("hidden", 0), slot("drawn"), :join(:stacked)]) else panic("it's a plan")
   layout = Layout {
     plans: Map.of_pairs([("a", plan)]),
-    pinned_links: Set.of([1, 2].map(number => LinkId { path_hash: 7, number })),
+    forced_owners: Set.of([1, 2].map(number => LinkId { path_hash: 7, number })),
     hidden: [Thing { folder: "a", name: "hidden" }],
     homes: [Home { path_hash: 8, folders: [0, 9] }],
   }

@@ -177,20 +177,20 @@ fn chart_of(take entries: List<Entry>, previous: Layout) -> Chart {
 
   hard_links.count_once(edit entries, previous)
   top = tiles.lay_out(entries, previous)
-  var unpinned = remembering.remember(top.layout(), previous, entries)
-  unpinned.homes = homes.renew(previous.homes, unpinned.hidden, entries)
-  layout = with_pins(unpinned, entries)
+  var unforced = remembering.remember(top.layout(), previous, entries)
+  unforced.homes = homes.renew(previous.homes, unforced.hidden, entries)
+  layout = with_forced_owners(unforced, entries)
   chart = Chart { top, layout, counted: entries }
   prove chart.is_made_from(chart.counted, old entries, previous)
   chart
 }
 
-fn with_pins(take layout: Layout, counted: [Entry]) -> Layout {
+fn with_forced_owners(take layout: Layout, counted: [Entry]) -> Layout {
   claim identical(result.plans, (old layout).plans) and result.hidden == (old layout).hidden
   claim result.homes == (old layout).homes
-  claim hard_links.are_pinned(counted, old layout, result, counted.size)
+  claim hard_links.are_forced(counted, old layout, result, counted.size)
 
-  hard_links.pin_owners(counted, edit layout)
+  hard_links.force_owners(counted, edit layout)
   layout
 }
 

@@ -61,15 +61,15 @@ test "a ledger from before there were checksums is compared with" {
   expect ledger.compare(home_with(photos[1..])).1.lines.map(line => line.path) == ["Photos/a"]
 }
 
-test "a map's layout and pins read back exactly" (
+test "a map's layout and forced owners read back exactly" (
   files: List<SampleFile>,
-  pins: List<(u64, u8)>,
+  forced: List<(u64, u8)>,
   title: Text,
 ) {
   top = tiles.lay_out(generated(files))
   layout = Layout {
     ..top.layout(),
-    pinned_links: Set.of(pins.map(((path_hash, number)) => layouts.LinkId {
+    forced_owners: Set.of(forced.map(((path_hash, number)) => layouts.LinkId {
       path_hash,
       number: number % 3 + 1,
     })),

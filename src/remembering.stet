@@ -28,7 +28,7 @@ pub fn remember(shown: Layout, previous: Layout, entries: [Entry]) -> Layout {
     }
   }
 
-  claim result.pinned_links.is_empty() and remembers(result, shown, previous, entries)
+  claim result.forced_owners.is_empty() and remembers(result, shown, previous, entries)
 
   hidden = copy out_of_sight(shown, previous, entries).last_items(most_hidden)
   var saved = Map<Text, Plan>()

@@ -162,7 +162,7 @@ pub fn Tile.visit_all(self, level: Int = 0, visit: fn(Tile, Int)) {
 pub fn Tile.is_open(self) -> Bool { @children.any(child => child.facts.key is :named(_)) }
 
 pub fn Tile.layout(self) -> Layout {
-  claim result.pinned_links.is_empty()
+  claim result.forced_owners.is_empty()
   claim @is_recorded_in(result.plans)
   claim every path, plan in result.plans { @has_plan(path, plan) }
 

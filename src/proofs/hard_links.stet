@@ -128,7 +128,7 @@ spec fn distance(entries: [Entry], saved: Map<Text, Plan>, at: Int) -> Int {
 
 spec fn rank(entries: [Entry], layout: Layout, at: Int) -> Int {
   id = id_of(entries, at)
-  if layout.pinned_links.has(id) { return -1 }
+  if layout.forced_owners.has(id) { return -1 }
 
   homes.position_of(layout.homes, id.path_hash)
     else (layout.homes.size + distance(entries, layout.plans, at))
@@ -175,11 +175,11 @@ proof fn owners_keep_the_bytes(
   claim is_counted(counted, entries, layout)
 }
 
-// Among the first `done` entries, the owners that `before` wouldn't choose have been pinned.
-pub spec fn are_pinned(counted: [Entry], before: Layout, after: Layout, done: Int) -> Bool {
+// Among the first `done` entries, the owners that `before` wouldn't choose have been forced.
+pub spec fn are_forced(counted: [Entry], before: Layout, after: Layout, done: Int) -> Bool {
   every id: LinkId {
-    after.pinned_links.has(id)
-      == (before.pinned_links.has(id) or any at, entry in counted {
+    after.forced_owners.has(id)
+      == (before.forced_owners.has(id) or any at, entry in counted {
         at < done
           and entry.bytes > 0
           and not is_owner(counted, before, at)
@@ -188,24 +188,24 @@ pub spec fn are_pinned(counted: [Entry], before: Layout, after: Layout, done: In
   }
 }
 
-// The same survey has the same owners, when it follows the layout and the pins that it led to.
+// The same survey has the same owners, when it follows the layout that it led to.
 pub proof fn counted_again(
   first: [Entry],
   second: [Entry],
   entries: [Entry],
   previous: Layout,
-  unpinned: Layout,
+  unforced: Layout,
   own: Layout,
 ) {
   require links_agree(entries), entries.size <= Size.max_items()
   require is_counted(first, entries, previous), is_counted(second, entries, own)
-  require unpinned.pinned_links.is_empty(),
-    identical(own.plans, unpinned.plans),
-    own.homes == unpinned.homes,
-    are_pinned(first, unpinned, own, first.size)
+  require unforced.forced_owners.is_empty(),
+    identical(own.plans, unforced.plans),
+    own.homes == unforced.homes,
+    are_forced(first, unforced, own, first.size)
   claim first == second
 
-  // The pins were worked out after some names had lost their bytes, which changes no rank.
+  // Owners were forced after some names had lost their bytes, which changes no rank.
   prove every at in 0..entries.size {
     id_of(first, at) == id_of(entries, at)
       and distance(first, own.plans, at) == distance(entries, own.plans, at)
@@ -216,7 +216,7 @@ pub proof fn counted_again(
   prove every at, entry in entries {
     if entry.bytes > 0 and is_owner(entries, previous, at) { is_owner(entries, own, at) }
   } by {
-    owner_stays(first, entries, previous, unpinned, own, at)
+    owner_stays(first, entries, previous, unforced, own, at)
   }
 
   prove every at in 0..entries.size { first[at] == second[at] }
@@ -226,15 +226,15 @@ proof fn owner_stays(
   counted: [Entry],
   entries: [Entry],
   previous: Layout,
-  unpinned: Layout,
+  unforced: Layout,
   own: Layout,
   at: Int,
 ) {
   require entries.size <= Size.max_items(), is_counted(counted, entries, previous)
-  require unpinned.pinned_links.is_empty(),
-    identical(own.plans, unpinned.plans),
-    own.homes == unpinned.homes,
-    are_pinned(counted, unpinned, own, counted.size)
+  require unforced.forced_owners.is_empty(),
+    identical(own.plans, unforced.plans),
+    own.homes == unforced.homes,
+    are_forced(counted, unforced, own, counted.size)
   require every i in 0..entries.size {
     id_of(counted, i) == id_of(entries, i)
       and distance(counted, own.plans, i) == distance(entries, own.plans, i)
@@ -257,11 +257,11 @@ proof fn owner_stays(
 
   prove every other in 0..entries.size {
     if other != at and entries[other].kind == entries[at].kind {
-      counted[other].bytes == 0 and not own.pinned_links.has(id_of(entries, other))
+      counted[other].bytes == 0 and not own.forced_owners.has(id_of(entries, other))
     }
   }
 
-  prove is_owner(counted, unpinned, at) or own.pinned_links.has(id_of(entries, at))
+  prove is_owner(counted, unforced, at) or own.forced_owners.has(id_of(entries, at))
 }
 
 proof fn bytes_are_ignored(a: [Entry], b: [Entry], saved: Map<Text, Plan>, at: Int) {

@@ -2,7 +2,7 @@ part of map_files
 
 // The steps that `chart_of` takes.
 spec fn Chart.is_made_from(self, counted: [Entry], entries: [Entry], previous: Layout) -> Bool {
-  unpinned = Layout { plans: @layout.plans, hidden: @layout.hidden, homes: @layout.homes }
+  unforced = Layout { plans: @layout.plans, hidden: @layout.hidden, homes: @layout.homes }
   hard_links.is_counted(counted, entries, previous)
     and identical(@counted, counted)
     and (not survey.has_sound_names(counted) or @top.is_laid_out(counted, previous))
@@ -11,9 +11,9 @@ spec fn Chart.is_made_from(self, counted: [Entry], entries: [Entry], previous: L
     and @top.is_recorded_in(@top.layout().plans)
     and remembering.remembers(@layout, @top.layout(), previous, counted)
     and homes.are_renewed(@layout.homes, previous.homes, @layout.hidden, counted)
-    and hard_links.are_pinned(counted, unpinned, @layout, counted.size)
-    and with_pins(unpinned, counted) returns _
-    and identical(@layout, with_pins(unpinned, counted))
+    and hard_links.are_forced(counted, unforced, @layout, counted.size)
+    and with_forced_owners(unforced, counted) returns _
+    and identical(@layout, with_forced_owners(unforced, counted))
 }
 
 spec fn Chart.is_of(self, entries: [Entry], previous: Layout) -> Bool {
