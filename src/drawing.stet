@@ -8,7 +8,7 @@ import ./geometry { Rect, px }
 import ./items { Facts }
 import ./labels { Label, Tab, font_size, line_height, to_baseline }
 import ./ledgers { Ledger }
-import ./markers
+import ./pins
 import ./marks
 import ./skips { LeftOut }
 import ./tiles { Tile }
@@ -27,19 +27,19 @@ pub fn draw(
   ledger: Ledger? = none,
   left_out: [LeftOut] = [],
 ) -> Text {
-  claim before marks.place(_, _, avoided, _) { markers.place(top) returned avoided }
+  claim before marks.place(_, _, avoided, _) { pins.place(top) returned avoided }
 
   name = printf.replace_control_chars(title)
   heading = "{unicode.truncate_start(name, heading_columns)} · {labels.size_of(top.facts)}"
-  pins = markers.place(top)
+  placed_pins = pins.place(top)
   captions = top.children.flat_map(tile => words(tile, []))
   lines = ledger?.marks else []
-  placed = marks.place(top, lines, pins, captions.map(caption => caption.extent()))
-  var key = markers.key(pins, top.rect.width())
+  placed_marks = marks.place(top, lines, placed_pins, captions.map(caption => caption.extent()))
+  var key = pins.key(placed_pins, top.rect.width())
   key.append(skips.key(left_out, top.rect.width(), key.size))
   key.append(marks.key(lines, top.rect.width(), key.size))
   width = top.rect.width() + 2 * margin
-  height = heading_height + top.rect.height() + key.size * markers.row_height + margin
+  height = heading_height + top.rect.height() + key.size * pins.row_height + margin
   stored: Html = if ledger is some(kept) {
     "<desc id=\"ledger\">{kept.encode()}</desc>\n"
   } else {
@@ -57,7 +57,7 @@ pub fn draw(
     <g id="tiles" stroke="#fff" stroke-width="{px}">{shapes(top)}</g>
     <g pointer-events="none" fill="none" stroke="#1d2430">{outlines(top)}</g>
     <g pointer-events="none" text-anchor="middle">{captions.map(caption => caption.draw())}</g>
-    {marks.draw(placed)}<g id="markers">{pins.map(marker => marker.draw())}</g>
+    {marks.draw(placed_marks)}<g id="markers">{placed_pins.map(pin => pin.draw())}</g>
     <g transform="translate(0 {top.rect.bottom})">{key}</g>
     </g>
     <defs>{stored}<desc id="layout">{layout}</desc></defs>

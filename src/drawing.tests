@@ -86,14 +86,14 @@ fn doubts_in(picture: Str) -> Map<Text, Bool> {
   doubts
 }
 
-test "the picture marks each unreadable folder, and doubts just the totals above one" (
+test "the picture has a pin for each unreadable folder, and doubts just the totals above one" (
   files: List<SampleFile>,
 ) {
   entries = samples.generated(files)
   unreadable = entries.filter_map(entry => entry.gap?.value.path)
   picture = draw(tiles.lay_out(entries), "top", "")
 
-  (_, some(rest)) = picture.cut_text(`<g id="markers">`) else panic("it has a group for markers")
+  (_, some(rest)) = picture.cut_text(`<g id="markers">`) else panic("it has a group for pins")
   tooltips = rest.split_text("<title>").list()[1..].map(text => text.cut('<').0)
   expect tooltips.flat_map(tooltip => tooltip.lines().map(line => "{line}")).sorted()
     == unreadable
@@ -108,7 +108,7 @@ test "the picture marks each unreadable folder, and doubts just the totals above
   expect heading.cut('<').0.ends_with(" + ?") == not unreadable.is_empty()
 }
 
-test "the key names each marker's folder, between the map and the bottom of the picture" {
+test "the key names each pin's folder, between the map and the bottom of the picture" {
   top = tiles.lay_out(survey_of([("a/big", 500), ("a/x?", 0), ("b/big", 500), ("b/y?", 0)]))
   picture = draw(top, "", "")
   (_, some(key)) = picture.cut_text(`<g transform="translate(0 8100)">`) else panic("it has a key")

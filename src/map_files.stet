@@ -6,7 +6,7 @@ import ./hard_links
 import ./homes
 import ./layouts { Layout }
 import ./ledgers { Ledger }
-import ./markers
+import ./pins
 import ./records
 import ./remembering
 import ./skips
@@ -62,11 +62,11 @@ pub fn compose(
     if hard_links.links_agree(entries) { top.facts.total == hard_links.space_used(entries) }
   }
 
-  // Each gap in the survey is on a marker, and an unreadable one makes the total incomplete.
+  // Each gap in the survey is on a pin, and an unreadable one makes the total incomplete.
   claim before drawing.draw(top, _, _, _, _) {
-    if markers.place(top) returns pins {
+    if pins.place(top) returns placed {
       every gap: Gap {
-        markers.gap_count(pins, gap) == survey.gap_count(entries, gap)
+        pins.gap_count(placed, gap) == survey.gap_count(entries, gap)
       }
     }
   }

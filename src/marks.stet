@@ -5,7 +5,7 @@ import unicode
 import ./changes { Line }
 import ./geometry { Rect, px }
 import ./labels { to_baseline }
-import ./markers { Marker, diameter, row_height }
+import ./pins { Pin, diameter, row_height }
 import ./plans { Key }
 import ./tiles { Tile }
 
@@ -19,14 +19,14 @@ pub data Mark { lines: List<Line>, rect: Rect, badge: Badge? }
 pub data Badge { caption: Text, rect: Rect }
 
 // `words` are the places of the tabs and labels, which badges avoid if they can.
-pub fn place(top: Tile, lines: [Line], pins: [Marker], words: [Rect]) -> List<Mark> {
+pub fn place(top: Tile, lines: [Line], avoided: [Pin], words: [Rect]) -> List<Mark> {
   claim every mark in result {
     if mark.badge is some(badge) {
-      every pin in pins { pin.rect.is_apart_from(badge.rect) }
+      every pin in avoided { pin.rect.is_apart_from(badge.rect) }
     }
   }
 
-  var taken = pins.map(pin => pin.rect), marks = List<Mark>()
+  var taken = avoided.map(pin => pin.rect), marks = List<Mark>()
 
   // Small rectangles have the fewest spots, so they choose first.
   for (target, group) in grouped(top, lines).sorted_by(((target, _)) => target.rect.area()) {
@@ -71,7 +71,7 @@ fn nearest(tile: Tile, names: [Str]) -> Target {
     }
 
     if tile.children.first_where(child => child.facts.key is :small_items) is some(merged)
-        and markers.has_room(merged.rect) {
+        and pins.has_room(merged.rect) {
       return nearest(merged, [])
     }
   }
@@ -108,7 +108,7 @@ fn fit(caption: Str, near: Rect, room: Rect, obstacles: [Rect]) -> Badge? {
   }
 
   width = diameter + if caption.is_empty() { 0 } else { labels.width_of(caption) + badge_padding }
-  spots = markers.spots_near(near, room, width)
+  spots = pins.spots_near(near, room, width)
   Badge {
     caption,
     rect: try spots.first_where(spot => obstacles.all(other => other.is_apart_from(spot))),

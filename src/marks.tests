@@ -64,12 +64,12 @@ test "every line has one mark, whose badge covers no pin and no other badge" (
   entries = samples.generated(later)
   lines = changes.compare(records.record_of(samples.generated(earlier)), entries).lines
   top = tiles.lay_out(entries)
-  pins = markers.place(top)
-  marks = place(top, lines, pins, [])
+  avoided = pins.place(top)
+  marks = place(top, lines, avoided, [])
   expect marks.sum(mark => mark.lines.size) == lines.size
   expect lines.all(change => marks.any(mark => mark.lines.has(change)))
 
-  var taken = pins.map(pin => pin.rect)
+  var taken = avoided.map(pin => pin.rect)
   for mark in marks {
     badge = mark.badge else panic("the page has room")
     expect tiles.page.contains(badge.rect) and taken.all(rect => rect.is_apart_from(badge.rect))

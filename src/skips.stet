@@ -3,7 +3,7 @@ import markup
 import system
 import unicode
 import ./labels
-import ./markers { row_height }
+import ./pins { row_height }
 import ./survey { Entry }
 
 // A path as it was typed, which is counted from the top folder.

@@ -20,7 +20,8 @@ test "a name can't add markup to the picture" with scenarios {
   })
 }
 
-test "an unreadable folder is marked and reported, and its contents aren't counted" with scenarios {
+test "an unreadable folder gets a pin and a warning, and its contents aren't counted"
+    with scenarios {
   with_home(() => {
     file_details.chmod("home/Photos", 0)
     outcome = run_command("home map.svg")
@@ -34,7 +35,7 @@ test "an unreadable folder is marked and reported, and its contents aren't count
   })
 }
 
-test "another file system gets a gray marker, unless it's entered" with scenarios {
+test "another file system gets a gray pin, unless it's entered" with scenarios {
   with_home(() => {
     main_host().edit_disk(disk => disk.mount("home/Photos"))
     expect run_command("home map.svg")

@@ -57,7 +57,7 @@ test "whatever interrupts a survey, the map is the old one or the new one" with 
     _ = drawn()
     write_kib("home/download", 300)
 
-    // A failed read rightly gives a third map, with a marker, so errors have the next test.
+    // A failed read rightly gives a third map, with a pin, so errors have the next test.
     check_all_or_nothing("home map.svg", except: [:error])
   })
 }

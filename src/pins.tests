@@ -1,21 +1,21 @@
 import ./samples { SampleFile, survey_of }
 
-test "every unreadable folder has one marker, on the page" (files: List<SampleFile>) {
+test "every unreadable folder has one pin, on the page" (files: List<SampleFile>) {
   entries = samples.generated(files)
-  markers = place(tiles.lay_out(entries))
-  expect markers.all(marker => tiles.page.contains(marker.rect))
-  expect markers.flat_map(marker => marker.gaps.map(gap => gap.path)).sorted()
+  pins = place(tiles.lay_out(entries))
+  expect pins.all(pin => tiles.page.contains(pin.rect))
+  expect pins.flat_map(pin => pin.gaps.map(gap => gap.path)).sorted()
     == entries.filter_map(entry => entry.gap?.value.path).sorted()
 }
 
-test "markers that would meet in a corner stand apart, inside their folder" {
+test "pins that would meet in a corner stand apart, inside their folder" {
   top = tiles.lay_out(survey_of([("a/b/big", 900), ("a/b/x?", 0), ("a/y?", 0), ("c", 800)]))
-  [first, second] = place(top) else panic("there are two markers")
+  [first, second] = place(top) else panic("there are two pins")
   expect first.rect.is_apart_from(second.rect)
   expect top.children[0].rect.contains(first.rect) and top.children[0].rect.contains(second.rect)
 }
 
-test "no marker hides another in a folder that's full of them" {
+test "no pin hides another in a folder that's full of them" {
   top = tiles.lay_out(survey_of([
     ("big", 1200),
     ("mid", 500),
@@ -27,29 +27,27 @@ test "no marker hides another in a folder that's full of them" {
     ("srv/app/data/store/db", 6),
   ]))
 
-  markers = place(top)
-  expect markers.sum(marker => marker.gaps.size) == 4
-  for at, marker in markers {
-    expect markers[..at].all(other => other.rect.is_apart_from(marker.rect))
+  pins = place(top)
+  expect pins.sum(pin => pin.gaps.size) == 4
+  for at, pin in pins {
+    expect pins[..at].all(other => other.rect.is_apart_from(pin.rect))
   }
 }
 
 test "the key sums up a long list, and the tooltip has all of it" {
-  markers = place(tiles.lay_out(survey_of(List.filled_by(30, at => ("{10 + at}?", 0)))))
-  rows = key(markers, tiles.page.width())
+  pins = place(tiles.lay_out(survey_of(List.filled_by(30, at => ("{10 + at}?", 0)))))
+  rows = key(pins, tiles.page.width())
   expect rows.size == 9 and rows[8].text().contains("and 22 more")
-  expect markers[0].caption == "10?/ +29 "
-  expect markers[0].draw().text().contains("39?: size unknown")
+  expect pins[0].caption == "10?/ +29 "
+  expect pins[0].draw().text().contains("39?: size unknown")
 }
 
-test "a marker is inside each folder around its gaps that has room for it" (
-  files: List<SampleFile>,
-) {
+test "a pin is inside each folder around its gaps that has room for it" (files: List<SampleFile>) {
   expect_inside_folders(tiles.lay_out(samples.generated(files)))
 }
 
 // Each level is a folder in the one before. It has an unreadable folder, and maybe a file.
-test "markers stay inside their folders, however crowded those are" (levels: List<Bool>, rest: u8) {
+test "pins stay inside their folders, however crowded those are" (levels: List<Bool>, rest: u8) {
   var files: List<(Text, Int)> = [("big", 1200), ("mid", 500), ("small", Int(rest))], folder = "z"
   for has_file in levels.first_items(20) {
     files.push(("{folder}/locked?", 0))
@@ -62,36 +60,36 @@ test "markers stay inside their folders, however crowded those are" (levels: Lis
 
 test "a pin is shared once a folder has no room for another" {
   locked = List.filled_by(30, at => ("{"z/".repeat(at + 1)}locked?", 0))
-  markers = place(
+  pins = place(
     tiles.lay_out(
       survey_of(locked + [("big", 1200), ("mid", 500), ("small", 30), ("{"z/".repeat(31)}file", 6)])
     )
   )
-  expect markers.size < 30 and markers.sum(marker => marker.gaps.size) == 30
-  expect markers.map(marker => marker.number) == List.filled_by(markers.size, at => at + 1)
+  expect pins.size < 30 and pins.sum(pin => pin.gaps.size) == 30
+  expect pins.map(pin => pin.number) == List.filled_by(pins.size, at => at + 1)
 }
 
 fn expect_inside_folders(top: Tile) {
-  markers = place(top)
+  pins = place(top)
   top.visit_all((tile, _) => {
     is_wide_enough = min(tile.rect.width(), tile.rect.height()) >= diameter
     if tile.facts.key is :small_items or not is_wide_enough { return }
 
-    for marker in markers {
-      if marker.gaps.any(gap => "{gap.path}/".starts_with("{tile.facts.path}/")) {
-        expect tile.rect.contains(marker.rect)
+    for pin in pins {
+      if pin.gaps.any(gap => "{gap.path}/".starts_with("{tile.facts.path}/")) {
+        expect tile.rect.contains(pin.rect)
       }
     }
   })
 }
 
-test "a marker is drawn at its place, and is red if any of its folders is unreadable" {
+test "a pin is drawn at its place, and is red if any of its folders is unreadable" {
   mount = Gap { path: "proc", cause: :other_file_system }
   rect = Rect { left: 1000, top: 3000, right: 1180, bottom: 3180 }
-  gray = Marker { number: 1, caption: "", rect, gaps: [mount] }
+  gray = Pin { number: 1, caption: "", rect, gaps: [mount] }
   expect gray.draw().text().contains(`transform="translate(1090 3090)"`)
   expect gray.draw().text().contains(`<circle r="90" fill="#667085"`)
 
-  red = Marker { ..gray, gaps: [mount, Gap { path: "root", cause: :unreadable(:denied) }] }
+  red = Pin { ..gray, gaps: [mount, Gap { path: "root", cause: :unreadable(:denied) }] }
   expect red.draw().text().contains(`<circle r="90" fill="#c8102e"`)
 }
