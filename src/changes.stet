@@ -30,7 +30,7 @@ pub fn compare(earlier: Record, entries: [Entry]) -> Report {
   for at, bytes in amounts {
     invariant lines.sum(line => line.bytes) == amounts[..at].sum() + unseen[..at].sum()
 
-    if pairs[at].is_marked {
+    if pairs[at].is_unseen {
       add_line(edit lines, bytes + unseen[at], :unseen, pairs, at)
     } else {
       add_line(edit lines, bytes, pairs[at].word(bytes), pairs, at)
@@ -47,19 +47,20 @@ fn add_line(edit lines: List<Line>, bytes: Int, word: Word, pairs: [Pair], at: S
 
   if bytes == 0 { return }
 
-  lines.push(Line { bytes, word, path: path_of(pairs, at), is_folder: pairs[at].key.is_folder })
+  lines.push(Line { bytes, word, path: path_of(pairs, at), is_folder: pairs[at].address.is_folder })
 }
 
 // `folder` is a position in the list of pairs. A file isn't the same thing as a folder of its name.
-data Key { folder: Size, name: Text, is_folder: Bool }
+data Address { folder: Size, name: Text, is_folder: Bool }
 
-// A thing's size in the record and in the survey, and whether either has it marked, skipped or
-// uncounted. In a list of pairs the top folder is first, and each folder comes before what's in it.
+// A thing's size in the record and in the survey. It's unseen if it's unmeasured in either, or the
+// survey passed over it. In a list of pairs the top folder is first, and each folder comes before
+// what's in it.
 data Pair {
-  key: Key,
+  address: Address,
   before: ByteCount? = none,
   after: ByteCount? = none,
-  is_marked: Bool = false,
+  is_unseen: Bool = false,
   inode: Int? = none,   // in the record
   entry: Size? = none,  // its position in the survey
 }
@@ -82,13 +83,13 @@ fn pair_up(earlier: Record, entries: [Entry]) -> List<Pair> {
 
   totals = records.totals_of(entries)
   top = Pair {
-    key: Key { folder: 0, name: "", is_folder: true },
+    address: Address { folder: 0, name: "", is_folder: true },
     before: earlier.total(),
     after: totals[0],
-    is_marked: earlier.things[0].is_marked or entries[0].is_marked(),
+    is_unseen: earlier.things[0].is_unmeasured or entries[0].is_unmeasured(),
   }
 
-  var pairs: List<Pair> = [top], positions = Map<Key, Size>()
+  var pairs: List<Pair> = [top], positions = Map<Address, Size>()
   spec first = pairs[0]
   var recorded: List<Size> = [0]  // the position of each recorded thing's pair
   for thing in earlier.things[1..] {
@@ -96,15 +97,20 @@ fn pair_up(earlier: Record, entries: [Entry]) -> List<Pair> {
       and pairs[0] == first
       and every _, position in positions { position > 0 }
 
-    key = Key { folder: recorded[thing.folder], name: thing.name, is_folder: thing.is_folder }
-    at = find_or_add(edit pairs, edit positions, key)
+    address = Address {
+      folder: recorded[thing.folder],
+      name: thing.name,
+      is_folder: thing.is_folder,
+    }
+
+    at = find_or_add(edit pairs, edit positions, address)
     pairs[at].before = (pairs[at].before else 0) + thing.bytes
     pairs[at].inode = thing.inode
-    if thing.is_marked { pairs[at].is_marked = true }
+    if thing.is_unmeasured { pairs[at].is_unseen = true }
     recorded.push(at)
   }
 
-  mark_uncounted(edit pairs, positions, 0, entries[0])
+  note_uncounted(edit pairs, positions, 0, entries[0])
   var trail: List<Size> = [0]  // the pairs of the recorded folders above the entry
   for found in 1..entries.size {
     invariant pairs.size > 0
@@ -114,14 +120,14 @@ fn pair_up(earlier: Record, entries: [Entry]) -> List<Pair> {
     entry = entries[found]
     trail.truncate(entry.depth)
     folder = trail.get(entry.depth - 1) else continue
-    key = Key { folder, name: entry.name, is_folder: entry.kind is :folder }
-    if not positions.has(key) and totals[found] <= earlier.largest_left_out { continue }
+    address = Address { folder, name: entry.name, is_folder: entry.kind is :folder }
+    if not positions.has(address) and totals[found] <= earlier.largest_left_out { continue }
 
-    at = find_or_add(edit pairs, edit positions, key)
+    at = find_or_add(edit pairs, edit positions, address)
     pairs[at].after = (pairs[at].after else 0) + totals[found]
     pairs[at].entry = found
-    if entry.is_marked() { pairs[at].is_marked = true }
-    mark_uncounted(edit pairs, positions, at, entry)
+    if entry.is_unmeasured() { pairs[at].is_unseen = true }
+    note_uncounted(edit pairs, positions, at, entry)
     if pairs[at].before is not none { trail.push(at) }
   }
 
@@ -129,24 +135,33 @@ fn pair_up(earlier: Record, entries: [Entry]) -> List<Pair> {
 }
 
 // What was recorded in this folder isn't gone just because the walk now passes over it.
-fn mark_uncounted(edit pairs: List<Pair>, positions: Map<Key, Size>, folder: Size, entry: Entry) {
+fn note_uncounted(
+  edit pairs: List<Pair>,
+  positions: Map<Address, Size>,
+  folder: Size,
+  entry: Entry,
+) {
   uncounted = entry.uncounted else return
   for thing in uncounted.value {
-    key = Key { folder, name: thing.name, is_folder: thing.is_folder }
-    if positions.get(key) is some(at) { pairs[at].is_marked = true }
+    address = Address { folder, name: thing.name, is_folder: thing.is_folder }
+    if positions.get(address) is some(at) { pairs[at].is_unseen = true }
   }
 }
 
-fn find_or_add(edit pairs: List<Pair>, edit positions: Map<Key, Size>, key: Key) -> Size {
-  at: Size = positions.get_or_insert(key, pairs.size)
-  if at == pairs.size { pairs.push(Pair { key }) }
+fn find_or_add(
+  edit pairs: List<Pair>,
+  edit positions: Map<Address, Size>,
+  address: Address,
+) -> Size {
+  at: Size = positions.get_or_insert(address, pairs.size)
+  if at == pairs.size { pairs.push(Pair { address }) }
   at
 }
 
 // Whether a pair's difference can be told apart from its folder's. A thing can only be said to have
 // come or gone if its folder was read in full both times.
 fn Pair.stands_apart_from(self, folder: Pair) -> Bool {
-  @is_in_both() or (folder.is_in_both() and not folder.is_marked)
+  @is_in_both() or (folder.is_in_both() and not folder.is_unseen)
 }
 
 // Each pair's change, without those of the things in it.
@@ -157,9 +172,9 @@ fn own_changes(pairs: [Pair]) -> List<Int> {
   changes[0] = pairs[0].difference()
   for at in 1..pairs.size {
     pair = pairs[at]
-    if pair.stands_apart_from(pairs[pair.key.folder]) {
+    if pair.stands_apart_from(pairs[pair.address.folder]) {
       changes[at] += pair.difference()
-      changes[pair.key.folder] -= pair.difference()
+      changes[pair.address.folder] -= pair.difference()
     }
   }
 
@@ -172,14 +187,14 @@ fn pass_up_small(take changes: List<Int>, pairs: [Pair]) -> List<Int> {
 
   var sum: i128 = 0
   for at, bytes in changes {
-    if not pairs[at].is_marked { sum += bytes.abs() }
+    if not pairs[at].is_unseen { sum += bytes.abs() }
   }
 
   for at in reverse 1..changes.size {
     bytes = changes[at]
-    if not pairs[at].is_marked and i128(bytes.abs()) * parts < sum {
+    if not pairs[at].is_unseen and i128(bytes.abs()) * parts < sum {
       changes[at] = 0
-      changes[pairs[at].key.folder] += bytes
+      changes[pairs[at].address.folder] += bytes
     }
   }
 
@@ -189,8 +204,8 @@ fn pass_up_small(take changes: List<Int>, pairs: [Pair]) -> List<Int> {
 fn path_of(pairs: [Pair], position: Size) -> Text {
   var names = List<Text>(), at = position
   while at > 0 {
-    names.push(pairs[at].key.name)
-    at = pairs[at].key.folder
+    names.push(pairs[at].address.name)
+    at = pairs[at].address.folder
   }
 
   names.reversed().join("/")

@@ -46,7 +46,7 @@ test "what comes into sight in a small folder isn't new" {
     == [Line { bytes: 500, word: :unseen, path: "a/b/locked?", is_folder: true }]
 }
 
-test "a marked folder that comes or goes is unseen, unless it's in a folder that did" {
+test "an unmeasured folder that comes or goes is unseen, unless it's in a folder that did" {
   expect changes([("x?", 4)], [("y?", 4)]) == ["4 unseen y?/", "-4 unseen x?/"]
   expect changes([("a/x?", 4)], [("b/y?", 4)]) == ["4 new b/", "-4 gone a/"]
 }
@@ -117,7 +117,7 @@ test "a tree of any depth can be compared" {
 }
 
 // The steps of a generated history. Files and folders share three names, so one often replaces the
-// other. A folder that's `obscured` is marked, but only its entries named `a` can't be seen.
+// other. A folder that's `obscured` has a gap, but only its entry `a` can't be seen.
 type Step =
   | write(Folders, FolderName, size: u8, is_large: Bool)
   | remove(Folders, FolderName)
@@ -127,10 +127,10 @@ type Step =
   | skip(Folders, FolderName)
   | skip_nothing
 
-// What's really on a disk, whatever a survey can see. `marked` says if a folder is wholly unseen.
+// What's really on a disk, whatever a survey can see. `gaps` says if a folder is wholly unseen.
 type Drive {
   files: Map<Text, Int> = Map(),
-  marked: Map<Text, Bool> = Map(),
+  gaps: Map<Text, Bool> = Map(),
   skipped: List<Text> = [],
 }
 
@@ -147,9 +147,9 @@ fn Drive.apply(edit self, step: Step) {
     }
     :remove(folders, name) =>
       @files.retain((path, _) => not is_within(path, joined(folders + [name])))
-    :lock(folders) => @marked[joined(folders)] = true
-    :obscure(folders) => @marked[joined(folders)] = false
-    :unlock_all => @marked.clear()
+    :lock(folders) => @gaps[joined(folders)] = true
+    :obscure(folders) => @gaps[joined(folders)] = false
+    :unlock_all => @gaps.clear()
     :skip(folders, name) => @skipped.push(joined(folders + [name]))
     :skip_nothing => @skipped.clear()
   }
@@ -166,7 +166,7 @@ fn Drive.survey(self) -> List<Seen> {
   var seen = List<Seen>()
   whole = survey_of(@files.map((path, bytes) => (path, bytes)))
   for (path, found) in samples.with_paths(samples.skipping(@skipped, whole)) {
-    is_out_of_sight = @marked.any(
+    is_out_of_sight = @gaps.any(
       (folder, is_locked) => path != folder
         and is_within(path, if is_locked { folder } else { survey.path_in(folder, "a") })
     )
@@ -175,7 +175,7 @@ fn Drive.survey(self) -> List<Seen> {
     var entry = found
     if entry.kind is :folder and not entry.is_skipped {
       entry.bytes = 4
-      if @marked.has(path) {
+      if @gaps.has(path) {
         entry.gap = Box.of(Gap { path, cause: :unreadable(:denied) })
       }
     }
@@ -204,7 +204,7 @@ fn size_at(seen: [Seen], path: Str) -> Int {
   seen.filter(one => holds(path, one.path)).sum(one => one.entry.bytes)
 }
 
-fn marked_paths(seen: [Seen]) -> List<Text> {
+fn unmeasured_paths(seen: [Seen]) -> List<Text> {
   seen.filter(one => one.entry.gap is not none or one.entry.is_skipped).map(one => one.path)
 }
 
@@ -217,15 +217,15 @@ fn model(before: [Seen], after: [Seen], limit: Size) -> List<Text> {
     .filter(
       path => path == ""
         or largest.has(path)
-        or marked_paths(before).any(inner => holds(path, inner))
+        or unmeasured_paths(before).any(inner => holds(path, inner))
     )
   present = after.map(one => one.path)
-  marked = marked_paths(before) + marked_paths(after)
+  unmeasured = unmeasured_paths(before) + unmeasured_paths(after)
 
   var differences = Map<Text, Int>()
   for path in recorded + present {
     folder = folder_of(path)
-    was_watched = recorded.has(folder) and present.has(folder) and not marked.has(folder)
+    was_watched = recorded.has(folder) and present.has(folder) and not unmeasured.has(folder)
     if recorded.has(path) and (present.has(path) or was_watched) {
       differences[path] = size_at(after, path) - size_at(before, path)
     } else if was_watched and size_at(after, path) > cutoff {
@@ -236,7 +236,7 @@ fn model(before: [Seen], after: [Seen], limit: Size) -> List<Text> {
   var sum = 0
   for path, bytes in differences {
     inner = differences.keys().filter(other => other != "" and folder_of(other) == path)
-    if not marked.has(path) {
+    if not unmeasured.has(path) {
       sum += (bytes - inner.sum(other => differences[other])).abs()
     }
   }
@@ -245,13 +245,13 @@ fn model(before: [Seen], after: [Seen], limit: Size) -> List<Text> {
   var lines = List<(Int, Text)>()
   for path in differences.keys().sorted_by(path => -path.size) {
     bytes = differences[path] - lines.filter(line => holds(path, line.1)).sum(line => line.0)
-    if bytes != 0 and (path == "" or marked.has(path) or 100 * bytes.abs() >= sum) {
+    if bytes != 0 and (path == "" or unmeasured.has(path) or 100 * bytes.abs() >= sum) {
       lines.push((bytes, path))
     }
   }
 
   lines.sorted_by(((bytes, path)) => (-bytes, path)).map(((bytes, path)) => {
-    word = if marked.has(path) {
+    word = if unmeasured.has(path) {
       "unseen"
     } else if not recorded.has(path) {
       "new"
@@ -295,7 +295,7 @@ test "a report invents nothing" (base: List<Step>, steps: List<Step>, limit: u8)
     if line.word is :gone { expect before.has(line) and not after.has(line) }
     if line.word is :new and before.has(line) {
       expect before.survey().any(one => one.path == line.shown_path())
-      expect not marked_paths(before.survey()).any(path => holds(line.shown_path(), path))
+      expect not unmeasured_paths(before.survey()).any(path => holds(line.shown_path(), path))
     }
   }
 

@@ -47,7 +47,7 @@ pub fn positions_of(homes: [Home]) -> Map<u64, Size> {
 data Sight {
   owners: List<Home> = [],        // of the largest hard-linked files
   links: Map<u64, Bool> = Map(),  // each hard link that was seen, and whether it's among those
-  marked: Set<u64> = Set(),       // what was skipped, or couldn't be seen into
+  unmeasured: Set<u64> = Set(),   // what was skipped, or couldn't be seen into
 }
 
 fn sight_of(counted: [Entry], limit: Size) -> Sight {
@@ -61,14 +61,17 @@ fn sight_of(counted: [Entry], limit: Size) -> Sight {
 
   var sight = Sight {}, trail: List<u64> = [0]
   for at, entry in counted {
-    if entry.kind is :file and not entry.is_marked() { continue }
+    if entry.kind is :file and not entry.is_unmeasured() { continue }
     if at > 0 {
       trail.truncate(entry.depth)
       trail.push(hash_in(trail[entry.depth - 1], entry.name))
     }
 
-    // Whatever is marked below the folders that a home knows counts against the last of them.
-    if entry.is_marked() { sight.marked.add(trail[min(entry.depth, most_folders - 1)]) }
+    // Whatever is unmeasured below the folders that a home knows counts against the last of them.
+    if entry.is_unmeasured() {
+      sight.unmeasured.add(trail[min(entry.depth, most_folders - 1)])
+    }
+
     if entry.kind is :linked(_) { sight.links[trail[entry.depth]] = owning.has(at) }
     if owning.has(at) { sight.owners.push(home_at(trail)) }
   }
@@ -79,7 +82,7 @@ fn sight_of(counted: [Entry], limit: Size) -> Sight {
 // A name stays a home while it has the data, or may be out of sight.
 fn Sight.keeps(self, home: Home) -> Bool {
   @links.get(home.path_hash)
-    else (@marked.has(home.path_hash) or home.folders.any(folder => @marked.has(folder)))
+    else (@unmeasured.has(home.path_hash) or home.folders.any(folder => @unmeasured.has(folder)))
 }
 
 // A file that has had a rectangle may have been linked since it went out of sight, or been drawn

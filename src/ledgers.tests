@@ -8,8 +8,16 @@ test "a survey's record reads back exactly" (files: List<SampleFile>, limit: u8)
 
 // The names of saved fields are part of the text, so renaming one takes an `as`.
 test "a ledger with every part is saved as it always has been" {
-  top = Recorded { folder: 0, name: "", is_folder: true, is_marked: true, bytes: 9 }
-  file = Recorded { folder: 0, name: "a", is_folder: false, is_marked: false, bytes: 5, inode: 7 }
+  top = Recorded { folder: 0, name: "", is_folder: true, is_unmeasured: true, bytes: 9 }
+  file = Recorded {
+    folder: 0,
+    name: "a",
+    is_folder: false,
+    is_unmeasured: false,
+    bytes: 5,
+    inode: 7,
+  }
+
   ledger = Ledger {
     record: Record { things: [top, file], largest_left_out: 2 },
     marks: [Line { bytes: 3, word: :grew, path: "a", is_folder: false }],
@@ -27,7 +35,7 @@ fn is_accepted(things: [(Size, Int)]) -> Bool {
       folder,
       name: "a",
       is_folder: true,
-      is_marked: false,
+      is_unmeasured: false,
       bytes: size,
     }),
     largest_left_out: 0,

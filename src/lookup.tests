@@ -9,7 +9,7 @@ test "a name that its folder doesn't list is gone, with all below it" {
   expect is_gone(each("b", "a/d", "e/f/g", "a/b/was-a-folder"), entries)
 }
 
-test "nothing is known to be gone from a folder that's marked" {
+test "nothing is known to be gone from a folder that has a gap" {
   var entries = survey_of([("a/seen/b", 5)])
   cause = each(survey.Cause.unreadable(:denied), :other_file_system)
   entries[1].gap = Box.of(Gap { path: "a", cause })

@@ -10,18 +10,18 @@ fn moved_bytes(pairs: [Pair], entries: [Entry], largest_left_out: ByteCount) -> 
   claim result.size == pairs.size
 
   var moved = List.filled(pairs.size, 0)
-  if not pairs.any(pair => pair.is_marked) { return moved }
+  if not pairs.any(pair => pair.is_unseen) { return moved }
 
   lines = lines_of(pairs)
   links = links_in(entries, pairs, lines)
   var missing = Missing(pairs, lines, largest_left_out)
   returned = Map.of(
-    links.filter(link => link.after > 0 and pairs[link.line].is_marked),
+    links.filter(link => link.after > 0 and pairs[link.line].is_unseen),
     link => (link.file, link.after),
   )
 
   for link in links {
-    if pairs[link.line].is_marked { continue }
+    if pairs[link.line].is_unseen { continue }
 
     if returned.get(link.file) is some(bytes) {
       moved[link.line] -= min(link.before, bytes)
@@ -37,7 +37,7 @@ fn moved_bytes(pairs: [Pair], entries: [Entry], largest_left_out: ByteCount) -> 
 fn lines_of(pairs: [Pair]) -> List<Size> {
   var lines: List<Size> = [0]
   for at in 1..pairs.size {
-    folder = pairs[at].key.folder
+    folder = pairs[at].address.folder
     lines.push(if pairs[at].stands_apart_from(pairs[folder]) { at } else { lines[folder] })
   }
 
@@ -73,7 +73,9 @@ fn Missing.new(pairs: [Pair], lines: [Size], largest_left_out: ByteCount) -> Mis
   var missing = Missing {}
   for at, pair in pairs {
     bytes = pair.before else continue
-    if pair.key.is_folder or (pair.after else 0) > 0 or not pairs[lines[at]].is_marked { continue }
+    if pair.address.is_folder or (pair.after else 0) > 0 or not pairs[lines[at]].is_unseen {
+      continue
+    }
 
     if pair.inode is some(inode) {
       missing.sizes[inode] = bytes
@@ -110,7 +112,7 @@ fn without_moves(
     changes[at] -= bytes
     if bytes > 0 and pairs[at].before is none and changes[at] <= largest_left_out {
       rest = replace(edit changes[at], 0)
-      changes[pairs[at].key.folder] += rest
+      changes[pairs[at].address.folder] += rest
     }
   }
 

@@ -1,4 +1,5 @@
 // The sizes that a map keeps, drawn or not, so that a later survey can say what changed.
+import bytes { Bytes }
 import ./plans { ByteCount }
 import ./survey { Entry }
 
@@ -10,13 +11,15 @@ pub data Recorded {
   folder: Size,
   name: Text,
   is_folder: Bool,
-  is_marked: Bool,
+  is_unmeasured: Bool,
   bytes: ByteCount,
 
   // This is only kept for the owner of data that was met under another name too. Some file systems
   // make up new inodes from run to run, and an unchanged disk has to give the same record.
   inode: Int? = none,
 }
+
+pub Recorded is Bytes { is_unmeasured as "is_marked" }
 
 // The top folder comes first, and the rest are in the survey's order.
 pub data Record { things: List<Recorded>, largest_left_out: ByteCount } where things.size > 0
@@ -36,7 +39,7 @@ pub fn Record.is_sound(self) -> Bool {
   true
 }
 
-// Records the largest files and folders. What's marked or skipped, and the folders above it, are
+// Records the largest files and folders. What's unmeasured, and the folders above it, are
 // recorded however small they are, or what came into sight would look new.
 pub fn record_of(entries: [Entry], limit: Size = most_recorded) -> Record {
   claim result.total() == entries.sum(entry => entry.bytes)
@@ -49,7 +52,7 @@ pub fn record_of(entries: [Entry], limit: Size = most_recorded) -> Record {
   ranked.sort_by_int(at => entries[at].depth)
   ranked.sort_by_int(at => -totals[at])
 
-  var is_kept = entries.map(entry => entry.is_marked())
+  var is_kept = entries.map(entry => entry.is_unmeasured())
   is_kept[0] = true
   for at in ranked.first_items(limit) { is_kept[at] = true }
   for at in reverse 1..entries.size {
@@ -74,7 +77,7 @@ pub fn record_of(entries: [Entry], limit: Size = most_recorded) -> Record {
       folder: positions[folders[at]],
       name: entry.name,
       is_folder: entry.kind is :folder,
-      is_marked: entry.is_marked(),
+      is_unmeasured: entry.is_unmeasured(),
       bytes: totals[at],
       inode: if entry.bytes > 0 and entry.kind is :linked(file) and shared.has(file) {
         file.inode

@@ -15,10 +15,10 @@ test "ties go to the shallower, and then by name" {
   expect recorded_paths(record_of(entries, limit: 4)) == ["", "a", "a/z", "b", "c"]
 }
 
-test "a marked folder and those above it are recorded, however small" {
+test "an unmeasured folder and those above it are recorded, however small" {
   record = record_of(survey_of([("a/b/locked?", 1), ("a/c", 2), ("big", 90)]), limit: 1)
   expect recorded_paths(record) == ["", "a", "a/b", "a/b/locked?", "big"]
-  expect record.things.filter(thing => thing.is_marked).map(thing => thing.bytes) == [1]
+  expect record.things.filter(thing => thing.is_unmeasured).map(thing => thing.bytes) == [1]
 }
 
 test "a record holds 10,000 things besides the top" {

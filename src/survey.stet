@@ -40,7 +40,7 @@ pub data Entry {
 } where not is_skipped or (bytes == 0 and gap is none and kind is not :linked(_))
 
 // Whether the survey lacks some or all of its size.
-pub fn Entry.is_marked(self) -> Bool { @gap is not none or @is_skipped }
+pub fn Entry.is_unmeasured(self) -> Bool { @gap is not none or @is_skipped }
 
 // Whether there may be more in it than the survey lists.
 pub fn Entry.hides_contents(self) -> Bool { @gap is not none or (@is_skipped and @kind is :folder) }
@@ -165,7 +165,7 @@ pub fn walk(path: Path, scope: Scope) -> List<Entry> {
     walker.visit(edit trail) catch reason { fail io.error(path, reason) }
   }
 
-  walker.mark_links()
+  walker.identify_links()
   take walker.entries
 }
 
@@ -189,7 +189,7 @@ fn Walker.visit(edit self, edit trail: Trail) {
   found = trail.examine() catch reason { return @note_failure(trail, reason) }
   metadata = found else return
   if @add_found(trail, metadata) is :enter {
-    trail.enter() catch reason { @mark(trail.depth(), trail.path, reason) }
+    trail.enter() catch reason { @note_gap(trail.depth(), trail.path, reason) }
   }
 }
 
@@ -239,7 +239,7 @@ fn Walker.add_skipped(edit self, found: Trail, kind: Kind) -> Action {
 
 // This waits for the end of the walk, since a file can gain or lose a name on the way. An inode
 // that never shows a second name isn't a link, even if it's met twice: it may have been reused.
-fn Walker.mark_links(edit self) {
+fn Walker.identify_links(edit self) {
   for (at, id) in @files {
     unseen = @linked_files.get(id) else continue
     @entries[at].kind = :linked(id)
@@ -297,17 +297,17 @@ fn Walker.add(edit self, name: [u8], depth: Int, kind: Kind, metadata: Metadata)
   @entries.push(Entry { name: system.decode_file_name(name), depth, kind, bytes })
 }
 
-// Marks the folder that holds what couldn't be examined, unless that's skipped and needn't be.
+// What couldn't be examined leaves a gap in its folder, unless it's skipped and needn't be.
 fn Walker.note_failure(edit self, found: Trail, reason: FsError) {
   if @scope.skips.has(found.path) {
     _ = @add_skipped(found, if found.is_listed_as_folder { :folder } else { :file })
   } else {
-    @mark(found.depth() - 1, found.path[..found.path.find_last('/') else 0], reason)
+    @note_gap(found.depth() - 1, found.path[..found.path.find_last('/') else 0], reason)
   }
 }
 
-// Marks the latest folder at this depth.
-fn Walker.mark(edit self, depth: Size, path: [u8], reason: FsError) {
+// The gap is in the latest folder at this depth.
+fn Walker.note_gap(edit self, depth: Size, path: [u8], reason: FsError) {
   gap = Gap { path: system.decode_file_name(path), cause: :unreadable(reason) }
   @entries[@latest_folders[depth]].gap = Box.of(gap)
 }

@@ -33,7 +33,7 @@ test "a folder that can't be listed or searched is a gap, and the walk goes on" 
   expect gaps(entries) == [Gap { path: "a", cause: :unreadable(:denied) }]
 }
 
-test "a file that can't be examined marks its own folder, and not the one listed before it" {
+test "a file that can't be examined is a gap in its own folder, and not the one before it" {
   (file, folder) = each(("top/z", ""), ("top/a/one", "a"))
   Fs.denied = [file]
   entries = walk("top", Scope {})
@@ -96,7 +96,7 @@ test "a skipped folder is no gap, even if it's unreadable or another file system
   expect entries[1] == skipped("a", 1, :folder) and gaps(entries).is_empty()
 }
 
-test "what's skipped doesn't mark its folder, even if it can't be examined" {
+test "what's skipped leaves no gap in its folder, even if it can't be examined" {
   file_details.chmod("top/a", 0o444)
   entries = walk("top", skipping(["a/inner", "a/one"]))
   expect entries[2..4] == [skipped("inner", 2, :folder), skipped("one", 2, :file)]
