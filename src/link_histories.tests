@@ -5,7 +5,8 @@ import system { FakeDisk }
 import ./changes { Line }
 import ./map_files { Previous, Tracking }
 import ./samples
-import ./survey { Scope }
+import ./survey
+import ./walks { Scope }
 
 with Fs, Disk, FileInfo, FileControl = FakeDisk.new()
 
@@ -100,7 +101,7 @@ fn Drive.apply(edit self, step: Step) {
 fn Drive.survey(edit self) -> List<Line> {
   locked = Folder.all.filter(folder => @locked.has(folder))
   for folder in reverse locked { file_details.chmod(on_disk(folder.path), 0) }
-  entries = survey.walk("top", Scope { skips: Set.of(@skipped.map(path => copy path.bytes)) })
+  entries = walks.walk("top", Scope { skips: Set.of(@skipped.map(path => copy path.bytes)) })
   for folder in locked { file_details.chmod(on_disk(folder.path), 0o755) }
 
   outcome = @follow(entries)

@@ -4,8 +4,9 @@ import io
 import ./changes { Report }
 import ./labels
 import ./map_files { Previous, Tracking }
+import ./outputs
 import ./skips { SkipPath }
-import ./survey { Scope }
+import ./walks { Scope }
 
 // The one write is the map's, and it only happens once what's there has been accepted.
 claim never uses files except [files.read, io.save]
@@ -40,7 +41,7 @@ fn update_map(folder: Path, map: Path, options: Options) -> Report? {
   }
 
   // What's saved is the map of just what the walk found.
-  claim before map_files.compose(entries, _, _, _) { survey.walk returned entries }
+  claim before map_files.compose(entries, _, _, _) { walks.walk returned entries }
   claim before io.save(_, picture, _) {
     any map_files.compose(_, _, _, _) returned composed { picture == composed.picture }
   }
@@ -59,15 +60,13 @@ fn update_map(folder: Path, map: Path, options: Options) -> Report? {
     if not has_map or map_files.ledger_in(io.read(map)) != ledger { ledger.marks.clear() }
   }
 
-  // If the map counted itself, writing it would change the next picture.
-  output = survey.output_at(map)
   scope = Scope {
     crosses_mounts: options.cross_mounts,
-    output,
+    output: outputs.output_at(map),
     skips: skips.plain_paths(options.skip),
   }
 
-  entries = survey.walk(folder, scope)
+  entries = walks.walk(folder, scope)
   for entry in entries {
     gap = entry.gap else continue
     io.print_error("diskmap: {labels.describe_gap(gap.value)}")

@@ -2,6 +2,7 @@ import system { FakeDisk }
 import ./changes
 import ./hard_links
 import ./layouts { Layout }
+import ./outputs
 import ./records
 
 fn sample_disk() -> FakeDisk {
@@ -283,7 +284,7 @@ test "apart from what's skipped, a survey is that of the tree without it" (
 
 // The proof that an unchanged tree gives the same picture assumes this of a survey.
 fn expect_sound(entries: [Entry]) {
-  tested claim has_sound_names(entries)
+  tested claim survey.has_sound_names(entries)
   tested claim hard_links.links_agree(entries)
 }
 
@@ -418,7 +419,7 @@ test "a walk never opens a folder again if it has nothing more to visit there" {
 test "links to the map are counted once, even if another run has replaced it" {
   Fs.files["map.svg"] = List.filled(4096, u8(1))
   for name in ["one", "two"] { file_details.make_hard_link("map.svg", "top/b/{name}") }
-  scope = Scope { output: output_at("map.svg") }
+  scope = Scope { output: outputs.output_at("map.svg") }
   if each(false, true) { io.save("map.svg", "newer") }
   expect walk("top/b", scope).count(entry => entry.kind is :linked(_)) == 2
 }
