@@ -39,6 +39,11 @@ pub fn Trail.new(take top: OpenFile) -> Trail {
 pub fn Trail.depth(self) -> Size { @levels.size }
 pub fn Trail.name(self) -> [u8] { @path[@levels[@depth() - 1].path_size..] }
 
+// The path of the folder that the name is in.
+pub fn Trail.folder_path(self) -> [u8] {
+  if @depth() == 1 { "" } else { @path[..@levels[@depth() - 1].path_size - 1] }
+}
+
 // Moves to the next name, and returns false if there's none. A folder's names are read when it's
 // entered, and come in byte order.
 pub fn Trail.advance(edit self) -> Bool {

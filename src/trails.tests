@@ -31,6 +31,7 @@ test "a deep trail keeps few folders open, and comes back to each, however long 
     expect Fs.open_count() <= 75
     expect trail.advance() and trail.examine()?.kind == :file
     expect trail.depth() == depth and trail.path == "{"{name}/".repeat(depth - 1)}z".bytes
+    expect trail.folder_path() == List.filled(depth - 1, name).join("/").bytes
   }
 
   expect not trail.advance()
