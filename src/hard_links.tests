@@ -1,4 +1,5 @@
 import ./map_files
+import ./maps
 import ./samples { SampleFile, linked_by_size, survey_of }
 import ./tiles
 
@@ -19,9 +20,9 @@ test "a new link doesn't move the data, until the old name goes" {
 }
 
 fn expect_steady(entries: [Entry], previous: Layout) -> Layout {
-  map = map_files.compose(entries, previous, "").picture
+  map = maps.compose(entries, previous, "").picture
   layout = map_files.layout_in(map) else panic("a map has a layout")
-  expect map_files.compose(entries, layout, "").picture == map
+  expect maps.compose(entries, layout, "").picture == map
   layout
 }
 
@@ -35,8 +36,7 @@ test "an owner stays one when its own map puts another name nearer" {
   layout.homes.clear()
   force_owners(counted, edit layout)
   expect layout.forced_owners.size == 1
-  expect map_files.compose(entries, layout, "").picture
-    == map_files.compose(entries, Layout {}, "").picture
+  expect maps.compose(entries, layout, "").picture == maps.compose(entries, Layout {}, "").picture
 }
 
 // These two paths were made to have the same hash.

@@ -3,7 +3,8 @@ import file_details
 import io
 import system { FakeDisk }
 import ./changes { Line }
-import ./map_files { Previous, Tracking }
+import ./map_files { Previous }
+import ./maps { Tracking }
 import ./samples
 import ./survey
 import ./walks { Scope }
@@ -109,9 +110,9 @@ fn Drive.survey(edit self) -> List<Line> {
   outcome.report?.lines else []
 }
 
-fn Drive.follow(edit self, entries: [survey.Entry]) -> map_files.Outcome {
+fn Drive.follow(edit self, entries: [survey.Entry]) -> maps.Outcome {
   tracking: Tracking = if @previous.ledger is some(ledger) { :compare(ledger) } else { :record }
-  outcome = map_files.compose(entries, @previous.layout, "", tracking)
+  outcome = maps.compose(entries, @previous.layout, "", tracking)
   Fs.files["map.svg"] = copy outcome.picture.bytes
   @previous = map_files.read_previous("map.svg", wants_ledger: true)
   outcome

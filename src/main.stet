@@ -3,7 +3,8 @@ import cli
 import io
 import ./changes { Report }
 import ./labels
-import ./map_files { Previous, Tracking }
+import ./map_files { Previous }
+import ./maps { Tracking }
 import ./outputs
 import ./skips { SkipPath }
 import ./walks { Scope }
@@ -37,13 +38,13 @@ fn update_map(folder: Path, map: Path, options: Options) -> Report? {
 
   // It's checked again once the picture is ready, since a walk can take a long time.
   claim before io.save(path, _, _) {
-    after map_files.compose(_, _, _, _) returned _ { map_files.holds_map(path) returned _ }
+    after maps.compose(_, _, _, _) returned _ { map_files.holds_map(path) returned _ }
   }
 
   // What's saved is the map of just what the walk found.
-  claim before map_files.compose(entries, _, _, _) { walks.walk returned entries }
+  claim before maps.compose(entries, _, _, _) { walks.walk returned entries }
   claim before io.save(_, picture, _) {
-    any map_files.compose(_, _, _, _) returned composed { picture == composed.picture }
+    any maps.compose(_, _, _, _) returned composed { picture == composed.picture }
   }
 
   has_map = map_files.holds_map(map)
@@ -81,7 +82,7 @@ fn update_map(folder: Path, map: Path, options: Options) -> Report? {
     none => if options.no_record { :no_record } else { :record }
   }
 
-  outcome = map_files.compose(entries, previous.layout, io.real_path(folder), tracking)
+  outcome = maps.compose(entries, previous.layout, io.real_path(folder), tracking)
   _ = map_files.holds_map(map)  // Another file may have taken the name during a long walk.
   io.save(map, outcome.picture)
   outcome.report

@@ -1,5 +1,6 @@
 import ./geometry { Rect }
 import ./map_files
+import ./maps
 import ./samples { SampleFile, survey_of }
 import ./survey { Gap }
 import ./tiles
@@ -40,9 +41,9 @@ fn MappedTree.survey(edit self) {
     if tile.facts.key is :named(_) { @rects[tile.facts.path] = tile.rect }
   })
 
-  @map = map_files.compose(entries, @layout, "home").picture
+  @map = maps.compose(entries, @layout, "home").picture
   @layout = map_files.layout_in(@map) else panic("the map was refused")
-  expect map_files.compose(entries, @layout, "home").picture == @map
+  expect maps.compose(entries, @layout, "home").picture == @map
 }
 
 fn MappedTree.hidden_paths(self) -> List<Text> { @layout.hidden.map(thing => thing.path()) }

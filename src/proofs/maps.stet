@@ -1,4 +1,4 @@
-part of map_files
+part of maps
 
 // The steps that `chart_of` takes.
 spec fn Chart.is_made_from(self, counted: [Entry], entries: [Entry], previous: Layout) -> Bool {
