@@ -8,8 +8,9 @@ import ./geometry { Rect, px }
 import ./items { Facts }
 import ./labels { Label, Tab, font_size, line_height, to_baseline }
 import ./ledgers { Ledger }
-import ./pins
+import ./map_format
 import ./marks
+import ./pins
 import ./skips { LeftOut }
 import ./tiles { Tile }
 
@@ -17,9 +18,8 @@ const margin = 12 * px
 const heading_height = 40 * px
 const heading_columns = 120
 
-// `title` is the name of the top folder. `layout` and `ledger` are stored in the picture, which
-// only shows the ledger's marks. The layout is last, so a map that was cut short is never taken for
-// one with no ledger.
+// Returns the text of a map's file. `title` is the name of the top folder. `layout` and `ledger`
+// are stored with the picture, which only shows the ledger's marks.
 pub fn draw(
   top: Tile,
   title: Str,
@@ -40,16 +40,12 @@ pub fn draw(
   key.append(marks.key(lines, top.rect.width(), key.size))
   width = top.rect.width() + 2 * margin
   height = heading_height + top.rect.height() + key.size * pins.row_height + margin
-  stored: Html = if ledger is some(kept) {
-    "<desc id=\"ledger\">{kept.encode()}</desc>\n"
-  } else {
-    ""
-  }
-
-  picture: Html = """
-    <svg class="diskmap" xmlns="http://www.w3.org/2000/svg"
+  attributes = """
+    xmlns="http://www.w3.org/2000/svg"
       width="{width / px}" height="{height / px}" viewBox="0 0 {width} {height}" fill="#1d2430"
-      font-size="{font_size}" font-family="DejaVu Sans Mono, Liberation Mono, monospace">
+      font-size="{font_size}" font-family="DejaVu Sans Mono, Liberation Mono, monospace"
+    """
+  picture: Html = """
     <title>Disk map of {name}</title>
     <rect width="{width}" height="{height}" fill="#fff"/>
     <text x="{margin}" y="{27 * px}" font-size="{16 * px}" font-weight="bold">{heading}</text>
@@ -60,11 +56,8 @@ pub fn draw(
     {marks.draw(placed_marks)}<g id="markers">{placed_pins.map(pin => pin.draw())}</g>
     <g transform="translate(0 {top.rect.bottom})">{key}</g>
     </g>
-    <defs>{stored}<desc id="layout">{layout}</desc></defs>
-    </svg>
-
     """
-  picture.xml()
+  map_format.write(attributes, picture, layout, ledger)
 }
 
 // Groups nest as the folders do, and carry exact byte counts for other programs to read.

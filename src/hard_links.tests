@@ -1,4 +1,4 @@
-import ./map_files
+import ./map_format
 import ./maps
 import ./samples { SampleFile, linked_by_size, survey_of }
 import ./tiles
@@ -21,7 +21,7 @@ test "a new link doesn't move the data, until the old name goes" {
 
 fn expect_steady(entries: [Entry], previous: Layout) -> Layout {
   map = maps.compose(entries, previous, "").picture
-  layout = map_files.layout_in(map) else panic("a map has a layout")
+  layout = map_format.layout_in(map) else panic("a map has a layout")
   expect maps.compose(entries, layout, "").picture == map
   layout
 }

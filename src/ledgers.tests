@@ -1,3 +1,4 @@
+import ./maps { home_with, photos }
 import ./records { Recorded }
 import ./samples { SampleFile }
 
@@ -26,6 +27,14 @@ test "a ledger with every part is saved as it always has been" {
   saved =
     "c2VhbGVko0Ox/1KDNAKC/AFf4YINX07RAqIGBQffMLNszYTdh7W14EAAAQEJB0FhAAAABaEEZYPNhLW1scnA9JUAA0Fh"
   expect ledger.encode() == saved and decode(saved) == ledger
+}
+
+test "a ledger from before there were checksums is compared with" {
+  ledger = decode(
+    "gvwBX+GCDV9O0QCoBd8ws2zNhN2HtbVAAAEAGgDQH0lEb3dubG9hZHMAAQAaABAQR29sZC56aXABAAAaAAAQRlBob3RvcwABABoAsA9BYQMAABoAkAFBYgMAABoAIANBYwMAABoAsARBZAMAABoAQAZg"
+  ) else panic("it didn't read")
+  expect ledger.compare(home_with(photos)).1 == Report { lines: [], total: 0 }
+  expect ledger.compare(home_with(photos[1..])).1.lines.map(line => line.path) == ["Photos/a"]
 }
 
 // Each thing is given as its folder's position and its size.

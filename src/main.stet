@@ -4,6 +4,7 @@ import io
 import ./changes { Report }
 import ./labels
 import ./map_files { Previous }
+import ./map_format
 import ./maps { Tracking }
 import ./outputs
 import ./skips { SkipPath }
@@ -58,7 +59,7 @@ fn update_map(folder: Path, map: Path, options: Options) -> Report? {
 
   // MAP may keep its own marks, but another map's are from a comparison that wasn't asked for.
   if options.previous is not none and edit previous.ledger is some(ledger) {
-    if not has_map or map_files.ledger_in(io.read(map)) != ledger { ledger.marks.clear() }
+    if not has_map or map_format.ledger_in(io.read(map)) != ledger { ledger.marks.clear() }
   }
 
   scope = Scope {

@@ -1,15 +1,8 @@
-// A map is an SVG file that carries its own layout, so the two are always saved together.
+// Reads maps from the disk, and refuses files that can't be used as one.
 import io
 import ./layouts { Layout }
 import ./ledgers { Ledger }
-
-// Every map begins with this, and has its layout and any ledger in these elements.
-const signature = `<svg class="diskmap"`
-const layout_tag = `<desc id="layout">`
-const ledger_tag = `<desc id="ledger">`
-
-// Only a map with no ledger has this, so damage to a ledger's tag can't pass for having none.
-const layout_alone = `<defs><desc id="layout">`
+import ./map_format { has_ledger, layout_in, ledger_in, signature }
 
 pub data Unusable { path: Text, problem: Problem }
 
@@ -41,18 +34,8 @@ pub fn read_previous(path: Path, wants_ledger: Bool) -> Previous {
   _ = holds_map(path)
   map = io.read(path)
   layout = layout_in(map) else fail Unusable { path: "{path}", problem: :unreadable_layout }
-  has_ledger = map.contains(ledger_tag) or not map.contains(layout_alone)
-  if not wants_ledger or not has_ledger { return Previous { layout } }
+  if not wants_ledger or not has_ledger(map) { return Previous { layout } }
 
   ledger = ledger_in(map) else fail Unusable { path: "{path}", problem: :unreadable_ledger }
   Previous { layout, ledger }
-}
-
-pub fn layout_in(map: [u8]) -> Layout? { layouts.decode(try text_after(layout_tag, map)) }
-pub fn ledger_in(map: [u8]) -> Ledger? { ledgers.decode(try text_after(ledger_tag, map)) }
-
-fn text_after(tag: Str, map: [u8]) -> Str? {
-  (_, some(rest)) = map.cut_bytes(tag) else return none
-  (encoded, some(_)) = rest.cut('<') else return none
-  encoded.utf8()
 }

@@ -1,87 +1,8 @@
-import codec
 import system { FakeDisk }
-import ./changes { Report }
-import ./drawing
 import ./maps { compose, home_with, photos }
-import ./samples { SampleFile, between, generated, linked_by_size, survey_of }
-import ./seals
-import ./survey { Entry }
-import ./tiles
+import ./samples { SampleFile, generated, linked_by_size }
 
 with Fs, Disk, FileInfo, FileControl = FakeDisk.new()
-
-fn sample() -> List<Entry> { survey_of([("a/b", 500), ("a/c", 300), ("d", 200)]) }
-
-test "a map's layout reads back, whatever its title" {
-  expect layout_in(compose(sample(), Layout {}, layout_tag).picture)
-    == tiles.lay_out(sample()).layout()
-}
-
-// The sample's map. If it isn't sealed, its layout has no checksum, like an earlier build's.
-fn sample_map(is_sealed: Bool) -> List<u8> {
-  map = compose(sample(), Layout {}, "").picture
-  sealed = between(map, layout_tag, "<")
-  bare = codec.base64(seals.unseal(sealed) else panic("it's whole"))
-  map.replace(sealed, if is_sealed { sealed } else { bare }).into_bytes()
-}
-
-fn expect_drawable(layout: Layout) {
-  expect tiles.lay_out(survey_of([("a/b", 500), ("e", 200)]), layout).children.size == 2
-}
-
-test "a damaged layout is refused, or else can be drawn from" (position: u8, new_byte: u8?) {
-  for is_sealed in [false, true] {
-    var map = sample_map(is_sealed)
-    start = map.find_bytes(layout_tag) else panic("a map has a layout")
-    at = start + Int(position) % (map.size - start)
-    if new_byte is some(byte) { map[at] = byte } else { map.truncate(at) }
-
-    if layout_in(map) is some(layout) { expect_drawable(layout) }
-  }
-}
-
-// Few random bytes are even in base 64, so the test above seldom gets as far as drawing.
-test "without a checksum, some damage gives another layout, which can be drawn from" {
-  whole = sample_map(is_sealed: false)
-  original = layout_in(whole) else panic("it's whole")
-  var changed = 0
-  for at in (whole.find_bytes(layout_tag) else panic("a map has a layout"))..whole.size {
-    for letter in "ABQgw09+/".bytes {
-      var map = copy whole
-      map[at] = letter
-      layout = layout_in(map) else continue
-      expect_drawable(layout)
-      if layout != original { changed += 1 }
-    }
-  }
-
-  expect changed > 0
-}
-
-test "a ledger from before there were checksums is compared with" {
-  ledger = ledgers.decode(
-    "gvwBX+GCDV9O0QCoBd8ws2zNhN2HtbVAAAEAGgDQH0lEb3dubG9hZHMAAQAaABAQR29sZC56aXABAAAaAAAQRlBob3RvcwABABoAsA9BYQMAABoAkAFBYgMAABoAIANBYwMAABoAsARBZAMAABoAQAZg"
-  ) else panic("it didn't read")
-  expect ledger.compare(home_with(photos)).1 == Report { lines: [], total: 0 }
-  expect ledger.compare(home_with(photos[1..])).1.lines.map(line => line.path) == ["Photos/a"]
-}
-
-test "a map's layout and forced owners read back exactly" (
-  files: List<SampleFile>,
-  forced: List<(u64, u8)>,
-  title: Text,
-) {
-  top = tiles.lay_out(generated(files))
-  layout = Layout {
-    ..top.layout(),
-    forced_owners: Set.of(forced.map(((path_hash, number)) => layouts.LinkId {
-      path_hash,
-      number: number % 3 + 1,
-    })),
-  }
-
-  expect layout_in(drawing.draw(top, title, layout.encode())) == layout
-}
 
 // What a survey takes from a file with these contents, or none if it's refused.
 fn taken_from(map: [u8], wants_ledger: Bool) -> Previous? {
@@ -98,7 +19,7 @@ fn expect_refused_or_harmless(damaged: [u8], whole: [u8]) {
 
 test "whichever character of what a map carries is changed, it's refused or reads as before" {
   whole = compose(home_with(photos + [("vm.img", 64 << 20)]), Layout {}, "").picture.into_bytes()
-  layout_at = whole.find_bytes(layout_tag) else panic("a map has a layout")
+  layout_at = whole.find_bytes(`<desc id="layout">`) else panic("a map has a layout")
   for at in (whole.find_bytes("<defs>") else panic("it carries things"))..whole.size {
     var damaged = copy whole
     damaged[at] = if whole[at] == 'A' { 'B' } else { 'A' }
@@ -125,6 +46,6 @@ test "after any accident, a map is refused or reads as before" (
 }
 
 test "a map's ledger is still read if part of another map has been added to it" {
-  whole = compose(sample(), Layout {}, "").picture
-  expect_refused_or_harmless(whole + layout_alone, whole)
+  whole = compose(home_with(photos), Layout {}, "").picture
+  expect_refused_or_harmless(whole + `<defs><desc id="layout">`, whole)
 }

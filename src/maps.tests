@@ -1,4 +1,4 @@
-import ./map_files { layout_in, ledger_in }
+import ./map_format { layout_in, ledger_in }
 import ./samples { SampleFile, between, generated, linked_by_size, survey_of }
 
 // Updates a map as --changes does, and returns the report's lines. Doing that again

@@ -1,5 +1,5 @@
 import ./geometry { Rect }
-import ./map_files
+import ./map_format
 import ./maps
 import ./samples { SampleFile, survey_of }
 import ./survey { Gap }
@@ -42,7 +42,7 @@ fn MappedTree.survey(edit self) {
   })
 
   @map = maps.compose(entries, @layout, "home").picture
-  @layout = map_files.layout_in(@map) else panic("the map was refused")
+  @layout = map_format.layout_in(@map) else panic("the map was refused")
   expect maps.compose(entries, @layout, "home").picture == @map
 }
 

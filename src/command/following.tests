@@ -4,7 +4,7 @@ import file_details
 import io
 import server/scenarios { CommandResult, read_file, run_command, write_file }
 import ../main { bytes_at, lines_of, rectangles, reported, drawn, with_home, write_kib }
-import ../map_files
+import ../map_format
 
 test "a map keeps to its own layout, or another's, unless it's told to start over" with scenarios {
   with_home(() => {
@@ -71,7 +71,7 @@ test "a map records what's too small to draw, unless it's told not to" with scen
     write_kib("home/download", 8000)
     write_kib("home/secret.txt", 4)
     recorded = drawn()
-    record = map_files.ledger_in(recorded)?.record else panic("it has no record")
+    record = map_format.ledger_in(recorded)?.record else panic("it has no record")
     expect record.things.any(thing => thing.name == "secret.txt" and thing.bytes == 4096)
     expect stored_in(recorded).contains("secret.txt")
 
