@@ -3,8 +3,7 @@ import cli
 import io
 import ./changes { Report }
 import ./labels
-import ./map_files { Previous }
-import ./map_format
+import ./map_files { Source }
 import ./maps { Tracking }
 import ./outputs
 import ./skips { SkipPath }
@@ -32,6 +31,10 @@ data Options {
 
 Options is cli.Cli { folder as "FOLDER", map as "MAP", skip as "--skip PATH" }
 
+fn Options.source(self) -> Source {
+  if @previous is some(other) { :given(other.path()) } else if @fresh { :nothing } else { :own_map }
+}
+
 fn update_map(folder: Path, map: Path, options: Options) -> Report? {
   claim before io.save(path, _, _) {
     identical(path, map) and map_files.holds_map(path) returned _
@@ -48,20 +51,7 @@ fn update_map(folder: Path, map: Path, options: Options) -> Report? {
     any maps.compose(_, _, _, _) returned composed { picture == composed.picture }
   }
 
-  has_map = map_files.holds_map(map)
-  var previous = if options.previous is some(other) {
-    map_files.read_previous(other.path(), options.changes)
-  } else if has_map and not options.fresh {
-    map_files.read_previous(map, options.changes)
-  } else {
-    Previous {}
-  }
-
-  // MAP may keep its own marks, but another map's are from a comparison that wasn't asked for.
-  if options.previous is not none and edit previous.ledger is some(ledger) {
-    if not has_map or map_format.ledger_in(io.read(map)) != ledger { ledger.marks.clear() }
-  }
-
+  previous = map_files.previous_for(map, options.source(), wants_ledger: options.changes)
   scope = Scope {
     crosses_mounts: options.cross_mounts,
     output: outputs.output_at(map),

@@ -147,3 +147,14 @@ test "another map's marks aren't copied, and don't keep MAP's" with scenarios {
     expect marks_on("map.svg").is_empty()
   })
 }
+
+test "MAP keeps its marks if it follows a copy of itself" with scenarios {
+  with_home(() => {
+    _ = drawn()
+    write_kib("home/Photos/a", 200)
+    _ = reported()
+    io.copy_file("map.svg", "copy.svg")
+    expect reported("home map.svg --changes --previous copy.svg") == ["0 total ./"]
+    expect read_file("map.svg") == read_file("copy.svg") and marks_on("map.svg").size == 1
+  })
+}
