@@ -8,6 +8,7 @@ import ./geometry { Rect, px }
 import ./items { Facts }
 import ./labels { Label, Tab, font_size, line_height, to_baseline }
 import ./ledgers { Ledger }
+import ./legend
 import ./map_format
 import ./marks
 import ./pins
@@ -35,11 +36,9 @@ pub fn draw(
   captions = top.children.flat_map(tile => words(tile, []))
   lines = ledger?.marks else []
   placed_marks = marks.place(top, lines, placed_pins, captions.map(caption => caption.extent()))
-  var key = pins.key(placed_pins, top.rect.width())
-  key.append(skips.key(left_out, top.rect.width(), key.size))
-  key.append(marks.key(lines, top.rect.width(), key.size))
+  legend_rows = legend.draw(placed_pins, left_out, lines, top.rect.width())
   width = top.rect.width() + 2 * margin
-  height = heading_height + top.rect.height() + key.size * pins.row_height + margin
+  height = heading_height + top.rect.height() + legend_rows.size * legend.row_height + margin
   attributes = """
     xmlns="http://www.w3.org/2000/svg"
       width="{width / px}" height="{height / px}" viewBox="0 0 {width} {height}" fill="#1d2430"
@@ -54,7 +53,7 @@ pub fn draw(
     <g pointer-events="none" fill="none" stroke="#1d2430">{outlines(top)}</g>
     <g pointer-events="none" text-anchor="middle">{captions.map(caption => caption.draw())}</g>
     {marks.draw(placed_marks)}<g id="markers">{placed_pins.map(pin => pin.draw())}</g>
-    <g transform="translate(0 {top.rect.bottom})">{key}</g>
+    <g transform="translate(0 {top.rect.bottom})">{legend_rows}</g>
     </g>
     """
   map_format.write(attributes, picture, layout, ledger)

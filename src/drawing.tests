@@ -108,11 +108,12 @@ test "the picture has a pin for each unreadable folder, and doubts just the tota
   expect heading.cut('<').0.ends_with(" + ?") == not unreadable.is_empty()
 }
 
-test "the key names each pin's folder, between the map and the bottom of the picture" {
+test "the legend names each pin's folder, between the map and the bottom of the picture" {
   top = tiles.lay_out(survey_of([("a/big", 500), ("a/x?", 0), ("b/big", 500), ("b/y?", 0)]))
   picture = draw(top, "", "")
-  (_, some(key)) = picture.cut_text(`<g transform="translate(0 8100)">`) else panic("it has a key")
-  [_, first, second] = key.split_text("<g ").list() else panic("it has two rows")
+  (_, some(rows)) =
+    picture.cut_text(`<g transform="translate(0 8100)">`) else panic("it has a legend")
+  [_, first, second] = rows.split_text("<g ").list() else panic("it has two rows")
   expect first.contains("(90 200)") and first.contains(">1<") and first.contains(">a/x?: size")
   expect second.contains("(90 400)") and second.contains(">2<") and second.contains(">b/y?: size")
   expect picture.contains(`viewBox="0 0 14640 9020"`)
@@ -146,7 +147,7 @@ test "growth and loss differ in shape, and have their sizes and tooltips" {
   expect loss.contains(`d="M10 10H14390V8090H10Z"`)
 }
 
-test "the key lists the ten largest changes, below the pins" {
+test "the legend lists the ten largest changes, below the pins" {
   lines = List.filled_by(12, at => Line {
     bytes: if at % 2 == 0 { at + 1 } else { -at - 1 },
     word: if at % 2 == 0 { :new } else { :gone },
@@ -164,7 +165,7 @@ test "the key lists the ten largest changes, below the pins" {
   expect picture.contains(`viewBox="0 0 14640 10820"`)
 }
 
-test "the key has a row for each thing that's left out, between the pins and the changes" {
+test "the legend has a row for each thing that's left out, between the pins and the changes" {
   entries = survey_of([("big", 500), ("x?", 0)])
   line = Line { bytes: 5, word: :grew, path: "big", is_folder: false }
   ledger = Ledger { record: records.record_of(entries), marks: [line] }
@@ -174,12 +175,12 @@ test "the key has a row for each thing that's left out, between the pins and the
   ]
 
   picture = draw(tiles.lay_out(entries), "", "", ledger, left_out)
-  key = between(picture, `<g transform="translate(0 8100)">`, "<defs>")
-  expect key.contains("(90 200)") and key.contains("(0 710)")
-  expect key.contains("<text y=\"440\">Left out: &lt;a&gt;\u{fffd}/</text>")
+  rows = between(picture, `<g transform="translate(0 8100)">`, "<defs>")
+  expect rows.contains("(90 200)") and rows.contains("(0 710)")
+  expect rows.contains("<text y=\"440\">Left out: &lt;a&gt;\u{fffd}/</text>")
   expect picture.contains(`viewBox="0 0 14640 9420"`)
 
-  long = between(key, `<text y="640">`, "<")
+  long = between(rows, `<text y="640">`, "<")
   expect long.starts_with("Left out: …") and long.ends_with("long/end")
   expect labels.width_of(long) <= tiles.page.width()
 }

@@ -55,7 +55,7 @@ pub fn bytes_at(path: Str) -> Int? {
   (try tag.split('"').get(1)).to_int()
 }
 
-// What the key says was left out.
+// What the legend says was left out.
 pub fn left_out() -> List<Text> {
   io.read_text("map.svg").split_text(">Left out: ").list()[1..].map(rest => "{rest.cut('<').0}")
 }

@@ -5,14 +5,13 @@ import unicode
 import ./changes { Line }
 import ./geometry { Rect, px }
 import ./labels { to_baseline }
-import ./pins { Pin, diameter, row_height }
+import ./pins { Pin, diameter }
 import ./plans { Key }
 import ./tiles { Tile }
 
 const name_columns = 20
 const badge_padding = 4 * px
 const outline_width = 2 * px
-const most_rows = 10
 
 // The growth on one rectangle, or the loss. It only lacks a badge if the page is full.
 pub data Mark { lines: List<Line>, rect: Rect, badge: Badge? }
@@ -126,7 +125,7 @@ fn look_of(line: Line) -> Look {
   if line.bytes > 0 { :growth } else { :loss }
 }
 
-fn size_and_word(line: Line) -> Text { "{changes.signed_size(line.bytes)} {line.word.name}" }
+pub fn size_and_word(line: Line) -> Text { "{changes.signed_size(line.bytes)} {line.word.name}" }
 
 pub fn draw(marks: [Mark]) -> Html {
   if marks.is_empty() { return "" }
@@ -165,21 +164,8 @@ fn Badge.draw(self, look: Look) -> Html {
     """
 }
 
-// The key's rows for the largest lines, which go below its first `rows_above`.
-pub fn key(lines: [Line], width: Int, rows_above: Int) -> List<Html> {
-  indent = diameter + 6 * px
-  symbol = Badge { caption: "", rect: Rect { left: 0, top: 0, right: diameter, bottom: diameter } }
-  var rows = List<Html>()
-  for at, line in lines.sorted_by(line => -line.bytes.abs()).first_items(most_rows) {
-    start = "{size_and_word(line)} "
-    path = unicode.truncate_start(line.shown_path(), labels.columns_in(width - indent) - start.size)
-    top = (rows_above + at + 1) * row_height - diameter / 2
-    rows.push("""
-
-      <g transform="translate(0 {top})">{symbol.draw(look_of(line))}<text
-        x="{indent}" y="{diameter / 2 + to_baseline}">{start}{path}</text></g>
-      """)
-  }
-
-  rows
+// A bare badge at the origin, for the legend.
+pub fn symbol_for(line: Line) -> Html {
+  rect = Rect { left: 0, top: 0, right: diameter, bottom: diameter }
+  Badge { caption: "", rect }.draw(look_of(line))
 }

@@ -1,5 +1,5 @@
 // Shows the gaps in a survey. A pin has a number and a fixed size, and lies over the map, so it
-// takes no area from anything and suggests no amount. A key below the map names the folders.
+// takes no area from anything and suggests no amount. The legend names the folders.
 import markup
 import unicode
 import ./geometry { Rect, px }
@@ -9,10 +9,6 @@ import ./tiles { Tile }
 
 pub const diameter = 18 * px
 const caption_columns = 14
-pub const row_height = 20 * px
-
-// A pin's tooltip has all of its folders.
-const most_rows_per_pin = 8
 
 // All the gaps of one tile, and of any tiles near it that found no room for a pin.
 pub data Pin { number: Int, caption: Text, rect: Rect, gaps: List<Gap> }
@@ -151,33 +147,10 @@ fn Pin.color(self) -> Literal {
   if @gaps.any(gap => gap.cause is :unreadable(_)) { "#c8102e" } else { "#667085" }
 }
 
-fn Pin.head(self) -> Html {
+// The numbered circle, around the origin.
+pub fn Pin.head(self) -> Html {
   """
     <circle r="{diameter / 2}" fill="{@color()}"/>
     <text y="{to_baseline}" text-anchor="middle" font-weight="bold" fill="#fff">{@number}</text>
     """
-}
-
-// The rows of the key, each `row_height` below the one before.
-pub fn key(pins: [Pin], width: Int) -> List<Html> {
-  indent = diameter + 6 * px
-  columns = labels.columns_in(width - indent)
-  var rows = List<Html>()
-  for pin in pins {
-    var lines = pin.gaps.first_items(most_rows_per_pin).map(labels.describe_gap)
-    if lines.size < pin.gaps.size {
-      lines.push("and {(pin.gaps.size - lines.size).with_commas()} more")
-    }
-
-    for at, line in lines {
-      head: Html = if at == 0 { pin.head() } else { "" }
-      rows.push("""
-
-        <g transform="translate({diameter / 2} {(rows.size + 1) * row_height})">{head}<text
-          x="{indent - diameter / 2}" y="{to_baseline}">{unicode.truncate_start(line, columns)}</text></g>
-        """)
-    }
-  }
-
-  rows
 }

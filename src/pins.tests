@@ -1,3 +1,4 @@
+import ./legend
 import ./samples { SampleFile, survey_of }
 
 test "every unreadable folder has one pin, on the page" (files: List<SampleFile>) {
@@ -34,9 +35,9 @@ test "no pin hides another in a folder that's full of them" {
   }
 }
 
-test "the key sums up a long list, and the tooltip has all of it" {
+test "the legend sums up a long list, and the tooltip has all of it" {
   pins = place(tiles.lay_out(survey_of(List.filled_by(30, at => ("{10 + at}?", 0)))))
-  rows = key(pins, tiles.page.width())
+  rows = legend.draw(pins, [], [], tiles.page.width())
   expect rows.size == 9 and rows[8].text().contains("and 22 more")
   expect pins[0].caption == "10?/ +29 "
   expect pins[0].draw().text().contains("39?: size unknown")

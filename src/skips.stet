@@ -1,9 +1,5 @@
 // The paths that --skip names, and what a survey found at them.
-import markup
 import system
-import unicode
-import ./labels
-import ./pins { row_height }
 import ./survey { Entry }
 
 // A path as it was typed, which is counted from the top folder.
@@ -50,19 +46,4 @@ fn is_within(path: Str, outer: Set<Text>) -> Bool {
   }
 
   outer.has(path)
-}
-
-// The key's rows, which go below its first `rows_above`.
-pub fn key(left_out: [LeftOut], width: Int, rows_above: Int) -> List<Html> {
-  start = "Left out: "
-  var rows = List<Html>()
-  for at, thing in left_out {
-    path = labels.show_path(thing.path) + if thing.is_folder { "/" } else { "" }
-    line = start + unicode.truncate_start(path, labels.columns_in(width) - start.size)
-    rows.push(
-      "\n<text y=\"{(rows_above + at + 1) * row_height + labels.to_baseline}\">{line}</text>"
-    )
-  }
-
-  rows
 }

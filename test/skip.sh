@@ -19,9 +19,9 @@ touch -a -d @1000 home/snapshots
 [ "$(stat -c %X home/snapshots)" -eq 1000 ] || die "the skipped folder was listed"
 [ ! -s errors ] || die "$(cat errors)"
 expect_total map.svg "$(used home --exclude snapshots --exclude 'odd*' --exclude=-dash)"
-[ "$(rows)" -eq 3 ] || die "the key has $(rows) rows"
+[ "$(rows)" -eq 3 ] || die "the legend has $(rows) rows"
 
-# However many there are, each is in the key or on standard error, whatever their order.
+# However many there are, each is in the legend or on standard error, whatever their order.
 "$PROGRAM" home map.svg --fresh $(seq -f '--skip many/%g' 10000) 2> errors
 [ "$(rows)" -eq 5000 ] && [ "$(wc -l < errors)" -eq 5000 ] || die "some paths were lost"
 "$PROGRAM" home other.svg $(seq -f '--skip many/%g' 10000 -1 1) 2> other-errors

@@ -9,7 +9,8 @@ import ../main {
 
 fn add_vm() { write_kib("home/vm.img", 64 * 1024) }
 
-test "a skipped file is in the key, and the rest is drawn as if it weren't there" with scenarios {
+test "a skipped file is in the legend, and the rest is drawn as if it weren't there"
+    with scenarios {
   with_home(() => {
     add_vm()
     map = drawn("home map.svg --skip vm.img")
@@ -45,7 +46,7 @@ test "a skipped file adds nothing to the folders above it" with scenarios {
   })
 }
 
-test "a path that isn't found is named on standard error, and not in the key" with scenarios {
+test "a path that isn't found is named on standard error, and not in the legend" with scenarios {
   with_home(() => {
     expect run_command("home map.svg --skip d --skip 'Photos/*'") == not_found(["Photos/*", "d"])
     expect bytes_at(".") == 2_084_864 and left_out().is_empty()
