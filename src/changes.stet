@@ -4,6 +4,7 @@ import ./labels
 import ./plans { ByteCount }
 import ./records { Record }
 import ./survey { Entry, FileId }
+import ./trees { Tree }
 
 part moves
 
@@ -22,8 +23,9 @@ pub fn compare(earlier: Record, entries: [Entry]) -> Report {
   claim result.adds_up()
   claim result.total == entries.sum(entry => entry.bytes) - earlier.total()
 
-  pairs = pair_up(earlier, entries)
-  moved = moved_bytes(pairs, entries, earlier.largest_left_out)
+  tree = Tree(entries)
+  pairs = pair_up(earlier, tree)
+  moved = moved_bytes(pairs, tree, earlier.largest_left_out)
   changes = without_moves(own_changes(pairs), moved, pairs, earlier.largest_left_out)
   (amounts, unseen) = (pass_up_small(changes, pairs), pass_up_small(moved, pairs))
   var lines = List<Line>()
@@ -77,11 +79,11 @@ fn Pair.word(self, bytes: Int) -> Word {
 // There's a pair for each recorded thing, and for each other thing in a recorded folder that's
 // larger than all that were left out. Sizes are added, since a damaged or changing folder can list
 // a name twice.
-fn pair_up(earlier: Record, entries: [Entry]) -> List<Pair> {
+fn pair_up(earlier: Record, tree: Tree) -> List<Pair> {
   claim result.size > 0 and result[0].before == earlier.total()
-  claim result[0].after == entries.sum(entry => entry.bytes)
+  claim result[0].after == tree.entries.sum(entry => entry.bytes)
 
-  totals = records.totals_of(entries)
+  (entries, totals) = (tree.entries, tree.totals())
   top = Pair {
     address: Address { folder: 0, name: "", is_folder: true },
     before: earlier.total(),
@@ -111,15 +113,15 @@ fn pair_up(earlier: Record, entries: [Entry]) -> List<Pair> {
   }
 
   note_uncounted(edit pairs, positions, 0, entries[0])
-  var trail: List<Size> = [0]  // the pairs of the recorded folders above the entry
+  var pair_of = List<Size?>.filled(entries.size, none)  // for the entries that were recorded
+  pair_of[0] = 0
   for found in 1..entries.size {
     invariant pairs.size > 0
       and pairs[0] == first
       and every _, position in positions { position > 0 }
 
     entry = entries[found]
-    trail.truncate(entry.depth)
-    folder = trail.get(entry.depth - 1) else continue
+    folder = pair_of[tree.folders[found]] else continue
     address = Address { folder, name: entry.name, is_folder: entry.kind is :folder }
     if not positions.has(address) and totals[found] <= earlier.largest_left_out { continue }
 
@@ -128,7 +130,7 @@ fn pair_up(earlier: Record, entries: [Entry]) -> List<Pair> {
     pairs[at].entry = found
     if entry.is_unmeasured() { pairs[at].is_unseen = true }
     note_uncounted(edit pairs, positions, at, entry)
-    if pairs[at].before is not none { trail.push(at) }
+    if pairs[at].before is not none { pair_of[found] = at }
   }
 
   pairs

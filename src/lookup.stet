@@ -1,5 +1,6 @@
 // Looks up paths in a survey, to tell what's gone from what was skipped or couldn't be seen.
 import ./survey { Entry }
+import ./trees { Tree }
 
 // Each entry's position, by its folder's position and its own name.
 pub type Index { entries: [Entry], positions: Map<(Size, Str), Size> }
@@ -7,12 +8,8 @@ pub type Index { entries: [Entry], positions: Map<(Size, Str), Size> }
 pub fn Index.new(entries: [Entry]) -> Index {
   var positions = Map<(Size, Str), Size>()
   positions.reserve(entries.size)
-  var trail: List<Size> = [0]  // the positions of the latest entry and the folders above it
-  for at in 1..entries.size {
-    trail.truncate(entries[at].depth)
-    positions[(trail[entries[at].depth - 1], entries[at].name[..])] = at
-    trail.push(at)
-  }
+  tree = Tree(entries)
+  for at in 1..entries.size { positions[(tree.folders[at], entries[at].name[..])] = at }
 
   Index { entries, positions }
 }

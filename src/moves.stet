@@ -6,14 +6,14 @@ part of changes
 data Link { file: FileId, before: ByteCount, after: ByteCount, has_unseen_names: Bool, line: Size }
 
 // The part of each pair's own change that's such data.
-fn moved_bytes(pairs: [Pair], entries: [Entry], largest_left_out: ByteCount) -> List<Int> {
+fn moved_bytes(pairs: [Pair], tree: Tree, largest_left_out: ByteCount) -> List<Int> {
   claim result.size == pairs.size
 
   var moved = List.filled(pairs.size, 0)
   if not pairs.any(pair => pair.is_unseen) { return moved }
 
   lines = lines_of(pairs)
-  links = links_in(entries, pairs, lines)
+  links = links_in(tree, pairs, lines)
   var missing = Missing(pairs, lines, largest_left_out)
   returned = Map.of(
     links.filter(link => link.after > 0 and pairs[link.line].is_unseen),
@@ -44,18 +44,17 @@ fn lines_of(pairs: [Pair]) -> List<Size> {
   lines
 }
 
-fn links_in(entries: [Entry], pairs: [Pair], lines: [Size]) -> List<Link> {
+fn links_in(tree: Tree, pairs: [Pair], lines: [Size]) -> List<Link> {
   var paired = Map<Size, Size>()
   for at, pair in pairs { paired[pair.entry else continue] = at }
 
   var links = List<Link>()
-  var trail: List<Size> = [0]  // the lines of the latest entry and the folders above it
-  for found in 1..entries.size {
-    Entry { depth, kind, bytes, has_unseen_names, .. } = entries[found]
+  var entry_lines = List.filled(tree.entries.size, Size(0))
+  for found in 1..tree.entries.size {
+    Entry { kind, bytes, has_unseen_names, .. } = tree.entries[found]
     own = paired.get(found)
-    line = if own is some(at) { lines[at] } else { trail[depth - 1] }
-    trail.truncate(depth)
-    trail.push(line)
+    line = if own is some(at) { lines[at] } else { entry_lines[tree.folders[found]] }
+    entry_lines[found] = line
     if kind is :linked(file) {
       before = if own is some(at) { pairs[at].before else 0 } else { 0 }
       links.push(Link { file, before, after: bytes, has_unseen_names, line })

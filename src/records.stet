@@ -2,6 +2,7 @@
 import bytes { Bytes }
 import ./plans { ByteCount }
 import ./survey { Entry }
+import ./trees { Tree }
 
 const most_recorded = 10_000
 
@@ -44,8 +45,8 @@ pub fn Record.is_sound(self) -> Bool {
 pub fn record_of(entries: [Entry], limit: Size = most_recorded) -> Record {
   claim result.total() == entries.sum(entry => entry.bytes)
 
-  folders = folders_of(entries)
-  totals = totals_of(entries)
+  tree = Tree(entries)
+  totals = tree.totals()
 
   // Both sorts are stable, so ties go to the shallower, and then by name.
   var ranked = List.filled_by(entries.size - 1, at => at + 1)
@@ -56,7 +57,7 @@ pub fn record_of(entries: [Entry], limit: Size = most_recorded) -> Record {
   is_kept[0] = true
   for at in ranked.first_items(limit) { is_kept[at] = true }
   for at in reverse 1..entries.size {
-    if is_kept[at] { is_kept[folders[at]] = true }
+    if is_kept[at] { is_kept[tree.folders[at]] = true }
   }
 
   shared = Set.of(entries.filter_map(entry => if entry.bytes == 0 and entry.kind is :linked(file) {
@@ -74,7 +75,7 @@ pub fn record_of(entries: [Entry], limit: Size = most_recorded) -> Record {
 
     positions[at] = things.size
     things.push(Recorded {
-      folder: positions[folders[at]],
+      folder: positions[tree.folders[at]],
       name: entry.name,
       is_folder: entry.kind is :folder,
       is_unmeasured: entry.is_unmeasured(),
@@ -88,35 +89,4 @@ pub fn record_of(entries: [Entry], limit: Size = most_recorded) -> Record {
   }
 
   Record { things, largest_left_out: if ranked.get(limit) is some(at) { totals[at] } else { 0 } }
-}
-
-// Each entry's bytes, with those of all that's below it.
-pub fn totals_of(entries: [Entry]) -> List<ByteCount> {
-  claim result.size == entries.size
-  claim if entries.size > 0 { result[0] == entries.sum(entry => entry.bytes) }
-
-  folders = folders_of(entries)
-  var totals = entries.map(entry => entry.bytes)
-  for at in reverse 1..entries.size {
-    invariant if entries.size > 0 { totals[..at].sum() == entries.sum(entry => entry.bytes) }
-
-    totals[folders[at]] += totals[at]
-  }
-
-  totals
-}
-
-// The position of each entry's folder. The top has its own.
-fn folders_of(entries: [Entry]) -> List<Size> {
-  claim every at in 1..result.size { result[at] < at }
-
-  var folders: List<Size> = [0]
-  var trail: List<Size> = [0]  // the positions of the latest entry and the folders above it
-  for at in 1..entries.size {
-    trail.truncate(entries[at].depth)
-    folders.push(trail[entries[at].depth - 1])
-    trail.push(at)
-  }
-
-  folders
 }

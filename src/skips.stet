@@ -1,6 +1,7 @@
 // The paths that --skip names, and what a survey found at them.
 import system
 import ./survey { Entry }
+import ./trees { Tree }
 
 // A path as it was typed, which is counted from the top folder.
 pub type SkipPath = Text
@@ -22,12 +23,13 @@ pub data LeftOut { path: Text, is_folder: Bool }
 
 // They're in order of path.
 pub fn left_out_of(entries: [Entry]) -> List<LeftOut> {
-  var found = List<LeftOut>(), names = List<Str>()
-  for entry in entries[1..] {
-    names.truncate(entry.depth - 1)
-    names.push(entry.name)
+  if not entries.any(entry => entry.is_skipped) { return [] }  // This saves working out the tree.
+
+  tree = Tree(entries)
+  var found = List<LeftOut>()
+  for at, entry in entries {
     if entry.is_skipped {
-      found.push(LeftOut { path: names.join("/"), is_folder: entry.kind is :folder })
+      found.push(LeftOut { path: tree.path_of(at), is_folder: entry.kind is :folder })
     }
   }
 
