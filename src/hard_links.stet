@@ -1,9 +1,9 @@
 // Chooses the one name under which hard-linked data is drawn, which is called its owner.
-import xxh
 import ./homes
 import ./layouts { Layout, LinkId }
 import ./plans { Plan }
 import ./survey { Entry, FileId }
+import ./trees { Tree, folder_of, path_hash }
 
 part proofs/hard_links
 
@@ -125,42 +125,56 @@ fn standings(entries: [Entry], layout: Layout) -> List<Standing> {
     standing.id == id_of(entries, at) and standing.distance == distance(entries, layout.plans, at)
   }
 
-  drawn = layout.drawn_paths()
-  var found: List<Standing> = [Standing { distance: 0, id: LinkId { path_hash: 0, number: 0 } }]
-  var link_counts = Map<u64, Int>()  // how many links so far have each hash
+  tree = Tree(entries)
+  (ids, distances) = (link_ids(tree), distances_from(layout, tree))
+  List.filled_by(entries.size, at => Standing { distance: distances[at], id: ids[at] })
+}
 
-  // The entry and the folders above it, and the paths of those of them that have rectangles.
-  var trail = copy found, drawn_trail: List<Text> = [""]
-  for done, entry in entries[1..] {
-    invariant found.size == done + 1
-    invariant trail.map(standing => standing.id.path_hash) == hashes_down_to(entries, done)
-    invariant drawn_trail == drawn_down_to(entries, layout.plans, done)
-    invariant every hash: u64 {
-      (link_counts.get(hash) else 0) == links_with(hash, entries, done)
+fn link_ids(tree: Tree) -> List<LinkId> {
+  claim result.size == tree.entries.size
+  claim every at, id in result { id == id_of(tree.entries, at) }
+
+  var ids = List<LinkId>(), counts = Map<u64, Int>()  // how many links so far have each hash
+  for at, hash in tree.path_hashes() {
+    invariant ids.size == at and every done, id in ids { id == id_of(tree.entries, done) }
+    invariant every other: u64 {
+      (counts.get(other) else 0) == links_with(other, tree.entries, at - 1)
     }
 
-    invariant every at, standing in found {
-      standing.id == id_of(entries, at) and standing.distance == distance(entries, layout.plans, at)
-    }
-
-    trail.truncate(entry.depth)
-    drawn_trail.truncate(entry.depth)
-    if drawn_trail.get(entry.depth - 1) is some(folder) {
-      path = survey.path_in(folder, entry.name)
-      if drawn.has(path) { drawn_trail.push(path) }
-    }
-
-    hash = homes.hash_in(trail[entry.depth - 1].id.path_hash, entry.name)
-    if entry.kind is :linked(_) { link_counts.increment(hash) }
-
-    standing = Standing {
-      distance: entry.depth + 1 - drawn_trail.size,
-      id: LinkId { path_hash: hash, number: link_counts.get(hash) else 0 },
-    }
-
-    trail.push(standing)
-    found.push(standing)
+    if at > 0 and tree.entries[at].kind is :linked(_) { counts.increment(hash) }
+    ids.push(LinkId { path_hash: hash, number: counts.get(hash) else 0 })
   }
 
-  found
+  ids
+}
+
+// How many levels each entry is below the nearest one that has a rectangle in the layout.
+fn distances_from(layout: Layout, tree: Tree) -> List<Size> {
+  claim result.size == tree.entries.size
+  claim every at, levels in result { levels == distance(tree.entries, layout.plans, at) }
+
+  drawn = layout.drawn_paths()
+  var distances = List.filled(tree.entries.size, Size(0))
+  var paths = Map<Size, Text>()  // of the entries that have rectangles
+  paths[0] = ""
+  for at in 1..tree.entries.size {
+    invariant distances.size == tree.entries.size
+    invariant every done in 0..min(at, distances.size) {
+      distances[done] == distance(tree.entries, layout.plans, done)
+        and paths.get(done) == drawn_path(tree.entries, layout.plans, done)
+    }
+
+    invariant every done, _ in paths { done < at }
+
+    folder = tree.folders[at]
+    path = paths.get(folder).map(above => survey.path_in(above, tree.entries[at].name))
+    if path is some(whole) and drawn.has(whole) {
+      paths[at] = whole
+      distances[at] = 0
+    } else {
+      distances[at] = distances[folder] + 1
+    }
+  }
+
+  distances
 }

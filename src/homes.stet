@@ -1,9 +1,9 @@
 // Remembers the names that hard-linked data has counted under, which are called its homes. Data
 // goes to the oldest of its homes that's in sight. A name that stands in for one that's out of
 // sight becomes a younger home, so it gives the data back.
-import xxh
 import ./layouts { Thing }
 import ./survey { Entry }
+import ./trees { Tree }
 
 part proofs/homes
 
@@ -18,19 +18,14 @@ const most_folders = 32
 // shouldn't have the names.
 pub data Home { path_hash: u64, folders: List<u64> }
 
-// The top folder's hash is 0.
-pub fn hash_in(folder: u64, name: Str) -> u64 { xxh.xxh64(name, folder) }
-
-// `trail` has the hash of each path from the top down to the file.
-fn home_at(trail: [u64]) -> Home {
-  last = trail.size - 1
-  Home { path_hash: trail[last], folders: trail[..last].first_items(most_folders) }
-}
-
 fn home_of(thing: Thing) -> Home {
-  var trail: List<u64> = [0]
-  for name in thing.path().split('/') { trail.push(hash_in(trail[trail.size - 1], name)) }
-  home_at(trail)
+  var home = Home { path_hash: 0, folders: [] }
+  for name in thing.path().split('/') {
+    if home.folders.size < most_folders { home.folders.push(home.path_hash) }
+    home.path_hash = trees.hash_in(home.path_hash, name)
+  }
+
+  home
 }
 
 // Each home's position among these, by its hash.
@@ -59,21 +54,22 @@ fn sight_of(counted: [Entry], limit: Size) -> Sight {
   largest.sort_by_int(at => -counted[at].bytes)
   owning = Set.of(largest.first_items(limit))
 
-  var sight = Sight {}, trail: List<u64> = [0]
+  tree = Tree(counted)
+  hashes = tree.path_hashes()
+  var sight = Sight {}
+
+  // The entry itself, or if it's too deep, the last of the folders above it that a home would know.
+  var known: Size = 0
   for at, entry in counted {
-    if entry.kind is :file and not entry.is_unmeasured() { continue }
-    if at > 0 {
-      trail.truncate(entry.depth)
-      trail.push(hash_in(trail[entry.depth - 1], entry.name))
-    }
+    if entry.depth < most_folders { known = at }
+    if entry.is_unmeasured() { sight.unmeasured.add(hashes[known]) }
+    if entry.kind is not :linked(_) { continue }
 
-    // Whatever is unmeasured below the folders that a home knows counts against the last of them.
-    if entry.is_unmeasured() {
-      sight.unmeasured.add(trail[min(entry.depth, most_folders - 1)])
+    sight.links[hashes[at]] = owning.has(at)
+    if owning.has(at) {
+      folders = tree.way_to(known).first_items(entry.depth).map(folder => hashes[folder])
+      sight.owners.push(Home { path_hash: hashes[at], folders })
     }
-
-    if entry.kind is :linked(_) { sight.links[trail[entry.depth]] = owning.has(at) }
-    if owning.has(at) { sight.owners.push(home_at(trail)) }
   }
 
   sight

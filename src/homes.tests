@@ -34,6 +34,11 @@ test "a home is kept however deep it goes out of sight" {
   expect renew(previous, [], survey_of([("{folder}/other", 1)])).is_empty()
 }
 
+test "a survey gives a file the home that its path does, however deep it is" {
+  path = "{"d/".repeat(each(0, 1, 30, 31, 32, 33, 99))}file"
+  expect renew([], [], owners([("a/b", 2), (path, 1)])) == homes_at(["a/b", path])
+}
+
 test "in a folder that's read in part, a name that has lost its data is no home" {
   var entries = owners([("a/seen", 0)])
   entries[1].gap = Box.of(Gap { path: "a", cause: :unreadable(:denied) })

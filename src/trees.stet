@@ -1,4 +1,5 @@
 // Works out which folder each of a survey's entries is in, and what follows from that.
+import xxh
 import ./plans { ByteCount }
 import ./survey { Entry }
 
@@ -65,4 +66,44 @@ pub fn Tree.way_to(self, position: Size) -> List<Size> {
 
 pub fn Tree.path_of(self, position: Size) -> Text {
   @way_to(position)[1..].map(at => @entries[at].name[..]).join("/")
+}
+
+// The hash of a path, from its folder's and its last name. The top's is 0. Maps store these.
+pub fn hash_in(folder: u64, name: Str) -> u64 { xxh.xxh64(name, folder) }
+
+pub spec fn path_hash(entries: [Entry], at: Int) -> u64 {
+  decreases max(at, 0)
+
+  if at <= 0 or at >= entries.size { return 0 }
+
+  xxh.xxh64(entries[at].name, path_hash(entries, folder_of(entries, at)))
+}
+
+pub fn Tree.path_hashes(self) -> List<u64> {
+  claim result.size == @entries.size
+  claim every at, hash in result { hash == path_hash(@entries, at) }
+
+  var hashes = List.filled(@entries.size, u64(0))
+  for at in 1..@entries.size {
+    invariant hashes.size == @entries.size
+    invariant every done in 0..min(at, hashes.size) { hashes[done] == path_hash(@entries, done) }
+
+    hashes[at] = hash_in(hashes[@folders[at]], @entries[at].name)
+  }
+
+  hashes
+}
+
+// Taking the bytes from a hard link leaves the tree's shape as it was.
+pub proof fn shape_ignores_bytes(a: [Entry], b: [Entry], at: Int) {
+  require a.size == b.size
+  require every i in 0..a.size { a[i].name == b[i].name and a[i].depth == b[i].depth }
+  decreases max(at, 0)
+  claim every depth: Int { latest_at(depth, a, at) == latest_at(depth, b, at) }
+  claim folder_of(a, at) == folder_of(b, at) and path_hash(a, at) == path_hash(b, at)
+
+  if at > 0 {
+    shape_ignores_bytes(a, b, at - 1)
+    shape_ignores_bytes(a, b, folder_of(a, at))
+  }
 }

@@ -67,20 +67,6 @@ proof fn counted_so_far(entries: [Entry], counted: [Entry], owners: Map<FileId, 
   )
 }
 
-// The hashes of the paths from the top down to the entry at this position.
-spec fn hashes_down_to(entries: [Entry], at: Int) -> [u64] {
-  decreases max(at, 0)
-  claim result.size > 0
-
-  if at <= 0 or at >= entries.size { return [0] }
-
-  before = hashes_down_to(entries, at - 1)
-  above = before[..entries[at].depth.clamp(0, before.size)]
-  above + [xxh.xxh64(entries[at].name, above.last() else 0)]
-}
-
-spec fn path_hash(entries: [Entry], at: Int) -> u64 { hashes_down_to(entries, at).last() else 0 }
-
 // How many of the links below the top, up to and including this position, have this hash.
 spec fn links_with(hash: u64, entries: [Entry], at: Int) -> Int {
   decreases max(at, 0)
@@ -105,25 +91,23 @@ proof fn link_ids_differ(entries: [Entry], a: Int, b: Int) {
   claim id_of(entries, a) != id_of(entries, b)
 }
 
-// Those of the same paths that have rectangles.
-spec fn drawn_down_to(entries: [Entry], saved: Map<Text, Plan>, at: Int) -> [[u8]] {
+// The entry's path, if it has a rectangle, as each folder above it does.
+spec fn drawn_path(entries: [Entry], saved: Map<Text, Plan>, at: Int) -> [u8]? {
   decreases max(at, 0)
 
-  if at <= 0 or at >= entries.size { return [""] }
+  if at <= 0 or at >= entries.size { return "" }
 
-  before = drawn_down_to(entries, saved, at - 1)
-  above = before[..entries[at].depth.clamp(0, before.size)]
-  folder = above.get(entries[at].depth - 1) else return above
-  path = survey.joined(folder, entries[at].name)
-  if layouts.has_slot_for(saved, path) { above + [path] } else { above }
+  path = survey.joined(try drawn_path(entries, saved, folder_of(entries, at)), entries[at].name)
+  if layouts.has_slot_for(saved, path) { path } else { none }
 }
 
 spec fn distance(entries: [Entry], saved: Map<Text, Plan>, at: Int) -> Int {
+  decreases max(at, 0)
   claim result >= 0
 
-  if at <= 0 or at >= entries.size or entries[at].depth < 0 { return 0 }
+  if at <= 0 or drawn_path(entries, saved, at) is not none { return 0 }
 
-  entries[at].depth + 1 - drawn_down_to(entries, saved, at).size
+  distance(entries, saved, folder_of(entries, at)) + 1
 }
 
 spec fn rank(entries: [Entry], layout: Layout, at: Int) -> Int {
@@ -271,9 +255,14 @@ proof fn bytes_are_ignored(a: [Entry], b: [Entry], saved: Map<Text, Plan>, at: I
     }
 
   decreases max(at, 0)
-  claim hashes_down_to(a, at) == hashes_down_to(b, at)
+  claim path_hash(a, at) == path_hash(b, at)
   claim every hash: u64 { links_with(hash, a, at) == links_with(hash, b, at) }
-  claim drawn_down_to(a, saved, at) == drawn_down_to(b, saved, at)
+  claim drawn_path(a, saved, at) == drawn_path(b, saved, at)
+  claim distance(a, saved, at) == distance(b, saved, at)
 
-  if at > 0 { bytes_are_ignored(a, b, saved, at - 1) }
+  trees.shape_ignores_bytes(a, b, at)
+  if at > 0 {
+    bytes_are_ignored(a, b, saved, at - 1)
+    bytes_are_ignored(a, b, saved, folder_of(a, at))
+  }
 }
