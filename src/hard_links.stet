@@ -1,4 +1,5 @@
-// Chooses the one name under which hard-linked data is drawn, which is called its owner.
+// Chooses the one name under which hard-linked data is drawn, which is called its owner. `Rank` has
+// the rules.
 import ./homes
 import ./layouts { Layout, LinkId }
 import ./plans { Plan }
@@ -6,6 +7,29 @@ import ./survey { Entry, FileId }
 import ./trees { Tree, folder_of, path_hash }
 
 part proofs/hard_links
+
+// Of the names that a survey saw for some data, the one with the best rank gets it, or the first of
+// those if there's a tie. These go from best to worst, and within a case a lower number is better.
+type Rank =
+  // The earlier map forced this name, so that an unchanged tree is drawn as before.
+  | forced
+
+  // The data has counted under this name, which has this position among the homes. The oldest wins,
+  // so a name that only stood in for one that was out of sight gives the data back.
+  | home(Size)
+
+  // Any other name is this many levels below the nearest rectangle of the earlier map. So a new
+  // link doesn't draw the data away from where it was, and on a first map the shallowest name wins.
+  | stranger(Size)
+
+table beats(rank: Rank, other: Rank) -> Bool {
+  _              | :forced        => false
+  :forced        | _              => true
+  :home(own)     | :home(its)     => own < its
+  :home(_)       | :stranger(_)   => true
+  :stranger(_)   | :home(_)       => false
+  :stranger(own) | :stranger(its) => own < its
+}
 
 // All the bytes in a survey, apart from those of a file that was met before under another name.
 pub spec fn space_used(entries: [Entry]) -> Int {
@@ -50,7 +74,7 @@ pub fn count_once(edit entries: List<Entry>, previous: Layout) {
         and any j, other in old entries { other.kind == was.kind and identical(entries[j], other) })
   }
 
-  owners = choose_owners(entries, previous)
+  owners = choose_owners(entries, standings(entries, previous), previous)
   for at in 0..entries.size {
     if entries[at].kind is :linked(file) and owners.get(file) != at { entries[at].bytes = 0 }
   }
@@ -59,28 +83,33 @@ pub fn count_once(edit entries: List<Entry>, previous: Layout) {
   proof if links_agree(old entries) { any_owners_will_do(old entries, entries, owners) }
 }
 
-// The choice of owners depends on the layout, which depends on the owners. So this forces each
-// owner that the new layout wouldn't choose again, or an unchanged tree could be drawn differently.
-pub fn force_owners(counted: [Entry], edit layout: Layout) {
-  claim identical(layout.plans, (old layout).plans) and layout.homes == (old layout).homes
-  claim are_forced(counted, old layout, layout, counted.size)
+// Forces each owner that the new layout wouldn't choose again. The layout depends on the owners,
+// and the next survey's owners depend on the layout, so an unchanged tree could be drawn
+// differently.
+//
+// An owner is nearly always its data's only home in sight, and then this adds nothing. It's needed
+// past the limit on homes, and if two names of one file have the same hash, and so share a home.
+pub fn with_forced_owners(take layout: Layout, counted: [Entry]) -> Layout {
+  claim identical(result.plans, (old layout).plans) and result.hidden == (old layout).hidden
+  claim result.homes == (old layout).homes
+  claim are_forced(counted, old layout, result, counted.size)
 
-  owners = choose_owners(counted, layout)
-  for at, standing in standings(counted, layout) {
-    invariant identical(layout.plans, (old layout).plans)
-      and layout.homes == (old layout).homes
-      and are_forced(counted, old layout, layout, at)
+  found = standings(counted, layout)
+  owners = choose_owners(counted, found, layout)
+  for at, entry in counted {
+    invariant are_forced(counted, old layout, layout, at)
 
-    if counted[at].bytes > 0 and counted[at].kind is :linked(file) and owners.get(file) != at {
-      layout.forced_owners.add(standing.id)
+    if entry.bytes > 0 and entry.kind is :linked(file) and owners.get(file) != at {
+      layout.forced_owners.add(found[at].id)
     }
   }
+
+  layout
 }
 
-// Returns the position of each file's owner, which is its oldest home. If it has none, it's the
-// name that's nearest to something on the map, or the first of those. So a new link doesn't draw
-// the data away from where it was.
-fn choose_owners(entries: [Entry], layout: Layout) -> Map<FileId, Size> {
+// Returns the position of each file's owner.
+fn choose_owners(entries: [Entry], found: [Standing], layout: Layout) -> Map<FileId, Size> {
+  proved require are_standings(found, entries, layout)
   claim every entry in entries {
     if entry.kind is :linked(file) { result.has(file) }
   }
@@ -90,25 +119,17 @@ fn choose_owners(entries: [Entry], layout: Layout) -> Map<FileId, Size> {
     if entry.kind is :linked(file) { (result.get(file) == at) == is_owner(entries, layout, at) }
   }
 
-  positions = homes.positions_of(layout.homes)
-  ranks = standings(entries, layout).map(standing => if layout.forced_owners.has(standing.id) {
-    -1
-  } else {
-    positions.get(standing.id.path_hash) else (layout.homes.size + standing.distance)
-  })
-
   var owners = Map<FileId, Size>()
   for at, entry in entries {
     invariant every file, best in owners { best < at and entries[best].kind == :linked(file) }
     invariant every other in 0..at {
       if entries[other].kind is :linked(file) {
-        owners.get(file) is some(best)
-          and (ranks[best] < ranks[other] or (ranks[best] == ranks[other] and best <= other))
+        owners.get(file) is some(best) and comes_first(entries, layout, best, other)
       }
     }
 
     :linked(file) = entry.kind else continue
-    if owners.get(file) is some(best) and ranks[best] <= ranks[at] { continue }
+    if owners.get(file) is some(best) and not beats(found[at].rank, found[best].rank) { continue }
 
     owners[file] = at
   }
@@ -116,18 +137,25 @@ fn choose_owners(entries: [Entry], layout: Layout) -> Map<FileId, Size> {
   owners
 }
 
-// `distance` is how many levels an entry is below the nearest one that has a rectangle.
-data Standing { distance: Int, id: LinkId }
+data Standing { id: LinkId, rank: Rank }
 
 fn standings(entries: [Entry], layout: Layout) -> List<Standing> {
-  claim result.size == entries.size
-  claim every at, standing in result {
-    standing.id == id_of(entries, at) and standing.distance == distance(entries, layout.plans, at)
-  }
+  claim are_standings(result, entries, layout)
 
   tree = Tree(entries)
   (ids, distances) = (link_ids(tree), distances_from(layout, tree))
-  List.filled_by(entries.size, at => Standing { distance: distances[at], id: ids[at] })
+  positions = homes.positions_of(layout.homes)
+  List.filled_by(entries.size, at => {
+    rank: Rank = if layout.forced_owners.has(ids[at]) {
+      :forced
+    } else if positions.get(ids[at].path_hash) is some(position) {
+      :home(position)
+    } else {
+      :stranger(distances[at])
+    }
+
+    Standing { id: ids[at], rank }
+  })
 }
 
 fn link_ids(tree: Tree) -> List<LinkId> {

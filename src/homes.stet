@@ -1,6 +1,6 @@
-// Remembers the names that hard-linked data has counted under, which are called its homes. Data
-// goes to the oldest of its homes that's in sight. A name that stands in for one that's out of
-// sight becomes a younger home, so it gives the data back.
+// Remembers the names that hard-linked data has counted under, which are called its homes, from the
+// oldest to the youngest. A name that stands in for one that's out of sight becomes a younger home.
+// `hard_links.Rank` says how they decide which name gets the data.
 import ./layouts { Thing }
 import ./survey { Entry }
 import ./trees { Tree }

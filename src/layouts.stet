@@ -18,7 +18,7 @@ const most_slots = 1000 + most_hidden
 pub data Layout {
   // for each folder that has something drawn or hidden, by its path
   plans: Map<Text, Plan> = Map(),
-  forced_owners: Set<LinkId> = Set(),  // from `hard_links.force_owners`
+  forced_owners: Set<LinkId> = Set(),  // from `hard_links.with_forced_owners`
   hidden: List<Thing> = [],            // in the order in which they'll be forgotten
   homes: List<Home> = [],              // the oldest first
 }

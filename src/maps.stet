@@ -158,17 +158,8 @@ fn chart_of(take entries: List<Entry>, previous: Layout) -> Chart {
   top = tiles.lay_out(entries, previous)
   var unforced = remembering.remember(top.layout(), previous, entries)
   unforced.homes = homes.renew(previous.homes, unforced.hidden, entries)
-  layout = with_forced_owners(unforced, entries)
+  layout = hard_links.with_forced_owners(unforced, entries)
   chart = Chart { top, layout, counted: entries }
   prove chart.is_made_from(chart.counted, old entries, previous)
   chart
-}
-
-fn with_forced_owners(take layout: Layout, counted: [Entry]) -> Layout {
-  claim identical(result.plans, (old layout).plans) and result.hidden == (old layout).hidden
-  claim result.homes == (old layout).homes
-  claim hard_links.are_forced(counted, old layout, result, counted.size)
-
-  hard_links.force_owners(counted, edit layout)
-  layout
 }

@@ -110,21 +110,40 @@ spec fn distance(entries: [Entry], saved: Map<Text, Plan>, at: Int) -> Int {
   distance(entries, saved, folder_of(entries, at)) + 1
 }
 
-spec fn rank(entries: [Entry], layout: Layout, at: Int) -> Int {
+// The rules of `Rank`, as a pair of numbers in which lower is better.
+spec fn order_of(entries: [Entry], layout: Layout, at: Int) -> (Int, Int) {
   id = id_of(entries, at)
-  if layout.forced_owners.has(id) { return -1 }
+  if layout.forced_owners.has(id) { return (0, 0) }
+  if homes.position_of(layout.homes, id.path_hash) is some(position) { return (1, position) }
 
-  homes.position_of(layout.homes, id.path_hash)
-    else (layout.homes.size + distance(entries, layout.plans, at))
+  (2, distance(entries, layout.plans, at))
 }
 
-// No other name for the entry's data has a lower rank, or the same rank and an earlier position.
+spec fn Rank.order(self) -> (Int, Int) {
+  match self {
+    :forced => (0, 0)
+    :home(position) => (1, position)
+    :stranger(levels) => (2, levels)
+  }
+}
+
+spec fn are_standings(found: [Standing], entries: [Entry], layout: Layout) -> Bool {
+  found.size == entries.size and every at, standing in found {
+    standing.id == id_of(entries, at) and standing.rank.order() == order_of(entries, layout, at)
+  }
+}
+
+// The name at `a` has a better rank than the one at `b`, or the same rank and no later position.
+spec fn comes_first(entries: [Entry], layout: Layout, a: Int, b: Int) -> Bool {
+  (first, second) = (order_of(entries, layout, a), order_of(entries, layout, b))
+  first < second or (first == second and a <= b)
+}
+
+// The entry comes before every other name for its data.
 spec fn is_owner(entries: [Entry], layout: Layout, at: Int) -> Bool {
   entry = entries.get(at) else return false
   entry.kind is not :linked(_) or every other in 0..entries.size {
-    entries[other].kind != entry.kind
-      or rank(entries, layout, at) < rank(entries, layout, other)
-      or (rank(entries, layout, at) == rank(entries, layout, other) and at <= other)
+    entries[other].kind != entry.kind or comes_first(entries, layout, at, other)
   }
 }
 

@@ -12,8 +12,8 @@ spec fn Chart.is_made_from(self, counted: [Entry], entries: [Entry], previous: L
     and remembering.remembers(@layout, @top.layout(), previous, counted)
     and homes.are_renewed(@layout.homes, previous.homes, @layout.hidden, counted)
     and hard_links.are_forced(counted, unforced, @layout, counted.size)
-    and with_forced_owners(unforced, counted) returns _
-    and identical(@layout, with_forced_owners(unforced, counted))
+    and hard_links.with_forced_owners(unforced, counted) returns _
+    and identical(@layout, hard_links.with_forced_owners(unforced, counted))
 }
 
 spec fn Chart.is_of(self, entries: [Entry], previous: Layout) -> Bool {
