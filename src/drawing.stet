@@ -12,7 +12,7 @@ import ./legend
 import ./map_format
 import ./marks
 import ./pins
-import ./skips { LeftOut }
+import ./skips { Skipped }
 import ./tiles { Tile }
 
 const margin = 12 * px
@@ -26,7 +26,7 @@ pub fn draw(
   title: Str,
   layout: Str,
   ledger: Ledger? = none,
-  left_out: [LeftOut] = [],
+  skipped: [Skipped] = [],
 ) -> Text {
   claim before marks.place(_, _, avoided, _) { pins.place(top) returned avoided }
 
@@ -36,7 +36,7 @@ pub fn draw(
   captions = top.children.flat_map(tile => words(tile, []))
   lines = ledger?.marks else []
   placed_marks = marks.place(top, lines, placed_pins, captions.map(caption => caption.extent()))
-  legend_rows = legend.draw(placed_pins, left_out, lines, top.rect.width())
+  legend_rows = legend.draw(placed_pins, skipped, lines, top.rect.width())
   width = top.rect.width() + 2 * margin
   height = heading_height + top.rect.height() + legend_rows.size * legend.row_height + margin
   attributes = """

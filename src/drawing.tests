@@ -169,12 +169,12 @@ test "the legend has a row for each thing that's left out, between the pins and 
   entries = survey_of([("big", 500), ("x?", 0)])
   line = Line { bytes: 5, word: :grew, path: "big", is_folder: false }
   ledger = Ledger { record: records.record_of(entries), marks: [line] }
-  left_out = [
-    LeftOut { path: "<a>\n", is_folder: true },
-    LeftOut { path: "long/".repeat(99) + "end", is_folder: false },
+  skipped = [
+    Skipped { path: "<a>\n", is_folder: true },
+    Skipped { path: "long/".repeat(99) + "end", is_folder: false },
   ]
 
-  picture = draw(tiles.lay_out(entries), "", "", ledger, left_out)
+  picture = draw(tiles.lay_out(entries), "", "", ledger, skipped)
   rows = between(picture, `<g transform="translate(0 8100)">`, "<defs>")
   expect rows.contains("(90 200)") and rows.contains("(0 710)")
   expect rows.contains("<text y=\"440\">Left out: &lt;a&gt;\u{fffd}/</text>")

@@ -7,7 +7,7 @@ import ./geometry { px }
 import ./labels { to_baseline }
 import ./marks
 import ./pins { Pin, diameter }
-import ./skips { LeftOut }
+import ./skips { Skipped }
 
 pub const row_height = 20 * px
 
@@ -19,13 +19,13 @@ const most_rows_per_pin = 8
 const most_changes = 10
 
 // Only a pin's first row has its head.
-type Row = gap(head: Html, description: Text) | left_out(LeftOut) | change(Line)
+type Row = gap(head: Html, description: Text) | skipped(Skipped) | change(Line)
 
 // Each row is `row_height` below the one before.
-pub fn draw(placed: [Pin], left_out: [LeftOut], lines: [Line], width: Int) -> List<Html> {
+pub fn draw(placed: [Pin], skipped: [Skipped], lines: [Line], width: Int) -> List<Html> {
   largest = lines.sorted_by(line => -line.bytes.abs())
   rows = placed.flat_map(rows_for)
-    + left_out.map(thing => Row.left_out(thing))
+    + skipped.map(thing => Row.skipped(thing))
     + largest.first_items(most_changes).map(line => Row.change(line))
   List.filled_by(rows.size, at => rows[at].draw((at + 1) * row_height, width))
 }
@@ -57,7 +57,7 @@ fn Row.draw(self, y: Int, width: Int) -> Html {
           x="{indent - half}" y="{to_baseline}">{text}</text></g>
         """
     }
-    :left_out(thing) => {
+    :skipped(thing) => {
       path = labels.show_path(thing.path) + if thing.is_folder { "/" } else { "" }
       "\n<text y=\"{y + to_baseline}\">{fitted("Left out: ", path, width)}</text>"
     }

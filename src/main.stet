@@ -64,7 +64,7 @@ fn update_map(folder: Path, map: Path, options: Options) -> Report? {
     io.print_error("diskmap: {labels.describe_gap(gap.value)}")
   }
 
-  for path in skips.not_found(scope.skips, skips.left_out_of(entries)) {
+  for path in skips.not_found(scope.skips, skips.skipped_in(entries)) {
     io.print_error("diskmap: {labels.show_path(path)}: not found, so there was nothing to skip")
   }
 

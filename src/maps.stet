@@ -76,8 +76,8 @@ pub fn compose(
 
   chart = chart_of(entries, previous)
   (ledger, report) = track(tracking, chart.counted)
-  left_out = skips.left_out_of(chart.counted)
-  picture = drawing.draw(chart.top, title, chart.layout.encode(), ledger, left_out)
+  skipped = skips.skipped_in(chart.counted)
+  picture = drawing.draw(chart.top, title, chart.layout.encode(), ledger, skipped)
   Outcome { picture, report }
 }
 

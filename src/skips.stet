@@ -19,26 +19,26 @@ pub fn plain_paths(typed: [SkipPath]) -> Set<List<u8>> {
 }
 
 // A file or folder that a survey found and skipped.
-pub data LeftOut { path: Text, is_folder: Bool }
+pub data Skipped { path: Text, is_folder: Bool }
 
 // They're in order of path.
-pub fn left_out_of(entries: [Entry]) -> List<LeftOut> {
+pub fn skipped_in(entries: [Entry]) -> List<Skipped> {
   if not entries.any(entry => entry.is_skipped) { return [] }  // This saves working out the tree.
 
   tree = Tree(entries)
-  var found = List<LeftOut>()
+  var found = List<Skipped>()
   for at, entry in entries {
     if entry.is_skipped {
-      found.push(LeftOut { path: tree.path_of(at), is_folder: entry.kind is :folder })
+      found.push(Skipped { path: tree.path_of(at), is_folder: entry.kind is :folder })
     }
   }
 
   found.sorted_by(thing => system.raw_name_bytes(thing.path))
 }
 
-// The paths that weren't left out, either by themselves or with a folder above them.
-pub fn not_found(paths: Set<List<u8>>, left_out: [LeftOut]) -> List<Text> {
-  found = Set.of(left_out.map(thing => thing.path))
+// The paths that weren't skipped, either by themselves or with a folder above them.
+pub fn not_found(paths: Set<List<u8>>, skipped: [Skipped]) -> List<Text> {
+  found = Set.of(skipped.map(thing => thing.path))
   paths.map(path => system.decode_file_name(path)).filter(path => not is_within(path, found))
 }
 
