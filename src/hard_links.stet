@@ -143,37 +143,30 @@ fn standings(entries: [Entry], layout: Layout) -> List<Standing> {
   claim are_standings(result, entries, layout)
 
   tree = Tree(entries)
-  (ids, distances) = (link_ids(tree), distances_from(layout, tree))
+  (hashes, distances) = (tree.path_hashes(), distances_from(layout, tree))
   positions = homes.positions_of(layout.homes)
-  List.filled_by(entries.size, at => {
-    rank: Rank = if layout.forced_owners.has(ids[at]) {
-      :forced
-    } else if positions.get(ids[at].path_hash) is some(position) {
-      :home(position)
-    } else {
-      :stranger(distances[at])
-    }
+  var found = List<Standing>(), counts = Map<u64, Int>()  // how many links so far have each hash
+  found.reserve(entries.size)
+  for at, hash in hashes {
+    invariant found.size == at
+      and every done, standing in found { standing.is_of(entries, layout, done) }
 
-    Standing { id: ids[at], rank }
-  })
-}
-
-fn link_ids(tree: Tree) -> List<LinkId> {
-  claim result.size == tree.entries.size
-  claim every at, id in result { id == id_of(tree.entries, at) }
-
-  var ids = List<LinkId>(), counts = Map<u64, Int>()  // how many links so far have each hash
-  for at, hash in tree.path_hashes() {
-    invariant ids.size == at and every done, id in ids { id == id_of(tree.entries, done) }
     invariant every other: u64 {
-      (counts.get(other) else 0) == links_with(other, tree.entries, at - 1)
+      (counts.get(other) else 0) == links_with(other, entries, at - 1)
     }
 
-    if at > 0 and tree.entries[at].kind is :linked(_) { counts.increment(hash) }
-    ids.push(LinkId { path_hash: hash, number: counts.get(hash) else 0 })
+    if at > 0 and entries[at].kind is :linked(_) { counts.increment(hash) }
+    id = LinkId { path_hash: hash, number: counts.get(hash) else 0 }
+    found.push(Standing { id, rank: rank_of(id, distances[at], layout.forced_owners, positions) })
   }
 
-  ids
+  found
+}
+
+// `positions` are those of the homes.
+fn rank_of(id: LinkId, levels: Size, forced: Set<LinkId>, positions: Map<u64, Size>) -> Rank {
+  if forced.has(id) { return :forced }
+  if positions.get(id.path_hash) is some(position) { :home(position) } else { :stranger(levels) }
 }
 
 // How many levels each entry is below the nearest one that has a rectangle in the layout.

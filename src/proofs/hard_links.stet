@@ -127,10 +127,12 @@ spec fn Rank.order(self) -> (Int, Int) {
   }
 }
 
+spec fn Standing.is_of(self, entries: [Entry], layout: Layout, at: Int) -> Bool {
+  @id == id_of(entries, at) and @rank.order() == order_of(entries, layout, at)
+}
+
 spec fn are_standings(found: [Standing], entries: [Entry], layout: Layout) -> Bool {
-  found.size == entries.size and every at, standing in found {
-    standing.id == id_of(entries, at) and standing.rank.order() == order_of(entries, layout, at)
-  }
+  found.size == entries.size and every at, standing in found { standing.is_of(entries, layout, at) }
 }
 
 // The name at `a` has a better rank than the one at `b`, or the same rank and no later position.
