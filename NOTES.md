@@ -60,7 +60,7 @@
 - MAP's unfinished saves aren't counted. Other maps are, and so are other hard links to MAP, which keep the old picture.
 - If saving MAP enlarges a folder in the tree, the tree has changed.
 - `--fresh` also forgets the names of hard-linked data, and `--previous` takes what the other map remembers.
-- A `--previous` map that's missing is a failure, even with `--changes`. A map of another folder is followed as far as the names match.
+- A `--previous` map that's missing is a failure, even with `--changes`.
 - A MAP with a damaged layout is refused, unless `--fresh` or `--previous` is given. A map with a damaged record is refused with `--changes`, and followed without it.
 - Builds from before there were checksums refuse today's maps.
 - Maps are taken to come from people whom I trust. A forged layout can keep a survey busy for minutes.
