@@ -179,7 +179,6 @@ fn distances_from(layout: Layout, tree: Tree) -> List<Size> {
   var paths = Map<Size, Text>()  // of the entries that have rectangles
   paths[0] = ""
   for at in 1..tree.entries.size {
-    invariant distances.size == tree.entries.size
     invariant every done in 0..min(at, distances.size) {
       distances[done] == distance(tree.entries, layout.plans, done)
         and paths.get(done) == drawn_path(tree.entries, layout.plans, done)

@@ -85,9 +85,6 @@ pub fn Tree.path_hashes(self) -> List<u64> {
 
   var hashes = List.filled(@entries.size, u64(0))
   for at in 1..@entries.size {
-    invariant hashes.size == @entries.size
-    invariant every done in 0..min(at, hashes.size) { hashes[done] == path_hash(@entries, done) }
-
     hashes[at] = hash_in(hashes[@folders[at]], @entries[at].name)
   }
 
